@@ -1,0 +1,47 @@
+# Notes
+
+## Open questions about the spec
+The brief is silent on these, so we decided. Each is easy to change.
+
+- **Does the host play?** Yes. The host is dealt offices and a hand like anyone else, and sees no more than they do.
+- **Can two riders share an office?** No, so a game has 2 to 6 riders. Each gets one of towers 1 to 6 and one of towers 7 to 12, since two offices at the same end would be a much better or worse deal.
+- **Is the speed at a tower taken before or after its piece?** After, so a climb slows the car at its own tower.
+- **How much does a piece do?** A climb takes off 1 and a drop adds 1. Each also comes in a steep kind, which does 2.
+- **What if every piece in a hand would be refused?** The rider gets a spare flat, which always fits. It looks like any other flat to the rest.
+- **What about a tie?** Everyone with the lowest total wins.
+- **Twelve turns don't divide among five riders.** The two who go first get a third turn. Who goes first is drawn by lot.
+
+## Rules that must always hold
+Who may see what:
+- Nobody sees another rider's offices or hand until the track is complete, not even the host.
+- Only a game's riders see its track and its results.
+- Someone who has a game's code, and is signed in, sees its name and its host's. Until it starts, they also see its towers, its settings and who has joined.
+- Nobody sees another person's email address.
+
+Before the start:
+- Only the host changes the towers and the settings, starts the game or calls it off.
+- Nobody is put in a game by someone else, and nobody has two seats.
+- Only the host adds a robot or removes another rider. Someone whom the host has removed can't join that game again.
+- A game starts with 2 to 6 riders.
+
+After the start:
+- The towers, the settings and the riders never change, and the game is never deleted.
+- Each rider has two offices that nobody else has, and what they were dealt never changes.
+- Riders place one piece each, in turn. Nobody places another's piece, though the autopilot does once their time has run out.
+- A piece comes from the rider's hand, and is used once. The spare flat is only for a rider who has nothing that fits.
+- A tower takes one piece, which is never moved or taken back.
+- The speed is never below 1 at any tower, counting empty places as flat.
+- A rider always has a move, so every game can be finished.
+- The lowest combined speed at a rider's two offices wins.
+
+## Other rules that a user would notice
+- Anyone can create an account and host a game. Nobody is in charge of the whole site.
+- The host chooses the speed at which the car leaves the station, from 3 to 9.
+- The host chooses how long a turn may take: 90 seconds, 10 minutes or a day. A move that's late still counts if it gets there before the autopilot's.
+- A robot moves after two seconds. Like the autopilot, it knows only the track and that seat's own offices and hand.
+- A whole hand is dealt at the start, and has two more pieces than the most turns that anyone gets. At least a third of it is climbs, and at least a quarter is drops.
+- A move is refused if another piece has been placed since the rider's screen was drawn.
+- The host can't leave their own game, but can call it off until it starts.
+- Any rider of a finished game can open its one rematch, and hosts it. It has the same towers, settings and robots, and the other people choose whether to join.
+- A person can host up to 10 games that haven't started.
+- The home screen lists a person's latest 50 results. An older game is still at its address.
