@@ -1,0 +1,28 @@
+// A rider's two offices, and who wins by them.
+import ./setup { tower_count }
+import ./track { Place, Track }
+
+pub const half_way = tower_count / 2
+
+// One office is in each half of the row.
+pub data Offices { early: Place, late: Place } where early < half_way and late >= half_way
+
+pub fn Offices.has(self, place: Place) -> Bool { place == @early or place == @late }
+
+pub fn Offices.total_speed(self, track: Track) -> Int {
+  claim result == track.speeds()[@early] + track.speeds()[@late]
+
+  track.speed_at(@early) + track.speed_at(@late)
+}
+
+// Returns each rider's rank. Those who tie share one, and all who have rank 1 win.
+pub fn ranks(track: Track, riders: [Offices]) -> List<Int> {
+  claim result.size == riders.size
+  claim every i in 0..riders.size {
+    (result[i] == 1)
+      == (every other in riders { riders[i].total_speed(track) <= other.total_speed(track) })
+  }
+
+  totals = riders.map(offices => offices.total_speed(track))
+  totals.map(own => 1 + totals.count(other => other < own))
+}
