@@ -1,10 +1,53 @@
 // Who may see and do what. Queries and mutations get their rows from these functions, and don't
 // test the user themselves.
+import calls
 import server/backend { User }
 import ./game { Game }
 import ./state { State }
 
 // The user's games, with their codes.
 pub fn own_games(db: State, user: User) -> List<(Text, Game)> {
-  db.games.all_with_key(it => it.host, user.id).to_list()
+  db.games.all_with_key(it => it.rider, user.id).to_list()
+}
+
+// The code is the invitation, so this is for anyone who has it.
+pub fn game_by_code(db: State, code: Str) -> Game {
+  db.games.get(code)
+    else fail calls.not_found("There's no game with that code. It may have been called off.")
+}
+
+// Returns none unless the user has a seat in the game.
+pub fn own_game(db: State, user: User, code: Str) -> Game? {
+  claim if result is some(found) { found.riders.has(:person(user.id)) }
+
+  game = try db.games.get(code)
+  if game.has_person(user.id) { game } else { none }
+}
+
+pub fn game_to_act_in(db: State, user: User, code: Str) -> Game {
+  own_game(db, user, code)
+    else fail calls.not_found("You aren't in that game, or it was called off.")
+}
+
+pub fn game_to_run(db: State, user: User, code: Str) -> Game {
+  game = game_to_act_in(db, user, code)
+  if game.host_id != user.id { fail calls.forbidden("Only the host can do that.") }
+  game
+}
+
+pub fn game_to_leave(db: State, user: User, code: Str) -> Game {
+  game = game_to_act_in(db, user, code)
+  if game.host_id == user.id {
+    fail calls.forbidden("You're the host, so you can't leave. You can call the game off.")
+  }
+
+  game
+}
+
+// Returns why the user can't take a seat, or none if they can. The invitation shows this too, so
+// the page offers only what the server would allow.
+pub fn join_refusal(user: User, game: Game) -> Str? {
+  if game.barred_ids.has(user.id) { return "The host has removed you from this game." }
+  if game.is_full() { return "Every seat in this game is taken." }
+  none
 }

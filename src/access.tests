@@ -1,36 +1,59 @@
+import calls { Edit }
 import server/access_test { Customer }
 import server/scenarios { anonymous }
 import server/two_worlds
 import ../share/setup { Setup }
 import ./account { joined }
-import ./lobby { host_game }
+import ./lobby { host_game, shown }
 import ./main { play }
 
 // This fails if a user can see or change what's another's. It finds each export by itself.
 test "each route keeps users apart" with scenarios {
   set_time_limit(5m)
-  access_test.run(play, set_up_users, [:shared("/_calls/account/join"), :shared("/_calls/reset/*")])
+  access_test.run(play, set_up_users, [
+    :shared("/_calls/account/join"),
+    :shared("/_calls/reset/*"),
+
+    // A game's code is its invitation, and works for whoever has it.
+    :shared_input("/_calls/games/invitation", "code"),
+    :shared_input("/_calls/lobby/join", "code"),
+    :grants_access("/_calls/lobby/join"),
+  ])
 }
 
 // This is called for each of two users, on one server.
 fn set_up_users(name: Str) -> Customer {
   (user, signed_out) = (joined(name), joined("old-{name}"))
   expect signed_out.post("/_calls/sign_out", "").status() == 204
-  _ = host_game(user, "{name}'s game")
-  Customer { people: [user], refused: [(signed_out, "/_calls/account/my_name")] }
+  friend = joined("friend-{name}")
+  code = host_game(user, "{name}'s game")
+  user.send(Server.lobby.add_robot(code))
+  user.send(Server.lobby.remove_rider(code, :robot(:stapler)))
+  friend.send(Server.lobby.join(code))
+  friend.send(Server.lobby.leave(code))
+  friend.send(Server.lobby.join(code))
+  setup = shown(user, code).setup
+  _ = user.send(Server.lobby.change_setup(code, Edit.of(setup, Setup {
+    ..setup,
+    pace: :nine_to_five,
+  })))
+
+  Customer { people: [user, friend], refused: [(signed_out, "/_calls/account/my_name")] }
 }
 
 // This plays a scene twice, changing only a secret, and fails if any route then sends an outsider
 // something different.
-test "nobody else can tell what a person's game is called" with scenarios {
+test "someone whom the host has removed can't tell who has joined since" with scenarios {
   set_time_limit(5m)
   two_worlds.run(play, worlds => {
-    (ann, bo) = (joined("ann"), joined("bo"))
-    _ = worlds.secretly_either(
-      owner: ann,
+    (ann, bo, cy) = (joined("ann"), joined("bo"), joined("cy"))
+    code = host_game(ann)
+    bo.send(Server.lobby.join(code))
+    ann.send(Server.lobby.remove_rider(code, shown(ann, code).seats[1].rider))
+    _ = worlds.secretly(
+      owner: cy,
       outsiders: [bo, anonymous()],
-      () => ann.post_call(Server.lobby.create(Setup.usual("Monday"))),
-      () => ann.post_call(Server.lobby.create(Setup.usual("Friday"))),
+      () => cy.post_call(Server.lobby.join(code)),
     )
   })
 }

@@ -1,11 +1,19 @@
 // Joining, signing in, and a user's own account.
 import server/backend { Password, Session, User }
+import ../share/rider { Rider }
 import ./account_mail
 import ./state { database, State }
 
 pub type UserName = state.UserName
 
 pub fn name_of(db: State, user_id: Str) -> Text { db.names.get(user_id) else "" }
+
+pub fn name_of_rider(db: State, rider: Rider) -> Text {
+  match rider {
+    :person(id) => name_of(db, id)
+    :robot(robot) => robot.label
+  }
+}
 
 export query my_name(user: User, db: State) -> Text { name_of(db, user.id) }
 

@@ -1,4 +1,31 @@
 // A game, as it's saved. Every rider may see all of this.
+import ../share/rider { max_riders, Rider }
 import ../share/setup { Setup }
 
-pub data Game { setup: Setup, host_id: Text, changed_at: Moment }
+pub data Game {
+  setup: Setup,
+  host_id: Text,
+  riders: List<Rider>,          // A rider's position here is their seat.
+  barred_ids: List<Text> = [],  // These are the people whom the host has removed.
+  changed_at: Moment,
+} where riders.size <= max_riders and has_one_seat_each(riders)
+
+fn has_one_seat_each(riders: [Rider]) -> Bool {
+  every later in 0..riders.size {
+    every earlier in 0..later { riders[earlier] != riders[later] }
+  }
+}
+
+pub fn Game.new(setup: Setup, host_id: Str, now: Moment) -> Game {
+  Game { setup, host_id, riders: [:person(host_id)], changed_at: now }
+}
+
+pub fn Game.has_person(self, user_id: Str) -> Bool { @riders.has(:person(user_id)) }
+
+pub fn Game.is_full(self) -> Bool { @riders.size >= max_riders }
+
+pub fn Game.with_rider(self, rider: Rider) -> Game { Game { ..self, riders: @riders + [rider] } }
+
+pub fn Game.without_rider(self, rider: Rider) -> Game {
+  Game { ..self, riders: @riders.filter(other => other != rider) }
+}

@@ -1,7 +1,8 @@
 // What happens before a game starts.
-import calls
+import calls { Edit }
 import server/backend { After, Tx, User }
 import ../share/game_code
+import ../share/rider { Rider, Robot }
 import ../share/setup { Setup }
 import ./access
 import ./game { Game }
@@ -19,7 +20,7 @@ data NewGame { code: Text, setup: Setup }
 
 NewGame is backend.Change {
   fn save(self, user: User, edit db: State, edit tx: Tx) -> Text {
-    if access.own_games(db, user).size >= max_hosted {
+    if db.games.count_by(it => it.host, user.id) >= max_hosted {
       fail calls.invalid("You have {max_hosted} games waiting. Start one or call one off first.")
     }
 
@@ -27,7 +28,48 @@ NewGame is backend.Change {
       fail calls.invalid("We couldn't find a free code. Try again.")
     }
 
-    db.games.insert(@code, Game { setup: @setup, host_id: user.id, changed_at: tx.now })
+    db.games.insert(@code, Game(@setup, user.id, tx.now))
     @code
   }
+}
+
+export mutation change_setup(user: User, edit db: State, code: Text, change: Edit<Setup>) -> Setup {
+  game = access.game_to_run(db, user, code)
+  setup = change.over(game.setup)
+  db.games.put(code, Game { ..game, setup })
+  setup
+}
+
+export mutation call_off(user: User, edit db: State, code: Text) {
+  _ = access.game_to_run(db, user, code)
+  db.games.remove(code)
+}
+
+export mutation join(user: User, edit db: State, code: Text) {
+  game = access.game_by_code(db, code)
+  if game.has_person(user.id) { return }
+  if access.join_refusal(user, game) is some(reason) { fail calls.forbidden(reason) }
+  db.games.put(code, game.with_rider(:person(user.id)))
+}
+
+export mutation leave(user: User, edit db: State, code: Text) {
+  game = access.game_to_leave(db, user, code)
+  db.games.put(code, game.without_rider(:person(user.id)))
+}
+
+export mutation add_robot(user: User, edit db: State, code: Text) {
+  game = access.game_to_run(db, user, code)
+  if game.is_full() { fail calls.invalid("Every seat in this game is taken.") }
+  robot = Robot.all.first_where(robot => not game.riders.has(:robot(robot)))
+    else panic("there's a robot for every seat but the host's")
+  db.games.put(code, game.with_rider(:robot(robot)))
+}
+
+export mutation remove_rider(user: User, edit db: State, code: Text, rider: Rider) {
+  game = access.game_to_run(db, user, code)
+  if rider == :person(game.host_id) { fail calls.invalid("A game can't do without its host.") }
+  if not game.riders.has(rider) { fail calls.invalid("They've already left.") }
+  var rest = game.without_rider(rider)
+  if rider is :person(id) { rest.barred_ids.push(id) }
+  db.games.put(code, rest)
 }

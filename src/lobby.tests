@@ -1,6 +1,9 @@
+import calls { CallErrorKind }
+import tasks
 import server/scenarios { TestClient, anonymous, kill, start }
 import ./account { joined }
 import ./main { play }
+import ./games { ShownGame }
 import ./home
 
 // Returns the new game's code.
@@ -27,5 +30,81 @@ test "a person can host ten games that haven't started, and no more" with scenar
     for _ in 0..10 { _ = host_game(ann) }
     expect host_game(ann) fails e and e.message.contains("You have 10 games waiting")
     _ = host_game(joined("bo"))
+  })
+}
+
+pub fn shown(rider: TestClient, code: Str) -> ShownGame {
+  rider.send(Server.games.find(code)) else panic("they aren't in that game")
+}
+
+fn rider_names(rider: TestClient, code: Str) -> List<Text> {
+  shown(rider, code).seats.map(seat => seat.name)
+}
+
+test "a friend joins by the code, once, and can leave and come back" with scenarios {
+  play(() => {
+    (ann, bo) = (joined("ann"), joined("bo"))
+    code = host_game(ann)
+    expect bo.send(Server.games.find(code)) is none
+    for _ in 0..2 { bo.send(Server.lobby.join(code)) }
+    expect rider_names(ann, code) == ["ann", "bo"]
+
+    bo.send(Server.lobby.leave(code))
+    expect rider_names(ann, code) == ["ann"] and bo.send(Server.games.find(code)) is none
+    bo.send(Server.lobby.join(code))
+    expect ann.send(Server.lobby.leave(code)) fails e and e.message.contains("You're the host")
+  })
+}
+
+test "three people race for the last seat, and one gets it" with scenarios {
+  play(() => {
+    simulate(only: [], () => {
+      ann = joined("ann")
+      code = host_game(ann)
+      for _ in 0..4 { ann.send(Server.lobby.add_robot(code)) }
+      friends = ["bo", "cy", "di"].map(name => joined(name))
+      replies = tasks.map_index(3, i => friends[i].post_call(Server.lobby.join(code)))
+      expect replies.count(reply => reply.status() == 200) == 1
+      expect replies.count(reply => reply.contains("Every seat in this game is taken.")) == 2
+      expect ann.send(Server.lobby.add_robot(code)) fails e and e.message.contains("Every seat")
+    })
+  })
+}
+
+test "a person whom the host removes stays out, but a robot can come back" with scenarios {
+  play(() => {
+    (ann, bo) = (joined("ann"), joined("bo"))
+    code = host_game(ann)
+    bo.send(Server.lobby.join(code))
+    ann.send(Server.lobby.add_robot(code))
+    removals = shown(ann, code).seats.map(seat => Server.lobby.remove_rider(code, seat.rider))
+    expect ann.send(removals[0]) fails e and e.message == "A game can't do without its host."
+    ann.send(removals[1])
+    ann.send(removals[2])
+    expect ann.send(removals[2]) fails e and e.message == "They've already left."
+    expect bo.send(Server.lobby.join(code)) fails e and e.message.contains("has removed you")
+    ann.send(Server.lobby.add_robot(code))
+    expect rider_names(ann, code) == ["ann", "Stapler"]
+  })
+}
+
+test "only the host runs a game" with scenarios {
+  play(() => {
+    (ann, bo, stranger) = (joined("ann"), joined("bo"), joined("mal"))
+    code = host_game(ann)
+    bo.send(Server.lobby.join(code))
+    ann.send(Server.lobby.add_robot(code))
+    renaming = Server.lobby.change_setup(code, Edit.of(Setup.usual("Monday"), Setup.usual("Mine")))
+    for (caller, kind) in [(bo, CallErrorKind.forbidden), (stranger, CallErrorKind.not_found)] {
+      expect caller.send(renaming) fails e and e.kind == kind
+      expect caller.send(Server.lobby.add_robot(code)) fails e and e.kind == kind
+      expect caller.send(Server.lobby.remove_rider(code, :robot(:stapler))) fails e
+        and e.kind == kind
+      expect caller.send(Server.lobby.call_off(code)) fails e and e.kind == kind
+    }
+
+    expect ann.send(renaming).title == "Mine"
+    ann.send(Server.lobby.call_off(code))
+    expect stranger.send(Server.lobby.join(code)) fails e and e.message.contains("called off")
   })
 }

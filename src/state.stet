@@ -4,15 +4,21 @@ import server/members
 import server/saved_state
 import server/store
 import ./game { Game }
+import ./rules
 
 // A form shows the message that follows the `where`.
 pub type UserName = Text
   where not it.is_blank() and it.char_count() <= 30, "Enter a name of up to 30 characters."
 
-pub data GameIndexes { host: store.Index<Text> }
+pub data GameIndexes { host: store.Index<Text>, rider: store.Index<Text> }
 
 pub GameIndexes is store.Indexes<Text, Game> {
-  fn add_keys(edit self, _code: Text, game: Game) { @host.add(game.host_id) }
+  fn add_keys(edit self, _code: Text, game: Game) {
+    @host.add(game.host_id)
+    for rider in game.riders {
+      if rider is :person(id) { @rider.add(id) }
+    }
+  }
 }
 
 pub type State {
@@ -42,8 +48,23 @@ pub State is saved_state.Stored {
     only_own_name = names.all_changes(before.names, (user_id, _, _) => user_id == tx.user_id)
     tx.guard_rule("nobody sets someone else's name", only_own_name)
 
-    hosts_own_game =
-      games.all_new_values(before.games, game => game.host_id, id => id == tx.user_id)
-    tx.guard_rule("nobody is made a host by someone else", hosts_own_game)
+    true_hosts = games.all_changes(before.games, (_, was, now) => {
+      rules.is_hosted_by_its_maker(was, now, tx.user_id)
+    })
+
+    tx.guard_rule("a game's host is whoever made it", true_hosts)
+
+    run_by_host = games.all_changes(before.games, (_, was, now) => {
+      rules.is_run_by_host(was, now, tx.user_id)
+    })
+
+    tx.guard_rule("only the host sets a game up or calls it off", run_by_host)
+
+    fair_seating = games.all_changes(before.games, (_, was, now) => {
+      rules.seats_only_the_willing(was, now, tx.user_id)
+        and rules.unseats_only_by_right(was, now, tx.user_id)
+    })
+
+    tx.guard_rule("people seat themselves, and only the host unseats another", fair_seating)
   }
 }

@@ -1,0 +1,47 @@
+// A game, as one person is shown it.
+import server/backend { User }
+import ../share/rider { Rider }
+import ../share/setup { Setup }
+import ./access
+import ./account
+import ./game { Game }
+import ./state { State }
+
+pub data Seat { key rider: Rider, name: Text, is_host: Bool, is_mine: Bool }
+
+pub data ShownGame { code: Text, setup: Setup, seats: List<Seat>, is_host: Bool }
+
+// Returns none for someone who has no seat, and the page then shows them the invitation.
+export query find(user: User, db: State, code: Text) -> ShownGame? {
+  game = try access.own_game(db, user, code)
+  ShownGame {
+    code,
+    setup: game.setup,
+    seats: seats(db, user, game),
+    is_host: game.host_id == user.id,
+  }
+}
+
+fn seats(db: State, user: User, game: Game) -> List<Seat> {
+  game.riders.map(rider => Seat {
+    rider,
+    name: account.name_of_rider(db, rider),
+    is_host: rider == :person(game.host_id),
+    is_mine: rider == :person(user.id),
+  })
+}
+
+pub type Offer = open(setup: Setup, seats: List<Seat>) | closed(reason: Text)
+pub data Invitation { title: Text, host_name: Text, offer: Offer }
+
+export query invitation(user: User, db: State, code: Text) -> Invitation {
+  game = access.game_by_code(db, code)
+  Invitation {
+    title: game.setup.title,
+    host_name: account.name_of(db, game.host_id),
+    offer: match access.join_refusal(user, game) {
+      some(reason) => :closed(reason)
+      none => :open(game.setup, seats(db, user, game))
+    },
+  }
+}
