@@ -14,3 +14,11 @@ pub table Robot | label: Str {
 
 // A person goes by their account's id.
 pub type Rider = person(Text) | robot(Robot)
+
+// Whose a rider's secrets are. No account has the id that the robots share.
+pub fn Rider.owner(self) -> Text {
+  match self {
+    :person(id) => id
+    :robot(_) => "robot"
+  }
+}

@@ -2,6 +2,8 @@
 // test the user themselves.
 import calls
 import server/backend { User }
+import server/private_rows
+import ./dealer { Deal }
 import ./game { Game }
 import ./state { State }
 
@@ -32,11 +34,16 @@ pub fn game_to_act_in(db: State, user: User, code: Str) -> Game {
 pub fn game_to_run(db: State, user: User, code: Str) -> Game {
   game = game_to_act_in(db, user, code)
   if game.host_id != user.id { fail calls.forbidden("Only the host can do that.") }
+  if game.has_started() { fail calls.invalid("This game has already started.") }
   game
 }
 
 pub fn game_to_leave(db: State, user: User, code: Str) -> Game {
   game = game_to_act_in(db, user, code)
+  if game.has_started() {
+    fail calls.invalid("This game has started, so your seat is yours to the end.")
+  }
+
   if game.host_id == user.id {
     fail calls.forbidden("You're the host, so you can't leave. You can call the game off.")
   }
@@ -48,6 +55,23 @@ pub fn game_to_leave(db: State, user: User, code: Str) -> Game {
 // the page offers only what the server would allow.
 pub fn join_refusal(user: User, game: Game) -> Str? {
   if game.barred_ids.has(user.id) { return "The host has removed you from this game." }
+  if game.has_started() { return "This game has already left the station." }
   if game.is_full() { return "Every seat in this game is taken." }
   none
+}
+
+// Returns what a seat was dealt, or none if the user may not see it. This is the only way for a
+// query to look inside a deal.
+pub fn deal(db: State, user: User, code: Str, seat: Int) -> Deal? {
+  claim if result is not none {
+    db.deals.row((code, seat))?.owner == user.id
+      or (db.games.row(code) is some(ridden)
+        and ridden.has_person(user.id)
+        and ridden.is_finished())
+  }
+
+  game = try own_game(db, user, code)
+  stored = try db.deals.get((code, seat))
+  reader = private_rows.read_as(if game.is_finished() { stored.owner } else { user.id })
+  copy try stored.read(reader)
 }

@@ -4,7 +4,7 @@ import server/scenarios { anonymous }
 import server/two_worlds
 import ../share/setup { Setup }
 import ./account { joined }
-import ./lobby { host_game, shown }
+import ./lobby { host_game, shown, start_call }
 import ./main { play }
 
 // This fails if a user can see or change what's another's. It finds each export by itself.
@@ -38,6 +38,9 @@ fn set_up_users(name: Str) -> Customer {
     pace: :nine_to_five,
   })))
 
+  started = host_game(user, "{name}'s other game")
+  friend.send(Server.lobby.join(started))
+  user.send(start_call(user, started))
   Customer { people: [user, friend], refused: [(signed_out, "/_calls/account/my_name")] }
 }
 

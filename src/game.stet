@@ -1,14 +1,21 @@
 // A game, as it's saved. Every rider may see all of this.
-import ../share/rider { max_riders, Rider }
+import ../share/rider { max_riders, min_riders, Rider }
 import ../share/setup { Setup }
+import ../share/track { Track }
+
+pub data Play { track: Track, first_seat: Int } where 0 <= first_seat < max_riders
 
 pub data Game {
   setup: Setup,
   host_id: Text,
   riders: List<Rider>,          // A rider's position here is their seat.
   barred_ids: List<Text> = [],  // These are the people whom the host has removed.
+  play: Play? = none,           // This is none until the game starts.
   changed_at: Moment,
-} where riders.size <= max_riders and has_one_seat_each(riders)
+}
+  where riders.size <= max_riders
+    and has_one_seat_each(riders)
+    and (play is none or riders.size >= min_riders)
 
 fn has_one_seat_each(riders: [Rider]) -> Bool {
   every later in 0..riders.size {
@@ -28,4 +35,13 @@ pub fn Game.with_rider(self, rider: Rider) -> Game { Game { ..self, riders: @rid
 
 pub fn Game.without_rider(self, rider: Rider) -> Game {
   Game { ..self, riders: @riders.filter(other => other != rider) }
+}
+
+pub fn Game.has_started(self) -> Bool { @play is not none }
+
+pub fn Game.is_finished(self) -> Bool { @play is some(play) and play.track.is_complete() }
+
+pub fn Game.started(self, first_seat: Int, now: Moment) -> Game {
+  play = Play { track: Track { launch_speed: @setup.launch_speed }, first_seat }
+  Game { ..self, play, changed_at: now }
 }

@@ -1,7 +1,9 @@
 // A game, as one person is shown it.
 import server/backend { User }
+import ../share/offices { Offices }
 import ../share/rider { Rider }
 import ../share/setup { Setup }
+import ../share/track { Piece, Track }
 import ./access
 import ./account
 import ./game { Game }
@@ -9,7 +11,11 @@ import ./state { State }
 
 pub data Seat { key rider: Rider, name: Text, is_host: Bool, is_mine: Bool }
 
-pub data ShownGame { code: Text, setup: Setup, seats: List<Seat>, is_host: Bool }
+// The offices and the hand are the person's own.
+pub data InPlay { track: Track, offices: Offices, hand: List<Piece> }
+
+pub type Stage = boarding | in_play(InPlay)
+pub data ShownGame { code: Text, setup: Setup, seats: List<Seat>, is_host: Bool, stage: Stage }
 
 // Returns none for someone who has no seat, and the page then shows them the invitation.
 export query find(user: User, db: State, code: Text) -> ShownGame? {
@@ -19,7 +25,15 @@ export query find(user: User, db: State, code: Text) -> ShownGame? {
     setup: game.setup,
     seats: seats(db, user, game),
     is_host: game.host_id == user.id,
+    stage: stage(db, user, code, game),
   }
+}
+
+fn stage(db: State, user: User, code: Str, game: Game) -> Stage {
+  play = game.play else return :boarding
+  seat = game.riders.find(:person(user.id)) else panic("it's their own game")
+  deal = access.deal(db, user, code, seat) else panic("every rider has a deal")
+  :in_play(InPlay { track: play.track, offices: deal.offices, hand: deal.pieces })
 }
 
 fn seats(db: State, user: User, game: Game) -> List<Seat> {

@@ -1,10 +1,12 @@
-// What happens before a game starts.
-import calls { Edit }
+// Setting a game up, filling its seats and starting it.
+import calls { Edit, Seen }
 import server/backend { After, Tx, User }
+import server/private_rows { Private }
 import ../share/game_code
-import ../share/rider { Rider, Robot }
+import ../share/rider { min_riders, Rider, Robot }
 import ../share/setup { Setup }
 import ./access
+import ./dealer { Lots }
 import ./game { Game }
 import ./state { State }
 
@@ -20,7 +22,7 @@ data NewGame { code: Text, setup: Setup }
 
 NewGame is backend.Change {
   fn save(self, user: User, edit db: State, edit tx: Tx) -> Text {
-    if db.games.count_by(it => it.host, user.id) >= max_hosted {
+    if db.games.count_by(it => it.waiting_host, user.id) >= max_hosted {
       fail calls.invalid("You have {max_hosted} games waiting. Start one or call one off first.")
     }
 
@@ -72,4 +74,32 @@ export mutation remove_rider(user: User, edit db: State, code: Text, rider: Ride
   var rest = game.without_rider(rider)
   if rider is :person(id) { rest.barred_ids.push(id) }
   db.games.put(code, rest)
+}
+
+// `riders` is who the host saw, so that a game doesn't start without a friend who has just left, or
+// with a stranger who has just joined.
+export mutation start(_user: User, code: Text, riders: Seen<List<Rider>>) -> After<Start, ()> {
+  After(Start { code, riders, lots: dealer.draw_lots() })
+}
+
+data Start { code: Text, riders: Seen<List<Rider>>, lots: Lots }
+
+Start is backend.Change {
+  fn save(self, user: User, edit db: State, edit tx: Tx) {
+    game = access.game_to_run(db, user, @code)
+    @riders.check_unchanged(
+      game.riders,
+      "Someone has just joined or left. Check the seats, and start again.",
+    )
+    count = game.riders.size
+    if count < min_riders {
+      fail calls.invalid("You need a friend or a robot to ride with.")
+    }
+
+    for seat, rider in game.riders {
+      db.deals.insert((@code, seat), Private(rider.owner(), @lots.deal_for(seat, count)))
+    }
+
+    db.games.put(@code, game.started(@lots.first_seat(count), tx.now))
+  }
 }

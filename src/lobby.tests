@@ -1,4 +1,4 @@
-import calls { CallErrorKind }
+import calls { CallErrorKind, ExportCall }
 import tasks
 import server/scenarios { TestClient, anonymous, kill, start }
 import ./account { joined }
@@ -106,5 +106,48 @@ test "only the host runs a game" with scenarios {
     expect ann.send(renaming).title == "Mine"
     ann.send(Server.lobby.call_off(code))
     expect stranger.send(Server.lobby.join(code)) fails e and e.message.contains("called off")
+  })
+}
+
+pub fn start_call(host: TestClient, code: Str) -> ExportCall<()> {
+  Server.lobby.start(code, Seen.of(shown(host, code).seats.map(seat => seat.rider)))
+}
+
+test "a game doesn't start with one rider, or with riders that the host hasn't seen"
+    with scenarios {
+  play(() => {
+    (ann, bo) = (joined("ann"), joined("bo"))
+    code = host_game(ann)
+    alone = start_call(ann, code)
+    expect ann.send(alone) fails e and e.message.contains("You need a friend or a robot")
+    bo.send(Server.lobby.join(code))
+    expect ann.send(alone) fails e and e.message.contains("Someone has just joined or left")
+    expect bo.send(start_call(bo, code)) fails e and e.kind is :forbidden
+    ann.send(start_call(ann, code))
+    expect shown(bo, code).stage is :in_play(_)
+  })
+}
+
+test "once a game has started, nothing in its lobby works" with scenarios {
+  play(() => {
+    (ann, bo, cy) = (joined("ann"), joined("bo"), joined("cy"))
+    code = host_game(ann)
+    bo.send(Server.lobby.join(code))
+    ann.send(start_call(ann, code))
+    before = shown(ann, code)
+    for call in [
+      start_call(ann, code),
+      Server.lobby.add_robot(code),
+      Server.lobby.remove_rider(code, before.seats[1].rider),
+      Server.lobby.call_off(code),
+    ] {
+      expect ann.send(call) fails e and e.message == "This game has already started."
+    }
+
+    renaming = Server.lobby.change_setup(code, Edit.of(before.setup, Setup.usual("Tuesday")))
+    expect ann.send(renaming) fails e and e.message == "This game has already started."
+    expect bo.send(Server.lobby.leave(code)) fails e and e.message.contains("yours to the end")
+    expect cy.send(Server.lobby.join(code)) fails e and e.message.contains("left the station")
+    expect shown(ann, code) == before
   })
 }

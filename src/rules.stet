@@ -1,5 +1,6 @@
 // How a game may change. `State.rules` holds every mutation and job to these. Each is given a game
 // as it was and as it's about to be saved, and none stands for one that doesn't exist.
+import ../share/offices { Offices }
 import ../share/rider { Rider }
 import ./game { Game }
 
@@ -12,7 +13,7 @@ pub fn is_run_by_host(was: Game?, now: Game?, user_id: Str) -> Bool {
   previous = was else return true
   if previous.host_id == user_id { return true }
   game = now else return false
-  game.setup == previous.setup and game.barred_ids == previous.barred_ids
+  game.setup == previous.setup and game.barred_ids == previous.barred_ids and not is_start(was, now)
 }
 
 pub fn seats_only_the_willing(was: Game?, now: Game?, user_id: Str) -> Bool {
@@ -33,4 +34,20 @@ pub fn unseats_only_by_right(was: Game?, now: Game?, user_id: Str) -> Bool {
   previous = was else return true
   previous.host_id == user_id
     or previous.riders.all(rider => is_seated(now, rider) or rider == :person(user_id))
+}
+
+pub fn is_start(was: Game?, now: Game?) -> Bool { was?.play is none and now?.play is not none }
+
+pub fn keeps_its_line_up(was: Game?, now: Game?) -> Bool {
+  previous = was else return true
+  earlier = previous.play else return true
+  game = now else return false
+  game.setup == previous.setup
+    and game.riders == previous.riders
+    and game.play?.first_seat == earlier.first_seat
+}
+
+pub fn are_apart(offices: [Offices]) -> Bool {
+  places = offices.flat_map(pair => [pair.early, pair.late])
+  Set.of(places).size == places.size
 }

@@ -1,8 +1,11 @@
 // What the server saves. Rows are held in memory, and each change is synced to a log on disk before
 // the reply is sent.
 import server/members
+import server/private_rows { Private }
 import server/saved_state
 import server/store
+import ../share/offices { Offices }
+import ./dealer { Deal }
 import ./game { Game }
 import ./rules
 
@@ -10,11 +13,11 @@ import ./rules
 pub type UserName = Text
   where not it.is_blank() and it.char_count() <= 30, "Enter a name of up to 30 characters."
 
-pub data GameIndexes { host: store.Index<Text>, rider: store.Index<Text> }
+pub data GameIndexes { waiting_host: store.Index<Text>, rider: store.Index<Text> }
 
 pub GameIndexes is store.Indexes<Text, Game> {
   fn add_keys(edit self, _code: Text, game: Game) {
-    @host.add(game.host_id)
+    if not game.has_started() { @waiting_host.add(game.host_id) }
     for rider in game.riders {
       if rider is :person(id) { @rider.add(id) }
     }
@@ -25,6 +28,7 @@ pub type State {
   // By user id. Show these to others, and not email addresses.
   pub names: store.Table<Text, UserName> = store.Table(),
   pub games: store.Table<Text, Game, store.InMemory, GameIndexes> = store.Table(),  // by code
+  pub deals: store.Table<(Text, Int), Private<Deal>> = store.Table(),  // by code and seat
 }
 
 pub State is store.Tables
@@ -43,7 +47,7 @@ pub State is saved_state.Stored {
   // This runs after every change, whichever mutation, job or sign-up made it. If a rule is broken,
   // nothing is saved.
   fn rules(before: State, after: State, edit tx: saved_state.Tx) {
-    State { names, games } = after
+    State { names, games, deals } = after
 
     only_own_name = names.all_changes(before.names, (user_id, _, _) => user_id == tx.user_id)
     tx.guard_rule("nobody sets someone else's name", only_own_name)
@@ -58,7 +62,7 @@ pub State is saved_state.Stored {
       rules.is_run_by_host(was, now, tx.user_id)
     })
 
-    tx.guard_rule("only the host sets a game up or calls it off", run_by_host)
+    tx.guard_rule("only the host sets a game up, starts it or calls it off", run_by_host)
 
     fair_seating = games.all_changes(before.games, (_, was, now) => {
       rules.seats_only_the_willing(was, now, tx.user_id)
@@ -66,5 +70,29 @@ pub State is saved_state.Stored {
     })
 
     tx.guard_rule("people seat themselves, and only the host unseats another", fair_seating)
+
+    stays_fixed =
+      games.all_changes(before.games, (_, was, now) => rules.keeps_its_line_up(was, now))
+    tx.guard_rule("a game that has started keeps its towers, settings and riders", stays_fixed)
+
+    dealt_once = deals.all_changes(before.deals, ((code, _), was, _) => {
+      was is none and rules.is_start(before.games.get(code), games.get(code))
+    })
+
+    tx.guard_rule("offices and hands are dealt at the start, and never change", dealt_once)
+
+    dealt_fairly = games.all_changes(before.games, (code, was, now) => {
+      game = now else return true
+      if not rules.is_start(was, now) { return true }
+      var offices = List<Offices>()
+      for seat, rider in game.riders {
+        stored = deals.get((code, seat)) else return false
+        offices.push((stored.read(private_rows.read_as(rider.owner())) else return false).offices)
+      }
+
+      rules.are_apart(offices)
+    })
+
+    tx.guard_rule("each rider is dealt two offices that nobody else has", dealt_fairly)
   }
 }

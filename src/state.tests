@@ -10,6 +10,24 @@ fn boarding() -> State {
   db
 }
 
+fn deal_to(edit db: State, seat: Int, owner: Str, early: Int, late: Int) {
+  deal = Deal { offices: Offices { early, late }, pieces: [:climb, :drop] }
+  db.deals.put(("G", seat), Private(owner, deal))
+}
+
+// Bo goes first.
+fn start(edit db: State) {
+  deal_to(edit db, 0, "ann", 0, 6)
+  deal_to(edit db, 1, "bo", 1, 7)
+  _ = db.games.update("G", game => { game = game.started(1, Moment.epoch()) })
+}
+
+fn started() -> State {
+  var db = boarding()
+  start(edit db)
+  db
+}
+
 fn allows(before: State, user_id: Str, make_edit: fn(edit State)) -> Bool {
   var after = copy before, tx = saved_state.fake_tx(user_id, Moment.epoch())
   make_edit(edit after)
@@ -35,9 +53,10 @@ test "a game's host is whoever made it" {
   expect who_may(boarding(), game => { game.host_id = "bo" }) == []
 }
 
-test "only the host sets a game up or calls it off" {
+test "only the host sets a game up, starts it or calls it off" {
   expect who_may(boarding(), game => game.setup.towers.swap(0, 1)) == ["ann"]
   expect who_may(boarding(), game => { game.barred_ids = [] }) == ["ann"]
+  expect allows(boarding(), "ann", start) and not allows(boarding(), "bo", start)
   expect allows(boarding(), "ann", db => db.games.remove("G"))
   expect not allows(boarding(), "bo", db => db.games.remove("G"))
 }
@@ -47,4 +66,31 @@ test "people seat themselves, and only the host unseats another" {
   expect who_may(boarding(), game => game.riders.push(:person("mal"))) == []
   expect who_may(boarding(), game => game.riders.push(:robot(:fax))) == ["ann"]
   expect who_may(boarding(), game => game.riders.truncate(1)) == ["ann", "bo"]
+}
+
+test "a game that has started keeps its towers, settings and riders" {
+  expect who_may(started(), game => game.setup.towers.swap(0, 1)) == []
+  expect who_may(started(), game => game.riders.push(:person("cy"))) == []
+  expect who_may(started(), game => game.riders.swap(0, 1)) == []
+  expect who_may(started(), game => { game.play = none }) == []
+  expect who_may(started(), game => { game = game.started(0, Moment.epoch()) }) == []
+  expect not allows(started(), "ann", db => db.games.remove("G"))
+}
+
+test "offices and hands are dealt at the start, and never change" {
+  expect not allows(each(boarding(), started()), "ann", db => deal_to(edit db, 0, "ann", 2, 8))
+  expect not allows(started(), "ann", db => db.deals.remove(("G", 1)))
+}
+
+test "each rider is dealt two offices that nobody else has" {
+  (owner, early, late) = each(("bo", 0, 7), ("bo", 1, 6), ("ann", 1, 7))
+  expect not allows(boarding(), "ann", db => {
+    start(edit db)
+    deal_to(edit db, 1, owner, early, late)
+  })
+
+  expect not allows(boarding(), "ann", db => {
+    start(edit db)
+    db.deals.remove(("G", 1))
+  })
 }
