@@ -1,6 +1,6 @@
 // The track, its pieces and its speeds. The server decides by these, and the page uses them to show
 // what a move would do.
-import ./setup { LaunchSpeed, tower_count }
+import ./setup { LaunchSpeed, Row, tower_count }
 
 pub const min_speed = 1
 
@@ -55,6 +55,13 @@ pub fn Track.is_complete(self) -> Bool {
 }
 
 pub type Misfit = taken | stalls_at(Place)
+
+pub fn Misfit.explain(self, towers: Row, move: Move) -> Text {
+  match self {
+    :taken => "{towers[move.place].name} already has a piece."
+    :stalls_at(place) => "The car would stall at {towers[place].name}. Its speed can't go below 1."
+  }
+}
 
 // Returns why the track can't take this move, or none if it can.
 pub fn Track.misfit(self, move: Move) -> Misfit? {

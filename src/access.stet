@@ -4,7 +4,7 @@ import calls
 import server/backend { User }
 import server/private_rows
 import ./dealer { Deal }
-import ./game { Game }
+import ./game { Game, Play }
 import ./state { State }
 
 // The user's games, with their codes.
@@ -58,6 +58,12 @@ pub fn join_refusal(user: User, game: Game) -> Str? {
   if game.has_started() { return "This game has already left the station." }
   if game.is_full() { return "Every seat in this game is taken." }
   none
+}
+
+pub fn seat_to_play(user: User, game: Game, play: Play) -> Int {
+  seat = game.seat_to_move(play)
+  if game.riders[seat] != :person(user.id) { fail calls.forbidden("It isn't your turn.") }
+  seat
 }
 
 // Returns what a seat was dealt, or none if the user may not see it. This is the only way for a

@@ -6,6 +6,8 @@ import ../share/setup { Setup }
 import ./account { joined }
 import ./lobby { host_game, shown, start_call }
 import ./main { play }
+import ./turns { start_game }
+import ./games
 
 // This fails if a user can see or change what's another's. It finds each export by itself.
 test "each route keeps users apart" with scenarios {
@@ -18,6 +20,10 @@ test "each route keeps users apart" with scenarios {
     :shared_input("/_calls/games/invitation", "code"),
     :shared_input("/_calls/lobby/join", "code"),
     :grants_access("/_calls/lobby/join"),
+
+    // This test replays each request on other servers, where the deal is different and the same
+    // move isn't legal. turns.tests has a stranger and the wrong rider try this one.
+    :untested("/_calls/turns/place"),
   ])
 }
 
@@ -57,6 +63,21 @@ test "someone whom the host has removed can't tell who has joined since" with sc
       owner: cy,
       outsiders: [bo, anonymous()],
       () => cy.post_call(Server.lobby.join(code)),
+    )
+  })
+}
+
+test "someone who has the code but no seat can't tell what has been placed" with scenarios {
+  set_time_limit(5m)
+  two_worlds.run(play, worlds => {
+    (table, stranger) = (start_game(["ann", "bo"]), joined("mal"))
+    _ = stranger.send(Server.games.invitation(table.code))
+    mover = table.people[table.mover()]
+    move = Server.turns.place(table.code, 0, table.legal_moves()[0])
+    _ = worlds.secretly(
+      owner: mover,
+      outsiders: [stranger, anonymous()],
+      () => mover.post_call(move),
     )
   })
 }

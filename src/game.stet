@@ -1,9 +1,14 @@
 // A game, as it's saved. Every rider may see all of this.
+import ../share/hand
 import ../share/rider { max_riders, min_riders, Rider }
 import ../share/setup { Setup }
-import ../share/track { Track }
+import ../share/track { Move, Piece, Track }
+import ./dealer { Deal }
 
 pub data Play { track: Track, first_seat: Int } where 0 <= first_seat < max_riders
+
+// Turns are counted from 0.
+pub fn Play.turn(self) -> Int { @track.moves.size }
 
 pub data Game {
   setup: Setup,
@@ -44,4 +49,25 @@ pub fn Game.is_finished(self) -> Bool { @play is some(play) and play.track.is_co
 pub fn Game.started(self, first_seat: Int, now: Moment) -> Game {
   play = Play { track: Track { launch_speed: @setup.launch_speed }, first_seat }
   Game { ..self, play, changed_at: now }
+}
+
+// Turns go round the seats, from the one that was drawn to go first.
+pub fn Game.seat_at(self, play: Play, turn: Int) -> Int { (play.first_seat + turn) % @riders.size }
+
+pub fn Game.seat_to_move(self, play: Play) -> Int { @seat_at(play, play.turn()) }
+
+pub fn Game.hand_of(self, seat: Int, deal: Deal) -> List<Piece> {
+  var played = List<Piece>()
+  if @play is some(play) {
+    for turn, move in play.track.moves {
+      if @seat_at(play, turn) == seat { played.push(move.piece) }
+    }
+  }
+
+  hand.left_over(deal.pieces, played)
+}
+
+pub fn Game.after(self, move: Move, now: Moment) -> Game {
+  play = @play else panic("only a game that has started has a track")
+  Game { ..self, play: Play { ..play, track: play.track.after(move) }, changed_at: now }
 }

@@ -3,18 +3,31 @@ import server/backend { User }
 import ../share/offices { Offices }
 import ../share/rider { Rider }
 import ../share/setup { Setup }
-import ../share/track { Piece, Track }
+import ../share/track { Move, Piece, Track }
 import ./access
 import ./account
-import ./game { Game }
+import ./game { Game, Play }
 import ./state { State }
 
 pub data Seat { key rider: Rider, name: Text, is_host: Bool, is_mine: Bool }
 
-// The offices and the hand are the person's own.
-pub data InPlay { track: Track, offices: Offices, hand: List<Piece> }
+pub data Turn { move: Move, seat: Int }
 
-pub type Stage = boarding | in_play(InPlay)
+// The offices and the hand are the person's own.
+pub data InPlay {
+  track: Track,
+  turns: List<Turn>,
+  seat_to_move: Int,
+  offices: Offices,
+  hand: List<Piece>,
+}
+
+pub data Standing { offices: Offices, total: Int, rank: Int, unplayed: List<Piece> }
+
+// The standings are in the order of the seats.
+pub data Outcome { track: Track, turns: List<Turn>, standings: List<Standing> }
+
+pub type Stage = boarding | in_play(InPlay) | finished(Outcome)
 pub data ShownGame { code: Text, setup: Setup, seats: List<Seat>, is_host: Bool, stage: Stage }
 
 // Returns none for someone who has no seat, and the page then shows them the invitation.
@@ -31,9 +44,39 @@ export query find(user: User, db: State, code: Text) -> ShownGame? {
 
 fn stage(db: State, user: User, code: Str, game: Game) -> Stage {
   play = game.play else return :boarding
+  if game.is_finished() { return :finished(outcome(db, user, code, game, play)) }
   seat = game.riders.find(:person(user.id)) else panic("it's their own game")
   deal = access.deal(db, user, code, seat) else panic("every rider has a deal")
-  :in_play(InPlay { track: play.track, offices: deal.offices, hand: deal.pieces })
+  :in_play(InPlay {
+    track: play.track,
+    turns: turns(game, play),
+    seat_to_move: game.seat_to_move(play),
+    offices: deal.offices,
+    hand: game.hand_of(seat, deal),
+  })
+}
+
+fn turns(game: Game, play: Play) -> List<Turn> {
+  List.filled_by(play.turn(), turn => Turn {
+    move: play.track.moves[turn],
+    seat: game.seat_at(play, turn),
+  })
+}
+
+fn outcome(db: State, user: User, code: Str, game: Game, play: Play) -> Outcome {
+  deals = List.filled_by(game.riders.size, seat => {
+    access.deal(db, user, code, seat) else panic("a finished game has no secrets")
+  })
+
+  ranks = offices.ranks(play.track, deals.map(deal => deal.offices))
+  standings = List.filled_by(deals.size, seat => Standing {
+    offices: deals[seat].offices,
+    total: deals[seat].offices.total_speed(play.track),
+    rank: ranks[seat],
+    unplayed: game.hand_of(seat, deals[seat]),
+  })
+
+  Outcome { track: play.track, turns: turns(game, play), standings }
 }
 
 fn seats(db: State, user: User, game: Game) -> List<Seat> {

@@ -8,6 +8,7 @@ import ./home
 import ./lobby
 import ./reset
 import ./state { database }
+import ./turns
 
 pub fn config() -> http.Config { http.Config {} }
 
@@ -18,6 +19,7 @@ pub fn add(edit router: backend.Router) {
   home.add_routes(edit router)
   lobby.add_routes(edit router)
   reset.add_routes(edit router)
+  turns.add_routes(edit router)
   backend.add_sign_out(edit router, database)
   router.background(() => account_mail.send_codes(database))
   router.background(() => account_mail.send_links(database))

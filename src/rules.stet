@@ -1,8 +1,12 @@
 // How a game may change. `State.rules` holds every mutation and job to these. Each is given a game
 // as it was and as it's about to be saved, and none stands for one that doesn't exist.
-import ../share/offices { Offices }
+import server/private_rows
+import ../share/hand
 import ../share/rider { Rider }
+import ../share/track { Move, Piece }
+import ./dealer { Deal }
 import ./game { Game }
+import ./state { State }
 
 pub fn is_hosted_by_its_maker(was: Game?, now: Game?, user_id: Str) -> Bool {
   game = now else return true
@@ -47,7 +51,51 @@ pub fn keeps_its_line_up(was: Game?, now: Game?) -> Bool {
     and game.play?.first_seat == earlier.first_seat
 }
 
-pub fn are_apart(offices: [Offices]) -> Bool {
-  places = offices.flat_map(pair => [pair.early, pair.late])
-  Set.of(places).size == places.size
+pub fn is_dealt_fairly(db: State, code: Str) -> Bool {
+  game = db.games.get(code) else return false
+  var places = Set<Int>()
+  for seat, rider in game.riders {
+    deal = deal_of(db, code, seat, rider) else return false
+    places.add(deal.offices.early)
+    places.add(deal.offices.late)
+  }
+
+  places.size == 2 * game.riders.size
+}
+
+// Returns none unless the seat has a deal, and it's that rider's.
+fn deal_of(db: State, code: Str, seat: Int, rider: Rider) -> Deal? {
+  stored = try db.deals.get((code, seat))
+  copy try stored.read(private_rows.read_as(rider.owner()))
+}
+
+// A track starts empty, and each change adds one piece at most.
+pub fn only_adds_a_piece(was: Game?, now: Game?) -> Bool {
+  game = now else return true
+  track = game.play?.track else return true
+  if track.launch_speed != game.setup.launch_speed { return false }
+  earlier = was?.play?.track else return track.moves.is_empty()
+  track.moves == earlier.moves
+    or (track.moves.size == earlier.moves.size + 1
+      and track.moves[..earlier.moves.size] == earlier.moves)
+}
+
+// Returns the piece that this change has placed, if any.
+pub fn new_move(was: Game?, now: Game?) -> Move? {
+  turn = (try was?.play).turn()
+  (try now?.play).track.moves.get(turn)
+}
+
+pub fn is_placed_in_turn(was: Game?, now: Game?, user_id: Str) -> Bool {
+  previous = was else return true
+  play = previous.play else return true
+  new_move(was, now) is none or previous.riders[previous.seat_to_move(play)] == :person(user_id)
+}
+
+pub fn is_held_by_mover(db: State, code: Str, piece: Piece) -> Bool {
+  game = db.games.get(code) else return false
+  play = game.play else return false
+  seat = game.seat_to_move(play)
+  deal = deal_of(db, code, seat, game.riders[seat]) else return false
+  hand.may_play(play.track, game.hand_of(seat, deal), piece)
 }

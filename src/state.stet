@@ -4,7 +4,6 @@ import server/members
 import server/private_rows { Private }
 import server/saved_state
 import server/store
-import ../share/offices { Offices }
 import ./dealer { Deal }
 import ./game { Game }
 import ./rules
@@ -82,17 +81,25 @@ pub State is saved_state.Stored {
     tx.guard_rule("offices and hands are dealt at the start, and never change", dealt_once)
 
     dealt_fairly = games.all_changes(before.games, (code, was, now) => {
-      game = now else return true
-      if not rules.is_start(was, now) { return true }
-      var offices = List<Offices>()
-      for seat, rider in game.riders {
-        stored = deals.get((code, seat)) else return false
-        offices.push((stored.read(private_rows.read_as(rider.owner())) else return false).offices)
-      }
-
-      rules.are_apart(offices)
+      not rules.is_start(was, now) or rules.is_dealt_fairly(after, code)
     })
 
     tx.guard_rule("each rider is dealt two offices that nobody else has", dealt_fairly)
+
+    only_grows = games.all_changes(before.games, (_, was, now) => rules.only_adds_a_piece(was, now))
+    tx.guard_rule("pieces are placed one at a time, and never moved", only_grows)
+
+    in_turn = games.all_changes(
+      before.games,
+      (_, was, now) => rules.is_placed_in_turn(was, now, tx.user_id),
+    )
+    tx.guard_rule("a piece is placed by the rider whose turn it is", in_turn)
+
+    from_hand = games.all_changes(before.games, (code, was, now) => {
+      move = rules.new_move(was, now) else return true
+      rules.is_held_by_mover(before, code, move.piece)
+    })
+
+    tx.guard_rule("a piece comes from its rider's hand", from_hand)
   }
 }

@@ -1,6 +1,9 @@
 // These tests break each rule in `State.rules` on purpose. The mutations never do, so nothing else
 // would notice if a rule were weakened or removed.
 import ../share/setup { Setup }
+import ../share/track { Move, Piece, Place, Track, track_of }
+import ./game { Play }
+import ../share/offices { Offices }
 
 // Ann is the host, Bo has joined, and Mal has been removed.
 fn boarding() -> State {
@@ -93,4 +96,43 @@ test "each rider is dealt two offices that nobody else has" {
     start(edit db)
     db.deals.remove(("G", 1))
   })
+}
+
+fn place(edit game: Game, at: Place, piece: Piece) {
+  game = game.after(Move { place: at, piece }, Moment.epoch())
+}
+
+// Bo has placed a climb at the first tower, and Ann a drop at the second.
+fn under_way() -> State {
+  var db = started()
+  _ = db.games.update("G", game => {
+    place(edit game, 0, :climb)
+    place(edit game, 1, :drop)
+  })
+
+  db
+}
+
+fn replace_track(edit game: Game, track: Track) { game.play = Play { track, first_seat: 1 } }
+
+test "pieces are placed one at a time, and never moved" {
+  added = track_of(5, [(0, :climb), (1, :drop), (2, :drop)])
+  expect who_may(under_way(), game => replace_track(edit game, added)) == ["bo"]
+
+  tampered = each(
+    track_of(5, [(0, :climb)]),
+    track_of(5, [(0, :climb), (5, :drop)]),
+    track_of(5, [(0, :climb), (5, :drop), (2, :drop)]),
+    track_of(6, [(0, :climb), (1, :drop)]),
+    track_of(5, [(0, :climb), (1, :drop), (2, :drop), (3, :climb)]),
+  )
+  expect who_may(under_way(), game => replace_track(edit game, tampered)) == []
+}
+
+test "a piece is placed by the rider whose turn it is" {
+  expect who_may(started(), game => place(edit game, 4, :climb)) == ["bo"]
+}
+
+test "a piece comes from its rider's hand" {
+  expect who_may(under_way(), game => place(edit game, 4, each(:climb, :flat, :steep_drop))) == []
 }
