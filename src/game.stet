@@ -5,7 +5,14 @@ import ../share/setup { Setup }
 import ../share/track { Move, Piece, Track }
 import ./dealer { Deal }
 
-pub data Play { track: Track, first_seat: Int } where 0 <= first_seat < max_riders
+// This is long enough for people to see whose turn it is.
+const robot_pause = 2s
+
+pub data Play {
+  track: Track,
+  first_seat: Int,
+  missed_turns: List<Int> = [],  // The autopilot played these for a person.
+} where 0 <= first_seat < max_riders
 
 // Turns are counted from 0.
 pub fn Play.turn(self) -> Int { @track.moves.size }
@@ -13,10 +20,10 @@ pub fn Play.turn(self) -> Int { @track.moves.size }
 pub data Game {
   setup: Setup,
   host_id: Text,
-  riders: List<Rider>,          // A rider's position here is their seat.
+  riders: List<Rider>,  // A rider's position here is their seat.
   barred_ids: List<Text> = [],  // These are the people whom the host has removed.
-  play: Play? = none,           // This is none until the game starts.
-  changed_at: Moment,
+  play: Play? = none,  // This is none until the game starts.
+  changed_at: Moment,  // This is when the game was made or started, or its last piece was placed.
 }
   where riders.size <= max_riders
     and has_one_seat_each(riders)
@@ -56,6 +63,16 @@ pub fn Game.seat_at(self, play: Play, turn: Int) -> Int { (play.first_seat + tur
 
 pub fn Game.seat_to_move(self, play: Play) -> Int { @seat_at(play, play.turn()) }
 
+// When the autopilot takes the turn, or none if it's nobody's.
+pub fn Game.due(self) -> Moment? {
+  play = try @play
+  if play.track.is_complete() { return none }
+  is_robot = @riders[@seat_to_move(play)] is :robot(_)
+  @changed_at + if is_robot { robot_pause } else { @setup.pace.turn_limit }
+}
+
+pub fn Game.is_overdue(self, now: Moment) -> Bool { @due() is some(due) and now >= due }
+
 pub fn Game.hand_of(self, seat: Int, deal: Deal) -> List<Piece> {
   var played = List<Piece>()
   if @play is some(play) {
@@ -67,7 +84,9 @@ pub fn Game.hand_of(self, seat: Int, deal: Deal) -> List<Piece> {
   hand.left_over(deal.pieces, played)
 }
 
-pub fn Game.after(self, move: Move, now: Moment) -> Game {
-  play = @play else panic("only a game that has started has a track")
-  Game { ..self, play: Play { ..play, track: play.track.after(move) }, changed_at: now }
+pub fn Game.after(self, move: Move, now: Moment, was_missed: Bool = false) -> Game {
+  earlier = @play else panic("only a game that has started has a track")
+  var play = Play { ..earlier, track: earlier.track.after(move) }
+  if was_missed { play.missed_turns.push(earlier.turn()) }
+  Game { ..self, play, changed_at: now }
 }

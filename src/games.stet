@@ -11,13 +11,14 @@ import ./state { State }
 
 pub data Seat { key rider: Rider, name: Text, is_host: Bool, is_mine: Bool }
 
-pub data Turn { move: Move, seat: Int }
+pub data Turn { move: Move, seat: Int, was_missed: Bool }
 
 // The offices and the hand are the person's own.
 pub data InPlay {
   track: Track,
   turns: List<Turn>,
   seat_to_move: Int,
+  due: Moment,
   offices: Offices,
   hand: List<Piece>,
 }
@@ -51,6 +52,7 @@ fn stage(db: State, user: User, code: Str, game: Game) -> Stage {
     track: play.track,
     turns: turns(game, play),
     seat_to_move: game.seat_to_move(play),
+    due: game.due() else panic("it's somebody's turn"),
     offices: deal.offices,
     hand: game.hand_of(seat, deal),
   })
@@ -60,6 +62,7 @@ fn turns(game: Game, play: Play) -> List<Turn> {
   List.filled_by(play.turn(), turn => Turn {
     move: play.track.moves[turn],
     seat: game.seat_at(play, turn),
+    was_missed: play.missed_turns.has(turn),
   })
 }
 

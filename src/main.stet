@@ -13,11 +13,16 @@ import server/http
 import server/private_rows
 import server/saved_state
 import ./access
+import ./autopilot
 import ./routes
 import ./state { database }
 
-// Only these can look inside a rider's offices and hand.
-claim never uses private_rows.read_as except [access.deal, state.State.rules]
+// Only these can look inside a rider's offices and hand. The last two return nothing.
+claim never uses private_rows.read_as except [
+  access.deal,
+  autopilot.play_due_turn,
+  state.State.rules,
+]
 
 fn main() {
   system.private_file_modes()  // so that this machine's other users can't read what it saves

@@ -1,8 +1,10 @@
 // The server's routes.
 import server/backend
 import server/http
+import server/jobs
 import ./account
 import ./account_mail
+import ./autopilot
 import ./games
 import ./home
 import ./lobby
@@ -21,6 +23,10 @@ pub fn add(edit router: backend.Router) {
   reset.add_routes(edit router)
   turns.add_routes(edit router)
   backend.add_sign_out(edit router, database)
+  router.background(() => {
+    jobs.when_due(database, db => db.games.times(it => it.turn_due), autopilot.play_due_turn)
+  })
+
   router.background(() => account_mail.send_codes(database))
   router.background(() => account_mail.send_links(database))
 }

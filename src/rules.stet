@@ -86,10 +86,13 @@ pub fn new_move(was: Game?, now: Game?) -> Move? {
   (try now?.play).track.moves.get(turn)
 }
 
-pub fn is_placed_in_turn(was: Game?, now: Game?, user_id: Str) -> Bool {
+// A turn's time is counted from `changed_at`, so only a move may set that.
+pub fn is_placed_in_turn(was: Game?, now: Game?, user_id: Str, time: Moment) -> Bool {
   previous = was else return true
   play = previous.play else return true
-  new_move(was, now) is none or previous.riders[previous.seat_to_move(play)] == :person(user_id)
+  if new_move(was, now) is none { return now?.changed_at == previous.changed_at }
+  is_mover = previous.riders[previous.seat_to_move(play)] == :person(user_id)
+  (is_mover or previous.is_overdue(time)) and now?.changed_at == time
 }
 
 pub fn is_held_by_mover(db: State, code: Str, piece: Piece) -> Bool {

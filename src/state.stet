@@ -12,11 +12,16 @@ import ./rules
 pub type UserName = Text
   where not it.is_blank() and it.char_count() <= 30, "Enter a name of up to 30 characters."
 
-pub data GameIndexes { waiting_host: store.Index<Text>, rider: store.Index<Text> }
+pub data GameIndexes {
+  waiting_host: store.Index<Text>,
+  rider: store.Index<Text>,
+  turn_due: store.Due,
+}
 
 pub GameIndexes is store.Indexes<Text, Game> {
   fn add_keys(edit self, _code: Text, game: Game) {
     if not game.has_started() { @waiting_host.add(game.host_id) }
+    @turn_due.add(game.due())
     for rider in game.riders {
       if rider is :person(id) { @rider.add(id) }
     }
@@ -91,9 +96,12 @@ pub State is saved_state.Stored {
 
     in_turn = games.all_changes(
       before.games,
-      (_, was, now) => rules.is_placed_in_turn(was, now, tx.user_id),
+      (_, was, now) => rules.is_placed_in_turn(was, now, tx.user_id, tx.now),
     )
-    tx.guard_rule("a piece is placed by the rider whose turn it is", in_turn)
+    tx.guard_rule(
+      "a piece is placed by the rider whose turn it is, until their time is up",
+      in_turn,
+    )
 
     from_hand = games.all_changes(before.games, (code, was, now) => {
       move = rules.new_move(was, now) else return true

@@ -113,6 +113,13 @@ fn under_way() -> State {
   db
 }
 
+// It has been Bo's turn for this long.
+fn waited(time: Duration) -> State {
+  var db = started()
+  _ = db.games.update("G", game => { game.changed_at -= time })
+  db
+}
+
 fn replace_track(edit game: Game, track: Track) { game.play = Play { track, first_seat: 1 } }
 
 test "pieces are placed one at a time, and never moved" {
@@ -129,8 +136,15 @@ test "pieces are placed one at a time, and never moved" {
   expect who_may(under_way(), game => replace_track(edit game, tampered)) == []
 }
 
-test "a piece is placed by the rider whose turn it is" {
+test "a piece is placed by the rider whose turn it is, until their time is up" {
   expect who_may(started(), game => place(edit game, 4, :climb)) == ["bo"]
+  expect who_may(waited(599s), game => place(edit game, 4, :climb)) == ["bo"]
+  expect who_may(waited(10m), game => place(edit game, 4, :climb)).has("")
+  expect who_may(started(), game => { game.changed_at -= 10m }) == []
+  expect who_may(started(), game => {
+    place(edit game, 4, :climb)
+    game.changed_at -= 10m
+  }) == []
 }
 
 test "a piece comes from its rider's hand" {

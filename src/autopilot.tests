@@ -1,0 +1,70 @@
+import server/scenarios { kill, start, wait }
+import ../share/setup { Pace, Setup }
+import ../share/track { track_of }
+import ./account { joined }
+import ./lobby { host_game, shown, start_call }
+import ./main { play }
+import ./turns { start_game }
+
+test "the autopilot climbs at its own office, and drops just after one" {
+  (empty, own) = (track_of(5, []), Offices { early: 4, late: 7 })
+  expect choose(empty, own, [:climb, :flat]) == Move { place: 4, piece: :climb }
+  expect choose(empty, own, [:drop, :flat]) == Move { place: 8, piece: :drop }
+  expect choose(empty, own, [:climb, :steep_drop]) == Move { place: 8, piece: :steep_drop }
+}
+
+test "the autopilot plays the spare flat if nothing else fits" {
+  crawling = track_of(3, [(11, :steep_climb)])
+  expect choose(crawling, Offices { early: 4, late: 7 }, [:climb])?.piece == :flat
+}
+
+test "the autopilot waits for the whole of a person's time, and then takes one turn"
+    with scenarios {
+  play(() => {
+    (pace, limit) =
+      each<(Pace, Duration)>((:rush_hour, 90s), (:coffee_break, 10m), (:nine_to_five, 24h))
+    table = start_game(["ann", "bo"], Setup { ..Setup.usual("Monday"), pace })
+    wait(30s)
+    table.play_turns(1)
+    wait(limit - 2s)
+    expect table.seen_from(0).turns.size == 1
+    wait(4s)
+    expect table.seen_from(0).turns.map(turn => turn.was_missed) == [false, true]
+  })
+}
+
+test "if the server is down for days, only the turn that was due is lost" with scenarios {
+  play(() => {
+    table = start_game(["ann", "bo"])
+    kill()
+    wait(72h)
+    start([])
+    wait(1m)
+    expect table.seen_from(0).turns.size == 1
+  })
+}
+
+test "a move at the last moment is either the rider's or the autopilot's" with scenarios {
+  play(() => {
+    table = start_game(["ann", "bo"])
+    (mover, move) = (table.people[table.mover()], table.legal_moves()[0])
+    wait(table.seen_from(0).due - Clock.now() + Duration.from_ms(each(-20, -5, -1, 0, 1, 20)))
+    is_placed = mover.post_call(Server.turns.place(table.code, 0, move)).status() == 200
+    wait(5s)
+    expect table.seen_from(0).turns.map(turn => turn.was_missed) == [not is_placed]
+  })
+}
+
+test "robots move at once, and a game that its people abandon still ends" with scenarios {
+  play(() => {
+    ann = joined("ann")
+    code = host_game(ann)
+    for _ in 0..5 { ann.send(Server.lobby.add_robot(code)) }
+    ann.send(start_call(ann, code))
+    wait(12s)
+    expect shown(ann, code).stage is :in_play(seen) and seen.seat_to_move == 0
+    wait(21m)
+    :finished(outcome) = shown(ann, code).stage else panic("it isn't over")
+    expect outcome.turns.all(turn => turn.was_missed == (turn.seat == 0))
+  })
+}
