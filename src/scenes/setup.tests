@@ -1,0 +1,66 @@
+// The host's form, through the page.
+import test_tabs { BrowserTab, css }
+import server/scenarios { TestClient, wait }
+import ../../share/setup { Setup }
+import ../account { joined }
+import ../home
+import ../lobby { shown }
+import ../main { play }
+
+with scenarios, test_tabs
+
+fn only_setup(host: TestClient) -> Setup {
+  games = host.send(Server.home.open_games())
+  expect games.size == 1
+  shown(host, games[0].code).setup
+}
+
+fn tower_names(tab: BrowserTab) -> List<Text> {
+  List.filled_by(12, place => tab.value("Name of tower {place + 1}"))
+}
+
+test "the host names, orders and launches a commute" {
+  play(() => {
+    ann = joined("ann")
+    tab = ann.open_tab("/")
+    tab.click("New game")
+    expect tab.value("Name of the game") == "ann's commute"
+    tab.type("Name of the game", "Friday")
+    tab.type("Launch speed", "7")
+    tab.type("Time for each turn", "Rush hour: 90 seconds")
+    tab.type("Name of tower 1", "Big Ben")
+    for key in ["space", "right", "right", "space"] { tab.press_in("Move Overtime Clock", key) }
+    expect tower_names(tab)[..3] == ["Ladder & Rung", "Reply-All Radio", "Big Ben"]
+    tab.click("Create game")
+
+    saved = only_setup(ann)
+    expect (saved.title, saved.launch_speed) == ("Friday", 7) and saved.pace == :rush_hour
+    expect saved.towers[2].name == "Big Ben" and saved.towers[2].building == :clock
+  })
+}
+
+test "a shuffled row is saved as it's shown, and once, whatever the network does" {
+  play(() => {
+    ann = joined("ann")
+    tab = ann.open_tab("/new")
+    usual = tower_names(tab)
+    tab.click("Shuffle")
+    shuffled = tower_names(tab)
+    expect shuffled != usual and shuffled.sorted() == usual.sorted()
+    tab.set_network(each(:ok, :lost_request(1), :lost_reply(1)))
+    tab.click("Create game")
+    wait(45s)
+    expect only_setup(ann).towers.map(tower => tower.name) == shuffled
+  })
+}
+
+test "a tower's name can't be blank or too long, and the rest of the form stays" {
+  play(() => {
+    tab = joined("ann").open_tab("/new")
+    tab.type("Name of the game", "Friday")
+    tab.type("Name of tower 5", each(" ", "The Very Tall Tower of Meetings"))
+    tab.click("Create game")
+    expect tab.has_text(css("form"), "Name the tower, in up to 20 characters.")
+    expect tab.value("Name of the game") == "Friday"
+  })
+}
