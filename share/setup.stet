@@ -39,7 +39,7 @@ fn has_every_building(towers: [Tower]) -> Bool {
 pub table Pace | label: Str     | turn_limit: Duration | limit_text: Str {
   rush_hour    | "Rush hour"    | 90s                  | "90 seconds"
   coffee_break | "Coffee break" | 10m                  | "10 minutes"
-  nine_to_five | "Nine to five" | 24h                  | "A day"
+  nine_to_five | "Nine to five" | 24h                  | "a day"
 }
 
 pub data Setup { title: Title, towers: Row, launch_speed: LaunchSpeed, pace: Pace }

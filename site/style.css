@@ -25,3 +25,12 @@ h1 { overflow-wrap: anywhere }
 .sign-in-again > .row { order: -1 }
 .sign-in-again::backdrop { background: var(--background) }
 fieldset[name=code] { display: contents }
+
+/* Each seat has a color, which is dark enough for white letters. */
+.seat-0 { --seat: #c92a5b }
+.seat-1 { --seat: #1d6fd6 }
+.seat-2 { --seat: #23823c }
+.seat-3 { --seat: #8039c9 }
+.seat-4 { --seat: #b85c00 }
+.seat-5 { --seat: #0b7c85 }
+.rider-badge { flex: none; color: #fff; background: var(--seat) }

@@ -9,7 +9,7 @@ import ./account
 import ./game { Game, Play }
 import ./state { State }
 
-pub data Seat { key rider: Rider, name: Text, is_host: Bool, is_mine: Bool }
+pub data Seat { key rider: Rider, number: Int, name: Text, is_host: Bool, is_mine: Bool }
 
 pub data Turn { move: Move, seat: Int, was_missed: Bool }
 
@@ -83,11 +83,15 @@ fn outcome(db: State, user: User, code: Str, game: Game, play: Play) -> Outcome 
 }
 
 fn seats(db: State, user: User, game: Game) -> List<Seat> {
-  game.riders.map(rider => Seat {
-    rider,
-    name: account.name_of_rider(db, rider),
-    is_host: rider == :person(game.host_id),
-    is_mine: rider == :person(user.id),
+  List.filled_by(game.riders.size, number => {
+    rider = game.riders[number]
+    Seat {
+      rider,
+      number,
+      name: account.name_of_rider(db, rider),
+      is_host: rider == :person(game.host_id),
+      is_mine: rider == :person(user.id),
+    }
   })
 }
 

@@ -35,6 +35,10 @@ NewGame is backend.Change {
   }
 }
 
+export query setup_to_change(user: User, db: State, code: Text) -> Setup {
+  access.game_to_run(db, user, code).setup
+}
+
 export mutation change_setup(user: User, edit db: State, code: Text, change: Edit<Setup>) -> Setup {
   game = access.game_to_run(db, user, code)
   setup = change.over(game.setup)

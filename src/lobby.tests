@@ -96,6 +96,7 @@ test "only the host runs a game" with scenarios {
     ann.send(Server.lobby.add_robot(code))
     renaming = Server.lobby.change_setup(code, Edit.of(Setup.usual("Monday"), Setup.usual("Mine")))
     for (caller, kind) in [(bo, CallErrorKind.forbidden), (stranger, CallErrorKind.not_found)] {
+      expect caller.send(Server.lobby.setup_to_change(code)) fails e and e.kind == kind
       expect caller.send(renaming) fails e and e.kind == kind
       expect caller.send(Server.lobby.add_robot(code)) fails e and e.kind == kind
       expect caller.send(Server.lobby.remove_rider(code, :robot(:stapler))) fails e

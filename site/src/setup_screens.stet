@@ -34,6 +34,30 @@ view NewGameScreen() at "/new" in Shell {
   </main>
 }
 
+view ChangeSetupScreen(code: Text) at "/games/{code}/setup" in Shell {
+  live setup = await Server.lobby.setup_to_change(code)
+  var draft = Draft.of(@setup)
+
+  <title>"Change the layout"</title>
+  <main class="flow">
+    <h1>"Change the layout"</h1>
+    <form
+      edits={edit @draft}
+      key={code}
+      on.submit={
+        await Server.lobby.change_setup(code, form)
+        router.push("/games/{code}")
+      }
+    >
+      <SetupFields draft={edit @draft}/>
+      <footer>
+        <button class="primary">"Save"</button>
+        <button type="button" on.click={router.push("/games/{code}")}>"Cancel"</button>
+      </footer>
+    </form>
+  </main>
+}
+
 view SetupFields(edit draft: Draft<Setup>) {
   <div class="settings">
     <Field label="Name of the game" value={edit @draft.title} required/>

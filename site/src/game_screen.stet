@@ -1,0 +1,21 @@
+// A game has one address, which is also its invitation. What it shows follows the game.
+import ../../src/games
+import ./layout { Shell }
+import ./lobby_views { InvitationCard, Lobby }
+
+view GameScreen(code: Text) at "/games/{code}" in Shell {
+  live invitation = await Server.games.invitation(code)
+  live own_game = await Server.games.find(code)
+
+  <title>{@invitation.title}</title>
+  <main class="flow">
+    if @own_game is some(game) {
+      match game.stage {
+        :boarding => <Lobby game={game}/>
+        else => <h1>{game.setup.title}</h1>
+      }
+    } else {
+      <InvitationCard code={code} invitation={@invitation}/>
+    }
+  </main>
+}

@@ -1,0 +1,93 @@
+// Filling a game's seats, with a tab for each person.
+import test_tabs { BrowserTab, css, open_tab }
+import server/scenarios { becomes_true, wait }
+import ../account { join_by_form, joined }
+import ../lobby { host_game, shown, start_call }
+import ../main { play }
+
+with scenarios, test_tabs
+
+fn riders(tab: BrowserTab) -> List<Text> { tab.texts(css(".seat-name b")) }
+
+test "a newcomer follows the host's link, makes an account and gets on board" {
+  play(() => {
+    ann = joined("ann")
+    code = host_game(ann)
+    host = ann.open_tab("/games/{code}")
+    expect host.is_disabled("Deal and start") and host.is_visible(code)
+    host.click("Copy the link")
+    expect (host.copied() else "").ends_with("/games/{code}")
+
+    guest = open_tab("/games/{code}")
+    join_by_form(guest, "bo")
+    expect guest.is_visible("ann has saved you a seat") and riders(guest) == ["ann"]
+    guest.click("Get on board")
+    expect becomes_true(2s, () => riders(host) == ["ann", "bo"])
+    expect host.is_visible("Riders: 2 of 6") and host.is_enabled("Deal and start")
+    for button in ["Deal and start", "Add a robot", "Change the layout", "Call off"] {
+      expect host.is_visible(button) and not guest.is_visible(button)
+    }
+
+    guest.click("Leave")
+    expect becomes_true(2s, () => riders(host) == ["ann"])
+  })
+}
+
+test "the host fills the seats with robots, and removes a person after being asked" {
+  play(() => {
+    (ann, bo) = (joined("ann"), joined("bo"))
+    code = host_game(ann)
+    bo.send(Server.lobby.join(code))
+    (host, guest) = (ann.open_tab("/games/{code}"), bo.open_tab("/games/{code}"))
+    for _ in 0..4 {
+      host.click("Add a robot")
+      wait(1s)
+    }
+
+    expect host.is_disabled("Add a robot")
+    host.click("Remove Pager")
+    host.click("Remove bo")
+    host.click(css("dialog button", text: "Remove"))
+    expect riders(host) == ["ann", "Stapler", "Toner", "Fax"]
+    expect becomes_true(2s, () => guest.is_visible("The host has removed you from this game."))
+  })
+}
+
+test "the riders see the host's changes, and are told if the game is called off" {
+  play(() => {
+    (ann, bo) = (joined("ann"), joined("bo"))
+    code = host_game(ann)
+    bo.send(Server.lobby.join(code))
+    (host, guest) = (ann.open_tab("/games/{code}"), bo.open_tab("/games/{code}"))
+    host.click("Change the layout")
+    host.type("Name of tower 2", "Bo's Bakery")
+    host.type("Launch speed", "8")
+    host.click("Save")
+    settings = "The car leaves at speed 8. Each turn can take 10 minutes."
+    expect becomes_true(2s, () => guest.is_visible(settings))
+    expect guest.texts(css(".skyline span"))[..3]
+      == ["Overtime Clock", "Bo's Bakery", "Reply-All Radio"]
+
+    host.click("Call off")
+    host.click("Call it off")
+    expect host.address() == "/"
+    expect becomes_true(2s, () => guest.has_text(css("h1"), "It may have been called off."))
+  })
+}
+
+test "someone whose press arrives after the start is told that they've missed it" {
+  play(() => {
+    ann = joined("ann")
+    code = host_game(ann)
+    ann.send(Server.lobby.add_robot(code))
+    late = joined("bo").open_tab("/games/{code}")
+    late.set_network(:late_request(1s))
+    late.click("Get on board")
+    ann.send(start_call(ann, code))
+    expect becomes_true(
+      5s,
+      () => late.is_visible(css(".alert", text: "This game has already left the station.")),
+    )
+    expect shown(ann, code).seats.size == 2
+  })
+}
