@@ -9,12 +9,12 @@ pub table Building | usual_name: Str {
   mast             | "Reply-All Radio"
   dome             | "Bank of Mondays"
   wedge            | "Pivot Point"
-  tank             | "Water Cooler Co."
+  tank             | "The Water Cooler"
   spire            | "Synergy Spire"
   twins            | "Copy & Paste"
   bullet           | "Bullet Point"
   works            | "Red Tape Works"
-  pyramid          | "Middle Mgmt."
+  pyramid          | "Pyramid Scheme"
   crown            | "Corner Office"
 }
 

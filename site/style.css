@@ -27,10 +27,24 @@ h1 { overflow-wrap: anywhere }
 fieldset[name=code] { display: contents }
 
 /* Each seat has a color, which is dark enough for white letters. */
-.seat-0 { --seat: #c92a5b }
-.seat-1 { --seat: #1d6fd6 }
+.seat-0 { --seat: #1d6fd6 }
+.seat-1 { --seat: #8039c9 }
 .seat-2 { --seat: #23823c }
-.seat-3 { --seat: #8039c9 }
-.seat-4 { --seat: #b85c00 }
-.seat-5 { --seat: #0b7c85 }
+.seat-3 { --seat: #b85c00 }
+.seat-4 { --seat: #0b7c85 }
+.seat-5 { --seat: #c4267d }
 .rider-badge { flex: none; color: #fff; background: var(--seat) }
+
+/* The board has a narrow column for the station, and then one for each tower. On a narrow screen,
+   its picture is stretched to be taller. */
+:root { --stretch: 0.92; --gauge: 6px }
+@media (width < 56rem) { :root { --stretch: 1.4; --gauge: 5px } }
+@media (width < 32rem) { :root { --stretch: 1.7; --gauge: 4px } }
+.by-tower { display: grid; grid-template-columns: 0.6fr repeat(12, minmax(0, 1fr)) }
+.by-tower > * { min-width: 0 }
+
+.slower { --piece-color: var(--climb) }
+.faster { --piece-color: var(--drop) }
+.level { --piece-color: var(--muted-foreground) }
+.piece-shape { fill: none; stroke: currentColor; stroke-width: 4; stroke-linecap: round }
+.list > li:has(> .rider-badge) { align-items: center; gap: 0.6rem }

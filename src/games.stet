@@ -19,6 +19,7 @@ pub data InPlay {
   turns: List<Turn>,
   seat_to_move: Int,
   due: Moment,
+  own_seat: Int,
   offices: Offices,
   hand: List<Piece>,
 }
@@ -53,6 +54,7 @@ fn stage(db: State, user: User, code: Str, game: Game) -> Stage {
     turns: turns(game, play),
     seat_to_move: game.seat_to_move(play),
     due: game.due() else panic("it's somebody's turn"),
+    own_seat: seat,
     offices: deal.offices,
     hand: game.hand_of(seat, deal),
   })

@@ -1,5 +1,6 @@
 // A game has one address, which is also its invitation. What it shows follows the game.
 import ../../src/games
+import ./in_play { GameInPlay }
 import ./layout { Shell }
 import ./lobby_views { InvitationCard, Lobby }
 
@@ -12,6 +13,7 @@ view GameScreen(code: Text) at "/games/{code}" in Shell {
     if @own_game is some(game) {
       match game.stage {
         :boarding => <Lobby game={game}/>
+        :in_play(play) => <GameInPlay game={game} play={play}/>
         else => <h1>{game.setup.title}</h1>
       }
     } else {

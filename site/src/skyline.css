@@ -1,18 +1,17 @@
 .tower-picture { display: block; width: 100%; height: 100% }
-.shade-0 { --walls: light-dark(#8f9ac4, #343a68) }
-.shade-1 { --walls: light-dark(#a9a6cf, #423f73) }
-.shade-2 { --walls: light-dark(#7fa0c2, #2c4468) }
+.shade-0 { --walls: light-dark(#a3add2, #343a68) }
+.shade-1 { --walls: light-dark(#b9b5da, #423f73) }
+.shade-2 { --walls: light-dark(#97b4d1, #2c4468) }
 .walls { fill: var(--walls); transition: fill 0.4s }
 .windows { fill: none; stroke: var(--panes); stroke-width: 8; stroke-dasharray: 11 9 }
 .dial { fill: var(--panes) }
 .hands { fill: none; stroke: var(--walls); stroke-width: 3; stroke-linecap: round }
 .tower-picture { --panes: light-dark(#ffffff88, #ffffff24) }
-.lit { --walls: var(--office, var(--gold)); --panes: #fff7d9 }
+.lit { --walls: var(--seat); --panes: #fff7d9 }
 
 .skyline {
   display: grid;
   grid-template-columns: repeat(12, minmax(0, 1fr));
-  margin: 0;
   padding: 0;
   list-style: none;
   border-radius: var(--radius);

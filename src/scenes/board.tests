@@ -1,0 +1,84 @@
+// What the board shows. The deals are random, so these work out their answers from the moves.
+import test_tabs { BrowserTab, css }
+import server/scenarios { becomes_true, wait }
+import ../../share/track { Move }
+import ../main { play }
+import ../turns { start_game, Table }
+
+with scenarios, test_tabs
+
+pub fn tab_for(table: Table, seat: Int) -> BrowserTab {
+  table.people[seat].open_tab("/games/{table.code}")
+}
+
+pub fn charted_speeds(tab: BrowserTab) -> List<Int> {
+  tab.texts(css(".reading b")).map(text => text.to_int() else panic("that isn't a speed"))
+}
+
+// The speeds that these moves give to a car that leaves at 5.
+pub fn speeds_after(moves: [Move]) -> List<Int> {
+  var speeds = List.filled(12, 5)
+  for move in moves {
+    for place in move.place..12 { speeds[place] += move.piece.change }
+  }
+
+  speeds
+}
+
+// Returns each pin's place and its label.
+pub fn pins(tab: BrowserTab) -> List<(Int, Text)> {
+  var found = List<(Int, Text)>()
+  for place in 0..12 {
+    for label in tab.texts(css("[data-tower='{place + 1}'] .pin")) { found.push((place, label)) }
+  }
+
+  found
+}
+
+test "each rider's board marks their own two offices, and no others" {
+  play(() => {
+    table = start_game(["ann", "bo", "cy"])
+    for seat in 0..3 {
+      (tab, offices) = (tab_for(table, seat), table.seen_from(seat).offices)
+      expect pins(tab) == [(offices.early, "You"), (offices.late, "You")]
+      expect tab.count(css(".lit")) == 2 and tab.count(css(".at-office")) == 2
+      expect charted_speeds(tab) == List.filled(12, 5)
+    }
+  })
+}
+
+test "the chart, the rails and the list of pieces follow the other riders' moves" {
+  play(() => {
+    table = start_game(["ann", "bo"])
+    (first, second) = (table.mover(), 1 - table.mover())
+    tab = tab_for(table, second)
+    climb = Move { place: 2, piece: table.seen_from(first).hand[0] }
+    drop = Move { place: 7, piece: table.seen_from(second).hand[7] }
+    table.place(climb)
+    table.place(drop)
+    expect becomes_true(2s, () => charted_speeds(tab) == speeds_after([climb, drop]))
+    expect tab.texts(css(".address:nth-child(4) .placed")) == ["−{-climb.piece.change}"]
+    expect tab.texts(css(".address:nth-child(9) .placed")) == ["+{drop.piece.change}"]
+    expect tab.count(css(".trestle")) == 2 and tab.count(css(".empty-place")) == 10
+
+    // The chart's scale runs to 8.
+    height = (5 + climb.piece.change) * 100 / 8
+    expect (tab.attribute(css(".chart li:nth-child(4) .bar"), "style") else "").contains(
+      "{height}%"
+    )
+
+    expect tab.texts(css(".turn-log p")) == [
+      "You placed a {drop.piece.label.lower_ascii()} at Copy & Paste (8).",
+      "{["ann", "bo"][first]} placed a {climb.piece.label.lower_ascii()} at Reply-All Radio (3).",
+    ]
+  })
+}
+
+test "a turn that was missed is put down to the autopilot" {
+  play(() => {
+    table = start_game(["ann", "bo"])
+    late = table.mover()
+    wait(11m)
+    expect tab_for(table, late).has_text(css(".turn-log"), "The autopilot, for you, placed a")
+  })
+}
