@@ -1,0 +1,114 @@
+// Choosing and placing a piece, through the page.
+import test_tabs { BrowserTab, css }
+import server/scenarios { becomes_true, wait }
+import ../../share/setup { Setup }
+import ../../share/track { Move }
+import ../main { play }
+import ../turns { start_game }
+import ./board { charted_speeds, speeds_after, tab_for }
+
+with scenarios, test_tabs
+
+fn tower_button(place: Int) -> Text { css(".tower-buttons button:nth-of-type({place + 1})") }
+
+pub fn pick(tab: BrowserTab, move: Move) {
+  tab.click(move.piece.label)
+  tab.click(tower_button(move.place))
+}
+
+test "a rider tries a climb at their office, and only placing it changes the track" {
+  play(() => {
+    table = start_game(["ann", "bo"])
+    seen = table.seen_from(table.mover())
+    (mover, other) = (tab_for(table, table.mover()), tab_for(table, 1 - table.mover()))
+    climb = Move { place: seen.offices.late, piece: seen.hand[0] }
+    slowed = 5 + climb.piece.change
+    expect mover.is_disabled("Place it") and mover.texts(css(".own-offices dd")) == ["5", "5", "10"]
+
+    pick(mover, climb)
+    expect charted_speeds(mover) == speeds_after([climb])
+      and charted_speeds(other) == speeds_after([])
+    expect mover.has_text(css(".advice"), "takes your total from 10 to {5 + slowed}.")
+
+    mover.click("Place it")
+    expect mover.texts(css(".own-offices dd")) == ["5", "{slowed}", "{5 + slowed}"]
+    expect mover.is_disabled("Wait for your turn")
+    expect becomes_true(2s, () => charted_speeds(other) == speeds_after([climb]))
+    expect other.is_disabled(tower_button(climb.place))
+  })
+}
+
+test "the hand shows each kind of piece that's held, and how many" {
+  play(() => {
+    table = start_game(["ann", "bo"])
+    table.play_turns(2)
+    (tab, held) = (tab_for(table, 0), table.seen_from(0).hand)
+    var shown = List<Text>()
+    for label in tab.texts(css(".piece-card span")) {
+      count = tab.texts(css(".piece-card[aria-label='{label}'] small")).first() else "×1"
+      shown.grow_by(count.replace("×", "").to_int() else panic("that isn't a count"), label)
+    }
+
+    expect shown.size == 7 and shown == held.map(piece => Text(piece.label))
+  })
+}
+
+test "a rider who's waiting can plan, and is told if their tower is taken first" {
+  play(() => {
+    table = start_game(["ann", "bo"])
+    waiting = 1 - table.mover()
+    tab = tab_for(table, waiting)
+    pick(tab, Move { place: 0, piece: table.seen_from(waiting).hand[7] })
+    expect tab.is_disabled("Wait for your turn")
+    table.place(table.legal_moves()[0])
+    expect becomes_true(2s, () => tab.is_visible("Overtime Clock already has a piece."))
+    expect tab.is_disabled("Place it")
+    wait(1s)
+    tab.click(tower_button(1))
+    expect tab.is_enabled("Place it")
+  })
+}
+
+test "a climb that would stall the car is marked and explained, and can't be placed" {
+  play(() => {
+    table = start_game(["ann", "bo", "cy"], Setup { ..Setup.usual("Slow"), launch_speed: 3 })
+    var place = 11
+    while table.legal_moves().has(Move { place, piece: table.seen_from(table.mover()).hand[0] }) {
+      table.place(Move { place, piece: table.seen_from(table.mover()).hand[0] })
+      place -= 1
+    }
+
+    tab = tab_for(table, table.mover())
+    pick(tab, Move { place: 0, piece: table.seen_from(table.mover()).hand[0] })
+    expect tab.count(css(".refused")) == place + 1
+      and tab.is_visible(css(".chart .stalled:last-child"))
+    expect tab.has_text(css(".advice"), "The car would stall at") and tab.is_disabled("Place it")
+  })
+}
+
+test "a piece is placed once, whatever the network does" {
+  play(() => {
+    table = start_game(["ann", "bo"])
+    (tab, move) = (tab_for(table, table.mover()), table.legal_moves()[0])
+    pick(tab, move)
+    tab.set_network(each(:lost_request(1), :lost_reply(1), :repeat(5s)))
+    tab.click("Place it")
+    wait(45s)
+    expect table.seen_from(0).track.moves == [move]
+    expect tab.is_visible("Pick a piece from your hand.") and tab.count(css(".turn-log li")) == 1
+  })
+}
+
+test "a move that's overtaken by the autopilot is refused in plain words" {
+  play(() => {
+    table = start_game(["ann", "bo"], Setup { ..Setup.usual("Quick"), pace: :rush_hour })
+    tab = tab_for(table, table.mover())
+    pick(tab, table.legal_moves()[0])
+    wait(table.seen_from(0).due - Clock.now() - 1s)
+    tab.set_network(:late_request(1.5s))
+    tab.click("Place it")
+    refusal = "Another piece has been placed since you chose. Take another look."
+    expect becomes_true(10s, () => tab.has_text(css("body"), refusal))
+    expect table.seen_from(0).turns.map(turn => turn.was_missed) == [true]
+  })
+}
