@@ -48,3 +48,18 @@ fieldset[name=code] { display: contents }
 .level { --piece-color: var(--muted-foreground) }
 .piece-shape { fill: none; stroke: currentColor; stroke-width: 4; stroke-linecap: round }
 .list > li:has(> .rider-badge) { align-items: center; gap: 0.6rem }
+
+.seat-chips { display: flex; flex-wrap: wrap; gap: 0.4rem; margin: 0; padding: 0; list-style: none }
+.seat-chips li {
+  display: flex;
+  align-items: center;
+  gap: 0.4rem;
+  margin: 0;
+  padding: 0.15rem 0.7rem 0.15rem 0.15rem;
+  border: 2px solid var(--border);
+  border-radius: 2rem;
+  background: var(--card);
+}
+.seat-chips b { max-width: 7rem; overflow: hidden; font-weight: 600; text-overflow: ellipsis; white-space: nowrap }
+.seat-chips .rider-badge { width: 1.7rem; height: 1.7rem }
+.seat-chips [aria-current] { border-color: var(--seat); color: #fff; background: var(--seat) }

@@ -1,5 +1,5 @@
 // A game, as one person is shown it.
-import server/backend { User }
+import server/backend { Now, User }
 import ../share/offices { Offices }
 import ../share/rider { Rider }
 import ../share/setup { Setup }
@@ -111,3 +111,5 @@ export query invitation(user: User, db: State, code: Text) -> Invitation {
     },
   }
 }
+
+export query server_time(_user: User, now: Now) -> Moment { now }

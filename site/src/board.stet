@@ -108,7 +108,9 @@ view SpeedChart(towers: Row, track: Track, profile: Profile, offices: [Office]) 
         <span class="sr-only">"{towers[place].name}: "</span>
         <span class="reading">
           <b>"{speed}"</b>
-          if change != 0 { <small class={tone(change)}>{signed(change)}</small> }
+          if change != 0 {
+            <small class={tone(change)}>"{if change > 0 { "↑" } else { "↓" }}{change.abs()}"</small>
+          }
         </span>
         <div class="bar" style.height="{max(speed, 0) * 100 / @top}%"></div>
       </li>

@@ -26,8 +26,8 @@
 .own-turn { border-color: var(--gold); box-shadow: 0 0 0 2px var(--gold) }
 
 .own-offices { display: grid; grid-template-columns: 1fr; gap: 0.25rem; margin: 0 }
-.own-offices div { display: flex; justify-content: space-between; align-items: baseline; gap: 0.5rem }
-.own-offices dt { color: inherit }
+.own-offices div { display: flex; justify-content: space-between; align-items: center; gap: 0.5rem }
+.own-offices dt { display: flex; align-items: center; gap: 0.4rem; color: inherit }
 .own-offices dd { margin: 0; font-weight: 700; font-variant-numeric: tabular-nums }
 .own-offices .total { padding-top: 0.25rem; border-top: 2px solid var(--seat); font-weight: 700 }
 .total dd { font-size: 1.4rem; line-height: 1.1 }

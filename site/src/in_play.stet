@@ -1,4 +1,5 @@
 // A game whose track is being built.
+import icons { Icon }
 import ../../share/hand
 import ../../share/setup { Row }
 import ../../share/track { Piece, Place, Track }
@@ -9,6 +10,7 @@ import ./car { Car }
 import ./pieces { PieceShape, signed, tone }
 import ./plan { Plan }
 import ./profile { Profile }
+import ./turn_bar { TurnBar }
 import ./turn_log { TurnLog }
 
 // A rider can try moves at any time, and place one on their turn.
@@ -39,8 +41,8 @@ pub view GameInPlay(game: ShownGame, play: InPlay) {
     @picked = Plan {}
   }
 
-  <h1>{game.setup.title}</h1>
   <div class="game-table">
+    <TurnBar game={game} play={play}/>
     <Board
       towers={game.setup.towers}
       track={play.track}
@@ -98,10 +100,13 @@ view OwnOffices(towers: Row, play: InPlay) {
   <dl class="own-offices seat-{play.own_seat}" aria-label="Your secret offices">
     for place in [play.offices.early, play.offices.late] key place {
       <div>
-        <dt>"{towers[place].name} ({place + 1})"</dt><dd>"{play.track.speed_at(place)}"</dd>
+        <dt><Icon name={icons.briefcase_business}/>"{towers[place].name} ({place + 1})"</dt>
+        <dd>"{play.track.speed_at(place)}"</dd>
       </div>
     }
-    <div class="total"><dt>"Your total"</dt><dd>"{play.offices.total_speed(play.track)}"</dd></div>
+    <div class="total">
+      <dt>"Your total speed"</dt><dd>"{play.offices.total_speed(play.track)}"</dd>
+    </div>
   </dl>
 }
 

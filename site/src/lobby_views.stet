@@ -102,7 +102,8 @@ view RemoveButton(code: Str, seat: Seat) {
 }
 
 view HostButtons(game: ShownGame) {
-  live riders = game.seats.map(seat => seat.rider)
+  // allow(unchecked-edit): the host is watching the seats fill, so only an unseen change matters.
+  live seen_riders = calls.Seen.of(game.seats.map(seat => seat.rider))
 
   fn call_off() {
     detail = "It will be deleted for everyone who has joined."
@@ -124,7 +125,7 @@ view HostButtons(game: ShownGame) {
     <button
       class="primary"
       disabled={game.seats.size < min_riders}
-      on.click={await Server.lobby.start(game.code, calls.Seen.of(@riders))}
+      on.click={await Server.lobby.start(game.code, @seen_riders)}
     >
       "Deal and start"
     </button>

@@ -112,3 +112,20 @@ test "a move that's overtaken by the autopilot is refused in plain words" {
     expect table.seen_from(0).turns.map(turn => turn.was_missed) == [true]
   })
 }
+
+test "both riders see whose turn it is, and the time run down" {
+  play(() => {
+    table = start_game(["ann", "bo"], Setup { ..Setup.usual("Quick"), pace: :rush_hour })
+    name = ["ann", "bo"][table.mover()]
+    (mover, other) = (tab_for(table, table.mover()), tab_for(table, 1 - table.mover()))
+    expect mover.texts(css("h1")) == ["Your turn"] and mover.title() == "Your turn · Quick"
+    expect other.texts(css("h1")) == ["{name}'s turn"] and other.title() == "Quick"
+    expect other.texts(css(".seat-chips [aria-current] b")) == [name]
+
+    wait(table.seen_from(0).due - Clock.now() - 30s)
+    expect becomes_true(1.1s, () => other.texts(css("[role=timer]")) == ["0:30 left"])
+    other.hide()
+    wait(50s)
+    expect other.title() == "Your turn · Quick"
+  })
+}

@@ -1,0 +1,76 @@
+// Whose turn it is, and how long they have.
+import tab
+import ../../src/games { InPlay, ShownGame }
+import ./rider_badge { RiderBadge }
+
+pub view TurnBar(game: ShownGame, play: InPlay) {
+  live mover = game.seats[play.seat_to_move]
+
+  // A hidden tab doesn't follow changes, but its title should still say when it's time to move.
+  task watch_while_hidden {
+    run while not tab.visible
+
+    loop {
+      await sleep(15s)
+      Server.refresh()
+    }
+  }
+
+  if @mover.is_mine { <title>"Your turn · {game.setup.title}"</title> }
+  <div class="turn-bar">
+    <hgroup>
+      <p>{game.setup.title}</p>
+      <div class="row">
+        <h1 aria-live="polite">
+          if @mover.is_mine { "Your turn" } else { "{@mover.name}'s turn" }
+        </h1>
+        if @mover.rider is :person(_) { <Countdown due={play.due}/> }
+      </div>
+    </hgroup>
+    <ol class="seat-chips" aria-label="The riders, in the order of their turns">
+      for seat in game.seats {
+        <li
+          class="seat-{seat.number}"
+          aria-current={if seat.number == play.seat_to_move { "true" }}
+        >
+          <RiderBadge seat={seat}/>
+          <b>
+            if seat.is_mine { "You" } else { {seat.name} }
+          </b>
+        </li>
+      }
+    </ol>
+  </div>
+}
+
+// This goes by the server's clock, since the device's may be wrong.
+view Countdown(due: Moment) {
+  var now: Moment? = none
+
+  task tick {
+    server_now = await Server.games.server_time() catch _ { Clock.now() }
+    skew = server_now - Clock.now()
+    loop {
+      @now = Clock.now() + skew
+      await sleep(1s)
+    }
+  }
+
+  if @now is some(time) {
+    <span class="badge" class.danger={due - time < 20s} role="timer">{time_left(due - time)}</span>
+  }
+}
+
+fn time_left(left: Duration) -> Text {
+  seconds = max(0, left.ms().ceil_div(1000))
+  if seconds >= 3600 { return "{seconds / 3600} h {seconds % 3600 / 60} min left" }
+  "{seconds / 60}:{(seconds % 60).zero_pad(2)} left"
+}
+
+test time_left {
+  -3s     => "0:00 left"
+  200ms   => "0:01 left"
+  65s     => "1:05 left"
+  3599s   => "59:59 left"
+  86_399s => "23 h 59 min left"
+}
