@@ -37,7 +37,7 @@
 
 .rails path { fill: none; vector-effect: non-scaling-stroke; transition: d 0.3s }
 .rails .station { fill: var(--street) }
-.trestle { stroke: light-dark(#9c241c, #ff9186); stroke-width: 1.5; opacity: 0.7 }
+.trestle { stroke: light-dark(#9c241c, #ff9186); stroke-width: calc(var(--gauge) / 4); opacity: 0.45 }
 .casing { stroke: light-dark(#fff, #12163a); stroke-width: calc(var(--gauge) + 4px) }
 .laid { stroke: var(--rail); stroke-width: var(--gauge) }
 .tried { stroke: var(--gold); stroke-width: var(--gauge) }

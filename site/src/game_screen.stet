@@ -3,10 +3,12 @@ import ../../src/games
 import ./in_play { GameInPlay }
 import ./layout { Shell }
 import ./lobby_views { InvitationCard, Lobby }
+import ./results { Results }
 
 view GameScreen(code: Text) at "/games/{code}" in Shell {
   live invitation = await Server.games.invitation(code)
   live own_game = await Server.games.find(code)
+  var was_unfinished = @own_game?.stage is not some(:finished(_))
 
   <title>{@invitation.title}</title>
   <main class="flow">
@@ -14,7 +16,7 @@ view GameScreen(code: Text) at "/games/{code}" in Shell {
       match game.stage {
         :boarding => <Lobby game={game}/>
         :in_play(play) => <GameInPlay game={game} play={play}/>
-        else => <h1>{game.setup.title}</h1>
+        :finished(outcome) => <Results game={game} outcome={outcome} is_news={@was_unfinished}/>
       }
     } else {
       <InvitationCard code={code} invitation={@invitation}/>

@@ -1,0 +1,101 @@
+// A finished game. The car makes its ride, and each office is shown as it's passed.
+import icons { Icon }
+import ../../share/setup { tower_count }
+import ../../src/games { Outcome, Seat, ShownGame }
+import ./board { Board, Office }
+import ./car { at_station, Car }
+import ./profile { Profile }
+import ./rider_badge { RiderBadge }
+import ./standings { Standings, verdict }
+import ./turn_log { TurnLog }
+
+// `is_news` is for someone who has just watched the last piece go in. They get the ride before the
+// result, and anyone else can ask for it.
+pub view Results(game: ShownGame, outcome: Outcome, is_news: Bool) {
+  var is_riding = is_news and not Window.matches_media("(prefers-reduced-motion: reduce)")
+  var position = at_station
+  live profile = Profile(outcome.track)
+  live towers_passed = if @is_riding {
+    (@position + 0.5).floor().to_int_clamped(0, tower_count)
+  } else {
+    tower_count
+  }
+
+  live offices = offices_among(game, outcome, @towers_passed)
+
+  task ride {
+    run while @is_riding
+
+    var last_frame = await Window.next_frame()
+    while @position < F64(tower_count) {
+      frame = await Window.next_frame()
+
+      // Frame times are in milliseconds. A hidden tab gets no frames, so this limits the gap.
+      seconds = min(frame - last_frame, 250.0) / 1000.0
+      last_frame = frame
+      @position += seconds * towers_a_second(@profile.speed_at(@position))
+    }
+
+    end_ride()
+  }
+
+  fn end_ride() {
+    @is_riding = false
+    @position = at_station
+  }
+
+  <header>
+    <hgroup>
+      <p>{game.setup.title}</p>
+      <h1 aria-live="polite">
+        if @is_riding { "All aboard!" } else { {verdict(game, outcome)} }
+      </h1>
+    </hgroup>
+    if @is_riding {
+      <button on.click={end_ride()}><Icon name={icons.skip_forward}/>"Skip to the result"</button>
+    } else {
+      <button on.click={@is_riding = true}><Icon name={icons.play}/>"Replay the ride"</button>
+    }
+  </header>
+  <Board towers={game.setup.towers} track={outcome.track} turns={outcome.turns} offices={@offices}>
+    <Car profile={@profile} rider_count={game.seats.size} position={@position}/>
+  </Board>
+  if @is_riding {
+    <RunningTotals seats={game.seats} outcome={outcome} offices={@offices}/>
+  } else {
+    <Standings game={game} outcome={outcome}/>
+    <TurnLog game={game} turns={outcome.turns}/>
+  }
+}
+
+// The car crawls at 1, and is still easy to follow at 10.
+fn towers_a_second(speed: Int) -> F64 { 0.25 + 0.3 * F64(speed) }
+
+// Everyone's offices among this many towers from the station.
+fn offices_among(game: ShownGame, outcome: Outcome, count: Int) -> List<Office> {
+  var offices = List<Office>()
+  for seat, standing in outcome.standings {
+    label = if game.seats[seat].is_mine { "You" } else { game.seats[seat].name }
+    for place in [standing.offices.early, standing.offices.late] {
+      if place < count { offices.push(Office { place, seat, label }) }
+    }
+  }
+
+  offices
+}
+
+view RunningTotals(seats: [Seat], outcome: Outcome, offices: [Office]) {
+  <ol class="seat-chips running-totals" aria-label="The totals so far">
+    for seat in seats {
+      passed = offices.filter(office => office.seat == seat.number)
+      speeds = passed.map(office => "{outcome.track.speed_at(office.place)}")
+      <li>
+        <RiderBadge seat={seat}/>
+        <b>
+          if seat.is_mine { "You" } else { {seat.name} }
+        </b>
+        <output>"{speeds.get(0) else "?"} + {speeds.get(1) else "?"}"</output>
+      </li>
+    }
+  </ol>
+}

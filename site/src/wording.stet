@@ -1,0 +1,19 @@
+// Small pieces of English.
+
+pub table ordinal(rank: Int) -> Text {
+  1    => "1st"
+  2    => "2nd"
+  3    => "3rd"
+  else => "{rank}th"
+}
+
+pub fn listed(names: [Text]) -> Text {
+  if names.size <= 1 { return names.join("") }
+  "{names[..names.size - 1].join(", ")} and {names[names.size - 1]}"
+}
+
+pub fn winners_text(others: [Text], includes_you: Bool) -> Text {
+  if others.is_empty() { return "You win!" }
+  if includes_you { return "You share the win with {listed(others)}" }
+  if others.size == 1 { "{others[0]} wins" } else { "{listed(others)} share the win" }
+}

@@ -1,0 +1,76 @@
+// The end of a game, through the page.
+import test_tabs { css }
+import server/scenarios { becomes_true, wait }
+import ../../share/setup { Building }
+import ../main { play }
+import ../turns { start_game }
+import ./board { charted_speeds, pins, speeds_after, tab_for }
+
+with scenarios, test_tabs
+
+test "the standings give each rider's offices, speeds and place, from the lowest total" {
+  play(() => {
+    names: List<Str> = ["ann", "bo", "cy", "di"]
+    table = start_game(names)
+    offices = List.filled_by(4, seat => table.seen_from(seat).offices)
+    table.play_turns(11)
+    (last_mover, last) = (table.mover(), table.legal_moves()[0])
+    speeds = speeds_after(table.seen_from(0).track.moves + [last])
+    waiting = (last_mover + 1) % 4
+    unplayed = table.seen_from(waiting).hand.map(piece => ["−2", "−1", "0", "+1", "+2"][Int(piece)])
+    table.place(last)
+
+    tab = tab_for(table, 0)
+    totals = offices.map(pair => speeds[pair.early] + speeds[pair.late])
+    expect charted_speeds(tab) == speeds
+    for row, seat in [0, 1, 2, 3].sorted_by(seat => totals[seat]) {
+      cells = tab.texts(css(".standings tbody tr:nth-child({row + 1}) td"))
+      rank = ["1st", "2nd", "3rd", "4th"][totals.count(total => total < totals[seat])]
+      expect cells[0].ends_with(names[seat]) and cells[1] == rank and cells[5] == "{totals[seat]}"
+      if seat == waiting { expect cells[4] == unplayed.join(", ") }
+      for cell, place in [offices[seat].early, offices[seat].late] {
+        expect cells[2 + cell]
+          == "Speed {speeds[place]} at {Building.all[place].usual_name} ({place + 1})"
+        expect pins(tab).has((place, if seat == 0 { "You" } else { names[seat] }))
+      }
+
+      expect tab.has_text(css("h1"), if seat == 0 { "You" } else { names[seat] }) == (rank == "1st")
+    }
+  })
+}
+
+test "those who watch the last piece go in ride past the offices before they see who won" {
+  play(() => {
+    table = start_game(["ann", "bo", "cy", "di", "ed", "flo"])
+    own = table.seen_from(0).offices
+    table.play_turns(11)
+    tab = tab_for(table, 0)
+    tab.set_frame_rate(5)
+    table.play_turns(1)
+    expect becomes_true(2s, () => tab.texts(css("h1")) == ["All aboard!"])
+    expect tab.count(css(".pin")) < 6 and tab.count(css(".standings")) == 0
+
+    expect becomes_true(20s, () => tab.count(css(".pin")) == 6)
+    expect tab.texts(css("output"))[0] == "{charted_speeds(tab)[own.early]} + ?"
+    expect becomes_true(20s, () => tab.count(css(".standings tbody tr")) == 6)
+    expect tab.count(css(".pin")) == 12
+
+    wait(1s)
+    tab.click("Replay the ride")
+    expect tab.count(css(".standings")) == 0
+    wait(1s)
+    tab.click("Skip to the result")
+    expect tab.count(css(".standings")) == 1
+  })
+}
+
+test "someone who has asked for less motion gets the result at once" {
+  play(() => {
+    table = start_game(["ann", "bo"])
+    table.play_turns(11)
+    tab = tab_for(table, 0)
+    tab.set_reduced_motion(true)
+    table.play_turns(1)
+    expect becomes_true(1s, () => tab.count(css(".standings")) == 1)
+  })
+}
