@@ -26,6 +26,12 @@ pub fn own_game(db: State, user: User, code: Str) -> Game? {
   if game.has_person(user.id) { game } else { none }
 }
 
+// Returns the rematch of one of the user's games, with its code, if someone has opened one.
+pub fn rematch(db: State, user: User, code: Str) -> (Text, Game)? {
+  _ = try own_game(db, user, code)
+  db.games.find(it => it.rematch_of, code)
+}
+
 pub fn game_to_act_in(db: State, user: User, code: Str) -> Game {
   own_game(db, user, code)
     else fail calls.not_found("You aren't in that game, or it was called off.")

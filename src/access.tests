@@ -6,7 +6,7 @@ import ../share/setup { Setup }
 import ./account { joined }
 import ./lobby { host_game, shown, start_call }
 import ./main { play }
-import ./turns { start_game }
+import ./turns { start_game, Table }
 import ./games
 
 // This fails if a user can see or change what's another's. It finds each export by itself.
@@ -47,6 +47,8 @@ fn set_up_users(name: Str) -> Customer {
   started = host_game(user, "{name}'s other game")
   friend.send(Server.lobby.join(started))
   user.send(start_call(user, started))
+  Table { code: started, people: [copy user, copy friend] }.play_turns(12)
+  _ = user.send(Server.lobby.rematch(started))
   Customer { people: [user, friend], refused: [(signed_out, "/_calls/account/my_name")] }
 }
 

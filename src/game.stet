@@ -22,6 +22,7 @@ pub data Game {
   host_id: Text,
   riders: List<Rider>,  // A rider's position here is their seat.
   barred_ids: List<Text> = [],  // These are the people whom the host has removed.
+  rematch_of: Text? = none,  // This is the code of the game that it follows.
   play: Play? = none,  // This is none until the game starts.
   changed_at: Moment,  // This is when the game was made or started, or its last piece was placed.
 }
@@ -37,6 +38,16 @@ fn has_one_seat_each(riders: [Rider]) -> Bool {
 
 pub fn Game.new(setup: Setup, host_id: Str, now: Moment) -> Game {
   Game { setup, host_id, riders: [:person(host_id)], changed_at: now }
+}
+
+// The other people choose whether to join, so only the robots keep their seats.
+pub fn Game.rematch(self, code: Str, host_id: Str, now: Moment) -> Game {
+  var game = Game { ..Game(@setup, host_id, now), rematch_of: code }
+  for rider in @riders {
+    if rider is :robot(_) and not game.is_full() { game.riders.push(rider) }
+  }
+
+  game
 }
 
 pub fn Game.has_person(self, user_id: Str) -> Bool { @riders.has(:person(user_id)) }

@@ -26,8 +26,8 @@ pub data InPlay {
 
 pub data Standing { offices: Offices, total: Int, rank: Int, unplayed: List<Piece> }
 
-// The standings are in the order of the seats.
-pub data Outcome { track: Track, turns: List<Turn>, standings: List<Standing> }
+// The standings are in the order of the seats. `rematch_host` is a name.
+pub data Outcome { track: Track, turns: List<Turn>, standings: List<Standing>, rematch_host: Text? }
 
 pub type Stage = boarding | in_play(InPlay) | finished(Outcome)
 pub data ShownGame { code: Text, setup: Setup, seats: List<Seat>, is_host: Bool, stage: Stage }
@@ -81,7 +81,9 @@ fn outcome(db: State, user: User, code: Str, game: Game, play: Play) -> Outcome 
     unplayed: game.hand_of(seat, deals[seat]),
   })
 
-  Outcome { track: play.track, turns: turns(game, play), standings }
+  rematch_host =
+    access.rematch(db, user, code).map(((_, next)) => account.name_of(db, next.host_id))
+  Outcome { track: play.track, turns: turns(game, play), standings, rematch_host }
 }
 
 fn seats(db: State, user: User, game: Game) -> List<Seat> {

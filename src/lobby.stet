@@ -22,16 +22,41 @@ data NewGame { code: Text, setup: Setup }
 
 NewGame is backend.Change {
   fn save(self, user: User, edit db: State, edit tx: Tx) -> Text {
-    if db.games.count_by(it => it.waiting_host, user.id) >= max_hosted {
-      fail calls.invalid("You have {max_hosted} games waiting. Start one or call one off first.")
-    }
-
-    if db.games.has(@code) {
-      fail calls.invalid("We couldn't find a free code. Try again.")
-    }
-
-    db.games.insert(@code, Game(@setup, user.id, tx.now))
+    add_game(edit db, @code, Game(@setup, user.id, tx.now))
     @code
+  }
+}
+
+fn add_game(edit db: State, code: Str, take game: Game) {
+  if db.games.count_by(it => it.waiting_host, game.host_id) >= max_hosted {
+    fail calls.invalid("You have {max_hosted} games waiting. Start one or call one off first.")
+  }
+
+  if db.games.has(code) {
+    fail calls.invalid("We couldn't find a free code. Try again.")
+  }
+
+  db.games.insert(code, game)
+}
+
+// Opens a finished game's rematch, or joins it if another rider was quicker. Returns its code.
+export mutation rematch(_user: User, code: Text) -> After<Rematch, Text> {
+  After(Rematch { code, new_code: game_code.random() })
+}
+
+data Rematch { code: Text, new_code: Text }
+
+Rematch is backend.Change {
+  fn save(self, user: User, edit db: State, edit tx: Tx) -> Text {
+    game = access.game_to_act_in(db, user, @code)
+    if not game.is_finished() { fail calls.invalid("Finish this game first.") }
+    if access.rematch(db, user, @code) is some((open_code, _)) {
+      take_seat(edit db, user, open_code)
+      return open_code
+    }
+
+    add_game(edit db, @new_code, game.rematch(@code, user.id, tx.now))
+    @new_code
   }
 }
 
@@ -51,7 +76,9 @@ export mutation call_off(user: User, edit db: State, code: Text) {
   db.games.remove(code)
 }
 
-export mutation join(user: User, edit db: State, code: Text) {
+export mutation join(user: User, edit db: State, code: Text) { take_seat(edit db, user, code) }
+
+fn take_seat(edit db: State, user: User, code: Str) {
   game = access.game_by_code(db, code)
   if game.has_person(user.id) { return }
   if access.join_refusal(user, game) is some(reason) { fail calls.forbidden(reason) }

@@ -1,8 +1,9 @@
 import calls { CallErrorKind, ExportCall }
 import tasks
-import server/scenarios { TestClient, anonymous, kill, start }
+import server/scenarios { TestClient, anonymous, kill, start, wait }
 import ./account { joined }
 import ./main { play }
+import ./turns { start_game }
 import ./games { ShownGame }
 import ./home
 
@@ -150,5 +151,34 @@ test "once a game has started, nothing in its lobby works" with scenarios {
     expect bo.send(Server.lobby.leave(code)) fails e and e.message.contains("yours to the end")
     expect cy.send(Server.lobby.join(code)) fails e and e.message.contains("left the station")
     expect shown(ann, code) == before
+  })
+}
+
+test "two riders ask for a rematch at once, and end up in the same one" with scenarios {
+  play(() => {
+    simulate(only: [], () => {
+      table = start_game(["ann", "bo", "cy"], Setup { ..Setup.usual("Friday"), launch_speed: 7 })
+      asking = Server.lobby.rematch(table.code)
+      expect table.people[1].send(asking) fails e and e.message == "Finish this game first."
+      table.play_turns(12)
+      expect joined("mal").send(asking) fails e and e.kind is :not_found
+
+      codes = tasks.map_index(2, i => table.people[i + 1].send(asking))
+      expect codes[0] == codes[1] and codes[0] != table.code
+      expect rider_names(table.people[1], codes[0]).sorted() == ["bo", "cy"]
+      expect shown(table.people[1], codes[0]).setup == shown(table.people[0], table.code).setup
+    })
+  })
+}
+
+test "a rematch keeps the robots, and can be opened again if it's called off" with scenarios {
+  play(() => {
+    ann = joined("ann")
+    code = host_game(ann)
+    for _ in 0..5 { ann.send(Server.lobby.add_robot(code)) }
+    ann.send(start_call(ann, code))
+    wait(21m)
+    ann.send(Server.lobby.call_off(ann.send(Server.lobby.rematch(code))))
+    expect rider_names(ann, ann.send(Server.lobby.rematch(code))) == rider_names(ann, code)
   })
 }

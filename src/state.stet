@@ -16,12 +16,14 @@ pub data GameIndexes {
   waiting_host: store.Index<Text>,
   rider: store.Index<Text>,
   turn_due: store.Due,
+  rematch_of: store.Index<Text>,
 }
 
 pub GameIndexes is store.Indexes<Text, Game> {
   fn add_keys(edit self, _code: Text, game: Game) {
     if not game.has_started() { @waiting_host.add(game.host_id) }
     @turn_due.add(game.due())
+    if game.rematch_of is some(code) { @rematch_of.add_unique(code) }
     for rider in game.riders {
       if rider is :person(id) { @rider.add(id) }
     }

@@ -1,7 +1,9 @@
 // A finished game. The car makes its ride, and each office is shown as it's passed.
 import icons { Icon }
+import router
 import ../../share/setup { tower_count }
 import ../../src/games { Outcome, Seat, ShownGame }
+import ../../src/lobby
 import ./board { Board, Office }
 import ./car { at_station, Car }
 import ./profile { Profile }
@@ -55,6 +57,7 @@ pub view Results(game: ShownGame, outcome: Outcome, is_news: Bool) {
       <button on.click={end_ride()}><Icon name={icons.skip_forward}/>"Skip to the result"</button>
     } else {
       <button on.click={@is_riding = true}><Icon name={icons.play}/>"Replay the ride"</button>
+      <RematchButton code={game.code} host={outcome.rematch_host}/>
     }
   </header>
   <Board towers={game.setup.towers} track={outcome.track} turns={outcome.turns} offices={@offices}>
@@ -66,6 +69,18 @@ pub view Results(game: ShownGame, outcome: Outcome, is_news: Bool) {
     <Standings game={game} outcome={outcome}/>
     <TurnLog game={game} turns={outcome.turns}/>
   }
+}
+
+view RematchButton(code: Str, host: Text?) {
+  <button
+    class="primary"
+    on.click={
+      next = await Server.lobby.rematch(code)
+      router.push("/games/{next}")
+    }
+  >
+    if host is some(name) { "Go to {name}'s rematch" } else { "Ride again" }
+  </button>
 }
 
 // The car crawls at 1, and is still easy to follow at 10.

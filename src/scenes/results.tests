@@ -74,3 +74,16 @@ test "someone who has asked for less motion gets the result at once" {
     expect becomes_true(1s, () => tab.count(css(".standings")) == 1)
   })
 }
+
+test "one rider asks for a rematch, and another follows them into it" {
+  play(() => {
+    table = start_game(["ann", "bo"])
+    table.play_turns(12)
+    (ann, bo) = (tab_for(table, 0), tab_for(table, 1))
+    bo.click("Ride again")
+    expect becomes_true(2s, () => ann.is_visible("Go to bo's rematch"))
+    wait(1s)
+    ann.click("Go to bo's rematch")
+    expect ann.address() == bo.address() and ann.texts(css(".seat-name b")) == ["bo", "ann"]
+  })
+}
