@@ -9,3 +9,15 @@ pub fn random() -> Text {
   for _ in 0..code_size { code.push(alphabet[Random.below(alphabet.size)]) }
   code
 }
+
+// Reads a code as someone might type it, or from the end of a link that they've pasted.
+pub fn read(typed: Str) -> Text? {
+  last_part = typed.cut_last('/').1 else typed
+  code = last_part.trim().upper_ascii().replace(" ", "").replace("-", "")
+  if code.size == code_size and code.bytes.all(byte => alphabet.has(byte)) { code } else { none }
+}
+
+expect read(" k7qm-2x9d ") == "K7QM2X9D"
+  and read("https://app.example/games/K7QM2X9D") == "K7QM2X9D"
+
+expect read("K7QM2X9") is none and read("K7QM2X9!") is none

@@ -7,9 +7,14 @@ import ./dealer { Deal }
 import ./game { Game, Play }
 import ./state { State }
 
-// The user's games, with their codes.
-pub fn own_games(db: State, user: User) -> List<(Text, Game)> {
-  db.games.all_with_key(it => it.rider, user.id).to_list()
+// The user's unfinished games, with their codes.
+pub fn open_games(db: State, user: User) -> List<(Text, Game)> {
+  db.games.all_with_key(it => it.open_for, user.id).to_list()
+}
+
+// The latest comes first.
+pub fn finished_games(db: State, user: User, limit: Size) -> List<(Text, Game)> {
+  db.games.all_by(it => it.finished_for).under(user.id).reversed().limit(limit).to_list()
 }
 
 // The code is the invitation, so this is for anyone who has it.

@@ -52,6 +52,10 @@ pub fn Game.rematch(self, code: Str, host_id: Str, now: Moment) -> Game {
 
 pub fn Game.has_person(self, user_id: Str) -> Bool { @riders.has(:person(user_id)) }
 
+pub fn Game.seat_of(self, user_id: Str) -> Int {
+  @riders.find(:person(user_id)) else panic("they have no seat")
+}
+
 pub fn Game.is_full(self) -> Bool { @riders.size >= max_riders }
 
 pub fn Game.with_rider(self, rider: Rider) -> Game { Game { ..self, riders: @riders + [rider] } }

@@ -47,7 +47,7 @@ export query find(user: User, db: State, code: Text) -> ShownGame? {
 fn stage(db: State, user: User, code: Str, game: Game) -> Stage {
   play = game.play else return :boarding
   if game.is_finished() { return :finished(outcome(db, user, code, game, play)) }
-  seat = game.riders.find(:person(user.id)) else panic("it's their own game")
+  seat = game.seat_of(user.id)
   deal = access.deal(db, user, code, seat) else panic("every rider has a deal")
   :in_play(InPlay {
     track: play.track,
@@ -69,24 +69,31 @@ fn turns(game: Game, play: Play) -> List<Turn> {
 }
 
 fn outcome(db: State, user: User, code: Str, game: Game, play: Play) -> Outcome {
+  rematch = access.rematch(db, user, code)
+  Outcome {
+    track: play.track,
+    turns: turns(game, play),
+    standings: standings(db, user, code, game),
+    rematch_host: rematch.map(((_, next)) => account.name_of(db, next.host_id)),
+  }
+}
+
+pub fn standings(db: State, user: User, code: Str, game: Game) -> List<Standing> {
+  track = game.play?.track else panic("a finished game has a track")
   deals = List.filled_by(game.riders.size, seat => {
     access.deal(db, user, code, seat) else panic("a finished game has no secrets")
   })
 
-  ranks = offices.ranks(play.track, deals.map(deal => deal.offices))
-  standings = List.filled_by(deals.size, seat => Standing {
+  ranks = offices.ranks(track, deals.map(deal => deal.offices))
+  List.filled_by(deals.size, seat => Standing {
     offices: deals[seat].offices,
-    total: deals[seat].offices.total_speed(play.track),
+    total: deals[seat].offices.total_speed(track),
     rank: ranks[seat],
     unplayed: game.hand_of(seat, deals[seat]),
   })
-
-  rematch_host =
-    access.rematch(db, user, code).map(((_, next)) => account.name_of(db, next.host_id))
-  Outcome { track: play.track, turns: turns(game, play), standings, rematch_host }
 }
 
-fn seats(db: State, user: User, game: Game) -> List<Seat> {
+pub fn seats(db: State, user: User, game: Game) -> List<Seat> {
   List.filled_by(game.riders.size, number => {
     rider = game.riders[number]
     Seat {

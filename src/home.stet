@@ -1,10 +1,72 @@
-// A person's list of games.
+// A person's lists of games.
 import server/backend { User }
 import ./access
+import ./account
+import ./game { Game }
+import ./games { Seat }
 import ./state { State }
 
-pub data OpenGame { key code: Text, title: Text }
+const results_listed = 50
 
+pub type Status = own_turn | turn_of(Text) | boarding
+
+pub data OpenGame {
+  key code: Text,
+  title: Text,
+  seats: List<Seat>,
+  status: Status,
+  due: Moment?,
+  pieces_placed: Int,
+}
+
+// The games that are waiting for the user come first, and the most urgent first among those.
 export query open_games(user: User, db: State) -> List<OpenGame> {
-  access.own_games(db, user).map(((code, game)) => OpenGame { code, title: game.setup.title })
+  listed = access.open_games(db, user).map(((code, game)) => OpenGame {
+    code,
+    title: game.setup.title,
+    seats: games.seats(db, user, game),
+    status: status(db, user, game),
+    due: game.due(),
+    pieces_placed: game.play?.turn() else 0,
+  })
+
+  listed.sorted_by(game => (game.status != :own_turn, game.due is none, game.due?.ms() else 0))
+}
+
+fn status(db: State, user: User, game: Game) -> Status {
+  play = game.play else return :boarding
+  mover = game.riders[game.seat_to_move(play)]
+  if mover == :person(user.id) { :own_turn } else { :turn_of(account.name_of_rider(db, mover)) }
+}
+
+// `rank` and `total` are the user's own.
+pub data PastGame {
+  code: Text,
+  title: Text,
+  finished_at: Moment,
+  winners: List<Text>,
+  rider_count: Int,
+  rank: Int,
+  total: Int,
+}
+
+// The latest comes first.
+export query past_games(user: User, db: State) -> List<PastGame> {
+  access.finished_games(db, user, results_listed)
+    .map(((code, game)) => past_game(db, user, code, game))
+}
+
+fn past_game(db: State, user: User, code: Str, game: Game) -> PastGame {
+  standings = games.standings(db, user, code, game)
+  own = standings[game.seat_of(user.id)]
+  winners = games.seats(db, user, game).filter(seat => standings[seat.number].rank == 1)
+  PastGame {
+    code,
+    title: game.setup.title,
+    finished_at: game.changed_at,
+    winners: winners.map(seat => seat.name),
+    rider_count: game.riders.size,
+    rank: own.rank,
+    total: own.total,
+  }
 }

@@ -14,7 +14,8 @@ pub type UserName = Text
 
 pub data GameIndexes {
   waiting_host: store.Index<Text>,
-  rider: store.Index<Text>,
+  open_for: store.Index<Text>,
+  finished_for: store.Index<(Text, Moment)>,
   turn_due: store.Due,
   rematch_of: store.Index<Text>,
 }
@@ -22,11 +23,13 @@ pub data GameIndexes {
 pub GameIndexes is store.Indexes<Text, Game> {
   fn add_keys(edit self, _code: Text, game: Game) {
     if not game.has_started() { @waiting_host.add(game.host_id) }
+    for rider in game.riders {
+      :person(id) = rider else continue
+      if game.is_finished() { @finished_for.add((id, game.changed_at)) } else { @open_for.add(id) }
+    }
+
     @turn_due.add(game.due())
     if game.rematch_of is some(code) { @rematch_of.add_unique(code) }
-    for rider in game.riders {
-      if rider is :person(id) { @rider.add(id) }
-    }
   }
 }
 

@@ -1,17 +1,83 @@
 // The first screen, which lists a person's games.
-import ../../src/home
+import calls
+import icons { Icon }
+import router
+import widgets/relative_time { RelativeTime }
+import ../../share/game_code
+import ../../share/setup { tower_count }
+import ../../src/games
+import ../../src/home { OpenGame }
 import ./layout { Shell }
+import ./past_games { PastGames }
+import ./rider_badge { RiderBadge }
+import ./wording { listed }
 
 view HomeScreen() at "/" in Shell {
   live open_games = await Server.home.open_games()
+  live past_games = await Server.home.past_games()
 
   <main class="flow">
     <header>
       <h1>"Your games"</h1>
-      <a class="button primary" href="/new">"New game"</a>
+      <JoinForm/>
+      <a class="button primary" href="/new"><Icon name={icons.plus}/>"New game"</a>
     </header>
-    <ul class="list">
-      for game in @open_games { <li>{game.title}</li> }
-    </ul>
+    if @open_games.is_empty() {
+      <p class="empty">
+        "You have no game under way. Host one for your friends, or ride with the robots."
+      </p>
+    } else {
+      <ul class="game-cards">
+        for game in @open_games { <GameCard game={game}/> }
+      </ul>
+    }
+    if not @past_games.is_empty() { <PastGames games={@past_games}/> }
   </main>
+}
+
+view JoinForm() {
+  fn find_game(typed: Text) {
+    code = game_code.read(typed)
+      else fail calls.invalid("A code has 8 letters and digits.", field: "typed")
+    _ = await Server.games.invitation(code)
+    router.push("/games/{code}")
+  }
+
+  <form class="row join-form" on.submit={await find_game(form)}>
+    <div>
+      <input
+        name="typed"
+        aria-label="A friend's code"
+        placeholder="A friend's code"
+        autocomplete="off"
+        required
+      />
+    </div>
+    <button>"Find game"</button>
+  </form>
+}
+
+view GameCard(game: OpenGame) {
+  <li>
+    <a class="card" class.own-turn={game.status == :own_turn} href="/games/{game.code}">
+      <h2>{game.title}</h2>
+      <p class="game-status">
+        match game.status {
+          :own_turn => <span class="badge primary">"Your turn"</span>
+          :turn_of(name) => <span class="badge">"{name}'s turn"</span>
+          :boarding => <span class="badge">"Boarding"</span>
+        }
+        if game.status == :own_turn and game.due is some(due) {
+          <small class="muted">"Ends " <RelativeTime at={due}/></small>
+        }
+      </p>
+      <div class="faces" role="img" aria-label={listed(game.seats.map(seat => seat.name))}>
+        for seat in game.seats { <RiderBadge seat={seat}/> }
+      </div>
+      <progress max={tower_count} value={game.pieces_placed} aria-hidden="true"></progress>
+      <small class="muted pieces-placed">
+        "{game.pieces_placed} of {tower_count} pieces placed"
+      </small>
+    </a>
+  </li>
 }

@@ -1,0 +1,87 @@
+// A person's lists of games, through the page.
+import test_tabs { css }
+import server/scenarios { TestClient, becomes_true, wait }
+import ../account { joined }
+import ../home
+import ../lobby { host_game, shown, start_call }
+import ../main { play }
+import ../turns { Table }
+
+with scenarios, test_tabs
+
+fn start_between(host: TestClient, friend: TestClient, title: Str) -> Table {
+  code = host_game(host, title)
+  friend.send(Server.lobby.join(code))
+  host.send(start_call(host, code))
+  Table { code, people: [copy host, copy friend] }
+}
+
+// Plays on until it's this seat's turn, and returns how many pieces that took.
+fn pass_turn_to(table: Table, seat: Int) -> Int {
+  count = if table.mover() == seat { 2 } else { 1 }
+  table.play_turns(count)
+  count
+}
+
+test "the games that are waiting for a person come first, and nobody else's are listed" {
+  play(() => {
+    (ann, bo) = (joined("ann"), joined("bo"))
+    tab = ann.open_tab("/")
+    expect tab.has_text(css(".empty"), "You have no game under way.")
+    _ = (host_game(ann, "Lobby"), host_game(bo, "Not hers"))
+    theirs = pass_turn_to(start_between(ann, bo, "Theirs"), 1)
+    urgent = pass_turn_to(start_between(bo, ann, "Urgent"), 1)
+    wait(5m)
+    later = pass_turn_to(start_between(ann, bo, "Later"), 0)
+    wait(2s)
+    expect tab.texts(css(".game-cards h2")) == ["Urgent", "Later", "Theirs", "Lobby"]
+    expect tab.texts(css(".game-cards .badge"))
+      == ["Your turn", "Your turn", "bo's turn", "Boarding"]
+    expect tab.texts(css(".pieces-placed"))
+      == [urgent, later, theirs, 0].map(count => "{count} of 12 pieces placed")
+  })
+}
+
+test "a finished game moves to the results, with the person's own place and total" {
+  play(() => {
+    (ann, bo) = (joined("ann"), joined("bo"))
+    var rows = List<List<Text>>(), wins = 0
+    for title in ["First", "Second", "Third", "Fourth"] {
+      table = start_between(ann, bo, title)
+      offices = [table.seen_from(0).offices, table.seen_from(1).offices]
+      table.play_turns(12)
+      :finished(outcome) = shown(bo, table.code).stage else panic("it isn't over")
+      [anns, bos] = offices.map(pair => pair.total_speed(outcome.track))[..] else never
+      winners = if anns == bos { "ann and bo" } else if anns < bos { "ann" } else { "bo" }
+      rows.insert(0, [title, winners, if bos <= anns { "1st of 2" } else { "2nd of 2" }, "{bos}"])
+      if bos <= anns { wins += 1 }
+    }
+
+    tab = bo.open_tab("/")
+    for number, row in rows {
+      cells = tab.texts(css("tbody tr:nth-child({number + 1}) td"))
+      expect [cells[0], cells[2], cells[3], cells[4]][..] == row
+    }
+
+    expect tab.is_visible("You've won {wins} of your last 4 rides.")
+    expect tab.count(css(".game-cards")) == 0
+    expect joined("cy").send(Server.home.past_games()).is_empty()
+  })
+}
+
+test "a friend's code finds their game, and a wrong one is explained" {
+  play(() => {
+    code = host_game(joined("ann"))
+    tab = joined("bo").open_tab("/")
+    for (typed, message) in [("ABC", "A code has 8 letters"), ("ABCD2345", "There's no game")] {
+      tab.type("A friend's code", typed)
+      tab.click("Find game")
+      expect tab.has_text(css("form"), message)
+      wait(1s)
+    }
+
+    tab.type("A friend's code", code.lower_ascii())
+    tab.click("Find game")
+    expect tab.is_visible("ann has saved you a seat")
+  })
+}
