@@ -15,7 +15,8 @@
 }
 
 h1, h2, .brand { font-weight: 800; letter-spacing: -0.015em }
-h1 { overflow-wrap: anywhere }
+main { overflow-wrap: anywhere }
+table { overflow-wrap: break-word }
 .account-link { display: flex; align-items: center; gap: 0.5rem; color: inherit; text-decoration: none }
 
 .sign-in { width: 100%; max-width: 24rem; margin-inline: auto }
@@ -35,11 +36,11 @@ fieldset[name=code] { display: contents }
 .seat-5 { --seat: #c4267d }
 .rider-badge { flex: none; color: #fff; background: var(--seat) }
 
-/* The board has a narrow column for the station, and then one for each tower. On a narrow screen,
+/* The board has a narrow column for the station, and then one for each tower. When it's narrow,
    its picture is stretched to be taller. */
-:root { --stretch: 0.92; --gauge: 6px }
-@media (width < 56rem) { :root { --stretch: 1.4; --gauge: 5px } }
-@media (width < 32rem) { :root { --stretch: 1.7; --gauge: 4px } }
+.board > * { --stretch: 0.92; --gauge: 6px }
+@container (width < 52rem) { .board > * { --stretch: 1.3; --gauge: 5px } }
+@container (width < 30rem) { .board > * { --stretch: 1.7; --gauge: 4px } }
 .by-tower { display: grid; grid-template-columns: 0.6fr repeat(12, minmax(0, 1fr)) }
 .by-tower > * { min-width: 0 }
 

@@ -1,4 +1,5 @@
 .board {
+  container-type: inline-size;
   position: relative;
   border: 1px solid var(--border);
   border-radius: var(--radius);
@@ -77,7 +78,7 @@
 
 @keyframes land { from { translate: 0 -1rem; opacity: 0 } }
 
-@media (width < 56rem) {
+@container (width < 52rem) {
   .address p span, .pin > span, .placed > :global(svg), .reading small { display: none }
   .pin { padding-inline: 0 }
   .chart { height: 6rem }

@@ -1,5 +1,6 @@
 // A game has one address, which is also its invitation. What it shows follows the game.
 import ../../src/games
+import ./how_to_play { HowToPlay }
 import ./in_play { GameInPlay }
 import ./layout { Shell }
 import ./lobby_views { InvitationCard, Lobby }
@@ -21,5 +22,6 @@ view GameScreen(code: Text) at "/games/{code}" in Shell {
     } else {
       <InvitationCard code={code} invitation={@invitation}/>
     }
+    if @own_game?.stage is not some(:finished(_)) { <HowToPlay/> }
   </main>
 }

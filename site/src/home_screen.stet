@@ -7,6 +7,7 @@ import ../../share/game_code
 import ../../share/setup { tower_count }
 import ../../src/games
 import ../../src/home { OpenGame }
+import ./how_to_play { HowToPlay }
 import ./layout { Shell }
 import ./past_games { PastGames }
 import ./rider_badge { RiderBadge }
@@ -32,6 +33,7 @@ view HomeScreen() at "/" in Shell {
       </ul>
     }
     if not @past_games.is_empty() { <PastGames games={@past_games}/> }
+    <HowToPlay/>
   </main>
 }
 
