@@ -1,5 +1,7 @@
 // A person's lists of games.
 import server/backend { User }
+import ../share/setup { Setup }
+import ../share/track { Track }
 import ./access
 import ./account
 import ./game { Game }
@@ -12,22 +14,22 @@ pub type Status = own_turn | turn_of(Text) | boarding
 
 pub data OpenGame {
   key code: Text,
-  title: Text,
+  setup: Setup,
+  track: Track,
   seats: List<Seat>,
   status: Status,
   due: Moment?,
-  pieces_placed: Int,
 }
 
 // The games that are waiting for the user come first, and the most urgent first among those.
 export query open_games(user: User, db: State) -> List<OpenGame> {
   listed = access.open_games(db, user).map(((code, game)) => OpenGame {
     code,
-    title: game.setup.title,
+    setup: game.setup,
+    track: game.play?.track else Track { launch_speed: game.setup.launch_speed },
     seats: games.seats(db, user, game),
     status: status(db, user, game),
     due: game.due(),
-    pieces_placed: game.play?.turn() else 0,
   })
 
   listed.sorted_by(game => (game.status != :own_turn, game.due is none, game.due?.ms() else 0))

@@ -39,10 +39,14 @@
 .rails path { fill: none; vector-effect: non-scaling-stroke; transition: d 0.3s }
 .rails .station { fill: var(--street) }
 .trestle { stroke: light-dark(#9c241c, #ff9186); stroke-width: calc(var(--gauge) / 4); opacity: 0.45 }
-.casing { stroke: light-dark(#fff, #12163a); stroke-width: calc(var(--gauge) + 4px) }
+.casing { stroke: light-dark(#fff, #12163a); stroke-width: calc(var(--gauge) * 1.7) }
 .laid { stroke: var(--rail); stroke-width: var(--gauge) }
 .tried { stroke: var(--gold); stroke-width: var(--gauge) }
-.empty-place { stroke: light-dark(#2c2f4f, #fff); stroke-width: 2.5; stroke-dasharray: 6 6; opacity: 0.75 }
+.empty-place { stroke: light-dark(#2c2f4f, #fff); stroke-width: calc(var(--gauge) * 0.45); stroke-dasharray: var(--gauge); opacity: 0.75 }
+
+.thumbnail { border: 0 }
+.thumbnail > .scene { --stretch: 1.05; --gauge: 3px }
+.thumbnail .lot { padding-top: 0.4rem }
 
 /* The street */
 

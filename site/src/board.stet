@@ -33,6 +33,16 @@ pub view Board(
   </div>
 }
 
+// Just the picture, with no offices in it.
+pub view Thumbnail(towers: Row, track: Track) {
+  <div class="board thumbnail" aria-hidden="true">
+    <div class="scene">
+      <Towers towers={towers} offices={[]}/>
+      <Rails track={track} profile={Profile(track)} trial={none}/>
+    </div>
+  </div>
+}
+
 view Towers(towers: Row, offices: [Office]) {
   <div class="by-tower lots">
     <div></div>

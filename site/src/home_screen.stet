@@ -4,13 +4,15 @@ import icons { Icon }
 import router
 import widgets/relative_time { RelativeTime }
 import ../../share/game_code
-import ../../share/setup { tower_count }
+import ../../share/setup { Setup, tower_count }
 import ../../src/games
 import ../../src/home { OpenGame }
+import ./board { Thumbnail }
 import ./how_to_play { HowToPlay }
 import ./layout { Shell }
 import ./past_games { PastGames }
 import ./rider_badge { RiderBadge }
+import ./skyline { Skyline }
 import ./wording { listed }
 
 view HomeScreen() at "/" in Shell {
@@ -24,9 +26,12 @@ view HomeScreen() at "/" in Shell {
       <a class="button primary" href="/new"><Icon name={icons.plus}/>"New game"</a>
     </header>
     if @open_games.is_empty() {
-      <p class="empty">
-        "You have no game under way. Host one for your friends, or ride with the robots."
-      </p>
+      <div class="no-games">
+        <Skyline towers={Setup.usual("Sample").towers}/>
+        <p class="empty">
+          "You have no game under way. Host one for your friends, or ride with the robots."
+        </p>
+      </div>
     } else {
       <ul class="game-cards">
         for game in @open_games { <GameCard game={game}/> }
@@ -62,7 +67,8 @@ view JoinForm() {
 view GameCard(game: OpenGame) {
   <li>
     <a class="card" class.own-turn={game.status == :own_turn} href="/games/{game.code}">
-      <h2>{game.title}</h2>
+      <Thumbnail towers={game.setup.towers} track={game.track}/>
+      <h2>{game.setup.title}</h2>
       <p class="game-status">
         match game.status {
           :own_turn => <span class="badge primary">"Your turn"</span>
@@ -76,9 +82,8 @@ view GameCard(game: OpenGame) {
       <div class="faces" role="img" aria-label={listed(game.seats.map(seat => seat.name))}>
         for seat in game.seats { <RiderBadge seat={seat}/> }
       </div>
-      <progress max={tower_count} value={game.pieces_placed} aria-hidden="true"></progress>
       <small class="muted pieces-placed">
-        "{game.pieces_placed} of {tower_count} pieces placed"
+        "{game.track.moves.size} of {tower_count} pieces placed"
       </small>
     </a>
   </li>

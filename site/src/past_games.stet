@@ -37,7 +37,7 @@ pub view PastGames(games: List<PastGame>) {
   <section>
     <hgroup>
       <h2>"Past rides"</h2>
-      <p>"You've won {@wins} of your last {games.size.with_noun("ride", "rides")}."</p>
+      <p>"{@wins.with_noun("win", "wins")} from {games.size.with_noun("ride", "rides")}"</p>
     </hgroup>
     <data_table.Table table={@table} label="Past rides">
       view cell(line, field) {

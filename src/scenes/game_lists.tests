@@ -39,6 +39,7 @@ test "the games that are waiting for a person come first, and nobody else's are 
       == ["Your turn", "Your turn", "bo's turn", "Boarding"]
     expect tab.texts(css(".pieces-placed"))
       == [urgent, later, theirs, 0].map(count => "{count} of 12 pieces placed")
+    expect tab.count(css(".game-cards li:first-child .trestle")) == urgent
   })
 }
 
@@ -63,7 +64,7 @@ test "a finished game moves to the results, with the person's own place and tota
       expect [cells[0], cells[2], cells[3], cells[4]][..] == row
     }
 
-    expect tab.is_visible("You've won {wins} of your last 4 rides.")
+    expect tab.is_visible("{wins.with_noun("win", "wins")} from 4 rides")
     expect tab.count(css(".game-cards")) == 0
     expect joined("cy").send(Server.home.past_games()).is_empty()
   })
