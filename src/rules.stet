@@ -3,25 +3,27 @@
 import server/private_rows
 import ../share/hand
 import ../share/rider { Rider }
-import ../share/track { Move, Piece }
+import ../share/track { Move, Piece, Track }
 import ./dealer { Deal }
 import ./game { Game }
 import ./state { State }
 
-pub fn is_hosted_by_its_maker(was: Game?, now: Game?, user_id: Str) -> Bool {
-  game = now else return true
+pub fn is_hosted_by_its_maker(was: Game?, next: Game?, user_id: Str) -> Bool {
+  game = next else return true
   game.host_id == (was?.host_id else user_id)
 }
 
-pub fn is_run_by_host(was: Game?, now: Game?, user_id: Str) -> Bool {
+pub fn is_run_by_host(was: Game?, next: Game?, user_id: Str) -> Bool {
   previous = was else return true
   if previous.host_id == user_id { return true }
-  game = now else return false
-  game.setup == previous.setup and game.barred_ids == previous.barred_ids and not is_start(was, now)
+  game = next else return false
+  game.setup == previous.setup
+    and game.barred_ids == previous.barred_ids
+    and not is_start(was, next)
 }
 
-pub fn seats_only_the_willing(was: Game?, now: Game?, user_id: Str) -> Bool {
-  game = now else return true
+pub fn seats_only_the_willing(was: Game?, next: Game?, user_id: Str) -> Bool {
+  game = next else return true
   game.riders.all(rider => is_seated(was, rider) or may_seat(game, rider, user_id))
 }
 
@@ -34,18 +36,18 @@ fn may_seat(game: Game, rider: Rider, user_id: Str) -> Bool {
   }
 }
 
-pub fn unseats_only_by_right(was: Game?, now: Game?, user_id: Str) -> Bool {
+pub fn unseats_only_by_right(was: Game?, next: Game?, user_id: Str) -> Bool {
   previous = was else return true
   previous.host_id == user_id
-    or previous.riders.all(rider => is_seated(now, rider) or rider == :person(user_id))
+    or previous.riders.all(rider => is_seated(next, rider) or rider == :person(user_id))
 }
 
-pub fn is_start(was: Game?, now: Game?) -> Bool { was?.play is none and now?.play is not none }
+pub fn is_start(was: Game?, next: Game?) -> Bool { was?.play is none and next?.play is not none }
 
-pub fn keeps_its_line_up(was: Game?, now: Game?) -> Bool {
+pub fn keeps_its_line_up(was: Game?, next: Game?) -> Bool {
   previous = was else return true
   earlier = previous.play else return true
-  game = now else return false
+  game = next else return false
   game.setup == previous.setup
     and game.riders == previous.riders
     and game.play?.first_seat == earlier.first_seat
@@ -70,29 +72,29 @@ fn deal_of(db: State, code: Str, seat: Int, rider: Rider) -> Deal? {
 }
 
 // A track starts empty, and each change adds one piece at most.
-pub fn only_adds_a_piece(was: Game?, now: Game?) -> Bool {
-  game = now else return true
+pub fn only_adds_a_piece(was: Game?, next: Game?) -> Bool {
+  game = next else return true
   track = game.play?.track else return true
-  if track.launch_speed != game.setup.launch_speed { return false }
-  earlier = was?.play?.track else return track.moves.is_empty()
+  earlier = was?.play?.track else return track == Track { launch_speed: game.setup.launch_speed }
+  if track.launch_speed != earlier.launch_speed { return false }
   track.moves == earlier.moves
     or (track.moves.size == earlier.moves.size + 1
       and track.moves[..earlier.moves.size] == earlier.moves)
 }
 
 // Returns the piece that this change has placed, if any.
-pub fn new_move(was: Game?, now: Game?) -> Move? {
+pub fn new_move(was: Game?, next: Game?) -> Move? {
   turn = (try was?.play).turn()
-  (try now?.play).track.moves.get(turn)
+  (try next?.play).track.moves.get(turn)
 }
 
 // A turn's time is counted from `changed_at`, so only a move may set that.
-pub fn is_placed_in_turn(was: Game?, now: Game?, user_id: Str, time: Moment) -> Bool {
+pub fn is_placed_in_turn(was: Game?, next: Game?, user_id: Str, now: Moment) -> Bool {
   previous = was else return true
   play = previous.play else return true
-  if new_move(was, now) is none { return now?.changed_at == previous.changed_at }
+  if new_move(was, next) is none { return next?.changed_at == previous.changed_at }
   is_mover = previous.riders[previous.seat_to_move(play)] == :person(user_id)
-  (is_mover or previous.is_overdue(time)) and now?.changed_at == time
+  (is_mover or previous.is_overdue(now)) and next?.changed_at == now
 }
 
 pub fn is_held_by_mover(db: State, code: Str, piece: Piece) -> Bool {

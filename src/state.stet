@@ -54,65 +54,80 @@ pub State is saved_state.Stored {
   keeps_jobs = true
 
   // This runs after every change, whichever mutation, job or sign-up made it. If a rule is broken,
-  // nothing is saved.
+  // nothing is saved. Each `proved require` also shows that no mutation or job can break that rule.
   fn rules(before: State, after: State, edit tx: saved_state.Tx) {
     State { names, games, deals } = after
 
     only_own_name = names.all_changes(before.names, (user_id, _, _) => user_id == tx.user_id)
-    tx.guard_rule("nobody sets someone else's name", only_own_name)
+    kept_only_own_name = tx.keeps_rule("nobody sets someone else's name", only_own_name)
+    proved require kept_only_own_name
 
-    true_hosts = games.all_changes(before.games, (_, was, now) => {
-      rules.is_hosted_by_its_maker(was, now, tx.user_id)
+    true_hosts = games.all_changes(before.games, (_, was, next) => {
+      rules.is_hosted_by_its_maker(was, next, tx.user_id)
     })
 
-    tx.guard_rule("a game's host is whoever made it", true_hosts)
+    kept_true_hosts = tx.keeps_rule("a game's host is whoever made it", true_hosts)
+    proved require kept_true_hosts
 
-    run_by_host = games.all_changes(before.games, (_, was, now) => {
-      rules.is_run_by_host(was, now, tx.user_id)
+    run_by_host = games.all_changes(before.games, (_, was, next) => {
+      rules.is_run_by_host(was, next, tx.user_id)
     })
 
-    tx.guard_rule("only the host sets a game up, starts it or calls it off", run_by_host)
+    kept_run_by_host =
+      tx.keeps_rule("only the host sets a game up, starts it or calls it off", run_by_host)
+    proved require kept_run_by_host
 
-    fair_seating = games.all_changes(before.games, (_, was, now) => {
-      rules.seats_only_the_willing(was, now, tx.user_id)
-        and rules.unseats_only_by_right(was, now, tx.user_id)
+    fair_seating = games.all_changes(before.games, (_, was, next) => {
+      rules.seats_only_the_willing(was, next, tx.user_id)
+        and rules.unseats_only_by_right(was, next, tx.user_id)
     })
 
-    tx.guard_rule("people seat themselves, and only the host unseats another", fair_seating)
+    kept_fair_seating =
+      tx.keeps_rule("people seat themselves, and only the host unseats another", fair_seating)
+    proved require kept_fair_seating
 
     stays_fixed =
-      games.all_changes(before.games, (_, was, now) => rules.keeps_its_line_up(was, now))
-    tx.guard_rule("a game that has started keeps its towers, settings and riders", stays_fixed)
+      games.all_changes(before.games, (_, was, next) => rules.keeps_its_line_up(was, next))
+    kept_stays_fixed =
+      tx.keeps_rule("a game that has started keeps its towers, settings and riders", stays_fixed)
+    proved require kept_stays_fixed
 
     dealt_once = deals.all_changes(before.deals, ((code, _), was, _) => {
       was is none and rules.is_start(before.games.get(code), games.get(code))
     })
 
-    tx.guard_rule("offices and hands are dealt at the start, and never change", dealt_once)
+    kept_dealt_once =
+      tx.keeps_rule("offices and hands are dealt at the start, and never change", dealt_once)
+    proved require kept_dealt_once
 
-    dealt_fairly = games.all_changes(before.games, (code, was, now) => {
-      not rules.is_start(was, now) or rules.is_dealt_fairly(after, code)
+    // This one rests on the shuffle, so it's checked at each start and isn't proved.
+    dealt_fairly = games.all_changes(before.games, (code, was, next) => {
+      not rules.is_start(was, next) or rules.is_dealt_fairly(after, code)
     })
 
     tx.guard_rule("each rider is dealt two offices that nobody else has", dealt_fairly)
 
-    only_grows = games.all_changes(before.games, (_, was, now) => rules.only_adds_a_piece(was, now))
-    tx.guard_rule("pieces are placed one at a time, and never moved", only_grows)
+    only_grows =
+      games.all_changes(before.games, (_, was, next) => rules.only_adds_a_piece(was, next))
+    kept_only_grows = tx.keeps_rule("pieces are placed one at a time, and never moved", only_grows)
+    proved require kept_only_grows
 
     in_turn = games.all_changes(
       before.games,
-      (_, was, now) => rules.is_placed_in_turn(was, now, tx.user_id, tx.now),
+      (_, was, next) => rules.is_placed_in_turn(was, next, tx.user_id, tx.now),
     )
-    tx.guard_rule(
+    kept_in_turn = tx.keeps_rule(
       "a piece is placed by the rider whose turn it is, until their time is up",
       in_turn,
     )
+    proved require kept_in_turn
 
-    from_hand = games.all_changes(before.games, (code, was, now) => {
-      move = rules.new_move(was, now) else return true
+    from_hand = games.all_changes(before.games, (code, was, next) => {
+      move = rules.new_move(was, next) else return true
       rules.is_held_by_mover(before, code, move.piece)
     })
 
-    tx.guard_rule("a piece comes from its rider's hand", from_hand)
+    kept_from_hand = tx.keeps_rule("a piece comes from its rider's hand", from_hand)
+    proved require kept_from_hand
   }
 }
