@@ -1,4 +1,5 @@
 import calls { Edit }
+import test_tabs
 import server/access_test { Customer }
 import server/scenarios { anonymous }
 import server/two_worlds
@@ -81,5 +82,16 @@ test "someone who has the code but no seat can't tell what has been placed" with
       outsiders: [stranger, anonymous()],
       () => mover.post_call(move),
     )
+  })
+}
+
+test "no rider's page is sent another's email address" with scenarios, test_tabs {
+  play(() => {
+    table = start_game(["ann", "bo"])
+    tab = table.people[1].open_tab("/")
+    tab.visit("/games/{table.code}")
+    table.play_turns(12)
+    tab.visit("/")
+    expect tab.received_text().contains("ann") and not tab.received_text().contains("ann@")
   })
 }

@@ -2,20 +2,20 @@
 import server/backend { Password, Session, User }
 import ../share/rider { Rider }
 import ./account_mail
-import ./state { database, State }
+import ./state { database, Names, State }
 
 pub type UserName = state.UserName
 
-pub fn name_of(db: State, user_id: Str) -> Text { db.names.get(user_id) else "" }
+pub fn name_of(names: Names, user_id: Str) -> Text { names.get(user_id) else "" }
 
-pub fn name_of_rider(db: State, rider: Rider) -> Text {
+pub fn name_of_rider(names: Names, rider: Rider) -> Text {
   match rider {
-    :person(id) => name_of(db, id)
+    :person(id) => name_of(names, id)
     :robot(robot) => robot.label
   }
 }
 
-export query my_name(user: User, db: State) -> Text { name_of(db, user.id) }
+export query my_name(user: User, db: State) -> Text { name_of(db.names, user.id) }
 
 // The page calls this twice: the first call mails a code, and the second brings it. Without that, a
 // stranger could take someone's address. The function that's passed last runs in the transaction

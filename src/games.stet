@@ -7,7 +7,7 @@ import ../share/track { Move, Piece, Track }
 import ./access
 import ./account
 import ./game { Game, Play }
-import ./state { State }
+import ./state { Names, State }
 
 pub data Seat { key rider: Rider, number: Int, name: Text, is_host: Bool, is_mine: Bool }
 
@@ -38,7 +38,7 @@ export query find(user: User, db: State, code: Text) -> ShownGame? {
   ShownGame {
     code,
     setup: game.setup,
-    seats: seats(db, user, game),
+    seats: seats(db.names, user, game),
     is_host: game.host_id == user.id,
     stage: stage(db, user, code, game),
   }
@@ -74,7 +74,7 @@ fn outcome(db: State, user: User, code: Str, game: Game, play: Play) -> Outcome 
     track: play.track,
     turns: turns(game, play),
     standings: standings(db, user, code, game),
-    rematch_host: rematch.map(((_, next)) => account.name_of(db, next.host_id)),
+    rematch_host: rematch.map(((_, next)) => account.name_of(db.names, next.host_id)),
   }
 }
 
@@ -93,13 +93,13 @@ pub fn standings(db: State, user: User, code: Str, game: Game) -> List<Standing>
   })
 }
 
-pub fn seats(db: State, user: User, game: Game) -> List<Seat> {
+pub fn seats(names: Names, user: User, game: Game) -> List<Seat> {
   List.filled_by(game.riders.size, number => {
     rider = game.riders[number]
     Seat {
       rider,
       number,
-      name: account.name_of_rider(db, rider),
+      name: account.name_of_rider(names, rider),
       is_host: rider == :person(game.host_id),
       is_mine: rider == :person(user.id),
     }
@@ -113,10 +113,10 @@ export query invitation(user: User, db: State, code: Text) -> Invitation {
   game = access.game_by_code(db, code)
   Invitation {
     title: game.setup.title,
-    host_name: account.name_of(db, game.host_id),
+    host_name: account.name_of(db.names, game.host_id),
     offer: match access.join_refusal(user, game) {
       some(reason) => :closed(reason)
-      none => :open(game.setup, seats(db, user, game))
+      none => :open(game.setup, seats(db.names, user, game))
     },
   }
 }

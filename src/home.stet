@@ -6,7 +6,7 @@ import ./access
 import ./account
 import ./game { Game }
 import ./games { Seat }
-import ./state { State }
+import ./state { Names, State }
 
 const results_listed = 50
 
@@ -21,24 +21,28 @@ pub data OpenGame {
   due: Moment?,
 }
 
-// The games that are waiting for the user come first, and the most urgent first among those.
 export query open_games(user: User, db: State) -> List<OpenGame> {
-  listed = access.open_games(db, user).map(((code, game)) => OpenGame {
+  by_urgency(db.names, user, access.open_games(db, user))
+}
+
+// The games that are waiting for the user come first, and the earliest due first among those.
+fn by_urgency(names: Names, user: User, rows: [(Text, Game)]) -> List<OpenGame> {
+  listed = rows.map(((code, game)) => OpenGame {
     code,
     setup: game.setup,
     track: game.play?.track else Track { launch_speed: game.setup.launch_speed },
-    seats: games.seats(db, user, game),
-    status: status(db, user, game),
+    seats: games.seats(names, user, game),
+    status: status(names, user, game),
     due: game.due(),
   })
 
   listed.sorted_by(game => (game.status != :own_turn, game.due is none, game.due?.ms() else 0))
 }
 
-fn status(db: State, user: User, game: Game) -> Status {
+fn status(names: Names, user: User, game: Game) -> Status {
   play = game.play else return :boarding
   mover = game.riders[game.seat_to_move(play)]
-  if mover == :person(user.id) { :own_turn } else { :turn_of(account.name_of_rider(db, mover)) }
+  if mover == :person(user.id) { :own_turn } else { :turn_of(account.name_of_rider(names, mover)) }
 }
 
 // `rank` and `total` are the user's own.
@@ -61,7 +65,7 @@ export query past_games(user: User, db: State) -> List<PastGame> {
 fn past_game(db: State, user: User, code: Str, game: Game) -> PastGame {
   standings = games.standings(db, user, code, game)
   own = standings[game.seat_of(user.id)]
-  winners = games.seats(db, user, game).filter(seat => standings[seat.number].rank == 1)
+  winners = games.seats(db.names, user, game).filter(seat => standings[seat.number].rank == 1)
   PastGame {
     code,
     title: game.setup.title,

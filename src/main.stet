@@ -15,6 +15,7 @@ import server/saved_state
 import ./access
 import ./autopilot
 import ./routes
+import ./secrecy  // so that a release proves it
 import ./state { database }
 
 // Only these can look inside a rider's offices and hand. The last two return nothing.

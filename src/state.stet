@@ -12,6 +12,9 @@ import ./rules
 pub type UserName = Text
   where not it.is_blank() and it.char_count() <= 30, "Enter a name of up to 30 characters."
 
+// By user id. Show these to others, and not email addresses.
+pub type Names = store.Table<Text, UserName>
+
 pub data GameIndexes {
   waiting_host: store.Index<Text>,
   open_for: store.Index<Text>,
@@ -34,8 +37,7 @@ pub GameIndexes is store.Indexes<Text, Game> {
 }
 
 pub type State {
-  // By user id. Show these to others, and not email addresses.
-  pub names: store.Table<Text, UserName> = store.Table(),
+  pub names: Names = store.Table(),
   pub games: store.Table<Text, Game, store.InMemory, GameIndexes> = store.Table(),  // by code
   pub deals: store.Table<(Text, Int), Private<Deal>> = store.Table(),  // by code and seat
 }
