@@ -8,7 +8,7 @@ It's a web page and its server, written in Stet. [NOTES.md](NOTES.md) has the ru
     stet prove --thorough               # proves the claims
     stet test --thorough --scripts      # runs the tests, some of them in Chromium
 
-It needs no settings to start. Joining takes a code that's mailed to you, and with no mail settings the server prints that mail instead. To try it alone, create a game and add a robot.
+It needs no settings to start. Joining takes a code that's mailed to you, and `stet run` prints that mail instead of sending it. A built server does that too if you set SMTP=log, and with no SMTP at all nobody can join. To try it alone, create a game and add a robot.
 
 ## How sure we are
 **Proved**

@@ -59,11 +59,11 @@ test "a friend joins by the code, once, and can leave and come back" with scenar
 
 test "three people race for the last seat, and one gets it" with scenarios {
   play(() => {
+    ann = joined("ann")
+    code = host_game(ann)
+    for _ in 0..4 { ann.send(Server.lobby.add_robot(code)) }
+    friends = ["bo", "cy", "di"].map(name => joined(name))
     simulate(only: [], () => {
-      ann = joined("ann")
-      code = host_game(ann)
-      for _ in 0..4 { ann.send(Server.lobby.add_robot(code)) }
-      friends = ["bo", "cy", "di"].map(name => joined(name))
       replies = tasks.map_index(3, i => friends[i].post_call(Server.lobby.join(code)))
       expect replies.count(reply => reply.status() == 200) == 1
       expect replies.count(reply => reply.contains("Every seat in this game is taken.")) == 2
@@ -156,13 +156,13 @@ test "once a game has started, nothing in its lobby works" with scenarios {
 
 test "two riders ask for a rematch at once, and end up in the same one" with scenarios {
   play(() => {
-    simulate(only: [], () => {
-      table = start_game(["ann", "bo", "cy"], Setup { ..Setup.usual("Friday"), launch_speed: 7 })
-      asking = Server.lobby.rematch(table.code)
-      expect table.people[1].send(asking) fails e and e.message == "Finish this game first."
-      table.play_turns(12)
-      expect joined("mal").send(asking) fails e and e.kind is :not_found
+    table = start_game(["ann", "bo", "cy"], Setup { ..Setup.usual("Friday"), launch_speed: 7 })
+    asking = Server.lobby.rematch(table.code)
+    expect table.people[1].send(asking) fails e and e.message == "Finish this game first."
+    table.play_turns(12)
+    expect joined("mal").send(asking) fails e and e.kind is :not_found
 
+    simulate(only: [], () => {
       codes = tasks.map_index(2, i => table.people[i + 1].send(asking))
       expect codes[0] == codes[1] and codes[0] != table.code
       expect rider_names(table.people[1], codes[0]).sorted() == ["bo", "cy"]

@@ -108,10 +108,10 @@ test "a climb that would stall the car further on is refused, and says where" wi
 
 test "of two moves that a rider sends at once, one is placed" with scenarios {
   play(() => {
+    table = start_game(["ann", "bo"])
+    (mover, moves) = (table.people[table.mover()], table.legal_moves())
+    calls = [moves[0], moves[moves.size - 1]].map(move => Server.turns.place(table.code, 0, move))
     simulate(only: [], () => {
-      table = start_game(["ann", "bo"])
-      (mover, moves) = (table.people[table.mover()], table.legal_moves())
-      calls = [moves[0], moves[moves.size - 1]].map(move => Server.turns.place(table.code, 0, move))
       replies = tasks.map_index(2, i => mover.post_call(calls[i]))
       expect replies.count(reply => reply.status() == 200) == 1
       expect table.seen_from(0).turns.size == 1
