@@ -20,3 +20,10 @@ test "a climb goes up the picture and a drop goes down, and the rails stay insid
 
   expect plunge.top_speed() == 33 and plunge.y_at(12.0) == 318.0
 }
+
+test "a piece's rail runs from the last tower's level to its own" {
+  // Speed 1 is drawn at 95 and speed 8 at 318, so 3 is at 159 and 5 at 222.
+  profile = Profile(track_of(5, [(1, :steep_climb)]))
+  expect profile.rail(1) == "M160 222C185 222 210 159 235 159H260"
+  expect profile.rail(2) == "M260 159C285 159 310 159 335 159H360"
+}

@@ -86,6 +86,8 @@ view RematchButton(code: Str, host: Text?) {
 // The car crawls at 1, and is still easy to follow at 10.
 fn towers_a_second(speed: Int) -> F64 { 0.25 + 0.3 * F64(speed) }
 
+expect towers_a_second(1) * 2.0 < towers_a_second(4)
+
 // Everyone's offices among this many towers from the station.
 fn offices_among(game: ShownGame, outcome: Outcome, count: Int) -> List<Office> {
   var offices = List<Office>()

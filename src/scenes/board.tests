@@ -60,6 +60,11 @@ test "the chart, the rails and the list of pieces follow the other riders' moves
     expect tab.texts(css(".address:nth-child(4) .placed")) == ["−{-climb.piece.change}"]
     expect tab.texts(css(".address:nth-child(9) .placed")) == ["+{drop.piece.change}"]
     expect tab.count(css(".trestle")) == 2 and tab.count(css(".empty-place")) == 10
+    expect tab.texts(css(".placed.seat-{second}")) == ["+{drop.piece.change}"]
+
+    // The third tower's rail starts at the level of speed 5, and rises to that of 4 or 3.
+    level = if climb.piece == :climb { 191 } else { 159 }
+    expect tab.count(css(".laid[d='M260 222C285 222 310 {level} 335 {level}H360']")) == 1
 
     // The chart's scale runs to 8.
     height = (5 + climb.piece.change) * 100 / 8

@@ -86,3 +86,23 @@ test "a friend's code finds their game, and a wrong one is explained" {
     expect tab.is_visible("ann has saved you a seat")
   })
 }
+
+test "the results go back fifty games, a page at a time" {
+  set_time_limit(2m)
+  play(() => {
+    ann = joined("ann")
+    for number in 1..=52 {
+      code = host_game(ann, "Game {number}")
+      for _ in 0..5 { ann.send(Server.lobby.add_robot(code)) }
+      ann.send(start_call(ann, code))
+      wait(30s)
+    }
+
+    wait(21m)
+    titles = ann.send(Server.home.past_games()).map(game => game.title)
+    expect titles == List.filled_by(50, age => Text("Game {52 - age}"))
+    tab = ann.open_tab("/")
+    tab.click("Next page")
+    expect tab.texts(css("tbody a")).last() == "Game 3"
+  })
+}

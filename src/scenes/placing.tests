@@ -1,10 +1,12 @@
 // Choosing and placing a piece, through the page.
 import test_tabs { BrowserTab, css }
 import server/scenarios { becomes_true, wait }
+import ../../share/hand
 import ../../share/setup { Setup }
 import ../../share/track { Move }
+import ../lobby { start_call }
 import ../main { play }
-import ../turns { start_game }
+import ../turns { start_game, Table }
 import ./board { charted_speeds, speeds_after, tab_for }
 
 with scenarios, test_tabs
@@ -87,6 +89,7 @@ test "a climb that would stall the car is marked and explained, and can't be pla
 }
 
 test "a piece is placed once, whatever the network does" {
+  set_time_limit(2m)
   play(() => {
     table = start_game(["ann", "bo"])
     (tab, move) = (tab_for(table, table.mover()), table.legal_moves()[0])
@@ -100,6 +103,7 @@ test "a piece is placed once, whatever the network does" {
 }
 
 test "a move that's overtaken by the autopilot is refused in plain words" {
+  set_time_limit(2m)
   play(() => {
     table = start_game(["ann", "bo"], Setup { ..Setup.usual("Quick"), pace: :rush_hour })
     tab = tab_for(table, table.mover())
@@ -114,6 +118,7 @@ test "a move that's overtaken by the autopilot is refused in plain words" {
 }
 
 test "both riders see whose turn it is, and the time run down" {
+  set_time_limit(2m)
   play(() => {
     table = start_game(["ann", "bo"], Setup { ..Setup.usual("Quick"), pace: :rush_hour })
     name = ["ann", "bo"][table.mover()]
@@ -127,5 +132,53 @@ test "both riders see whose turn it is, and the time run down" {
     other.hide()
     wait(50s)
     expect other.title() == "Your turn · Quick"
+  })
+}
+
+test "pointing at a tower shows which speeds a piece would change, and which way" {
+  play(() => {
+    table = start_game(["ann", "bo"])
+    (tab, drop) = (tab_for(table, 0), table.seen_from(0).hand[7])
+    tab.click(drop.label)
+    tab.hover(tower_button(9))
+    expect charted_speeds(tab) == speeds_after([Move { place: 9, piece: drop }])
+    expect tab.texts(css(".reading small")) == List.filled(3, Text("↑{drop.change}"))
+  })
+}
+
+// Slows the car to a crawl at the sixth tower, and puts the drops after that. Returns true as soon
+// as a rider has nothing that fits.
+fn play_until_stuck(table: Table) -> Bool {
+  for _ in 0..12 {
+    seen = table.seen_from(table.mover())
+    if seen.hand.all(piece => not hand.fits_somewhere(seen.track, piece)) { return true }
+    best =
+      table.legal_moves().max_by(move => (move.piece.change < 0 and move.place < 6, move.place))
+    table.place(best else panic("there's always a move"))
+  }
+
+  false
+}
+
+test "a rider who has nothing that fits is offered a spare flat, and can place it" {
+  play(() => {
+    var table = start_game(["ann", "bo", "cy", "di", "ed", "flo"], Setup {
+      ..Setup.usual("Slow"),
+      launch_speed: 3,
+    })
+
+    while not play_until_stuck(table) {
+      codes = table.people.map(person => person.send(Server.lobby.rematch(table.code)))
+      table.code = codes[0]
+      table.people[0].send(start_call(table.people[0], table.code))
+    }
+
+    (tab, move) = (tab_for(table, table.mover()), table.legal_moves()[0])
+    count = table.seen_from(0).turns.size
+    expect tab.texts(css(".piece-card[aria-label=Flat] small")) == ["Spare"]
+    expect tab.is_visible("Nothing that you hold fits, so you get a spare flat.")
+    pick(tab, move)
+    tab.click("Place it")
+    expect tab.count(css(".placed")) == count + 1
   })
 }

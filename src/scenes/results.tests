@@ -40,6 +40,7 @@ test "the standings give each rider's offices, speeds and place, from the lowest
 }
 
 test "those who watch the last piece go in ride past the offices before they see who won" {
+  set_time_limit(2m)
   play(() => {
     table = start_game(["ann", "bo", "cy", "di", "ed", "flo"])
     own = table.seen_from(0).offices
