@@ -15,6 +15,7 @@
 }
 
 h1, h2, .brand { font-weight: 800; letter-spacing: -0.015em }
+@media (width < 24rem) { .brand { font-size: 0.9rem; line-height: 1.1 } }
 main { overflow-wrap: anywhere }
 table { overflow-wrap: break-word }
 .account-link { display: flex; align-items: center; gap: 0.5rem; color: inherit; text-decoration: none }

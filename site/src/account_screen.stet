@@ -36,5 +36,6 @@ view AccountScreen() at "/account" in Shell {
         if @is_changed { "Your password has been changed." }
       </p>
     </form>
+    <p><a href="/">"Back to your games"</a></p>
   </main>
 }

@@ -74,8 +74,8 @@
 .chart li { display: flex; flex-direction: column; justify-content: end; align-items: center; min-height: 0; margin: 0 }
 .chart .axis { justify-content: center; color: var(--muted-foreground); font-size: 0.75rem }
 .axis span { writing-mode: vertical-rl; rotate: 180deg; letter-spacing: 0.1em; text-transform: uppercase }
-.reading { position: relative; font-size: 1.1rem; font-variant-numeric: tabular-nums }
-.reading small { position: absolute; inset: auto auto 0.2rem 100%; padding-left: 0.2rem; color: var(--piece-color); font-size: 0.72rem; font-weight: 700 }
+.reading { position: relative; white-space: nowrap; font-size: 1.1rem; font-variant-numeric: tabular-nums }
+.reading small { position: absolute; inset: auto auto 0.2rem 100%; padding-left: 0.35rem; color: var(--piece-color); font-size: 0.85rem; font-weight: 700 }
 .bar { flex: none; width: 62%; border-radius: 0.3rem 0.3rem 0 0; background: light-dark(#b9bfd9, #4a5080); transition: height 0.3s }
 .at-office .bar { background: var(--seat) }
 .stalled { color: var(--destructive); background: color-mix(in srgb, var(--destructive) 15%, transparent) }

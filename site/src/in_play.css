@@ -3,13 +3,27 @@
 /* The buttons over the board's columns */
 
 .tower-buttons { position: absolute; inset: 0 }
-.tower-buttons button { height: 100%; border-radius: 0.5rem; background: none; cursor: pointer; outline-offset: -3px }
+.tower-buttons button { position: relative; height: 100%; border-radius: 0.5rem; background: none; cursor: pointer; outline-offset: -3px }
 .tower-buttons button:disabled { cursor: default }
-.tower-buttons .refused { background: repeating-linear-gradient(135deg, #d6362b22 0 5px, #0000 5px 12px) }
+
+/* This veils the tower's part of the picture, and leaves the chart clear. */
+.refused::before {
+  content: "✕" / "";
+  position: absolute;
+  inset: 0 0 auto;
+  display: grid;
+  place-content: end center;
+  aspect-ratio: 100 / calc(340 * var(--stretch));
+  color: var(--destructive);
+  background: color-mix(in srgb, var(--card) 50%, transparent);
+  font-size: 1.2rem;
+  font-weight: 700;
+}
 @media (hover: hover) {
   .tower-buttons button:enabled:hover { background-color: #ffc93c26 }
 }
-.tower-buttons [aria-pressed=true] { background-color: #ffc93c26; box-shadow: inset 0 0 0 3px var(--gold) }
+.tower-buttons [aria-pressed=true] { background-color: #ffc93c26 }
+.tower-buttons [aria-pressed=true]::after { content: ""; position: absolute; inset: 0; border: 3px solid var(--gold); border-radius: inherit }
 
 /* The rider's offices, hand and decision */
 
@@ -28,7 +42,7 @@
 .own-offices { display: grid; grid-template-columns: 1fr; gap: 0.25rem; margin: 0 }
 .own-offices div { display: flex; justify-content: space-between; align-items: center; gap: 0.5rem }
 .own-offices dt { display: flex; align-items: center; gap: 0.4rem; color: inherit }
-.own-offices dd { margin: 0; font-weight: 700; font-variant-numeric: tabular-nums }
+.own-offices dd { flex: none; margin: 0; font-weight: 700; font-variant-numeric: tabular-nums }
 .own-offices .total { padding-top: 0.25rem; border-top: 2px solid var(--seat); font-weight: 700 }
 .total dd { font-size: 1.4rem; line-height: 1.1 }
 
@@ -62,6 +76,7 @@
   border-radius: 1rem;
   color: var(--background);
   background: var(--foreground);
+  white-space: nowrap;
   font-weight: 700;
 }
 
