@@ -15,7 +15,7 @@ The brief is silent on these, so we decided. Each is easy to change.
 Who may see what:
 - Nobody sees another rider's offices or hand until the track is complete, not even the host.
 - Only a game's riders see its track and its results.
-- Someone who has a game's code, and is signed in, sees its name and its host's. Until it starts, they also see its towers, its settings and who has joined.
+- Someone who has a game's code, and is signed in, sees its name and its host's. While there's a seat that they could take, they also see its towers, its settings and who has joined.
 - Nobody sees another person's email address.
 
 Before the start:
@@ -43,5 +43,6 @@ After the start:
 - A move is refused if another piece has been placed since the rider's screen was drawn.
 - The host can't leave their own game, but can call it off until it starts.
 - Any rider of a finished game can open its one rematch, and hosts it. It has the same towers, settings and robots, and the other people choose whether to join.
+- A finished game plays its ride for those who were watching, and shows anyone else the result at once. It also shows what was left in each hand.
 - A person can host up to 10 games that haven't started.
 - The home screen lists a person's latest 50 results. An older game is still at its address.

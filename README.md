@@ -12,7 +12,7 @@ It needs no settings to start. Joining takes a code that's mailed to you, and `s
 
 ## How sure we are
 **Proved**
-- The speed is never below 1. A piece changes the speed at its own tower and at each one after it, and nowhere else.
+- The speed is never below 1. A piece changes the speed at its own tower and at each one after it, and nowhere else. How much each kind of piece does is only tested.
 - The track refuses a piece only if its tower is filled or the car would stall. A rider who holds a piece may play it, and gets one that they don't hold only if it's a flat and nothing of theirs fits.
 - Whatever a rider holds, they have a move until the track is complete, and the autopilot picks a legal one.
 - Given the offices, exactly those with the lowest total are ranked first. Matching the ranks to the riders is only tested.
