@@ -1,5 +1,7 @@
 // The track, its pieces and its speeds. The server decides by these, and the page uses them to show
 // what a move would do.
+part proofs/track
+
 import ./setup { LaunchSpeed, Row, tower_count }
 
 pub const min_speed = 1
@@ -42,15 +44,29 @@ pub fn Track.speed_at(self, place: Place) -> Int {
   @launch_speed + change_through(@moves, place)
 }
 
-pub fn Track.speeds(self) -> List<Int> { List.filled_by(tower_count, place => @speed_at(place)) }
+pub fn Track.speeds(self) -> List<Int> {
+  claim result.size == 12 and every place in 0..12 { result[place] == @speed_at(place) }
+
+  List.filled_by(tower_count, place => @speed_at(place))
+}
 
 pub fn Track.piece_at(self, place: Place) -> Piece? {
+  claim if result is some(piece) { @moves.has(Move { place, piece }) }
+  claim every move in @moves {
+    if move.place == place { result == move.piece }
+  }
+
+  proof places_differ(@moves)
   @moves.first_where(move => move.place == place)?.piece
 }
 
 pub fn Track.is_filled(self, place: Place) -> Bool { @moves.any(move => move.place == place) }
 
 pub fn Track.is_complete(self) -> Bool {
+  // The secrets come out at the twelfth piece, and no sooner.
+  claim result == (@moves.size == 12)
+
+  proof twelve_fill_the_row(@moves)
   every place in 0..tower_count { @is_filled(place) }
 }
 
@@ -98,4 +114,20 @@ pub fn Track.after(self, move: Move) -> Track {
 // Until a piece is placed, the car keeps the speed that it was launched at.
 pub proof fn empty_track_is_flat(launch_speed: LaunchSpeed, place: Place) {
   claim Track { launch_speed }.speed_at(place) == launch_speed
+}
+
+// The car comes to a tower at the speed that it had at the one before, or at the station, and only
+// that tower's piece changes it. This doesn't use the table of pieces, so it notices a slip there.
+pub proof fn speed_follows_the_pieces(track: Track, place: Place) {
+  spec arriving = if place == 0 { track.launch_speed } else { track.speed_at(place - 1) }
+  claim track.speed_at(place) == match track.piece_at(place) {
+    some(:steep_drop) => arriving + 2
+    some(:drop) => arriving + 1
+    some(:flat) | none => arriving
+    some(:climb) => arriving - 1
+    some(:steep_climb) => arriving - 2
+  }
+
+  places_differ(track.moves)
+  change_by_tower(track.moves, place)
 }
