@@ -47,6 +47,11 @@ pub fn legal_moves(track: Track, hand: [Piece]) -> List<Move> {
   // Nobody is ever stuck, whatever they hold.
   claim result.is_empty() == track.is_complete()
 
+  // A flat fits at any empty tower.
+  prove every place in 0..tower_count {
+    track.is_filled(place) or track.fits(Move { place, piece: :flat })
+  }
+
   var moves = List<Move>()
   for place in 0..tower_count {
     for piece in Piece.all {

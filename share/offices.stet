@@ -23,6 +23,18 @@ pub fn ranks(track: Track, riders: [Offices]) -> List<Int> {
       == (every other in riders { riders[i].total_speed(track) <= other.total_speed(track) })
   }
 
+  // A rank is one more than the number who did better, so two who tie for first leave no second.
+  claim every i in 0..riders.size {
+    result[i] == 1 + riders.count(other => other.total_speed(track) < riders[i].total_speed(track))
+  }
+
+  // Nobody is placed behind someone who went faster, or level with them.
+  claim every i in 0..riders.size {
+    every j in 0..riders.size {
+      (result[i] < result[j]) == (riders[i].total_speed(track) < riders[j].total_speed(track))
+    }
+  }
+
   totals = riders.map(offices => offices.total_speed(track))
   totals.map(own => 1 + totals.count(other => other < own))
 }

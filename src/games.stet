@@ -7,6 +7,7 @@ import ../share/track { Move, Piece, Track }
 import ./access
 import ./account
 import ./game { Game, Play }
+import ./referee
 import ./state { Names, State }
 
 pub data Seat { key rider: Rider, number: Int, name: Text, is_host: Bool, is_mine: Bool }
@@ -34,6 +35,12 @@ pub data ShownGame { code: Text, setup: Setup, seats: List<Seat>, is_host: Bool,
 
 // Returns none for someone who has no seat, and the page then shows them the invitation.
 export query find(user: User, db: State, code: Text) -> ShownGame? {
+  claim if succeeds and result is some(shown) {
+    db.games.row(code) is some(saved)
+      and are_true_seats(db.names, user, saved, shown.seats)
+      and is_true_stage(db, code, saved, shown.stage)
+  }
+
   game = try access.own_game(db, user, code)
   ShownGame {
     code,
@@ -44,7 +51,18 @@ export query find(user: User, db: State, code: Text) -> ShownGame? {
   }
 }
 
+// Once the twelfth piece is placed, a rider is sent that track and its true standings.
+spec fn is_true_stage(db: State, code: Str, game: Game, shown: Stage) -> Bool {
+  play = game.play else return shown is :boarding
+  if play.track.moves.size < 12 { return shown is :in_play(_) }
+  shown is :finished(ending)
+    and ending.track == play.track
+    and are_true_standings(db, code, game, play.track, ending.standings)
+}
+
 fn stage(db: State, user: User, code: Str, game: Game) -> Stage {
+  claim if succeeds { is_true_stage(db, code, game, result) }
+
   play = game.play else return :boarding
   if game.is_finished() { return :finished(outcome(db, user, code, game, play)) }
   seat = game.seat_of(user.id)
@@ -79,12 +97,25 @@ fn outcome(db: State, user: User, code: Str, game: Game, play: Play) -> Outcome 
 }
 
 pub fn standings(db: State, user: User, code: Str, game: Game) -> List<Standing> {
+  claim game.play is some(play) and are_true_standings(db, code, game, play.track, result)
+
   track = game.play?.track else panic("a finished game has a track")
   deals = List.filled_by(game.riders.size, seat => {
     access.deal(db, user, code, seat) else panic("a finished game has no secrets")
   })
 
-  ranks = offices.ranks(track, deals.map(deal => deal.offices))
+  pairs = deals.map(deal => deal.offices)
+  ranks = offices.ranks(track, pairs)
+  prove every seat in 0..pairs.size {
+    pairs[seat].total_speed(track) == referee.total(db, code, track, seat)
+  }
+
+  prove every seat in 0..pairs.size {
+    ranks[seat] == referee.rank(db, code, game, track, seat)
+  } by {
+    referee.count_by_seat(db, code, track, pairs, referee.total(db, code, track, seat))
+  }
+
   List.filled_by(deals.size, seat => Standing {
     offices: deals[seat].offices,
     total: deals[seat].offices.total_speed(track),
@@ -93,7 +124,36 @@ pub fn standings(db: State, user: User, code: Str, game: Game) -> List<Standing>
   })
 }
 
+pub spec fn are_true_standings(
+  db: State,
+  code: Str,
+  game: Game,
+  track: Track,
+  standings: [Standing],
+) -> Bool {
+  opaque
+
+  standings.size == game.riders.size and every seat, standing in standings {
+    referee.dealt(db, code, seat)?.offices == standing.offices
+      and standing.total == referee.total(db, code, track, seat)
+      and standing.rank == referee.rank(db, code, game, track, seat)
+      and (standing.rank == 1) == referee.wins(db, code, game, track, seat)
+  }
+}
+
+// The page matches a standing or a turn to a name by the seat's number.
+pub spec fn are_true_seats(names: Names, user: User, game: Game, seats: [Seat]) -> Bool {
+  seats.size == game.riders.size and every number, seat in seats {
+    seat.number == number
+      and seat.rider == game.riders[number]
+      and seat.name == referee.name(names, seat.rider)
+      and seat.is_mine == (seat.rider == :person(user.id))
+  }
+}
+
 pub fn seats(names: Names, user: User, game: Game) -> List<Seat> {
+  claim are_true_seats(names, user, game, result)
+
   List.filled_by(game.riders.size, number => {
     rider = game.riders[number]
     Seat {

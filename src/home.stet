@@ -5,7 +5,8 @@ import ../share/track { Track }
 import ./access
 import ./account
 import ./game { Game }
-import ./games { Seat }
+import ./games { Seat, Standing }
+import ./referee
 import ./state { Names, State }
 
 const results_listed = 50
@@ -58,14 +59,34 @@ pub data PastGame {
 
 // The latest comes first.
 export query past_games(user: User, db: State) -> List<PastGame> {
+  claim succeeds and every past in result {
+    db.games.row(past.code) is some(saved) and is_true_result(db, user, saved, past)
+  }
+
   access.finished_games(db, user, results_listed)
     .map(((code, game)) => past_game(db, user, code, game))
 }
 
+// The user rode in this game, and is told their own total and rank, and who won.
+spec fn is_true_result(db: State, user: User, game: Game, past: PastGame) -> Bool {
+  opaque
+
+  track = game.play?.track else return false
+  seat = game.riders.find(:person(user.id)) else return false
+  past.total == referee.total(db, past.code, track, seat)
+    and past.rank == referee.rank(db, past.code, game, track, seat)
+    and past.rider_count == game.riders.size
+    and past.winners == referee.winners(db, past.code, game, track, among: game.riders.size)
+}
+
 fn past_game(db: State, user: User, code: Str, game: Game) -> PastGame {
+  claim result.code == code and is_true_result(db, user, game, result)
+
   standings = games.standings(db, user, code, game)
   own = standings[game.seat_of(user.id)]
-  winners = games.seats(db.names, user, game).filter(seat => standings[seat.number].rank == 1)
+  seats = games.seats(db.names, user, game)
+  winners = seats.filter(seat => standings[seat.number].rank == 1)
+  proof winners_by_seat(db, code, game, seats, standings)
   PastGame {
     code,
     title: game.setup.title,
@@ -74,5 +95,22 @@ fn past_game(db: State, user: User, code: Str, game: Game) -> PastGame {
     rider_count: game.riders.size,
     rank: own.rank,
     total: own.total,
+  }
+}
+
+proof fn winners_by_seat(db: State, code: Str, game: Game, seats: [Seat], standings: [Standing]) {
+  require seats.size <= standings.size
+  require game.play is some(play)
+    and games.are_true_standings(db, code, game, play.track, standings)
+  require every number, seat in seats {
+    seat.number == number and seat.name == referee.name(db.names, game.riders[number])
+  }
+
+  claim game.play is some(play)
+    and seats.filter(seat => standings[seat.number].rank == 1).map(seat => seat.name)
+      == referee.winners(db, code, game, play.track, among: seats.size)
+
+  if not seats.is_empty() {
+    winners_by_seat(db, code, game, seats[..seats.size - 1], standings)
   }
 }
