@@ -4,6 +4,7 @@ import ../share/rider { max_riders, min_riders, Rider }
 import ../share/setup { Setup }
 import ../share/track { Move, Piece, Track }
 import ./dealer { Deal }
+import ./referee
 
 // This is long enough for people to see whose turn it is.
 const robot_pause = 2s
@@ -74,24 +75,47 @@ pub fn Game.started(self, first_seat: Int, now: Moment) -> Game {
 }
 
 // Turns go round the seats, from the one that was drawn to go first.
-pub fn Game.seat_at(self, play: Play, turn: Int) -> Int { (play.first_seat + turn) % @riders.size }
+pub fn Game.seat_at(self, play: Play, turn: Int) -> Int {
+  require turn >= 0
 
-pub fn Game.seat_to_move(self, play: Play) -> Int { @seat_at(play, play.turn()) }
+  claim result == referee.mover(self, play, turn)
+
+  proof if not @riders.is_empty() { referee.turns_go_round(self, play, turn) }
+  (play.first_seat + turn) % @riders.size
+}
+
+pub fn Game.seat_to_move(self, play: Play) -> Int {
+  claim result == referee.mover(self, play, play.track.moves.size)
+
+  @seat_at(play, play.turn())
+}
 
 // When the autopilot takes the turn, or none if it's nobody's.
 pub fn Game.due(self) -> Moment? {
+  claim result == referee.deadline(self)
+
   play = try @play
   if play.track.is_complete() { return none }
   is_robot = @riders[@seat_to_move(play)] is :robot(_)
   @changed_at + if is_robot { robot_pause } else { @setup.pace.turn_limit }
 }
 
-pub fn Game.is_overdue(self, now: Moment) -> Bool { @due() is some(due) and now >= due }
+pub fn Game.is_overdue(self, now: Moment) -> Bool {
+  claim result == (referee.deadline(self) is some(deadline) and deadline <= now)
+
+  @due() is some(due) and now >= due
+}
 
 pub fn Game.hand_of(self, seat: Int, deal: Deal) -> List<Piece> {
+  claim if @play is some(so_far) { referee.is_hand(self, so_far, seat, deal, result) }
+
   var played = List<Piece>()
   if @play is some(play) {
     for turn, move in play.track.moves {
+      invariant every piece: Piece {
+        played.count(other => other == piece) == referee.times_played(self, play, seat, piece, turn)
+      }
+
       if @seat_at(play, turn) == seat { played.push(move.piece) }
     }
   }

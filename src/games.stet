@@ -38,7 +38,7 @@ export query find(user: User, db: State, code: Text) -> ShownGame? {
   claim if succeeds and result is some(shown) {
     db.games.row(code) is some(saved)
       and are_true_seats(db.names, user, saved, shown.seats)
-      and is_true_stage(db, code, saved, shown.stage)
+      and is_true_stage(db, user, code, saved, shown.stage)
   }
 
   game = try access.own_game(db, user, code)
@@ -52,16 +52,43 @@ export query find(user: User, db: State, code: Text) -> ShownGame? {
 }
 
 // Once the twelfth piece is placed, a rider is sent that track and its true standings.
-spec fn is_true_stage(db: State, code: Str, game: Game, shown: Stage) -> Bool {
+spec fn is_true_stage(db: State, user: User, code: Str, game: Game, shown: Stage) -> Bool {
+  opaque
+
   play = game.play else return shown is :boarding
-  if play.track.moves.size < 12 { return shown is :in_play(_) }
+  if play.track.moves.size < 12 {
+    return shown is :in_play(seen) and is_true_view(db, user, code, game, play, seen)
+  }
+
   shown is :finished(ending)
     and ending.track == play.track
+    and are_true_turns(game, play, ending.turns)
     and are_true_standings(db, code, game, play.track, ending.standings)
 }
 
+// Until then, they're sent whose turn it is and when it ends, and their own offices and hand.
+spec fn is_true_view(
+  db: State,
+  user: User,
+  code: Str,
+  game: Game,
+  play: Play,
+  seen: InPlay,
+) -> Bool {
+  opaque
+
+  seen.track == play.track
+    and are_true_turns(game, play, seen.turns)
+    and seen.seat_to_move == referee.mover(game, play, play.track.moves.size)
+    and seen.due == referee.deadline(game)
+    and game.riders.get(seen.own_seat) == :person(user.id)
+    and referee.dealt(db, code, seen.own_seat) is some(deal)
+    and seen.offices == deal.offices
+    and referee.is_hand(game, play, seen.own_seat, deal, seen.hand)
+}
+
 fn stage(db: State, user: User, code: Str, game: Game) -> Stage {
-  claim if succeeds { is_true_stage(db, code, game, result) }
+  claim if succeeds { is_true_stage(db, user, code, game, result) }
 
   play = game.play else return :boarding
   if game.is_finished() { return :finished(outcome(db, user, code, game, play)) }
@@ -78,7 +105,17 @@ fn stage(db: State, user: User, code: Str, game: Game) -> Stage {
   })
 }
 
+spec fn are_true_turns(game: Game, play: Play, shown: [Turn]) -> Bool {
+  opaque
+
+  shown.size == play.track.moves.size and every number, turn in shown {
+    turn.move == play.track.moves[number] and turn.seat == referee.mover(game, play, number)
+  }
+}
+
 fn turns(game: Game, play: Play) -> List<Turn> {
+  claim are_true_turns(game, play, result)
+
   List.filled_by(play.turn(), turn => Turn {
     move: play.track.moves[turn],
     seat: game.seat_at(play, turn),

@@ -3,9 +3,9 @@
 import server/private_rows
 import ../share/offices { Offices }
 import ../share/rider { Rider }
-import ../share/track { Track }
+import ../share/track { Piece, Track }
 import ./dealer { Deal }
-import ./game { Game }
+import ./game { Game, Play }
 import ./state { Names, State }
 
 // What a seat was dealt, whoever may see it.
@@ -19,6 +19,67 @@ pub spec fn name(names: Names, rider: Rider) -> Str {
     :person(id) => names.row(id) else ""
     :robot(robot) => robot.label
   }
+}
+
+// ## Turns and hands
+
+// Whose turn this is. After the first, each goes to the next seat round the table.
+pub spec fn mover(game: Game, play: Play, turn: Int) -> Int {
+  if turn <= 0 { return play.first_seat % max(1, game.riders.size) }
+  next = mover(game, play, turn - 1) + 1
+  if next == game.riders.size { 0 } else { next }
+}
+
+pub spec fn next_rider(game: Game, play: Play) -> Rider {
+  game.riders[mover(game, play, play.track.moves.size)]
+}
+
+// When the time for this turn is up, or none if it's nobody's turn.
+pub spec fn deadline(game: Game) -> Moment? {
+  play = try game.play
+  if play.track.moves.size == 12 { return none }
+  game.changed_at + match (next_rider(game, play), game.setup.pace) {
+    (:robot(_), _) => 2s
+    (:person(_), :rush_hour) => 90s
+    (:person(_), :coffee_break) => 10m
+    (:person(_), :nine_to_five) => 24h
+  }
+}
+
+// How many of this piece a seat has placed in this many turns.
+pub spec fn times_played(game: Game, play: Play, seat: Int, piece: Piece, turns: Int) -> Int {
+  range_list(0, turns)
+    .count(turn => mover(game, play, turn) == seat and play.track.moves[turn].piece == piece)
+}
+
+// How many of this piece a seat still holds. A spare flat doesn't take that below 0.
+pub spec fn held(game: Game, play: Play, seat: Int, deal: Deal, piece: Piece) -> Int {
+  played = times_played(game, play, seat, piece, play.track.moves.size)
+  max(0, deal.pieces.count(other => other == piece) - played)
+}
+
+pub spec fn is_hand(game: Game, play: Play, seat: Int, deal: Deal, pieces: [Piece]) -> Bool {
+  every piece: Piece {
+    pieces.count(other => other == piece) == held(game, play, seat, deal, piece)
+  }
+}
+
+pub proof fn turns_go_round(game: Game, play: Play, turn: Int) {
+  require turn >= 0 and 1 <= game.riders.size <= 6
+
+  claim mover(game, play, turn) == (play.first_seat + turn) % game.riders.size
+
+  if turn > 0 { turns_go_round(game, play, turn - 1) }
+}
+
+// Nobody has to sit out while another rider goes twice.
+pub proof fn everyone_gets_a_turn(game: Game, play: Play, earlier: Int, later: Int) {
+  require 0 <= earlier < later < 12 and later - earlier < game.riders.size
+
+  claim mover(game, play, earlier) != mover(game, play, later)
+
+  turns_go_round(game, play, earlier)
+  turns_go_round(game, play, later)
 }
 
 // ## Who wins
