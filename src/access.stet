@@ -72,6 +72,8 @@ pub fn join_refusal(user: User, game: Game) -> Str? {
 }
 
 pub fn seat_to_play(user: User, game: Game, play: Play) -> Int {
+  require game.has_started()
+
   seat = game.seat_to_move(play)
   if game.riders[seat] != :person(user.id) { fail calls.forbidden("It isn't your turn.") }
   seat

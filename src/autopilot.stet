@@ -5,10 +5,22 @@ import ../share/hand
 import ../share/offices { half_way, Offices }
 import ../share/setup { tower_count }
 import ../share/track { Move, Piece, Track }
+import ./referee
 import ./state { State }
 
 // The server calls this when a game's turn is due.
 pub fn play_due_turn(edit db: State, edit tx: Tx, code: Text) {
+  // It makes one legal move once the time is up, and does nothing before then.
+  claim if succeeds and (old db).games.row(code) is some(was) and was.play is some(earlier) {
+    if referee.deadline(was) is some(deadline) and deadline <= tx.now {
+      db.games.row(code)?.play?.track.moves.last() is some(made)
+        and referee.is_legal(old db, code, was, earlier, made)
+        and referee.is_placed(old db, db, code, made, tx.now)
+    } else {
+      identical(db, old db)
+    }
+  }
+
   game = db.games.get(code) else panic("a game that's due is there")
   play = game.play else panic("a game that's due has started")
   if not game.is_overdue(tx.now) { return }
@@ -16,8 +28,10 @@ pub fn play_due_turn(edit db: State, edit tx: Tx, code: Text) {
   seat = game.seat_to_move(play)
   stored = db.deals.get((code, seat)) else panic("every rider has a deal")
   deal = stored.read(private_rows.read_as(game.riders[seat].owner())) else panic("it's their deal")
-  move = choose(play.track, deal.offices, game.hand_of(seat, deal))
-    else panic("there's a move until the track is complete")
+  held = game.hand_of(seat, deal)
+  move =
+    choose(play.track, deal.offices, held) else panic("there's a move until the track is complete")
+  proof referee.legal_by_hand(db, code, game, play, held, move)
   db.games.put(code, game.after(move, tx.now, was_missed: game.riders[seat] is :person(_)))
 }
 

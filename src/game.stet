@@ -76,15 +76,17 @@ pub fn Game.started(self, first_seat: Int, now: Moment) -> Game {
 
 // Turns go round the seats, from the one that was drawn to go first.
 pub fn Game.seat_at(self, play: Play, turn: Int) -> Int {
-  require turn >= 0
+  require turn >= 0 and not @riders.is_empty()
 
   claim result == referee.mover(self, play, turn)
 
-  proof if not @riders.is_empty() { referee.turns_go_round(self, play, turn) }
+  proof referee.turns_go_round(self, play, turn)
   (play.first_seat + turn) % @riders.size
 }
 
 pub fn Game.seat_to_move(self, play: Play) -> Int {
+  require not @riders.is_empty()
+
   claim result == referee.mover(self, play, play.track.moves.size)
 
   @seat_at(play, play.turn())
@@ -124,6 +126,8 @@ pub fn Game.hand_of(self, seat: Int, deal: Deal) -> List<Piece> {
 }
 
 pub fn Game.after(self, move: Move, now: Moment, was_missed: Bool = false) -> Game {
+  require @play is some(so_far) and so_far.track.fits(move)
+
   earlier = @play else panic("only a game that has started has a track")
   var play = Play { ..earlier, track: earlier.track.after(move) }
   if was_missed { play.missed_turns.push(earlier.turn()) }

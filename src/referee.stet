@@ -1,9 +1,10 @@
 // The rules in NOTES.md, for claims to hold the server to. Only a claim can call these. Don't merge
 // one with the code that it judges, since a slip would then change both.
 import server/private_rows
+import ../share/hand
 import ../share/offices { Offices }
 import ../share/rider { Rider }
-import ../share/track { Piece, Track }
+import ../share/track { Move, Piece, Track }
 import ./dealer { Deal }
 import ./game { Game, Play }
 import ./state { Names, State }
@@ -25,9 +26,11 @@ pub spec fn name(names: Names, rider: Rider) -> Str {
 
 // Whose turn this is. After the first, each goes to the next seat round the table.
 pub spec fn mover(game: Game, play: Play, turn: Int) -> Int {
+  claim 0 <= result < max(1, game.riders.size)
+
   if turn <= 0 { return play.first_seat % max(1, game.riders.size) }
   next = mover(game, play, turn - 1) + 1
-  if next == game.riders.size { 0 } else { next }
+  if next < game.riders.size { next } else { 0 }
 }
 
 pub spec fn next_rider(game: Game, play: Play) -> Rider {
@@ -80,6 +83,75 @@ pub proof fn everyone_gets_a_turn(game: Game, play: Play, earlier: Int, later: I
 
   turns_go_round(game, play, earlier)
   turns_go_round(game, play, later)
+}
+
+// ## Moves
+
+// The tower is empty, and the speed would be at least 1 from there on.
+pub spec fn fits(track: Track, place: Int, piece: Piece) -> Bool {
+  track.moves.all(move => move.place != place)
+    and every later in place..12 { track.speed_at(later) + piece.change >= 1 }
+}
+
+// The piece fits, and the rider whose turn it is either holds it or is due a spare flat.
+pub spec fn is_legal(db: State, code: Str, game: Game, play: Play, move: Move) -> Bool {
+  opaque
+
+  seat = mover(game, play, play.track.moves.size)
+  deal = dealt(db, code, seat) else return false
+  is_stuck = every piece: Piece {
+    held(game, play, seat, deal, piece) == 0
+      or every place in 0..12 { not fits(play.track, place, piece) }
+  }
+
+  fits(play.track, move.place, move.piece)
+    and (held(game, play, seat, deal, move.piece) > 0 or (move.piece == :flat and is_stuck))
+}
+
+// The server and the page decide by `may_play` and `fits`, which come to the same thing.
+pub proof fn legal_by_hand(
+  db: State,
+  code: Str,
+  game: Game,
+  play: Play,
+  pieces: [Piece],
+  move: Move,
+) {
+  spec seat = mover(game, play, play.track.moves.size)
+
+  require dealt(db, code, seat) is some(deal) and is_hand(game, play, seat, deal, pieces)
+
+  claim is_legal(db, code, game, play, move)
+    == (hand.may_play(play.track, pieces, move.piece) and play.track.fits(move))
+
+  prove every piece: Piece {
+    every place in 0..12 {
+      fits(play.track, place, piece) == play.track.fits(Move { place, piece })
+    }
+  }
+
+  prove every piece: Piece {
+    pieces.has(piece) == (pieces.count(other => other == piece) > 0)
+  }
+}
+
+// `turn` is how many pieces they had seen.
+pub spec fn may_place(db: State, user_id: Str, code: Str, turn: Int, move: Move) -> Bool {
+  game = db.games.row(code) else return false
+  play = game.play else return false
+  turn == play.track.moves.size
+    and next_rider(game, play) == :person(user_id)
+    and is_legal(db, code, game, play, move)
+}
+
+// This game's track has gained that piece, and the next turn's time runs from `now`.
+pub spec fn is_placed(before: State, after: State, code: Str, move: Move, now: Moment) -> Bool {
+  game = after.games.row(code) else return false
+  earlier = before.games.row(code)?.play else return false
+  game.play is some(play)
+    and play.track.moves == earlier.track.moves + [move]
+    and game.changed_at == now
+    and after.games.differs_only_at(before.games, code)
 }
 
 // ## Who wins
