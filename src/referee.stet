@@ -22,6 +22,15 @@ pub spec fn name(names: Names, rider: Rider) -> Str {
   }
 }
 
+pub spec fn is_rider(db: State, user_id: Str, code: Str) -> Bool {
+  db.games.row(code) is some(game)
+    and game.riders.any(rider => rider is :person(id) and id == user_id)
+}
+
+pub spec fn has_seat_for(game: Game, user_id: Str) -> Bool {
+  game.play is none and game.riders.size < 6 and game.barred_ids.all(id => id != user_id)
+}
+
 // ## Turns and hands
 
 // Whose turn this is. After the first, each goes to the next seat round the table.

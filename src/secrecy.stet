@@ -1,11 +1,15 @@
-// Proofs that a rider's offices and hand stay secret. Each gets an answer, swaps one secret for any
-// other, and shows that the answer is the same. Nothing calls these.
+// Proofs that a rider's offices and hand stay secret, and a game's track from those who aren't in
+// it. Each gets an answer, swaps one secret for any other, and shows that the answer is the same.
+// Nothing calls these.
 import server/backend { Tx, User }
 import server/private_rows { Private }
+import ../share/rider { Rider }
 import ../share/track { Move }
 import ./dealer { Deal }
+import ./game { Game, Play }
 import ./games
 import ./home
+import ./lobby
 import ./state { State }
 import ./turns
 
@@ -97,4 +101,71 @@ pub fn move_keeps_secrets(
   before = answer(() => turns.place(user, edit actual, edit tx, code, turn, move))
   after = answer(() => turns.place(user, edit swapped, edit tx, code, turn, move))
   proof_only(identical(before, after))
+}
+
+// Returns false, and changes nothing, unless that game has started without the user.
+fn swap_play(edit db: State, user: User, code: Str, other: Play, changed_at: Moment) -> Bool {
+  game = db.games.get(code) else return false
+  if game.play is none or game.riders.has(:person(user.id)) { return false }
+  db.games.put(code, Game { ..game, play: other, changed_at })
+  true
+}
+
+// To someone who has a game's code but no seat, it looks the same whatever has been placed, whose
+// turn it is, and whether it's over.
+pub fn strangers_see_no_track(
+  edit db: State,
+  user: User,
+  code: Text,
+  other: Play,
+  changed_at: Moment,
+) -> ProofOnly<Bool> fails nothing {
+  claim result
+
+  before = (
+    answer(() => games.find(user, db, code)),
+    answer(() => games.invitation(user, db, code)),
+    answer(() => lobby.setup_to_change(user, db, code)),
+  )
+  if not swap_play(edit db, user, code, other, changed_at) { return proof_only(true) }
+  after = (
+    answer(() => games.find(user, db, code)),
+    answer(() => games.invitation(user, db, code)),
+    answer(() => lobby.setup_to_change(user, db, code)),
+  )
+  proof_only(identical(before, after))
+}
+
+// Nor can they find out by trying to join it or to move in it.
+pub fn strangers_are_refused_alike(
+  edit db: State,
+  edit tx: Tx,
+  user: User,
+  code: Text,
+  attempt: Attempt,
+  other: Play,
+  changed_at: Moment,
+) -> ProofOnly<Bool> fails nothing {
+  claim result
+
+  var swapped = copy db
+
+  // allow(lost-edit): this copy is only for comparing.
+  if not swap_play(edit swapped, user, code, other, changed_at) { return proof_only(true) }
+  before = answer(() => make(attempt, user, edit db, edit tx, code))
+  after = answer(() => make(attempt, user, edit swapped, edit tx, code))
+  proof_only(before is :refused(_) and identical(before, after))
+}
+
+pub type Attempt = join | leave | add_robot | remove_rider(Rider) | call_off | place(Int, Move)
+
+fn make(attempt: Attempt, user: User, edit db: State, edit tx: Tx, code: Text) {
+  match attempt {
+    :join => lobby.join(user, edit db, code)
+    :leave => lobby.leave(user, edit db, code)
+    :add_robot => lobby.add_robot(user, edit db, code)
+    :remove_rider(rider) => lobby.remove_rider(user, edit db, code, rider)
+    :call_off => lobby.call_off(user, edit db, code)
+    :place(turn, move) => turns.place(user, edit db, edit tx, code, turn, move)
+  }
 }

@@ -25,8 +25,19 @@ pub data GameIndexes {
 
 pub GameIndexes is store.Indexes<Text, Game> {
   fn add_keys(edit self, _code: Text, game: Game) {
+    claim every id: Text {
+      @open_for.has(id)
+        == ((old @open_for).has(id) or (game.has_person(id) and not game.is_finished()))
+    }
+
     if not game.has_started() { @waiting_host.add(game.host_id) }
-    for rider in game.riders {
+    for seat, rider in game.riders {
+      invariant every id: Text {
+        @open_for.has(id)
+          == ((old @open_for).has(id)
+            or (game.riders[..seat].has(:person(id)) and not game.is_finished()))
+      }
+
       :person(id) = rider else continue
       if game.is_finished() { @finished_for.add((id, game.changed_at)) } else { @open_for.add(id) }
     }
