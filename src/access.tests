@@ -6,14 +6,16 @@ import server/two_worlds
 import ../share/setup { Setup }
 import ./account { joined }
 import ./lobby { host_game, shown, start_call }
-import ./main { play }
+import ./main { play, play_with_stacked_deck }
 import ./turns { start_game, Table }
 import ./games
 
 // This fails if a user can see or change what's another's. It finds each export by itself.
+// It replays requests on other servers, so the deal has to be the same there for a move to be
+// legal.
 test "each route keeps users apart" with scenarios {
   set_time_limit(5m)
-  access_test.run(play, set_up_users, [
+  access_test.run(play_with_stacked_deck, set_up_users, [
     :shared("/_calls/account/join"),
     :shared("/_calls/reset/*"),
 
@@ -21,10 +23,6 @@ test "each route keeps users apart" with scenarios {
     :shared_input("/_calls/games/invitation", "code"),
     :shared_input("/_calls/lobby/join", "code"),
     :grants_access("/_calls/lobby/join"),
-
-    // This test replays each request on other servers, where the deal is different and the same
-    // move isn't legal. turns.tests has a stranger and the wrong rider try this one.
-    :untested("/_calls/turns/place"),
   ])
 }
 
@@ -50,6 +48,12 @@ fn set_up_users(name: Str) -> Customer {
   user.send(start_call(user, started))
   Table { code: started, people: [copy user, copy friend] }.play_turns(12)
   _ = user.send(Server.lobby.rematch(started))
+
+  // This leaves a game in which it's the user's turn.
+  under_way = host_game(user, "{name}'s third game")
+  friend.send(Server.lobby.join(under_way))
+  user.send(start_call(user, under_way))
+  Table { code: under_way, people: [copy user, copy friend] }.play_turns(2)
   Customer { people: [user, friend], refused: [(signed_out, "/_calls/account/my_name")] }
 }
 

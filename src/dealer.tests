@@ -1,3 +1,15 @@
+// With this for its Random, a test gets the same deal in every game, and the host goes first. Game
+// codes and tokens are still random.
+pub data StackedDeck {}
+
+pub StackedDeck is Random {
+  forward bytes
+
+  fn below(self, n: Int) -> Int {
+    if n <= half_way or n == first_turn_choices { 0 } else { Random.below(n) }
+  }
+}
+
 fn deals_for(rider_count: Int) -> List<Deal> {
   lots = draw_lots()
   List.filled_by(rider_count, seat => lots.deal_for(seat, rider_count))
