@@ -42,6 +42,23 @@ pub fn unseats_only_by_right(was: Game?, next: Game?, user_id: Str) -> Bool {
     or previous.riders.all(rider => is_seated(next, rider) or rider == :person(user_id))
 }
 
+pub fn keeps_its_host_seated(was: Game?, next: Game?) -> Bool {
+  game = next else return true
+  host = Rider.person(game.host_id)
+  game.riders.has(host) or (was is not none and not is_seated(was, host))
+}
+
+// `seats_only_the_willing` then keeps them out.
+pub fn bars_whoever_is_removed(was: Game?, next: Game?, user_id: Str) -> Bool {
+  previous = was else return true
+  game = next else return true
+  previous.barred_ids.all(id => game.barred_ids.has(id))
+    and previous.riders.all(rider => match rider {
+      :person(id) => id == user_id or game.riders.has(rider) or game.barred_ids.has(id)
+      :robot(_) => true
+    })
+}
+
 pub fn is_start(was: Game?, next: Game?) -> Bool { was?.play is none and next?.play is not none }
 
 pub fn keeps_its_line_up(was: Game?, next: Game?) -> Bool {

@@ -99,6 +99,19 @@ pub State is saved_state.Stored {
       tx.keeps_rule("people seat themselves, and only the host unseats another", fair_seating)
     proved require kept_fair_seating
 
+    host_stays =
+      games.all_changes(before.games, (_, was, next) => rules.keeps_its_host_seated(was, next))
+    kept_host_stays = tx.keeps_rule("the host keeps a seat", host_stays)
+    proved require kept_host_stays
+
+    stays_barred = games.all_changes(before.games, (_, was, next) => {
+      rules.bars_whoever_is_removed(was, next, tx.user_id)
+    })
+
+    kept_stays_barred =
+      tx.keeps_rule("whoever is removed is barred, and stays barred", stays_barred)
+    proved require kept_stays_barred
+
     stays_fixed =
       games.all_changes(before.games, (_, was, next) => rules.keeps_its_line_up(was, next))
     kept_stays_fixed =

@@ -31,11 +31,16 @@ fn started() -> State {
   db
 }
 
-fn allows(before: State, user_id: Str, make_edit: fn(edit State)) -> Bool {
+// Returns the error for the first rule that this edit breaks, which names it.
+fn broken_rule(before: State, user_id: Str, make_edit: fn(edit State)) -> Text? {
   var after = copy before, tx = saved_state.fake_tx(user_id, Moment.epoch())
   make_edit(edit after)
   saved_state.run_rules(before, after, edit tx)
-  tx.broken_rule is none
+  tx.broken_rule.map(broken => "{broken}")
+}
+
+fn allows(before: State, user_id: Str, make_edit: fn(edit State)) -> Bool {
+  broken_rule(before, user_id, make_edit) is none
 }
 
 // Returns who the rules would let make this edit to the game. "" stands for a job.
@@ -50,15 +55,16 @@ test "nobody sets someone else's name" {
 }
 
 test "a game's host is whoever made it" {
-  anns_game = Game { ..Game(Setup.usual("Monday"), "ann", Moment.epoch()), riders: [] }
+  anns_game = Game(Setup.usual("Monday"), "ann", Moment.epoch())
   expect allows(State {}, "ann", db => db.games.put("G", anns_game))
-  expect not allows(State {}, "bo", db => db.games.put("G", anns_game))
+  expect broken_rule(State {}, "bo", db => db.games.put("G", anns_game)) is some(error)
+    and error.contains("whoever made it")
   expect who_may(boarding(), game => { game.host_id = "bo" }) == []
 }
 
 test "only the host sets a game up, starts it or calls it off" {
   expect who_may(boarding(), game => game.setup.towers.swap(0, 1)) == ["ann"]
-  expect who_may(boarding(), game => { game.barred_ids = [] }) == ["ann"]
+  expect who_may(boarding(), game => game.barred_ids.push("cy")) == ["ann"]
   expect allows(boarding(), "ann", start) and not allows(boarding(), "bo", start)
   expect allows(boarding(), "ann", db => db.games.remove("G"))
   expect not allows(boarding(), "bo", db => db.games.remove("G"))
@@ -68,7 +74,32 @@ test "people seat themselves, and only the host unseats another" {
   expect who_may(boarding(), game => game.riders.push(:person("cy"))) == ["cy"]
   expect who_may(boarding(), game => game.riders.push(:person("mal"))) == []
   expect who_may(boarding(), game => game.riders.push(:robot(:fax))) == ["ann"]
-  expect who_may(boarding(), game => game.riders.truncate(1)) == ["ann", "bo"]
+  expect who_may(boarding(), game => game.riders.truncate(1)) == ["bo"]
+  expect who_may(boarding(), remove_bo) == ["ann"]
+
+  var with_robot = boarding()
+  _ = with_robot.games.update("G", game => game.riders.push(:robot(:fax)))
+  expect who_may(with_robot, game => game.riders.truncate(2)) == ["ann"]
+}
+
+fn remove_bo(edit game: Game) {
+  game.riders.truncate(1)
+  game.barred_ids.push("bo")
+}
+
+test "the host keeps a seat" {
+  expect who_may(boarding(), game => { game = game.without_rider(:person("ann")) }) == []
+  empty = Game { ..Game(Setup.usual("Monday"), "ann", Moment.epoch()), riders: [] }
+  expect not allows(State {}, "ann", db => db.games.put("G", empty))
+}
+
+test "whoever is removed is barred, and stays barred" {
+  expect not who_may(boarding(), game => game.riders.truncate(1)).has("ann")
+  expect who_may(each(boarding(), started()), game => { game.barred_ids = [] }) == []
+  expect who_may(boarding(), game => {
+    game.barred_ids = []
+    remove_bo(edit game)
+  }) == []
 }
 
 test "a game that has started keeps its towers, settings and riders" {
