@@ -8,6 +8,8 @@ import ../share/setup { Setup }
 import ./access
 import ./dealer { Lots }
 import ./game { Game }
+import ./referee
+import ./rules
 import ./state { State }
 
 const max_hosted = 10
@@ -128,6 +130,13 @@ Start is backend.Change {
     }
 
     for seat, rider in game.riders {
+      invariant every done in 0..seat {
+        db.deals.row((@code, done))?.owner == game.riders[done].owner()
+          and referee.dealt(db, @code, done) is some(deal)
+          and deal.offices == @lots.deals[done].offices
+          and rules.is_full_hand(deal.pieces, count)
+      }
+
       db.deals.insert((@code, seat), Private(rider.owner(), @lots.deal_for(seat, count)))
     }
 

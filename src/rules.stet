@@ -70,16 +70,39 @@ pub fn keeps_its_line_up(was: Game?, next: Game?) -> Bool {
     and game.play?.first_seat == earlier.first_seat
 }
 
-pub fn is_dealt_fairly(db: State, code: Str) -> Bool {
+pub fn has_separate_offices(db: State, code: Str) -> Bool {
   game = db.games.get(code) else return false
-  var places = Set<Int>()
-  for seat, rider in game.riders {
-    deal = deal_of(db, code, seat, rider) else return false
-    places.add(deal.offices.early)
-    places.add(deal.offices.late)
+  every later in 0..game.riders.size {
+    deal_of(db, code, later, game.riders[later]) is some(own) and every earlier in 0..later {
+      deal_of(db, code, earlier, game.riders[earlier]) is some(other)
+        and not own.offices.has(other.offices.early)
+        and not own.offices.has(other.offices.late)
+    }
+  }
+}
+
+pub fn has_full_hands(db: State, code: Str) -> Bool {
+  game = db.games.get(code) else return false
+  every seat in 0..game.riders.size {
+    deal_of(db, code, seat, game.riders[seat]) is some(deal)
+      and is_full_hand(deal.pieces, game.riders.size)
+  }
+}
+
+// A hand has two more pieces than the most turns that anyone gets, and its share of climbs and
+// drops.
+pub fn is_full_hand(pieces: [Piece], rider_count: Int) -> Bool {
+  most_turns = match rider_count {
+    2 => 6
+    3 => 4
+    4 | 5 => 3
+    6 => 2
+    else => return false
   }
 
-  places.size == 2 * game.riders.size
+  pieces.size == most_turns + 2
+    and pieces.count(piece => piece is :climb | :steep_climb) * 3 >= pieces.size
+    and pieces.count(piece => piece is :drop | :steep_drop) * 4 >= pieces.size
 }
 
 // Returns none unless the seat has a deal, and it's that rider's.

@@ -126,12 +126,20 @@ pub State is saved_state.Stored {
       tx.keeps_rule("offices and hands are dealt at the start, and never change", dealt_once)
     proved require kept_dealt_once
 
-    // This one rests on the shuffle, so it's checked at each start and isn't proved.
-    dealt_fairly = games.all_changes(before.games, (code, was, next) => {
-      not rules.is_start(was, next) or rules.is_dealt_fairly(after, code)
+    own_offices = games.all_changes(before.games, (code, was, next) => {
+      not rules.is_start(was, next) or rules.has_separate_offices(after, code)
     })
 
-    tx.guard_rule("each rider is dealt two offices that nobody else has", dealt_fairly)
+    kept_own_offices =
+      tx.keeps_rule("each rider is dealt two offices that nobody else has", own_offices)
+    proved require kept_own_offices
+
+    full_hands = games.all_changes(before.games, (code, was, next) => {
+      not rules.is_start(was, next) or rules.has_full_hands(after, code)
+    })
+
+    kept_full_hands = tx.keeps_rule("each rider is dealt a full hand", full_hands)
+    proved require kept_full_hands
 
     only_grows =
       games.all_changes(before.games, (_, was, next) => rules.only_adds_a_piece(was, next))

@@ -13,8 +13,19 @@ fn boarding() -> State {
   db
 }
 
-fn deal_to(edit db: State, seat: Int, owner: Str, early: Int, late: Int) {
-  deal = Deal { offices: Offices { early, late }, pieces: [:climb, :drop] }
+const usual_hand: List<Piece> = [
+  :climb, :steep_climb, :steep_climb, :drop, :drop, :drop, :drop, :drop,
+]
+
+fn deal_to(
+  edit db: State,
+  seat: Int,
+  owner: Str,
+  early: Int,
+  late: Int,
+  pieces: [Piece] = usual_hand,
+) {
+  deal = Deal { offices: Offices { early, late }, pieces }
   db.deals.put(("G", seat), Private(owner, deal))
 }
 
@@ -127,6 +138,23 @@ test "each rider is dealt two offices that nobody else has" {
     start(edit db)
     db.deals.remove(("G", 1))
   })
+}
+
+fn hand_with(climbs: Int, flats: Int, drops: Int) -> List<Piece> {
+  List.filled(climbs, Piece.climb) + List.filled(flats, Piece.flat) + List.filled(drops, Piece.drop)
+}
+
+fn may_deal(pieces: [Piece]) -> Bool {
+  allows(boarding(), "ann", db => {
+    start(edit db)
+    deal_to(edit db, 1, "bo", 1, 7, pieces: pieces)
+  })
+}
+
+test "each rider is dealt a full hand" {
+  expect may_deal(hand_with(3, 3, 2))
+  (climbs, flats, drops) = each((3, 2, 2), (3, 3, 3), (2, 4, 2), (3, 4, 1), (0, 0, 0))
+  expect not may_deal(hand_with(climbs, flats, drops))
 }
 
 fn place(edit game: Game, at: Place, piece: Piece) {
