@@ -5,8 +5,9 @@ import server/scenarios { anonymous }
 import server/two_worlds
 import ../share/setup { Setup }
 import ./account { joined }
+import ./dealer { StackedDeck }
 import ./lobby { host_game, shown, start_call }
-import ./main { play, play_with_stacked_deck }
+import ./main { mail_settings, play }
 import ./turns { start_game, Table }
 import ./games
 
@@ -24,6 +25,14 @@ test "each route keeps users apart" with scenarios {
     :shared_input("/_calls/lobby/join", "code"),
     :grants_access("/_calls/lobby/join"),
   ])
+}
+
+fn play_with_stacked_deck(scene: fn()) {
+  scenarios.run(main_with_stacked_deck, settings: mail_settings(), scene)
+}
+
+fn main_with_stacked_deck() -> u8 {
+  with Random = StackedDeck {} { main.main() }
 }
 
 // This is called for each of two users, on one server.
