@@ -28,7 +28,7 @@ It needs no settings to start. Joining takes a code that's mailed to you, and `s
 - That strangers see nothing of a game beyond its invitation, and nobody sees an email address.
 - That the autopilot moves on time, and how well it plays.
 - Rematches, accounts, people acting at once, lost replies, crashes and restarts.
-- Everything that the page shows. The countdown isn't tested on a device whose clock is wrong.
+- Everything that the page shows.
 
 ## Finding your way
 - share/ has the track, the hands and the scoring, which both sides use. Start at share/track.stet.
@@ -36,7 +36,7 @@ It needs no settings to start. Joining takes a code that's mailed to you, and `s
 - site/src/ is the page. game_screen.stet leads to the lobby, the board and the results.
 - src/scenes/ has the tests that open the page in a tab for each person.
 
-The page uses Stet's look, sortable list, data table, dialog, toasts, avatars and icons. It leaves out widgets/tooltips, since what a move would do has to show on a touch screen too. The turn's countdown isn't widgets/relative_time, since it counts seconds by the server's clock. Stet has no part for charts.
+The page uses Stet's look, sortable list, data table, dialog, toasts, avatars and icons. It leaves out widgets/tooltips, since what a move would do has to show on a touch screen too. The time left for a turn isn't widgets/relative_time, since it goes by the server's clock. Stet has no part for charts.
 
 ## Putting it online
 Stet's pages are experimental, and `stet doc KNOWN.pages` lists their known bugs. Run `stet accept` after changing a saved type.

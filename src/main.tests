@@ -1,6 +1,6 @@
 // Scenes run the real main on a simulated network, disk and clock.
 import server/scenarios
-import ./account { joined }  // so that stet eval has it
+import ./account { joined }    // so that stet eval has it
 import ./lobby { host_game }   // so that stet eval has it
 import ./turns { start_game }  // so that stet eval has it
 

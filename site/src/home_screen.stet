@@ -1,8 +1,8 @@
 // The first screen, which lists a person's games.
 import calls
 import icons { Icon }
+import locale
 import router
-import widgets/relative_time { RelativeTime }
 import ../../share/game_code
 import ../../share/setup { Setup, tower_count }
 import ../../src/games
@@ -12,13 +12,16 @@ import ./how_to_play { HowToPlay }
 import ./layout { Shell }
 import ./past_games { PastGames }
 import ./rider_badge { RiderBadge }
+import ./server_clock { ServerClock }
 import ./skyline { Skyline }
 import ./wording { listed }
 
 view HomeScreen() at "/" in Shell {
   live open_games = await Server.home.open_games()
   live past_games = await Server.home.past_games()
+  var now: Moment? = none
 
+  if @open_games.any(game => game.status == :own_turn) { <ServerClock now={edit @now}/> }
   <main class="flow">
     <header>
       <h1>"Your games"</h1>
@@ -34,7 +37,7 @@ view HomeScreen() at "/" in Shell {
       </div>
     } else {
       <ul class="game-cards">
-        for game in @open_games { <GameCard game={game}/> }
+        for game in @open_games { <GameCard game={game} now={@now}/> }
       </ul>
     }
     if not @past_games.is_empty() { <PastGames games={@past_games}/> }
@@ -64,7 +67,7 @@ view JoinForm() {
   </form>
 }
 
-view GameCard(game: OpenGame) {
+view GameCard(game: OpenGame, now: Moment?) {
   <li>
     <a class="card" class.own-turn={game.status == :own_turn} href="/games/{game.code}">
       <Thumbnail towers={game.setup.towers} track={game.track}/>
@@ -75,8 +78,10 @@ view GameCard(game: OpenGame) {
           :turn_of(name) => <span class="badge">"{name}'s turn"</span>
           :boarding => <span class="badge">"Boarding"</span>
         }
-        if game.status == :own_turn and game.due is some(due) {
-          <small class="muted">"Ends " <RelativeTime at={due}/></small>
+        if game.status == :own_turn and game.due is some(due) and now is some(time) {
+          <small class="muted">
+            "Ends " <time title={locale.date_time(due)}>{locale.relative_time(due, time)}</time>
+          </small>
         }
       </p>
       <div class="faces" role="img" aria-label={listed(game.seats.map(seat => seat.name))}>

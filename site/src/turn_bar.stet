@@ -2,6 +2,7 @@
 import tab
 import ../../src/games { InPlay, ShownGame }
 import ./rider_badge { RiderBadge }
+import ./server_clock { ServerClock }
 
 pub view TurnBar(game: ShownGame, play: InPlay) {
   live mover = game.seats[play.seat_to_move]
@@ -43,19 +44,10 @@ pub view TurnBar(game: ShownGame, play: InPlay) {
   </div>
 }
 
-// This goes by the server's clock, since the device's may be wrong.
 view Countdown(due: Moment) {
   var now: Moment? = none
 
-  task tick {
-    server_now = await Server.games.server_time() catch _ { Clock.now() }
-    skew = server_now - Clock.now()
-    loop {
-      @now = Clock.now() + skew
-      await sleep(1s)
-    }
-  }
-
+  <ServerClock now={edit @now}/>
   if @now is some(time) {
     <span class="badge" class.danger={due - time < 20s} role="timer">{time_left(due - time)}</span>
   }

@@ -1,0 +1,81 @@
+// The time left for a turn, on a device whose clock is wrong.
+import test_tabs { BrowserTab, css }
+import server/scenarios { becomes_true, move_clock, wait }
+import ../main { mail_settings }
+import ../turns { start_game }
+import ./board { tab_for }
+
+with scenarios, test_tabs
+
+// A scene has one date for the server and the tabs. The server is given this clock, which ignores
+// `move_clock`, so that only sets the device's.
+data SteadyClock { started: Moment, started_at: MonotonicTime }
+
+SteadyClock is Clock {
+  forward monotonic, monotonic_micros
+
+  fn now(self) -> Moment { @started + (Clock.monotonic() - @started_at) }
+}
+
+fn main_with_steady_clock() -> u8 {
+  with Clock = SteadyClock { started: Clock.now(), started_at: Clock.monotonic() } { main.main() }
+}
+
+fn play(scene: fn()) {
+  scenarios.run(main_with_steady_clock, settings: mail_settings(), scene)
+}
+
+// The countdown ticks once a second, so it may take that long to show this.
+fn counts_down_to(tab: BrowserTab, text: Str) -> Bool {
+  becomes_true(1.1s, () => tab.texts(css("[role=timer]")) == [text])
+}
+
+test "the countdown is right on a device that's fast or slow" {
+  play(() => {
+    table = start_game(["ann", "bo"])
+    started = Clock.monotonic()
+    move_clock(each(3h, -3m))
+    tab = tab_for(table, 0)
+    wait(5s - (Clock.monotonic() - started))
+    expect counts_down_to(tab, "9:55 left")
+  })
+}
+
+test "the countdown stays right if the device's clock is set during a turn" {
+  play(() => {
+    table = start_game(["ann", "bo"])
+    started = Clock.monotonic()
+    tab = tab_for(table, 0)
+    wait(2s)
+    move_clock(each(3h, -3m))
+    wait(5s - (Clock.monotonic() - started))
+    expect counts_down_to(tab, "9:55 left")
+  })
+}
+
+test "the countdown doesn't settle for the device's clock if it can't get the server's" {
+  set_time_limit(2m)
+  play(() => {
+    table = start_game(["ann", "bo"])
+    started = Clock.monotonic()
+    move_clock(3m)
+    tab = table.people[0].open_tab("/")
+    tab.set_network(:lost_request(100), only: "server_time")
+    tab.visit("/games/{table.code}")
+    wait(40s)
+    expect tab.is_visible("Place it") or tab.is_visible("Wait for your turn")
+    tab.set_network(:ok)
+    wait(1m - (Clock.monotonic() - started))
+    expect counts_down_to(tab, "9:00 left")
+  })
+}
+
+test "the home screen says when a turn ends by the server's clock" {
+  play(() => {
+    table = start_game(["ann", "bo"])
+    wait(210s)
+    move_clock(each(0s, 3h, -3m))
+    tab = table.people[table.mover()].open_tab("/")
+    expect tab.texts(css(".game-status small")) == ["Ends in 6 minutes"]
+  })
+}
