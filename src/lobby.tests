@@ -1,8 +1,8 @@
 import calls { CallErrorKind, ExportCall }
-import tasks
+import sim
 import server/scenarios { TestClient, anonymous, kill, start, wait }
 import ./account { joined }
-import ./main { play }
+import ./main { play, race }
 import ./turns { start_game }
 import ./games { ShownGame }
 import ./home
@@ -57,18 +57,18 @@ test "a friend joins by the code, once, and can leave and come back" with scenar
   })
 }
 
-test "three people race for the last seat, and one gets it" with scenarios {
+test "three people race for the last seat, and one gets it" (seed: sim.Seed) with scenarios {
   play(() => {
     ann = joined("ann")
     code = host_game(ann)
     for _ in 0..4 { ann.send(Server.lobby.add_robot(code)) }
     friends = ["bo", "cy", "di"].map(name => joined(name))
-    simulate(only: [], () => {
-      replies = tasks.map_index(3, i => friends[i].post_call(Server.lobby.join(code)))
-      expect replies.count(reply => reply.status() == 200) == 1
-      expect replies.count(reply => reply.contains("Every seat in this game is taken.")) == 2
-      expect ann.send(Server.lobby.add_robot(code)) fails e and e.message.contains("Every seat")
-    })
+    replies = race(seed, 3, i => friends[i].post_call(Server.lobby.join(code)))
+    expect replies.count(reply => reply.status() == 200) == 1
+    expect replies.count(reply => reply.contains("Every seat in this game is taken.")) == 2
+    expect friends.map(friend => friend.send(Server.games.find(code)) is not none)
+      == replies.map(reply => reply.status() == 200)
+    expect ann.send(Server.lobby.add_robot(code)) fails e and e.message.contains("Every seat")
   })
 }
 
@@ -130,6 +130,24 @@ test "a game doesn't start with one rider, or with riders that the host hasn't s
   })
 }
 
+test "a start races with a join and a leave, and either wins or is refused" (seed: sim.Seed)
+    with scenarios {
+  play(() => {
+    people = ["ann", "bo", "cy"].map(name => joined(name))
+    code = host_game(people[0])
+    people[1].send(Server.lobby.join(code))
+    calls = [start_call(people[0], code), Server.lobby.leave(code), Server.lobby.join(code)]
+    statuses = race(seed, 3, i => people[i].post_call(calls[i]).status())
+    if statuses[0] == 200 {
+      expect statuses == [200, 400, 403] and rider_names(people[0], code) == ["ann", "bo"]
+      expect shown(people[1], code).stage is :in_play(_)
+    } else {
+      expect statuses == [400, 200, 200] and rider_names(people[0], code) == ["ann", "cy"]
+      expect shown(people[2], code).stage is :boarding
+    }
+  })
+}
+
 test "once a game has started, nothing in its lobby works" with scenarios {
   play(() => {
     (ann, bo, cy) = (joined("ann"), joined("bo"), joined("cy"))
@@ -154,7 +172,8 @@ test "once a game has started, nothing in its lobby works" with scenarios {
   })
 }
 
-test "two riders ask for a rematch at once, and end up in the same one" with scenarios {
+test "two riders ask for a rematch at once, and end up in the same one" (seed: sim.Seed)
+    with scenarios {
   play(() => {
     table = start_game(["ann", "bo", "cy"], Setup { ..Setup.usual("Friday"), launch_speed: 7 })
     asking = Server.lobby.rematch(table.code)
@@ -162,12 +181,10 @@ test "two riders ask for a rematch at once, and end up in the same one" with sce
     table.play_turns(12)
     expect joined("mal").send(asking) fails e and e.kind is :not_found
 
-    simulate(only: [], () => {
-      codes = tasks.map_index(2, i => table.people[i + 1].send(asking))
-      expect codes[0] == codes[1] and codes[0] != table.code
-      expect rider_names(table.people[1], codes[0]).sorted() == ["bo", "cy"]
-      expect shown(table.people[1], codes[0]).setup == shown(table.people[0], table.code).setup
-    })
+    codes = race(seed, 2, i => table.people[i + 1].send(asking))
+    expect codes[0] == codes[1] and codes[0] != table.code
+    expect rider_names(table.people[1], codes[0]).sorted() == ["bo", "cy"]
+    expect shown(table.people[1], codes[0]).setup == shown(table.people[0], table.code).setup
   })
 }
 

@@ -1,10 +1,10 @@
-import tasks
+import sim
 import server/scenarios { TestClient, kill, start }
 import ../share/setup { Setup }
 import ./account { joined }
 import ./games { InPlay }
 import ./lobby { host_game, shown, start_call }
-import ./main { play }
+import ./main { play, race }
 
 // A game that has started. `people` is in the order of their seats.
 pub data Table { code: Text, people: List<TestClient> }
@@ -106,16 +106,15 @@ test "a climb that would stall the car further on is refused, and says where" wi
   })
 }
 
-test "of two moves that a rider sends at once, one is placed" with scenarios {
+test "of two moves that a rider sends at once, one is placed" (seed: sim.Seed) with scenarios {
   play(() => {
     table = start_game(["ann", "bo"])
     (mover, moves) = (table.people[table.mover()], table.legal_moves())
-    calls = [moves[0], moves[moves.size - 1]].map(move => Server.turns.place(table.code, 0, move))
-    simulate(only: [], () => {
-      replies = tasks.map_index(2, i => mover.post_call(calls[i]))
-      expect replies.count(reply => reply.status() == 200) == 1
-      expect table.seen_from(0).turns.size == 1
-    })
+    choices = [moves[0], moves[moves.size - 1]]
+    replies = race(seed, 2, i => mover.post_call(Server.turns.place(table.code, 0, choices[i])))
+    winner = replies.find_where(reply => reply.status() == 200) else panic("neither was placed")
+    expect replies[1 - winner].contains("Another piece has been placed")
+    expect table.seen_from(0).track.moves == [choices[winner]]
   })
 }
 
