@@ -1,6 +1,7 @@
 import calls { Edit }
 import test_tabs
 import server/access_test { Customer }
+import server/request_search
 import server/scenarios { anonymous }
 import server/two_worlds
 import ../share/setup { Setup }
@@ -25,6 +26,18 @@ test "each route keeps users apart" with scenarios {
     :shared_input("/_calls/lobby/join", "code"),
     :grants_access("/_calls/lobby/join"),
   ])
+}
+
+// The proofs say nothing of a call that panics, and this looks for one.
+test "no request breaks a rule or gets a 500" with scenarios {
+  set_time_limit(5m)
+
+  // Most of a search's time goes on getting started, so this makes a few long ones.
+  seed = request_search.Seed(u8(each(0..8)))
+
+  // Setting a password takes a link from a mail, so reset.tests covers that.
+  except: [Str] = ["POST /_calls/reset/set_password"]
+  request_search.run(play_with_stacked_deck, seed, set_up_users, except: except, requests: 2000)
 }
 
 fn play_with_stacked_deck(scene: fn()) {
