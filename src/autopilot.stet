@@ -11,7 +11,8 @@ import ./state { State }
 // The server calls this when a game's turn is due.
 pub fn play_due_turn(edit db: State, edit tx: Tx, code: Text) {
   // It makes one legal move once the time is up, and does nothing before then.
-  claim if succeeds and (old db).games.row(code) is some(was) and was.play is some(earlier) {
+  claim succeeds
+  claim if (old db).games.row(code) is some(was) and was.play is some(earlier) {
     if referee.deadline(was) is some(deadline) and deadline <= tx.now {
       db.games.row(code)?.play?.track.moves.last() is some(made)
         and referee.is_legal(old db, code, was, earlier, made)

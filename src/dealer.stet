@@ -17,7 +17,7 @@ pub type Lots { pub readonly deals: List<Deal>, first_turn: Int }
     every earlier in 0..later { are_apart(@deals[earlier].offices, @deals[later].offices) }
   }
 
-pub fn are_apart(a: Offices, b: Offices) -> Bool { a.early != b.early and a.late != b.late }
+spec fn are_apart(a: Offices, b: Offices) -> Bool { a.early != b.early and a.late != b.late }
 
 spec fn is_mixed(pieces: [Piece]) -> Bool {
   every position, piece in pieces {

@@ -35,7 +35,7 @@ pub data ShownGame { code: Text, setup: Setup, seats: List<Seat>, is_host: Bool,
 
 // Returns none for someone who has no seat, and the page then shows them the invitation.
 export query find(user: User, db: State, code: Text) -> ShownGame? {
-  claim if succeeds { (result is not none) == referee.is_rider(db, user.id, code) }
+  claim succeeds and (result is not none) == referee.is_rider(db, user.id, code)
   claim if succeeds and result is some(shown) {
     db.games.row(code) is some(saved)
       and are_true_seats(db.names, user, saved, shown.seats)
@@ -208,6 +208,8 @@ pub type Offer = open(setup: Setup, seats: List<Seat>) | closed(reason: Text)
 pub data Invitation { title: Text, host_name: Text, offer: Offer }
 
 export query invitation(user: User, db: State, code: Text) -> Invitation {
+  claim succeeds == (db.games.row(code) is not none)
+
   // Only someone who could take a seat sees more than the game's name and its host's.
   claim if succeeds {
     db.games.row(code) is some(saved)
