@@ -20,6 +20,7 @@ Who may see what:
 
 Before the start:
 - Only the host changes the towers and the settings, starts the game or calls it off.
+- The host keeps a seat, so they can't leave their own game.
 - Nobody is put in a game by someone else, and nobody has two seats.
 - Only the host adds a robot or removes another rider. Someone whom the host has removed can't join that game again.
 - A game starts with 2 to 6 riders.
@@ -27,6 +28,7 @@ Before the start:
 After the start:
 - The towers, the settings and the riders never change, and the game is never deleted.
 - Each rider has two offices that nobody else has, and what they were dealt never changes.
+- A whole hand is dealt at the start, and has two more pieces than the most turns that anyone gets. At least a third of it is climbs, and at least a quarter is drops.
 - Riders place one piece each, in turn. Nobody places another's piece, though the autopilot does once their time has run out.
 - A piece comes from the rider's hand, and is used once. The spare flat is only for a rider who has nothing that fits.
 - A tower takes one piece, which is never moved or taken back.
@@ -39,9 +41,8 @@ After the start:
 - The host chooses the speed at which the car leaves the station, from 3 to 9.
 - The host chooses how long a turn may take: 90 seconds, 10 minutes or a day. A move that's late still counts if it gets there before the autopilot's.
 - A robot moves after two seconds. Like the autopilot, it knows only the track and that seat's own offices and hand.
-- A whole hand is dealt at the start, and has two more pieces than the most turns that anyone gets. At least a third of it is climbs, and at least a quarter is drops.
 - A move is refused if another piece has been placed since the rider's screen was drawn.
-- The host can't leave their own game, but can call it off until it starts.
+- The time left for a turn goes by the server's clock, so it isn't shown until the page has learned that.
 - Any rider of a finished game can open its one rematch, and hosts it. It has the same towers, settings and robots, and the other people choose whether to join.
 - A finished game plays its ride for those who were watching, and shows anyone else the result at once. It also shows what was left in each hand.
 - A person can host up to 10 games that haven't started.

@@ -11,28 +11,45 @@ It's a web page and its server, written in Stet. [NOTES.md](NOTES.md) has the ru
 It needs no settings to start. Joining takes a code that's mailed to you, and `stet run` prints that mail instead of sending it. A built server does that too if you set SMTP=log, and with no SMTP at all nobody can join. To try it alone, create a game and add a robot.
 
 ## How sure we are
-**Proved**
-- The speed is never below 1. A piece changes the speed at its own tower and at each one after it, and nowhere else. How much each kind of piece does is only tested.
-- The track refuses a piece only if its tower is filled or the car would stall. A rider who holds a piece may play it, and gets one that they don't hold only if it's a flat and nothing of theirs fits.
-- Whatever a rider holds, they have a move until the track is complete, and the autopilot picks a legal one.
-- Given the offices, exactly those with the lowest total are ranked first. Matching the ranks to the riders is only tested.
+**Proved, of the track and the moves**
+- The car's speed at a tower is its speed at the one before, plus 1 for a drop or minus 1 for a climb, or 2 for a steep one. A flat or an empty place changes nothing. The speed is never below 1, and the twelfth piece completes the track.
+- Turns go round the seats from whoever goes first, and each lasts as long as the host chose, or two seconds for a robot. A hand is what was dealt, less what that rider has played.
+- A move is accepted exactly when it's the caller's turn, they've seen the latest piece, the tower is empty, the car wouldn't stall, and they hold the piece or are due a spare flat. It then adds just that piece, and a refused one changes nothing.
+- Whatever a rider holds, they have a move until the track is complete. When the autopilot is called for a turn whose time is up, it makes one legal move, and before then it does nothing.
+
+**Proved, of what a person is sent**
+- During a game, a rider is sent the true track, whose turn it is and when it ends, and their own offices and hand.
+- At the end, they're sent the offices that each rider was dealt, the total speed at those, and a place that's one more than the number of lower totals. Each result on their home screen has their true total and place, and names exactly those with the lowest total.
 - Until a track is complete, changing someone else's offices or hand changes nothing in what the server sends for your game, an invitation or your home screen, or in its answer to your move. That leaves out how long an answer takes, and what a rider's own moves give away, including those that the autopilot makes for them.
-- No mutation or job lets anyone but the host set up, start or call off a game, or seats a person who didn't ask. None changes a game's towers, settings, riders or deals once it has started, or moves a piece that's been placed.
-- No mutation or job places a piece out of turn before that turn's time is up, or one that the mover may not play. Working out whose turn it is, when it ends and which of the pieces played were theirs is only tested.
+- Only a game's riders are sent the game, or have it listed on their home screen, which lists every unfinished game of theirs. An invitation has the towers and the riders only if there's a seat that its reader could take.
+- Once a game has started, someone who has its code but no seat gets the same answers whatever has been placed, and whether or not it's over. That covers the three queries about a game, and trying to join it, leave it, move in it, add or remove a rider, or call it off.
+
+**Proved, of every mutation and job**
+- Only the host sets a game up, starts it or calls it off, and the host keeps a seat. Nobody is seated who didn't ask. Whoever the host removes is barred from that game for good.
+- A start deals each rider two offices that nobody else has, and a hand with two pieces to spare and its share of climbs and drops. After that the towers, settings, riders and deals never change, and a piece is never moved.
+- No piece is placed out of turn before that turn's time is up, and none that the mover may not play.
+
+**Where the proofs stop**
+- They trust Stet's store, and its sign-in to say who is calling. They end at what an export returns, so they say nothing of the page.
+- They're about calls that don't panic, and a panic fails the request and saves nothing. A rider's legal move is also proved not to panic, outside the store, if their deal is saved as theirs.
+- The rules about mutations and jobs cover this build's changes. They aren't tested on rows that an earlier build saved, or that come from a backup.
 
 **Checked at every save**
-- A game has 2 to 6 riders when it starts, with one seat each, and no two share an office.
+- A game has 2 to 6 riders when it starts, with one seat each. The rules about mutations and jobs are checked then too.
 
 **Only tested**
-- That the deal is random, and what's in a hand.
-- That strangers see nothing of a game beyond its invitation, and nobody sees an email address.
-- That the autopilot moves on time, and how well it plays.
-- Rematches, accounts, people acting at once, lost replies, crashes and restarts.
-- Everything that the page shows.
+- That the deal is random.
+- That a fair request in the lobby is accepted, and that a stranger learns nothing by trying to start a game, change its settings or open its rematch.
+- That nobody sees an email address.
+- That the autopilot is called on time, and how well it plays.
+- Which 50 results the home screen lists, and its order and whose turn it shows. Also the pieces shown as left in each hand at the end, and which turns are put down to the autopilot.
+- Rematches, accounts, lost replies, crashes and restarts, and that other requests don't panic.
+- People acting at once. Each of four races is run about 200 times, with different timing.
+- Everything that the page shows, including the time left on a device whose clock is wrong.
 
 ## Finding your way
 - share/ has the track, the hands and the scoring, which both sides use. Start at share/track.stet.
-- src/ is the server. state.stet and rules.stet say what's saved and how it may change, access.stet says who may see and do what, and secrecy.stet has the proofs about secrets.
+- src/ is the server. state.stet and rules.stet say what's saved and how it may change, access.stet says who may see and do what, secrecy.stet has the proofs about secrets, and referee.stet has the rules of play that the claims hold the server to.
 - site/src/ is the page. game_screen.stet leads to the lobby, the board and the results.
 - src/scenes/ has the tests that open the page in a tab for each person.
 
