@@ -44,7 +44,7 @@ It needs no settings to start. Joining takes a code that's mailed to you, and `s
 - That the autopilot is called on time, and how well it plays.
 - Which 50 results the home screen lists, and its order and whose turn it shows. Also the pieces shown as left in each hand at the end, and which turns are put down to the autopilot.
 - Rematches, accounts, lost replies, crashes and restarts, and that other requests don't panic.
-- People acting at once. Each of four races is run about 200 times, with different timing.
+- People acting at once. A thorough run tries each of four races about 200 times, with different timing.
 - Everything that the page shows, including the time left on a device whose clock is wrong.
 
 ## Finding your way

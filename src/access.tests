@@ -108,6 +108,10 @@ test "someone who has the code but no seat can't tell what has been placed" with
       outsiders: [stranger, anonymous()],
       () => mover.post_call(move),
     )
+
+    // The test can't make up an Edit for someone who can't read the settings.
+    renaming = Edit.of(Setup.usual("Monday"), Setup.usual("Mine"))
+    _ = stranger.post_call(Server.lobby.change_setup(table.code, renaming))
   })
 }
 
