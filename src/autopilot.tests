@@ -1,7 +1,11 @@
+import server/private_rows { Private }
+import server/saved_state
 import server/scenarios { kill, start, wait }
 import ../share/setup { Pace, Setup }
 import ../share/track { track_of }
 import ./account { joined }
+import ./dealer { Deal }
+import ./game { Game }
 import ./lobby { host_game, shown, start_call }
 import ./main { play }
 import ./turns { start_game }
@@ -16,6 +20,29 @@ test "the autopilot climbs at its own office, and drops just after one" {
 test "the autopilot plays the spare flat if nothing else fits" {
   crawling = track_of(3, [(11, :steep_climb)])
   expect choose(crawling, Offices { early: 4, late: 7 }, [:climb])?.piece == :flat
+}
+
+// Ann goes first with this deal, and her time runs out. Returns what everyone then sees placed.
+fn missed_move(deal: Deal) -> Move {
+  var db = State {}, tx = saved_state.fake_tx("", Moment.epoch() + 10m)
+  game = Game(Setup.usual("Monday"), "ann", Moment.epoch()).with_rider(:person("bo"))
+  db.games.put("G", game.started(0, Moment.epoch()))
+  db.deals.put(("G", 0), Private("ann", deal))
+  play_due_turn(edit db, edit tx, "G")
+  db.games.get("G")?.play?.track.moves.first() else panic("it made no move")
+}
+
+test "a missed turn doesn't give away the person's offices" {
+  pieces: List<Piece> = [:climb, :drop, :flat, :steep_climb]
+  offices = Offices { early: each(0..6), late: each(6..12) }
+  expect missed_move(Deal { offices, pieces })
+    == missed_move(Deal { offices: Offices { early: 0, late: 6 }, pieces })
+}
+
+test "a missed turn doesn't give away the rest of the person's hand" {
+  offices = Offices { early: 4, late: 7 }
+  expect missed_move(Deal { offices, pieces: [:climb, :drop, :flat, :climb] })
+    == missed_move(Deal { offices, pieces: [:climb, :steep_drop, :flat, :steep_climb] })
 }
 
 test "the autopilot waits for the whole of a person's time, and then takes one turn"
