@@ -3,8 +3,10 @@
 // Nothing calls these.
 import server/backend { Tx, User }
 import server/private_rows { Private }
+import ../share/offices { Offices }
 import ../share/rider { Rider }
 import ../share/track { Move }
+import ./autopilot
 import ./dealer { Deal }
 import ./game { Game, Play }
 import ./games
@@ -101,6 +103,38 @@ pub fn move_keeps_secrets(
   before = answer(() => turns.place(user, edit actual, edit tx, code, turn, move))
   after = answer(() => turns.place(user, edit swapped, edit tx, code, turn, move))
   proof_only(identical(before, after))
+}
+
+// Every rider sees what the autopilot places, so that mustn't depend on where any person works.
+pub fn autopilot_keeps_offices(
+  db: State,
+  edit tx: Tx,
+  code: Text,
+  seat: Int,
+  deal: Deal,
+  other: Offices,
+) -> ProofOnly<Bool> {
+  claim result
+
+  some(:person(id)) = db.games.get(code)?.riders.get(seat) else return proof_only(true)
+  before = after_autopilot(copy db, edit tx, code, seat, Private(id, deal))
+  after =
+    after_autopilot(copy db, edit tx, code, seat, Private(id, Deal { ..deal, offices: other }))
+  proof_only(identical(before, after))
+}
+
+// Returns the game as the autopilot would leave it, if this were that seat's deal.
+fn after_autopilot(
+  take db: State,
+  edit tx: Tx,
+  code: Text,
+  seat: Int,
+  deal: Private<Deal>,
+) -> Game? {
+  // allow(lost-edit): this copy is only for comparing.
+  db.deals.put((code, seat), deal)
+  autopilot.play_due_turn(edit db, edit tx, code)
+  db.games.get(code)
 }
 
 // Returns false, and changes nothing, unless that game has started without the user.
