@@ -8,12 +8,13 @@ The brief is silent on these, so we decided. Each is easy to change.
 - **Is the speed at a tower taken before or after its piece?** After, so a climb slows the car at its own tower.
 - **How much does a piece do?** A climb takes off 1 and a drop adds 1. Each also comes in a steep kind, which does 2.
 - **What if every piece in a hand would be refused?** The rider gets a spare flat, which always fits. It looks like any other flat to the rest.
+- **What should a missed turn cost?** A plain move, and not the rider's secrets. Rivals can work out an office from the best move, so the autopilot doesn't play to win for a person.
 - **What about a tie?** Everyone with the lowest total wins.
 - **Twelve turns don't divide among five riders.** The two who go first get a third turn. Who goes first is drawn by lot.
 
 ## Rules that must always hold
 Who may see what:
-- Nobody sees another rider's offices or hand until the track is complete, not even the host.
+- Nobody sees another rider's offices or hand until the track is complete, not even the host. What the autopilot places for a person doesn't depend on their offices.
 - Only a game's riders see its track and its results.
 - Someone who has a game's code, and is signed in, sees its name and its host's. While there's a seat that they could take, they also see its towers, its settings and who has joined.
 - Nobody sees another person's email address.
@@ -40,7 +41,8 @@ After the start:
 - Anyone can create an account and host a game. Nobody is in charge of the whole site.
 - The host chooses the speed at which the car leaves the station, from 3 to 9.
 - The host chooses how long a turn may take: 90 seconds, 10 minutes or a day. A move that's late still counts if it gets there before the autopilot's.
-- A robot moves after two seconds. Like the autopilot, it knows only the track and that seat's own offices and hand.
+- For a missed turn, the autopilot takes the earliest piece dealt that's still held and fits, and puts it at the last empty tower.
+- A robot moves after two seconds, and plays to win. It knows only the track and its own offices and hand, and its moves give it away as a person's might.
 - A move is refused if another piece has been placed since the rider's screen was drawn.
 - The time left for a turn goes by the server's clock, so it isn't shown until the page has learned that.
 - Any rider of a finished game can open its one rematch, and hosts it. It has the same towers, settings and robots, and the other people choose whether to join.

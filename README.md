@@ -20,7 +20,8 @@ It needs no settings to start. Joining takes a code that's mailed to you, and `s
 **Proved, of what a person is sent**
 - During a game, a rider is sent the true track, whose turn it is and when it ends, and their own offices and hand.
 - At the end, they're sent the offices that each rider was dealt, the total speed at those, and a place that's one more than the number of lower totals. Each result on their home screen has their true total and place, and names exactly those with the lowest total.
-- Until a track is complete, changing someone else's offices or hand changes nothing in what the server sends for your game, an invitation or your home screen, or in its answer to your move. That leaves out how long an answer takes, and what a rider's own moves give away, including those that the autopilot makes for them.
+- Until a track is complete, changing someone else's offices or hand changes nothing in what the server sends for your game, an invitation or your home screen, or in its answer to your move. That leaves out how long an answer takes, and what can be guessed from the pieces that are placed.
+- What the autopilot places never depends on where any person's offices are.
 - Only a game's riders are sent the game, or have it listed on their home screen, which lists every unfinished game of theirs. An invitation has the towers and the riders only if there's a seat that its reader could take.
 - Once a game has started, someone who has its code but no seat gets the same answers whatever has been placed, and whether or not it's over. That covers the three queries about a game, and trying to join it, leave it, move in it, add or remove a rider, or call it off.
 
@@ -41,7 +42,7 @@ It needs no settings to start. Joining takes a code that's mailed to you, and `s
 - That the deal is random.
 - That a fair request in the lobby is accepted, and that a stranger learns nothing by trying to start a game, change its settings or open its rematch.
 - That nobody sees an email address.
-- That the autopilot is called on time, and how well it plays.
+- That the autopilot is called on time, which piece and tower it chooses, and that a missed first turn shows nothing of the rest of a hand.
 - Which 50 results the home screen lists, and its order and whose turn it shows. Also the pieces shown as left in each hand at the end, and which turns are put down to the autopilot.
 - Rematches, accounts, lost replies, crashes and restarts, and that other requests don't panic.
 - People acting at once. A thorough run tries each of four races about 200 times, with different timing.

@@ -30,14 +30,42 @@ pub fn play_due_turn(edit db: State, edit tx: Tx, code: Text) {
   stored = db.deals.get((code, seat)) else panic("every rider has a deal")
   deal = stored.read(private_rows.read_as(game.riders[seat].owner())) else panic("it's their deal")
   held = game.hand_of(seat, deal)
-  move =
-    choose(play.track, deal.offices, held) else panic("there's a move until the track is complete")
+  is_person = game.riders[seat] is :person(_)
+  choice = if is_person {
+    choose_for_person(play.track, deal.pieces, held)
+  } else {
+    choose_for_robot(play.track, deal.offices, held)
+  }
+
+  move = choice else panic("there's a move until the track is complete")
   proof referee.legal_by_hand(db, code, game, play, held, move)
-  db.games.put(code, game.after(move, tx.now, was_missed: game.riders[seat] is :person(_)))
+  db.games.put(code, game.after(move, tx.now, was_missed: is_person))
 }
 
-// This is given only what the rider knows, so it can't cheat.
-fn choose(track: Track, own: Offices, held: [Piece]) -> Move? {
+// Rivals could work backwards from the best move to the person's offices and hand. So this takes
+// the pieces in the order that they were dealt, and the last empty tower, where a piece does least.
+fn choose_for_person(track: Track, dealt: [Piece], held: [Piece]) -> Move? {
+  claim (result is none) == track.is_complete()
+  claim if result is some(chosen) {
+    track.fits(chosen) and hand.may_play(track, held, chosen.piece)
+  }
+
+  hand.legal_moves(track, held).min_by(move => (dealt_at(dealt, held, move.piece), -move.place))
+}
+
+// Where in the deal the next such piece came, counting those that were played as its earliest.
+fn dealt_at(dealt: [Piece], held: [Piece], piece: Piece) -> Int {
+  for position, other in dealt {
+    if other == piece and hand.copies(dealt[position..], piece) == hand.copies(held, piece) {
+      return position
+    }
+  }
+
+  dealt.size  // It's a spare flat.
+}
+
+// This is given only what the robot knows, so it can't cheat.
+fn choose_for_robot(track: Track, own: Offices, held: [Piece]) -> Move? {
   claim (result is none) == track.is_complete()
   claim if result is some(chosen) {
     track.fits(chosen) and hand.may_play(track, held, chosen.piece)

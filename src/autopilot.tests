@@ -10,16 +10,27 @@ import ./lobby { host_game, shown, start_call }
 import ./main { play }
 import ./turns { start_game }
 
-test "the autopilot climbs at its own office, and drops just after one" {
+test "a robot climbs at its own office, and drops just after one" {
   (empty, own) = (track_of(5, []), Offices { early: 4, late: 7 })
-  expect choose(empty, own, [:climb, :flat]) == Move { place: 4, piece: :climb }
-  expect choose(empty, own, [:drop, :flat]) == Move { place: 8, piece: :drop }
-  expect choose(empty, own, [:climb, :steep_drop]) == Move { place: 8, piece: :steep_drop }
+  expect choose_for_robot(empty, own, [:climb, :flat]) == Move { place: 4, piece: :climb }
+  expect choose_for_robot(empty, own, [:drop, :flat]) == Move { place: 8, piece: :drop }
+  expect choose_for_robot(empty, own, [:climb, :steep_drop])
+    == Move { place: 8, piece: :steep_drop }
 }
 
 test "the autopilot plays the spare flat if nothing else fits" {
   crawling = track_of(3, [(11, :steep_climb)])
-  expect choose(crawling, Offices { early: 4, late: 7 }, [:climb])?.piece == :flat
+  expect choose_for_robot(crawling, Offices { early: 4, late: 7 }, [:climb])?.piece == :flat
+  expect choose_for_person(crawling, [:climb], [:climb]) == Move { place: 10, piece: :flat }
+}
+
+test "a missed turn puts the next piece that was dealt and fits at the last empty tower" {
+  dealt: List<Piece> = [:climb, :steep_drop, :flat, :climb]
+  expect choose_for_person(track_of(5, []), dealt, dealt) == Move { place: 11, piece: :climb }
+  expect choose_for_person(track_of(5, [(11, :climb)]), dealt, [:climb, :flat, :steep_drop])
+    == Move { place: 10, piece: :steep_drop }
+  expect choose_for_person(track_of(3, [(4, :steep_climb)]), dealt, dealt)
+    == Move { place: 11, piece: :steep_drop }
 }
 
 // Ann goes first with this deal, and her time runs out. Returns what everyone then sees placed.

@@ -18,7 +18,8 @@ import ./routes
 import ./secrecy  // so that a release proves it
 import ./state { database }
 
-// Only these can look inside a rider's offices and hand. The last two return nothing.
+// Only these can look inside a rider's offices and hand. The last two return nothing, and
+// secrecy.stet covers what the autopilot saves.
 claim never uses private_rows.read_as except [
   access.deal,
   autopilot.play_due_turn,
