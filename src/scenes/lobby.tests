@@ -4,6 +4,7 @@ import server/scenarios { becomes_true, wait }
 import ../account { join_by_form, joined }
 import ../lobby { host_game, shown, start_call }
 import ../main { play }
+import ../turns { Table }
 
 with scenarios, test_tabs
 
@@ -89,5 +90,20 @@ test "someone whose press arrives after the start is told that they've missed it
       () => late.is_visible(css(".alert", text: "This game has already left the station.")),
     )
     expect shown(ann, code).seats.size == 2
+  })
+}
+
+test "a rider who waits for the start in a hidden tab is told when it's their turn" {
+  play(() => {
+    (ann, bo) = (joined("ann"), joined("bo"))
+    table = Table { code: host_game(ann), people: [copy ann, copy bo] }
+    bo.send(Server.lobby.join(table.code))
+    guest = bo.open_tab("/games/{table.code}")
+    guest.hide()
+    wait(5s)
+    ann.send(start_call(ann, table.code))
+    if table.mover() == 0 { table.play_turns(1) }
+    wait(20s)
+    expect guest.title() == "Your turn · Monday"
   })
 }
