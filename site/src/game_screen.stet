@@ -1,4 +1,5 @@
 // A game has one address, which is also its invitation. What it shows follows the game.
+import tab
 import ../../src/games
 import ./how_to_play { HowToPlay }
 import ./in_play { GameInPlay }
@@ -10,6 +11,16 @@ view GameScreen(code: Text) at "/games/{code}" in Shell {
   live invitation = await Server.games.invitation(code)
   live own_game = await Server.games.find(code)
   var was_unfinished = @own_game?.stage is not some(:finished(_))
+
+  // A hidden tab doesn't follow changes, but its title should still say when it's time to move.
+  task watch_while_hidden {
+    run while not tab.visible and @own_game?.stage is some(:boarding | :in_play(_))
+
+    loop {
+      await sleep(15s)
+      Server.refresh()
+    }
+  }
 
   <title>{@invitation.title}</title>
   <main class="flow">

@@ -1,21 +1,10 @@
 // Whose turn it is, and how long they have.
-import tab
 import ../../src/games { InPlay, ShownGame }
 import ./rider_badge { RiderBadge }
 import ./server_clock { ServerClock }
 
 pub view TurnBar(game: ShownGame, play: InPlay) {
   live mover = game.seats[play.seat_to_move]
-
-  // A hidden tab doesn't follow changes, but its title should still say when it's time to move.
-  task watch_while_hidden {
-    run while not tab.visible
-
-    loop {
-      await sleep(15s)
-      Server.refresh()
-    }
-  }
 
   if @mover.is_mine { <title>"Your turn · {game.setup.title}"</title> }
   <div class="turn-bar">

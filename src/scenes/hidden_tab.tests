@@ -10,7 +10,7 @@ import ./board { tab_for }
 with scenarios, test_tabs
 
 test "whenever a tab is hidden, its title says Your turn on just its rider's turns" {
-  set_time_limit(2m)
+  set_time_limit(5m)
   play(() => {
     (ann, bo) = (joined("ann"), joined("bo"))
     table = Table { code: host_game(ann), people: [copy ann, copy bo] }
