@@ -2,6 +2,7 @@
 import test_tabs { css }
 import server/scenarios { becomes_true, wait }
 import ../../share/setup { Building }
+import ../lobby { start_call }
 import ../main { play }
 import ../turns { start_game }
 import ./board { charted_speeds, pins, speeds_after, tab_for }
@@ -86,5 +87,17 @@ test "one rider asks for a rematch, and another follows them into it" {
     wait(1s)
     ann.click("Go to bo's rematch")
     expect ann.address() == bo.address() and ann.texts(css(".seat-name b")) == ["bo", "ann"]
+  })
+}
+
+test "a rider isn't offered a rematch that has left without them" {
+  play(() => {
+    table = start_game(["ann", "bo", "cy"])
+    table.play_turns(12)
+    codes = table.people[..2].map(person => person.send(Server.lobby.rematch(table.code)))
+    table.people[0].send(start_call(table.people[0], codes[0]))
+    tab = tab_for(table, 2)
+    expect not tab.is_visible("Go to ann's rematch")
+    expect tab.is_visible("There's no seat for you in ann's rematch.")
   })
 }
