@@ -2,7 +2,7 @@
 import test_tabs { css }
 import server/scenarios { becomes_true, wait }
 import ../../share/setup { Building }
-import ../lobby { start_call }
+import ../lobby { shown, start_call }
 import ../main { play }
 import ../turns { start_game }
 import ./board { charted_speeds, pins, speeds_after, tab_for }
@@ -99,5 +99,36 @@ test "a rider isn't offered a rematch that has left without them" {
     tab = tab_for(table, 2)
     expect not tab.is_visible("Go to ann's rematch")
     expect tab.is_visible("There's no seat for you in ann's rematch.")
+  })
+}
+
+type RematchStep = join | leave | be_removed | fill | start | call_off
+
+test "a rematch is offered exactly when the server would seat the rider" {
+  set_time_limit(5m)
+  play(() => {
+    table = start_game(["ann", "bo"])
+    table.play_turns(12)
+    (ann, bo) = (table.people[0], table.people[1])
+    asking = Server.lobby.rematch(table.code)
+    code = ann.send(asking)
+    ann.send(Server.lobby.add_robot(code))
+    rider = shown(bo, table.code).seats[1].rider
+    guests_steps = each<List<RematchStep>>([], [:join], [:join, :leave], [:join, :be_removed])
+    for step in guests_steps + each<List<RematchStep>>([], [:fill], [:start], [:call_off]) {
+      match step {
+        :join => bo.send(Server.lobby.join(code))
+        :leave => bo.send(Server.lobby.leave(code))
+        :be_removed => ann.send(Server.lobby.remove_rider(code, rider))
+        :fill => {
+          for _ in shown(ann, code).seats.size..6 { ann.send(Server.lobby.add_robot(code)) }
+        }
+        :start => ann.send(start_call(ann, code))
+        :call_off => ann.send(Server.lobby.call_off(code))
+      }
+    }
+
+    is_offered = tab_for(table, 1).count(css("main header button.primary")) == 1
+    expect is_offered == (bo.post_call(asking).status() == 200)
   })
 }
