@@ -46,7 +46,7 @@ After the start:
 - A move is refused if another piece has been placed since the rider's screen was drawn.
 - The time left for a turn goes by the server's clock, so it isn't shown until the page has learned that.
 - A game's tab says "Your turn" in its title, even if it has been hidden since before the start.
-- Any rider of a finished game can open its one rematch, and hosts it. It has the same towers, settings and robots, and the other people choose whether to join.
+- Any rider of a finished game can open its one rematch, and hosts it. It has the same towers, settings and robots, and the other people choose whether to join. Someone who can't get a seat in it is told so in place of the button.
 - A finished game plays its ride for those who were watching, and shows anyone else the result at once. It also shows what was left in each hand.
 - A person can host up to 10 games that haven't started.
 - The home screen lists a person's latest 50 results. An older game is still at its address.

@@ -27,8 +27,11 @@ pub data InPlay {
 
 pub data Standing { offices: Offices, total: Int, rank: Int, unplayed: List<Piece> }
 
-// The standings are in the order of the seats. `rematch_host` is a name.
-pub data Outcome { track: Track, turns: List<Turn>, standings: List<Standing>, rematch_host: Text? }
+// `has_seat` is true if the person has a seat in it, or could take one.
+pub data ShownRematch { host_name: Text, has_seat: Bool }
+
+// The standings are in the order of the seats.
+pub data Outcome { track: Track, turns: List<Turn>, standings: List<Standing>, rematch: ShownRematch? }
 
 pub type Stage = boarding | in_play(InPlay) | finished(Outcome)
 pub data ShownGame { code: Text, setup: Setup, seats: List<Seat>, is_host: Bool, stage: Stage }
@@ -130,7 +133,10 @@ fn outcome(db: State, user: User, code: Str, game: Game, play: Play) -> Outcome 
     track: play.track,
     turns: turns(game, play),
     standings: standings(db, user, code, game),
-    rematch_host: rematch.map(((_, next)) => account.name_of(db.names, next.host_id)),
+    rematch: rematch.map(((_, next)) => ShownRematch {
+      host_name: account.name_of(db.names, next.host_id),
+      has_seat: next.has_person(user.id) or access.join_refusal(user, next) is none,
+    }),
   }
 }
 

@@ -2,7 +2,7 @@
 import icons { Icon }
 import router
 import ../../share/setup { tower_count }
-import ../../src/games { Outcome, Seat, ShownGame }
+import ../../src/games { Outcome, Seat, ShownGame, ShownRematch }
 import ../../src/lobby
 import ./board { Board, Office }
 import ./car { at_station, Car }
@@ -57,7 +57,7 @@ pub view Results(game: ShownGame, outcome: Outcome, is_news: Bool) {
       <button on.click={end_ride()}><Icon name={icons.skip_forward}/>"Skip to the result"</button>
     } else {
       <button on.click={@is_riding = true}><Icon name={icons.play}/>"Replay the ride"</button>
-      <RematchButton code={game.code} host={outcome.rematch_host}/>
+      <RematchButton code={game.code} rematch={outcome.rematch}/>
     }
   </header>
   <Board towers={game.setup.towers} track={outcome.track} turns={outcome.turns} offices={@offices}>
@@ -71,7 +71,12 @@ pub view Results(game: ShownGame, outcome: Outcome, is_news: Bool) {
   }
 }
 
-view RematchButton(code: Str, host: Text?) {
+view RematchButton(code: Str, rematch: ShownRematch?) {
+  if rematch is some(opened) and not opened.has_seat {
+    <p class="muted">"There's no seat for you in {opened.host_name}'s rematch."</p>
+    return
+  }
+
   <button
     class="primary"
     on.click={
@@ -79,7 +84,7 @@ view RematchButton(code: Str, host: Text?) {
       router.push("/games/{next}")
     }
   >
-    if host is some(name) { "Go to {name}'s rematch" } else { "Ride again" }
+    if rematch is some(opened) { "Go to {opened.host_name}'s rematch" } else { "Ride again" }
   </button>
 }
 
