@@ -79,3 +79,17 @@ test "the home screen says when a turn ends by the server's clock" {
     expect tab.texts(css(".game-status small")) == ["Ends in 6 minutes"]
   })
 }
+
+test "the home screen doesn't time a new turn from when the last one ended" {
+  set_time_limit(2m)
+  play(() => {
+    table = start_game(["ann", "bo"])
+    tab = table.people[table.mover()].open_tab("/")
+    table.play_turns(1)
+    wait(9m)
+    tab.set_network(:lost_request(100), only: "server_time")
+    table.play_turns(1)
+    wait(5s)
+    expect tab.is_visible("Your turn") and tab.texts(css(".game-status small")) == []
+  })
+}
