@@ -93,3 +93,34 @@ test "the home screen doesn't time a new turn from when the last one ended" {
     expect tab.is_visible("Your turn") and tab.texts(css(".game-status small")) == []
   })
 }
+
+type Interruption = turn_goes_round | date_is_set
+
+// The page may have to ask for the time again after these. Waking from sleep is like the second.
+test "while the page can't get the server's time, it shows the right time left or none" {
+  set_time_limit(5m)
+  play(() => {
+    table = start_game(["ann", "bo"])
+    (address, time_left, right) = each<(Text, Text, Text)>(
+      ("/", css(".game-status small"), "Ends in 6 minutes"),
+      ("/games/{table.code}", css("[role=timer]"), "6:"),
+    )
+
+    tab = table.people[table.mover()].open_tab(address)
+    wait(2s)
+    tab.set_network(:lost_request(1000), only: "server_time", optional: true)
+    match each<Interruption>(:turn_goes_round, :date_is_set) {
+      :turn_goes_round => {
+        table.play_turns(1)
+        wait(2m)
+        table.play_turns(1)
+      }
+      :date_is_set => move_clock(3h)
+    }
+
+    wait(190s)
+    expect tab.texts(time_left).all(text => text.starts_with(right))
+    tab.set_network(:ok)
+    expect becomes_true(40s, () => tab.has_text(time_left, right))
+  })
+}
