@@ -44,7 +44,7 @@ After the start:
 - For a missed turn, the autopilot takes the earliest piece dealt that's still held and fits, and puts it at the last empty tower.
 - A robot moves after two seconds, and plays to win. It knows only the track and its own offices and hand, and its moves give it away as a person's might.
 - A move is refused if another piece has been placed since the rider's screen was drawn.
-- The time left for a turn goes by the server's clock, so it isn't shown until the page has learned that.
+- The time left for a turn goes by the server's clock, so it's only shown while the page knows that.
 - A game's tab says "Your turn" in its title, even if it has been hidden since before the start.
 - Any rider of a finished game can open its one rematch, and hosts it. It has the same towers, settings and robots, and the other people choose whether to join. Someone who can't get a seat in it is told so in place of the button.
 - A finished game plays its ride for those who were watching, and shows anyone else the result at once. It also shows what was left in each hand.

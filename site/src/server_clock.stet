@@ -1,10 +1,12 @@
 // A turn ends by the server's clock, and the device's may be wrong.
 import ../../src/games
 
-// Draws nothing, but sets `now` to the server's time once a second, as soon as that's known.
+// Draws nothing, but sets `now` to the server's time once a second, or to none while that isn't
+// known.
 pub view ServerClock(edit now: Moment?) {
   task tick {
     loop {
+      @now = none
       server_now = await Server.games.server_time() catch _ {
         await sleep(5s)
         continue
