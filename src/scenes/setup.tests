@@ -64,3 +64,14 @@ test "a tower's name can't be blank or too long, and the rest of the form stays"
     expect tab.value("Name of the game") == "Friday"
   })
 }
+
+test "a reload keeps a row that has been renamed and reordered" {
+  play(() => {
+    tab = joined("ann").open_tab("/new")
+    tab.type("Name of tower 1", "Big Ben")
+    for key in ["space", "right", "right", "space"] { tab.press_in("Move Overtime Clock", key) }
+    wait(2s)
+    tab.reload()
+    expect tower_names(tab)[..3] == ["Ladder & Rung", "Reply-All Radio", "Big Ben"]
+  })
+}
