@@ -4,7 +4,7 @@ import server/scenarios { TestClient, wait }
 import ../../share/setup { Setup }
 import ../account { joined }
 import ../home
-import ../lobby { shown }
+import ../lobby { host_game, shown }
 import ../main { play }
 
 with scenarios, test_tabs
@@ -73,5 +73,64 @@ test "a reload keeps a row that has been renamed and reordered" {
     wait(2s)
     tab.reload()
     expect tower_names(tab)[..3] == ["Ladder & Rung", "Reply-All Radio", "Big Ben"]
+  })
+}
+
+fn form_values(tab: BrowserTab) -> List<Text> {
+  settings = ["Name of the game", "Launch speed", "Time for each turn"]
+  settings.map(label => tab.value(label)) + tower_names(tab)
+}
+
+fn change_everything(tab: BrowserTab) {
+  tab.type("Name of the game", "Friday")
+  tab.type("Launch speed", "7")
+  tab.type("Time for each turn", "Rush hour: 90 seconds")
+  tab.type("Name of tower 1", "Big Ben")
+  tab.click("Shuffle")
+  wait(2s)
+}
+
+type Detour = reload | link_and_back | link_and_address
+
+test "either form keeps all that the host has done, however they leave it and come back" {
+  set_time_limit(5m)
+  play(() => {
+    ann = joined("ann")
+    code = host_game(ann)
+    (address, button) = each<(Text, Text)>(("/new", "Create game"), ("/games/{code}/setup", "Save"))
+    tab = ann.open_tab(address)
+    change_everything(tab)
+    (made, names) = (form_values(tab), tower_names(tab))
+    detour = each<Detour>(:reload, :link_and_back, :link_and_address)
+    if detour != :reload { tab.click("Your account") }
+    match detour {
+      :reload => tab.reload()
+      :link_and_back => tab.back()
+      :link_and_address => tab.visit(address)
+    }
+
+    expect form_values(tab) == made
+    tab.click(button)
+    saved = shown(ann, tab.address().replace("/games/", "")).setup
+    expect saved.title == "Friday" and saved.towers.map(tower => tower.name) == names
+  })
+}
+
+test "what the host has canceled or saved doesn't come back in the form" {
+  set_time_limit(5m)
+  play(() => {
+    ann = joined("ann")
+    (address, button) = each<(Text, Text)>(
+      ("/new", "Cancel"),
+      ("/new", "Create game"),
+      ("/games/{host_game(ann)}/setup", "Cancel"),
+    )
+
+    tab = ann.open_tab(address)
+    fresh = form_values(tab)
+    change_everything(tab)
+    tab.click(button)
+    tab.visit(address)
+    expect form_values(tab) == fresh
   })
 }
