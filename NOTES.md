@@ -41,6 +41,7 @@ After the start:
 - Anyone can create an account and host a game. Nobody is in charge of the whole site.
 - The host chooses the speed at which the car leaves the station, from 3 to 9.
 - The host chooses how long a turn may take: 90 seconds, 10 minutes or a day. A move that's late still counts if it gets there before the autopilot's.
+- A layout that the host hasn't saved stays on their device until they save it or cancel.
 - For a missed turn, the autopilot takes the earliest piece dealt that's still held and fits, and puts it at the last empty tower.
 - A robot moves after two seconds, and plays to win. It knows only the track and its own offices and hand, and its moves give it away as a person's might.
 - A move is refused if another piece has been placed since the rider's screen was drawn.

@@ -1,4 +1,5 @@
 // Where the host lays out the towers and chooses the settings.
+import drafts
 import editing { Draft }
 import icons { Icon }
 import router
@@ -25,10 +26,11 @@ view NewGameScreen() at "/new" in Shell {
         router.push("/games/{code}")
       }
     >
+      <drafts.Autosave name="layout"/>
       <SetupFields draft={edit @draft}/>
       <footer>
         <button class="primary">"Create game"</button>
-        <button type="button" on.click={router.push("/")}>"Cancel"</button>
+        <button type="button" on.click={form.reset(); router.push("/")}>"Cancel"</button>
       </footer>
     </form>
   </main>
@@ -49,10 +51,11 @@ view ChangeSetupScreen(code: Text) at "/games/{code}/setup" in Shell {
         router.push("/games/{code}")
       }
     >
+      <drafts.Autosave name="layout"/>
       <SetupFields draft={edit @draft}/>
       <footer>
         <button class="primary">"Save"</button>
-        <button type="button" on.click={router.push("/games/{code}")}>"Cancel"</button>
+        <button type="button" on.click={form.reset(); router.push("/games/{code}")}>"Cancel"</button>
       </footer>
     </form>
   </main>
