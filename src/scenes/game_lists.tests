@@ -106,3 +106,13 @@ test "the results go back fifty games, a page at a time" {
     expect tab.texts(css("tbody a")).last() == "Game 3"
   })
 }
+
+test "a pasted link finds its game, even if a chat app has added to it" {
+  play(() => {
+    code = host_game(joined("ann"))
+    tab = joined("bo").open_tab("/")
+    tab.type("A friend's code", "https://app.example/games/{code}?utm_source=chat")
+    tab.click("Find game")
+    expect tab.address() == "/games/{code}"
+  })
+}
