@@ -1,4 +1,5 @@
 // A game's code is both its id and its invitation, so it's random, and short enough to read aloud.
+import unicode
 
 // This leaves out the letters and digits that look alike.
 const alphabet = "ABCDEFGHJKMNPQRSTUVWXYZ23456789"
@@ -10,10 +11,11 @@ pub fn random() -> Text {
   code
 }
 
-// Reads a code as someone might type it, or from the end of a link that they've pasted.
+// Reads a code as someone might type it, or from a link that they've pasted.
 pub fn read(typed: Str) -> Text? {
-  last_part = typed.cut_last('/').1 else typed
-  code = last_part.trim().upper_ascii().replace(" ", "").replace("-", "")
+  rest = typed.cut_text("/games/").1 else typed
+  segment = rest.cut('/').0.cut('?').0.cut('#').0
+  code = unicode.trim(segment).upper_ascii().replace(" ", "").replace("-", "")
   if code.size == code_size and code.bytes.all(byte => alphabet.has(byte)) { code } else { none }
 }
 

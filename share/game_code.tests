@@ -1,5 +1,5 @@
 test "any code is read from whatever a browser or a message puts around it" {
-  link = "https://app.example/games/"
+  link = each("", "Coming? ") + "https://app.example/games/"
   end = each("", "/") + each("", "?utm_source=chat", "?next=/games/ABCD2345") + each("", "#a/b?c")
   space = each("", " ", "\n", "\u{a0}")
   code = random()
