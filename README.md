@@ -13,7 +13,7 @@ It needs no settings to start. Joining takes a code that's mailed to you, and `s
 ## How sure we are
 **Proved, of the track and the moves**
 - The car's speed at a tower is its speed at the one before, plus 1 for a drop or minus 1 for a climb, or 2 for a steep one. A flat or an empty place changes nothing. The speed is never below 1, and the twelfth piece completes the track.
-- Turns go round the seats from whoever goes first, and each lasts as long as the host chose, or two seconds for a robot. A hand is what was dealt, less what that rider has played.
+- Turns go round the seats from whoever goes first, and each lasts as long as the host chose, or two seconds for a robot, counted from the start or the last piece. A hand is what was dealt, less what that rider has played.
 - A move is accepted exactly when it's the caller's turn, they've seen the latest piece, the tower is empty, the car wouldn't stall, and they hold the piece or are due a spare flat. It then adds just that piece, and a refused one changes nothing.
 - Whatever a rider holds, they have a move until the track is complete. When the autopilot is called for a turn whose time is up, it makes one legal move, and before then it does nothing.
 

@@ -128,7 +128,11 @@ pub fn new_move(was: Game?, next: Game?) -> Move? {
   (try next?.play).track.moves.get(turn)
 }
 
-// A turn's time is counted from `changed_at`, so only a move may set that.
+pub fn starts_the_clock(was: Game?, next: Game?, now: Moment) -> Bool {
+  not is_start(was, next) or next?.changed_at == now
+}
+
+// A turn's time is counted from `changed_at`, so after the start only a move may set that.
 pub fn is_placed_in_turn(was: Game?, next: Game?, user_id: Str, now: Moment) -> Bool {
   previous = was else return true
   play = previous.play else return true

@@ -146,6 +146,12 @@ pub State is saved_state.Stored {
     kept_only_grows = tx.keeps_rule("pieces are placed one at a time, and never moved", only_grows)
     proved require kept_only_grows
 
+    timed_from_start =
+      games.all_changes(before.games, (_, was, next) => rules.starts_the_clock(was, next, tx.now))
+    kept_timed_from_start =
+      tx.keeps_rule("the first turn's time runs from the start", timed_from_start)
+    proved require kept_timed_from_start
+
     in_turn = games.all_changes(
       before.games,
       (_, was, next) => rules.is_placed_in_turn(was, next, tx.user_id, tx.now),

@@ -195,6 +195,13 @@ test "pieces are placed one at a time, and never moved" {
   expect who_may(under_way(), game => replace_track(edit game, tampered)) == []
 }
 
+test "the first turn's time runs from the start" {
+  expect not allows(boarding(), "ann", db => {
+    start(edit db)
+    _ = db.games.update("G", game => { game.changed_at += each(-1ms, 1ms) })
+  })
+}
+
 test "a piece is placed by the rider whose turn it is, until their time is up" {
   expect who_may(started(), game => place(edit game, 4, :climb)) == ["bo"]
   expect who_may(waited(599s), game => place(edit game, 4, :climb)) == ["bo"]
