@@ -8,9 +8,16 @@ The brief is silent on these, so we decided. Each is easy to change.
 - **Is the speed at a tower taken before or after its piece?** After, so a climb slows the car at its own tower.
 - **How much does a piece do?** A climb takes off 1 and a drop adds 1. Each also comes in a steep kind, which does 2.
 - **What if every piece in a hand would be refused?** The rider gets a spare flat, which always fits. It looks like any other flat to the rest.
-- **What should a missed turn cost?** A plain move, and not the rider's secrets. Rivals can work out an office from the best move, so the autopilot doesn't play to win for a person.
+- **What should a missed turn cost?** A plain move, and not the rider's secrets. Rivals can work out an office from the best move, so the autopilot doesn't play to win for a person. Against a robot, someone who otherwise plays as it does wins or ties about 60% of games, 45% if they miss their first turn, and 5% if they miss all six.
 - **What about a tie?** Everyone with the lowest total wins.
 - **Twelve turns don't divide among five riders.** The two who go first get a third turn. Who goes first is drawn by lot.
+
+These are left as they are, for the owner to decide.
+
+- **Should one account's games be limited?** Only those that haven't started are, and a game is never deleted after that. A script can start 33,000 in half a minute, which keeps 100 MB of the server's memory for good. A daily limit would slow that.
+- **Should riders' names be distinct?** Two riders can both be Sam, and one can be called You or take a robot's name. Only a color then tells them apart, and "Sam wins" doesn't. Names could be numbered within a game.
+- **Should an outage stop the clock?** It doesn't, so a turn that falls due while the server is down goes to the autopilot as soon as it's back.
+- **Should the count of wins cover every game?** "3 wins from 50 rides" counts only the 50 that are listed, so it can go down.
 
 ## Rules that must always hold
 Who may see what:
@@ -41,13 +48,13 @@ After the start:
 - Anyone can create an account and host a game. Nobody is in charge of the whole site.
 - The host chooses the speed at which the car leaves the station, from 3 to 9.
 - The host chooses how long a turn may take: 90 seconds, 10 minutes or a day. A move that's late still counts if it gets there before the autopilot's.
-- A layout that the host hasn't saved stays on their device until they save it or cancel.
+- A layout that the host hasn't saved stays on their device until they save it or cancel, for up to six months.
 - For a missed turn, the autopilot takes the earliest piece dealt that's still held and fits, and puts it at the last empty tower.
 - A robot moves after two seconds, and plays to win. It knows only the track and its own offices and hand, and its moves give it away as a person's might.
 - A move is refused if another piece has been placed since the rider's screen was drawn.
 - The time left for a turn goes by the server's clock, so it's only shown while the page knows that.
 - A game's tab says "Your turn" in its title, even if it has been hidden since before the start.
-- Any rider of a finished game can open its one rematch, and hosts it. It has the same towers, settings and robots, and the other people choose whether to join. Someone who can't get a seat in it is told so in place of the button.
+- Any rider of a finished game can open its one rematch, and hosts it. It has the same towers, settings and robots, and the other people choose whether to go to it, which seats them. Someone who can't get a seat in it is told so in place of the button.
 - A finished game plays its ride for those who were watching, and shows anyone else the result at once. It also shows what was left in each hand.
 - A person can host up to 10 games that haven't started.
 - The home screen lists a person's latest 50 results. An older game is still at its address.

@@ -21,12 +21,12 @@ It needs no settings to start. Joining takes a code that's mailed to you, and `s
 - During a game, a rider is sent the true track, whose turn it is and when it ends, and their own offices and hand.
 - At the end, they're sent the offices that each rider was dealt, the total speed at those, and a place that's one more than the number of lower totals. Each result on their home screen has their true total and place, and names exactly those with the lowest total.
 - Until a track is complete, changing someone else's offices or hand changes nothing in what the server sends for your game, an invitation or your home screen, or in its answer to your move. That leaves out how long an answer takes, and what can be guessed from the pieces that are placed.
-- What the autopilot places never depends on where any person's offices are.
+- What the autopilot places never depends on where any person's offices are. A robot's moves do depend on its own.
 - Only a game's riders are sent the game, or have it listed on their home screen, which lists every unfinished game of theirs. An invitation has the towers and the riders only if there's a seat that its reader could take.
 - Once a game has started, someone who has its code but no seat gets the same answers whatever has been placed, and whether or not it's over. That covers the three queries about a game, and trying to join it, leave it, move in it, add or remove a rider, or call it off.
 
 **Proved, of every mutation and job**
-- Only the host sets a game up, starts it or calls it off, and the host keeps a seat. Nobody is seated who didn't ask. Whoever the host removes is barred from that game for good.
+- Only the host sets a game up, starts it or calls it off, and the host keeps a seat. A person is only seated by a request of their own. Whoever the host removes is barred from that game for good.
 - A start deals each rider two offices that nobody else has, and a hand with two pieces to spare and its share of climbs and drops. After that the towers, settings, riders and deals never change, and a piece is never moved.
 - No piece is placed out of turn before that turn's time is up, and none that the mover may not play.
 

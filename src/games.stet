@@ -31,7 +31,12 @@ pub data Standing { offices: Offices, total: Int, rank: Int, unplayed: List<Piec
 pub data ShownRematch { host_name: Text, has_seat: Bool }
 
 // The standings are in the order of the seats.
-pub data Outcome { track: Track, turns: List<Turn>, standings: List<Standing>, rematch: ShownRematch? }
+pub data Outcome {
+  track: Track,
+  turns: List<Turn>,
+  standings: List<Standing>,
+  rematch: ShownRematch?,
+}
 
 pub type Stage = boarding | in_play(InPlay) | finished(Outcome)
 pub data ShownGame { code: Text, setup: Setup, seats: List<Seat>, is_host: Bool, stage: Stage }

@@ -19,7 +19,7 @@ import ./secrecy  // so that a release proves it
 import ./state { database }
 
 // Only these can look inside a rider's offices and hand. The last two return nothing, and
-// secrecy.stet covers what the autopilot saves.
+// secrecy.stet proves that the autopilot's moves don't show a person's offices.
 claim never uses private_rows.read_as except [
   access.deal,
   autopilot.play_due_turn,

@@ -30,7 +30,15 @@ view NewGameScreen() at "/new" in Shell {
       <SetupFields draft={edit @draft}/>
       <footer>
         <button class="primary">"Create game"</button>
-        <button type="button" on.click={form.reset(); router.push("/")}>"Cancel"</button>
+        <button
+          type="button"
+          on.click={
+            form.reset()
+            router.push("/")
+          }
+        >
+          "Cancel"
+        </button>
       </footer>
     </form>
   </main>
@@ -55,7 +63,15 @@ view ChangeSetupScreen(code: Text) at "/games/{code}/setup" in Shell {
       <SetupFields draft={edit @draft}/>
       <footer>
         <button class="primary">"Save"</button>
-        <button type="button" on.click={form.reset(); router.push("/games/{code}")}>"Cancel"</button>
+        <button
+          type="button"
+          on.click={
+            form.reset()
+            router.push("/games/{code}")
+          }
+        >
+          "Cancel"
+        </button>
       </footer>
     </form>
   </main>
