@@ -6,9 +6,8 @@ import server/scenarios { anonymous }
 import server/two_worlds
 import ../share/setup { Setup }
 import ./account { joined }
-import ./dealer { StackedDeck }
 import ./lobby { host_game, shown, start_call }
-import ./main { mail_settings, play }
+import ./main { play, play_with_stacked_deck }
 import ./turns { start_game, Table }
 import ./games
 
@@ -38,14 +37,6 @@ test "no request breaks a rule or gets a 500" with scenarios {
   // Setting a password takes a link from a mail, so reset.tests covers that.
   except: [Str] = ["POST /_calls/reset/set_password"]
   request_search.run(play_with_stacked_deck, seed, set_up_users, except: except, requests: 2000)
-}
-
-fn play_with_stacked_deck(scene: fn()) {
-  scenarios.run(main_with_stacked_deck, settings: mail_settings(), scene)
-}
-
-fn main_with_stacked_deck() -> u8 {
-  with Random = StackedDeck {} { main.main() }
 }
 
 // This is called for each of two users, on one server.

@@ -10,7 +10,10 @@ import ./main { play, race }
 pub data Table { code: Text, people: List<TestClient> }
 
 pub fn start_game(names: [Str], setup: Setup = Setup.usual("Monday")) -> Table {
-  people = names.map(name => joined(name))
+  start_among(names.map(name => joined(name)), setup)
+}
+
+pub fn start_among(people: [TestClient], setup: Setup = Setup.usual("Monday")) -> Table {
   code = people[0].send(Server.lobby.create(setup))
   for friend in people[1..] { friend.send(Server.lobby.join(code)) }
   people[0].send(start_call(people[0], code))

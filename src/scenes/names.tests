@@ -1,0 +1,98 @@
+// What the riders of a game are called, on each screen that names them.
+import test_tabs { BrowserTab, css }
+import server/scenarios { TestClient, becomes_true, wait }
+import ../../share/track { Move }
+import ../account { joined_as }
+import ../games
+import ../lobby { host_game, start_call }
+import ../main { play, play_with_stacked_deck }
+import ../turns { start_among, Table }
+import ./board { pins, tab_for }
+
+with scenarios, test_tabs
+
+fn people_called(names: [Str]) -> List<TestClient> {
+  List.filled_by(names.size, number => joined_as("person{number}", names[number]))
+}
+
+fn seat_names(tab: BrowserTab) -> List<Text> { tab.texts(css(".seat-name b")) }
+
+test "riders who share a name are numbered, and the numbers follow the seats" {
+  play(() => {
+    people = people_called(["Sam", "sam", "Sam", "ann"])
+    code = host_game(people[0])
+    for guest in people[1..3] { guest.send(Server.lobby.join(code)) }
+    lobby = people[0].open_tab("/games/{code}")
+    expect seat_names(lobby) == ["Sam", "sam (2)", "Sam (3)"]
+    expect seat_names(people[3].open_tab("/games/{code}")) == ["Sam", "sam (2)", "Sam (3)"]
+
+    people[1].send(Server.lobby.leave(code))
+    expect becomes_true(2s, () => seat_names(lobby) == ["Sam", "Sam (2)"])
+    expect people[2].send(Server.account.my_name()) == "Sam"
+  })
+}
+
+test "the second Sam is Sam (2) from the first turn to the offer of a rematch" {
+  play_with_stacked_deck(() => {
+    table = start_among(people_called(["Sam", "Sam"]))
+    table.place(Move { place: 2, piece: :climb })
+    first = tab_for(table, 0)
+    expect first.texts(css("h1")) == ["Sam (2)'s turn"]
+    expect first.texts(css(".seat-chips b")) == ["You", "Sam (2)"]
+    first.visit("/")
+    expect first.texts(css(".game-cards .badge")) == ["Sam (2)'s turn"]
+    expect first.attribute(css(".faces"), "aria-label") == "Sam and Sam (2)"
+
+    table.place(Move { place: 8, piece: :climb })
+    table.play_turns(10)
+    for person in table.people {
+      expect person.open_tab("/").texts(css("tbody td"))[2] == "Sam (2)"
+    }
+
+    first.visit("/games/{table.code}")
+    expect first.texts(css("h1")) == ["Sam (2) wins"]
+    expect first.texts(css(".standings .rider b")) == ["Sam (2)", "Sam"]
+    expect pins(first) == [(1, "You"), (2, "Sam (2)"), (7, "You"), (8, "Sam (2)")]
+    expect first.is_visible("Sam (2) placed a climb at Bullet Point (9).")
+
+    second = tab_for(table, 1)
+    expect second.texts(css("h1")) == ["You win!"]
+    second.click("Ride again")
+    expect becomes_true(2s, () => first.is_visible("Go to Sam (2)'s rematch"))
+    wait(1s)
+    first.click("Go to Sam (2)'s rematch")
+    expect seat_names(first) == ["Sam", "Sam (2)"]
+    expect first.texts(css("li:nth-child(2) .seat-name .badge")) == ["You"]
+  })
+}
+
+test "a person isn't shown as You, or under a robot's name" {
+  play(() => {
+    people = people_called(["ann", "You", "Pager"])
+    code = host_game(people[0])
+    for guest in people[1..] { guest.send(Server.lobby.join(code)) }
+    for _ in 0..2 { people[0].send(Server.lobby.add_robot(code)) }
+    tab = people[0].open_tab("/games/{code}")
+    expect seat_names(tab) == ["ann", "You (2)", "Pager (2)", "Stapler", "Pager"]
+    tab.close()
+
+    people[0].send(start_call(people[0], code))
+    table = Table { code, people }
+    own = table.seen_from(0).offices
+    wait(2h)
+    finished = pins(tab_for(table, 0))
+    expect finished.size == 10
+    expect finished.filter(pin => pin.1 == "You").map(pin => pin.0) == [own.early, own.late]
+  })
+}
+
+test "an invitation names its host as their game does, even once it's closed" {
+  play(() => {
+    people = people_called(["You", "ann"])
+    code = host_game(people[0])
+    expect people[1].open_tab("/games/{code}").is_visible("You (2) has saved you a seat")
+    people[0].send(Server.lobby.add_robot(code))
+    people[0].send(start_call(people[0], code))
+    expect people[1].send(Server.games.invitation(code)).host_name == "You (2)"
+  })
+}
