@@ -203,6 +203,12 @@ pub spec fn are_true_seats(names: Names, user: User, game: Game, seats: [Seat]) 
 pub fn seats(names: Names, user: User, game: Game) -> List<Seat> {
   claim are_true_seats(names, user, game, result)
 
+  // Nobody can be taken for another rider, or for whoever is looking.
+  claim every number, seat in result {
+    not referee.are_alike(seat.name, "You")
+      and every earlier in 0..number { not referee.are_alike(seat.name, result[earlier].name) }
+  }
+
   List.filled_by(game.riders.size, number => {
     rider = game.riders[number]
     Seat {

@@ -13,7 +13,9 @@ import server/http
 import server/private_rows
 import server/saved_state
 import ./access
+import ./account
 import ./autopilot
+import ./games
 import ./routes
 import ./secrecy  // so that a release proves it
 import ./state { database }
@@ -25,6 +27,9 @@ claim never uses private_rows.read_as except [
   autopilot.play_due_turn,
   state.State.rules,
 ]
+
+// An account's name may be another rider's too, so a game's screens take theirs from its seats.
+claim never uses account.name_of except [account.my_name, games.seats]
 
 fn main() {
   system.private_file_modes()  // so that this machine's other users can't read what it saves

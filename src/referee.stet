@@ -1,5 +1,6 @@
 // The rules in NOTES.md, for claims to hold the server to. Only a claim can call these. Don't merge
 // one with the code that it judges, since a slip would then change both.
+import unicode
 import server/private_rows
 import ../share/hand
 import ../share/offices { Offices }
@@ -29,6 +30,12 @@ pub spec fn is_rider(db: State, user_id: Str, code: Str) -> Bool {
 
 pub spec fn has_seat_for(game: Game, user_id: Str) -> Bool {
   game.play is none and game.riders.size < 6 and game.barred_ids.all(id => id != user_id)
+}
+
+// ## Names
+
+pub spec fn are_alike(a: Str, b: Str) -> Bool {
+  unicode.fold_full(unicode.trim(a)) == unicode.fold_full(unicode.trim(b))
 }
 
 // ## Turns and hands
