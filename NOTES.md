@@ -15,7 +15,6 @@ The brief is silent on these, so we decided. Each is easy to change.
 These are left as they are, for the owner to decide.
 
 - **Should one account's games be limited?** Only those that haven't started are, and a game is never deleted after that. A script can start 33,000 in half a minute, which keeps 100 MB of the server's memory for good. A daily limit would slow that.
-- **Should riders' names be distinct?** Two riders can both be Sam, and one can be called You or take a robot's name. Only a color then tells them apart, and "Sam wins" doesn't. Names could be numbered within a game.
 - **Should an outage stop the clock?** It doesn't, so a turn that falls due while the server is down goes to the autopilot as soon as it's back.
 - **Should the count of wins cover every game?** "3 wins from 50 rides" counts only the 50 that are listed, so it can go down.
 
@@ -25,6 +24,7 @@ Who may see what:
 - Only a game's riders see its track and its results.
 - Someone who has a game's code, and is signed in, sees its name and its host's. While there's a seat that they could take, they also see its towers, its settings and who has joined.
 - Nobody sees another person's email address.
+- No two riders of a game are shown under the same name, and nobody else is shown to a person as just "You".
 
 Before the start:
 - Only the host changes the towers and the settings, starts the game or calls it off.
@@ -46,6 +46,8 @@ After the start:
 
 ## Other rules that a user would notice
 - Anyone can create an account and host a game. Nobody is in charge of the whole site.
+- A game names its riders in the order of their seats. A robot keeps its name, and so does a person unless it's taken, when they get the first of " (2)", " (3)" and so on that makes it free. "You", the five robots' names and the names shown for earlier seats are taken. Capitals, and spaces at either end, don't make a name different, and those spaces are dropped before a number.
+- Every screen uses those names, and a person is still "You" on their own. In a lobby they follow the seats, and a rematch works them out afresh, though its offer names its host as the finished game did. An account's own name doesn't change.
 - The host chooses the speed at which the car leaves the station, from 3 to 9.
 - The host chooses how long a turn may take: 90 seconds, 10 minutes or a day. A move that's late still counts if it gets there before the autopilot's.
 - A layout that the host hasn't saved stays on their device until they save it or cancel, for up to six months.

@@ -1,19 +1,11 @@
 // Joining, signing in, and a user's own account.
 import server/backend { Password, Session, User }
-import ../share/rider { Rider }
 import ./account_mail
 import ./state { database, Names, State }
 
 pub type UserName = state.UserName
 
 pub fn name_of(names: Names, user_id: Str) -> Text { names.get(user_id) else "" }
-
-pub fn name_of_rider(names: Names, rider: Rider) -> Text {
-  match rider {
-    :person(id) => name_of(names, id)
-    :robot(robot) => robot.label
-  }
-}
 
 export query my_name(user: User, db: State) -> Text { name_of(db.names, user.id) }
 

@@ -7,6 +7,7 @@ import ../share/track { Move, Piece, Track }
 import ./access
 import ./account
 import ./game { Game, Play }
+import ./naming
 import ./referee
 import ./state { Names, State }
 
@@ -27,7 +28,8 @@ pub data InPlay {
 
 pub data Standing { offices: Offices, total: Int, rank: Int, unplayed: List<Piece> }
 
-// `has_seat` is true if the person has a seat in it, or could take one.
+// Its host is named as in the game that has finished. `has_seat` is true if the person has a seat
+// in it, or could take one.
 pub data ShownRematch { host_name: Text, has_seat: Bool }
 
 // The standings are in the order of the seats.
@@ -139,7 +141,7 @@ fn outcome(db: State, user: User, code: Str, game: Game, play: Play) -> Outcome 
     turns: turns(game, play),
     standings: standings(db, user, code, game),
     rematch: rematch.map(((_, next)) => ShownRematch {
-      host_name: account.name_of(db.names, next.host_id),
+      host_name: seats(db.names, user, game)[game.seat_of(next.host_id)].name,
       has_seat: next.has_person(user.id) or access.join_refusal(user, next) is none,
     }),
   }
@@ -192,33 +194,68 @@ pub spec fn are_true_standings(
 
 // The page matches a standing or a turn to a name by the seat's number.
 pub spec fn are_true_seats(names: Names, user: User, game: Game, seats: [Seat]) -> Bool {
+  opaque
+
   seats.size == game.riders.size and every number, seat in seats {
     seat.number == number
       and seat.rider == game.riders[number]
-      and seat.name == referee.name(names, seat.rider)
+      and referee.is_name_for(names, seat.rider, seats[..number].map(it => it.name), seat.name)
       and seat.is_mine == (seat.rider == :person(user.id))
+  }
+}
+
+// Nobody can be taken for another rider, or for whoever is looking.
+spec fn are_told_apart(seats: [Seat]) -> Bool {
+  opaque
+
+  every number, seat in seats {
+    not referee.are_alike(seat.name, "You")
+      and every earlier in 0..number { not referee.are_alike(seat.name, seats[earlier].name) }
   }
 }
 
 pub fn seats(names: Names, user: User, game: Game) -> List<Seat> {
   claim are_true_seats(names, user, game, result)
+  claim are_told_apart(result)
 
-  // Nobody can be taken for another rider, or for whoever is looking.
-  claim every number, seat in result {
-    not referee.are_alike(seat.name, "You")
-      and every earlier in 0..number { not referee.are_alike(seat.name, result[earlier].name) }
-  }
+  var filled = List<Seat>()
+  for number, rider in game.riders {
+    invariant filled.size == number and every done, seat in filled {
+      seat.number == done
+        and seat.rider == game.riders[done]
+        and referee.is_name_for(names, seat.rider, filled[..done].map(it => it.name), seat.name)
+        and seat.is_mine == (seat.rider == :person(user.id))
+    }
 
-  List.filled_by(game.riders.size, number => {
-    rider = game.riders[number]
-    Seat {
+    name: Text = match rider {
+      :person(id) => naming.first_free(account.name_of(names, id), filled.map(seat => seat.name))
+      :robot(robot) => robot.label
+    }
+
+    filled.push(Seat {
       rider,
       number,
-      name: account.name_of_rider(names, rider),
+      name,
       is_host: rider == :person(game.host_id),
       is_mine: rider == :person(user.id),
+    })
+  }
+
+  proof true_names_differ(names, user, game, filled)
+  filled
+}
+
+proof fn true_names_differ(names: Names, user: User, game: Game, seats: [Seat]) {
+  require are_true_seats(names, user, game, seats)
+
+  claim are_told_apart(seats)
+
+  referee.robots_differ()
+  prove every number in 0..seats.size {
+    every earlier in 0..number {
+      seats[..number].map(it => it.name)[earlier] == seats[earlier].name
     }
-  })
+  }
 }
 
 pub type Offer = open(setup: Setup, seats: List<Seat>) | closed(reason: Text)
@@ -234,12 +271,13 @@ export query invitation(user: User, db: State, code: Text) -> Invitation {
   }
 
   game = access.game_by_code(db, code)
+  riders = seats(db.names, user, game)
   Invitation {
     title: game.setup.title,
-    host_name: account.name_of(db.names, game.host_id),
+    host_name: riders[game.seat_of(game.host_id)].name,
     offer: match access.join_refusal(user, game) {
       some(reason) => :closed(reason)
-      none => :open(game.setup, seats(db.names, user, game))
+      none => :open(game.setup, riders)
     },
   }
 }

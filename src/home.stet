@@ -3,7 +3,6 @@ import server/backend { User }
 import ../share/setup { Setup }
 import ../share/track { Track }
 import ./access
-import ./account
 import ./game { Game }
 import ./games { Seat, Standing }
 import ./referee
@@ -34,22 +33,25 @@ export query open_games(user: User, db: State) -> List<OpenGame> {
 
 // The games that are waiting for the user come first, and the earliest due first among those.
 fn by_urgency(names: Names, user: User, rows: [(Text, Game)]) -> List<OpenGame> {
-  listed = rows.map(((code, game)) => OpenGame {
-    code,
-    setup: game.setup,
-    track: game.play?.track else Track { launch_speed: game.setup.launch_speed },
-    seats: games.seats(names, user, game),
-    status: status(names, user, game),
-    due: game.due(),
+  listed = rows.map(((code, game)) => {
+    seats = games.seats(names, user, game)
+    OpenGame {
+      code,
+      setup: game.setup,
+      track: game.play?.track else Track { launch_speed: game.setup.launch_speed },
+      status: status(game, seats),
+      seats,
+      due: game.due(),
+    }
   })
 
   listed.sorted_by(game => (game.status != :own_turn, game.due is none, game.due?.ms() else 0))
 }
 
-fn status(names: Names, user: User, game: Game) -> Status {
+fn status(game: Game, seats: [Seat]) -> Status {
   play = game.play else return :boarding
-  mover = game.riders[game.seat_to_move(play)]
-  if mover == :person(user.id) { :own_turn } else { :turn_of(account.name_of_rider(names, mover)) }
+  mover = seats[game.seat_to_move(play)]
+  if mover.is_mine { :own_turn } else { :turn_of(mover.name) }
 }
 
 // `rank` and `total` are the user's own.
@@ -79,10 +81,12 @@ spec fn is_true_result(db: State, user: User, game: Game, past: PastGame) -> Boo
 
   track = game.play?.track else return false
   seat = game.riders.find(:person(user.id)) else return false
+  seats = games.seats(db.names, user, game)
+  winners = referee.winners(db, past.code, game, track, among: game.riders.size)
   past.total == referee.total(db, past.code, track, seat)
     and past.rank == referee.rank(db, past.code, game, track, seat)
     and past.rider_count == game.riders.size
-    and past.winners == referee.winners(db, past.code, game, track, among: game.riders.size)
+    and past.winners == winners.map(winner => seats[winner].name)
 }
 
 fn past_game(db: State, user: User, code: Str, game: Game) -> PastGame {
@@ -108,13 +112,12 @@ proof fn winners_by_seat(db: State, code: Str, game: Game, seats: [Seat], standi
   require seats.size <= standings.size
   require game.play is some(play)
     and games.are_true_standings(db, code, game, play.track, standings)
-  require every number, seat in seats {
-    seat.number == number and seat.name == referee.name(db.names, game.riders[number])
-  }
+  require every number, seat in seats { seat.number == number }
 
   claim game.play is some(play)
     and seats.filter(seat => standings[seat.number].rank == 1).map(seat => seat.name)
       == referee.winners(db, code, game, play.track, among: seats.size)
+        .map(winner => seats[winner].name)
 
   if not seats.is_empty() {
     winners_by_seat(db, code, game, seats[..seats.size - 1], standings)

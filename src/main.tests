@@ -3,8 +3,8 @@ import random
 import sim
 import tasks
 import server/scenarios
-import ./account { joined }    // so that stet eval has it
 import ./dealer { StackedDeck }
+import ./account { joined }    // so that stet eval has it
 import ./lobby { host_game }   // so that stet eval has it
 import ./turns { start_game }  // so that stet eval has it
 

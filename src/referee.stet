@@ -4,7 +4,7 @@ import unicode
 import server/private_rows
 import ../share/hand
 import ../share/offices { Offices }
-import ../share/rider { Rider }
+import ../share/rider { Rider, Robot }
 import ../share/track { Move, Piece, Track }
 import ./dealer { Deal }
 import ./game { Game, Play }
@@ -14,13 +14,6 @@ import ./state { Names, State }
 pub spec fn dealt(db: State, code: Str, seat: Int) -> Deal? {
   stored = try db.deals.row((code, seat))
   stored.read(private_rows.read_as(stored.owner))
-}
-
-pub spec fn name(names: Names, rider: Rider) -> Str {
-  match rider {
-    :person(id) => names.row(id) else ""
-    :robot(robot) => robot.label
-  }
 }
 
 pub spec fn is_rider(db: State, user_id: Str, code: Str) -> Bool {
@@ -34,8 +27,37 @@ pub spec fn has_seat_for(game: Game, user_id: Str) -> Bool {
 
 // ## Names
 
-pub spec fn are_alike(a: Str, b: Str) -> Bool {
-  unicode.fold_full(unicode.trim(a)) == unicode.fold_full(unicode.trim(b))
+// They differ only by capitals, or by spaces at either end.
+pub spec fn are_alike(a: Str, b: Str) -> Bool { folded(a) == folded(b) }
+
+spec fn folded(name: Str) -> [u8] { unicode.fold_full_spec(utf8_chars(unicode.trim(name))) }
+
+// `earlier` has the names that are shown for the seats before.
+pub spec fn is_taken(name: Str, earlier: [Text]) -> Bool {
+  are_alike(name, "You")
+    or (any robot: Robot { are_alike(name, robot.label) })
+    or (any other in earlier { are_alike(name, other) })
+}
+
+// A person keeps their own name unless it's taken, and then has a number after it.
+pub spec fn is_own_or_numbered(own: Str, earlier: [Text], shown: Str) -> Bool {
+  if not is_taken(own, earlier) { return shown == own }
+  not is_taken(shown, earlier)
+    and any number: Int { number >= 2 and shown == "{unicode.trim(own)} ({number})" }
+}
+
+pub spec fn is_name_for(names: Names, rider: Rider, earlier: [Text], shown: Str) -> Bool {
+  match rider {
+    :person(id) => is_own_or_numbered(names.row(id) else "", earlier, shown)
+    :robot(robot) => shown == robot.label
+  }
+}
+
+pub proof fn robots_differ() {
+  claim every robot: Robot {
+    not are_alike(robot.label, "You")
+      and every other: Robot { robot == other or not are_alike(robot.label, other.label) }
+  }
 }
 
 // ## Turns and hands
@@ -190,11 +212,9 @@ pub spec fn wins(db: State, code: Str, game: Game, track: Track, seat: Int) -> B
   }
 }
 
-// The names of the winners among this many seats, in order.
-pub spec fn winners(db: State, code: Str, game: Game, track: Track, among: Int) -> [Str] {
-  range_list(0, among)
-    .filter(seat => wins(db, code, game, track, seat))
-    .map(seat => name(db.names, game.riders[seat]))
+// The winners among this many seats, in order.
+pub spec fn winners(db: State, code: Str, game: Game, track: Track, among: Int) -> [Int] {
+  range_list(0, among).filter(seat => wins(db, code, game, track, seat))
 }
 
 // Counting the lower totals in a list of offices is the same as counting them by seat.
