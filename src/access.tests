@@ -6,8 +6,9 @@ import server/scenarios { anonymous }
 import server/two_worlds
 import ../share/setup { Setup }
 import ./account { joined }
+import ./dealer { play_with_stacked_deck }
 import ./lobby { host_game, shown, start_call }
-import ./main { play, play_with_stacked_deck }
+import ./main { play }
 import ./turns { start_game, Table }
 import ./games
 

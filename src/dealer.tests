@@ -1,3 +1,6 @@
+import server/scenarios
+import ./main { mail_settings }
+
 // With this for its Random, a test gets the same deal in every game, and the host goes first. Game
 // codes and tokens are still random.
 pub data StackedDeck {}
@@ -8,6 +11,14 @@ pub StackedDeck is Random {
   fn below(self, n: Int) -> Int {
     if n <= half_way or n == first_turn_choices { 0 } else { Random.below(n) }
   }
+}
+
+pub fn play_with_stacked_deck(scene: fn()) {
+  scenarios.run(main_with_stacked_deck, settings: mail_settings(), scene)
+}
+
+fn main_with_stacked_deck() -> u8 {
+  with Random = StackedDeck {} { main.main() }
 }
 
 fn deals_for(rider_count: Int) -> List<Deal> {

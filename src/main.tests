@@ -3,21 +3,12 @@ import random
 import sim
 import tasks
 import server/scenarios
-import ./dealer { StackedDeck }
 import ./account { joined }    // so that stet eval has it
 import ./lobby { host_game }   // so that stet eval has it
 import ./turns { start_game }  // so that stet eval has it
 
 // Starts the server and runs a scene.
 pub fn play(scene: fn()) { scenarios.run(main, settings: mail_settings(), scene) }
-
-pub fn play_with_stacked_deck(scene: fn()) {
-  scenarios.run(main_with_stacked_deck, settings: mail_settings(), scene)
-}
-
-fn main_with_stacked_deck() -> u8 {
-  with Random = StackedDeck {} { main() }
-}
 
 pub fn mail_settings() -> List<Text> {
   [

@@ -3,9 +3,10 @@ import test_tabs { BrowserTab, css }
 import server/scenarios { TestClient, becomes_true, wait }
 import ../../share/track { Move }
 import ../account { joined_as }
+import ../dealer { play_with_stacked_deck }
 import ../games
 import ../lobby { host_game, start_call }
-import ../main { play, play_with_stacked_deck }
+import ../main { play }
 import ../turns { start_among, Table }
 import ./board { pins, tab_for }
 
