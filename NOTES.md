@@ -48,6 +48,7 @@ After the start:
 - Anyone can create an account and host a game. Nobody is in charge of the whole site.
 - A game names its riders in the order of their seats. A robot keeps its name, and so does a person unless it's taken, when they get the first of " (2)", " (3)" and so on that makes it free. "You", the five robots' names and the names shown for earlier seats are taken. Capitals, and spaces at either end, don't make a name different, and those spaces are dropped before a number.
 - Every screen uses those names, and a person is still "You" on their own. In a lobby they follow the seats, and a rematch works them out afresh, though its offer names its host as the finished game did. An account's own name doesn't change.
+- A name that's cut short keeps its number. The number is also a badge's second initial, and takes the place of the briefcase on an office, where a narrow board has no room for names.
 - The host chooses the speed at which the car leaves the station, from 3 to 9.
 - The host chooses how long a turn may take: 90 seconds, 10 minutes or a day. A move that's late still counts if it gets there before the autopilot's.
 - A layout that the host hasn't saved stays on their device until they save it or cancel, for up to six months.

@@ -62,6 +62,6 @@ fieldset[name=code] { display: contents }
   border-radius: 2rem;
   background: var(--card);
 }
-.seat-chips b { max-width: 7rem; overflow: hidden; font-weight: 600; text-overflow: ellipsis; white-space: nowrap }
+.seat-chips b { max-width: 7rem; font-weight: 600 }
 .seat-chips .rider-badge { width: 1.7rem; height: 1.7rem }
 .seat-chips [aria-current] { border-color: var(--seat); color: #fff; background: var(--seat) }

@@ -33,8 +33,8 @@
   font-weight: 700;
   animation: land 0.4s ease-out;
 }
-.pin > span { overflow: hidden; text-overflow: ellipsis; white-space: nowrap }
 .pin > :global(svg) { flex: none }
+.pin:has(:global(.name-number)) > :global(svg) { display: none }
 
 .rails path { fill: none; vector-effect: non-scaling-stroke; transition: d 0.3s }
 .rails .station { fill: var(--street) }
@@ -83,8 +83,9 @@
 @keyframes land { from { translate: 0 -1rem; opacity: 0 } }
 
 @container (width < 52rem) {
-  .address p span, .pin > span, .placed > :global(svg), .reading small { display: none }
-  .pin { padding-inline: 0 }
+  .address p span, .pin :global(.name-stem), .placed > :global(svg), .reading small { display: none }
+  .pin { gap: 0; padding-inline: 0; line-height: 1.15 }
+  .pin :global(.name-number) { white-space: nowrap }
   .chart { height: 6rem }
   .chart .axis { font-size: 0.6rem }
 }

@@ -6,6 +6,7 @@ import ../../share/track { Move, Place, Track }
 import ../../src/games { Turn }
 import ./pieces { PieceShape, signed, tone }
 import ./profile { Profile, scene_height, scene_width }
+import ./rider_name { RiderName }
 import ./skyline { TowerPicture }
 
 // An office that the person may know about.
@@ -50,7 +51,7 @@ view Towers(towers: Row, offices: [Office]) {
       office = offices.first_where(it => it.place == place)
       <div class="lot seat-{office?.seat else 0}" data-tower={place + 1}>
         if office is some(found) {
-          <span class="pin"><Icon name={icons.briefcase_business}/><span>{found.label}</span></span>
+          <span class="pin"><Icon name={icons.briefcase_business}/><RiderName name={found.label}/></span>
         }
         <TowerPicture building={tower.building} is_lit={office is not none}/>
       </div>

@@ -9,6 +9,7 @@
 .own-turn { border-color: var(--gold); box-shadow: 0 0 0 2px var(--gold) }
 h2 { font-size: 1.15rem; overflow-wrap: anywhere }
 .game-status { display: flex; flex-wrap: wrap; align-items: center; gap: 0.5rem }
+.game-status .badge { flex: initial; white-space: normal }
 .faces { display: flex; gap: 0.25rem }
 
 .no-games .empty { margin: 0; padding-block: 1.25rem 0; border: 0; font-size: 1.05rem }

@@ -8,6 +8,7 @@ import ./board { Board, Office }
 import ./car { at_station, Car }
 import ./profile { Profile }
 import ./rider_badge { RiderBadge }
+import ./rider_name { RiderName }
 import ./standings { Standings, verdict }
 import ./turn_log { TurnLog }
 
@@ -114,7 +115,7 @@ view RunningTotals(seats: [Seat], outcome: Outcome, offices: [Office]) {
       <li>
         <RiderBadge seat={seat}/>
         <b>
-          if seat.is_mine { "You" } else { {seat.name} }
+          <RiderName name={if seat.is_mine { "You" } else { seat.name }}/>
         </b>
         <output>"{speeds.get(0) else "?"} + {speeds.get(1) else "?"}"</output>
       </li>

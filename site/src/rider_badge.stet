@@ -1,12 +1,15 @@
 import avatar { Avatar }
 import icons { Icon }
 import ../../src/games { Seat }
+import ./wording { cut_number }
 
 // A circle in the seat's color, which stands for its rider on the board too.
 pub view RiderBadge(seat: Seat) {
   if seat.rider is :robot(_) {
     <span class="avatar rider-badge seat-{seat.number}"><Icon name={icons.bot}/></span>
   } else {
-    <Avatar name={seat.name} class="rider-badge seat-{seat.number}"/>
+    // Without its brackets, a number makes the second initial.
+    (stem, number) = cut_number(seat.name)
+    <Avatar name={if number is some(digit) { "{stem} {digit}" } else { stem }} class="rider-badge seat-{seat.number}"/>
   }
 }

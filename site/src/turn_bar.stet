@@ -1,6 +1,7 @@
 // Whose turn it is, and how long they have.
 import ../../src/games { InPlay, ShownGame }
 import ./rider_badge { RiderBadge }
+import ./rider_name { RiderName }
 import ./server_clock { ServerClock }
 
 pub view TurnBar(game: ShownGame, play: InPlay) {
@@ -25,7 +26,7 @@ pub view TurnBar(game: ShownGame, play: InPlay) {
         >
           <RiderBadge seat={seat}/>
           <b>
-            if seat.is_mine { "You" } else { {seat.name} }
+            <RiderName name={if seat.is_mine { "You" } else { seat.name }}/>
           </b>
         </li>
       }

@@ -17,3 +17,12 @@ pub fn winners_text(others: [Text], includes_you: Bool) -> Text {
   if includes_you { return "You share the win with {listed(others)}" }
   if others.size == 1 { "{others[0]} wins" } else { "{listed(others)} share the win" }
 }
+
+// Cuts "Sam (2)" into "Sam" and 2. A game has too few seats for a number to have two digits.
+pub fn cut_number(name: Str) -> (Str, Int?) {
+  for number in 2..=9 {
+    if name.strip_suffix(" ({number})") is some(stem) { return (stem, number) }
+  }
+
+  (name, none)
+}

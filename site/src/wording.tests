@@ -6,3 +6,11 @@ test winners_text {
 }
 
 expect [1, 2, 3, 4, 6].map(rank => ordinal(rank)) == ["1st", "2nd", "3rd", "4th", "6th"]
+
+test cut_number {
+  "Sam"         => ("Sam", none)
+  "Sam (7)"     => ("Sam", some(7))
+  "Sam (2) (3)" => ("Sam (2)", some(3))
+  "Sam (2) Jr"  => ("Sam (2) Jr", none)
+  "Sam (work)"  => ("Sam (work)", none)
+}

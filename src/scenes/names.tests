@@ -97,3 +97,43 @@ test "an invitation names its host as their game does, even once it's closed" {
     expect people[1].send(Server.games.invitation(code)).host_name == "You (2)"
   })
 }
+
+// Returns the numbers that can be read in full, of the names in these boxes.
+fn numbers_in(tab: BrowserTab, selector: Str) -> List<Text> {
+  (boxes, target) = (tab.bounding_boxes(css(selector)), css("{selector} .name-number"))
+  for number in tab.bounding_boxes(target) {
+    expect number.width > 10.0 and boxes.any(box => {
+      box.overlaps(number) and box.x <= number.x and number.x + number.width <= box.x + box.width
+    })
+  }
+
+  tab.texts(target).map(text => Text(text.trim()))
+}
+
+test "a name that's cut short keeps its number, on a screen of any width" {
+  set_time_limit(2m)
+  play(() => {
+    name = "W".repeat(30)
+    table = start_among(people_called([name, name]))
+    table.play_turns(1 - table.mover())
+    tab = table.people[0].open_tab("/")
+    tab.resize(each(340, 920, 1280), 800)
+    expect tab.texts(css(".faces .avatar")) == ["W", "W2"]
+    expect tab.texts(css(".game-status .badge")) == ["{name} (2)'s turn"]
+    expect not tab.overflows_horizontally(css(".game-status .badge"))
+    expect not tab.overflows_horizontally(css("html"))
+
+    tab.visit("/games/{table.code}")
+    expect numbers_in(tab, ".seat-chips li") == ["(2)"]
+
+    table.play_turns(12 - table.seen_from(0).turns.size)
+    _ = table.people[1].send(Server.lobby.rematch(table.code))
+    tab.reload()
+    expect numbers_in(tab, ".pin") == ["(2)", "(2)"]
+    expect tab.is_visible("Go to {name} (2)'s rematch")
+    expect not tab.overflows_horizontally(css("html"))
+
+    tab.click("Replay the ride")
+    expect numbers_in(tab, ".running-totals li") == ["(2)"]
+  })
+}
