@@ -1,7 +1,9 @@
 // A person's lists of games, through the page.
 import test_tabs { css }
-import server/scenarios { TestClient, becomes_true, wait }
+import server/scenarios { TestClient, becomes_true, kill, start, wait }
+import ../../share/track { Move }
 import ../account { joined }
+import ../dealer { play_with_stacked_deck }
 import ../home
 import ../lobby { host_game, shown, start_call }
 import ../main { play }
@@ -104,6 +106,46 @@ test "the results go back fifty games, a page at a time" {
     tab = ann.open_tab("/")
     tab.click("Next page")
     expect tab.texts(css("tbody a")).last() == "Game 3"
+  })
+}
+
+type Winner = host | guest | both
+
+// With the stacked deck, each of the guest's offices is one tower past one of the host's, so the
+// pieces at the guest's offices decide who wins.
+fn play_out(table: Table, winner: Winner) {
+  table.place(Move { place: 2, piece: if winner is :guest { :climb } else { :drop } })
+  table.place(Move { place: 8, piece: if winner is :host { :drop } else { :climb } })
+  table.play_turns(10)
+}
+
+test "wins and rides are counted over every finished game, though only fifty are listed" {
+  set_time_limit(5m)
+  play_with_stacked_deck(() => {
+    (ann, bo) = (joined("ann"), joined("bo"))
+    for number in 1..=60 {
+      winner: Winner = if number <= 3 { :both } else if number <= 10 { :host } else { :guest }
+      play_out(start_between(ann, bo, "Game {number}"), winner)
+      if number == 50 {
+        full = ann.open_tab("/")
+        expect full.texts(css("section hgroup p")) == ["10 wins from 50 rides"]
+        full.close()
+      }
+    }
+
+    start_between(ann, bo, "Under way").play_turns(11)
+    for _ in 0..2 {
+      tab = ann.open_tab("/")
+      expect tab.texts(css("section hgroup p"))
+        == ["10 wins from 60 rides", "These are the latest 50."]
+      first_page = tab.texts(css("tbody td:nth-child(4)"))
+      tab.click("Next page")
+      expect first_page + tab.texts(css("tbody td:nth-child(4)"))
+        == List.filled(50, Text("2nd of 2"))
+      expect bo.open_tab("/").is_visible("53 wins from 60 rides")
+      kill()
+      start([])
+    }
   })
 }
 
