@@ -51,7 +51,9 @@ view Towers(towers: Row, offices: [Office]) {
       office = offices.first_where(it => it.place == place)
       <div class="lot seat-{office?.seat else 0}" data-tower={place + 1}>
         if office is some(found) {
-          <span class="pin"><Icon name={icons.briefcase_business}/><RiderName name={found.label}/></span>
+          <span class="pin">
+            <Icon name={icons.briefcase_business}/><RiderName name={found.label}/>
+          </span>
         }
         <TowerPicture building={tower.building} is_lit={office is not none}/>
       </div>

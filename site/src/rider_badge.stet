@@ -10,6 +10,9 @@ pub view RiderBadge(seat: Seat) {
   } else {
     // Without its brackets, a number makes the second initial.
     (stem, number) = cut_number(seat.name)
-    <Avatar name={if number is some(digit) { "{stem} {digit}" } else { stem }} class="rider-badge seat-{seat.number}"/>
+    <Avatar
+      name={if number is some(digit) { "{stem} {digit}" } else { stem }}
+      class="rider-badge seat-{seat.number}"
+    />
   }
 }
