@@ -123,3 +123,14 @@ proof fn winners_by_seat(db: State, code: Str, game: Game, seats: [Seat], standi
     winners_by_seat(db, code, game, seats[..seats.size - 1], standings)
   }
 }
+
+pub data Tally { wins: Int, rides: Int }
+
+export query tally(user: User, db: State) -> Tally {
+  spec ridden = referee.finished_games(db, user.id)
+  claim succeeds and result.rides == ridden.size
+  claim succeeds and result.wins == ridden.count(code => referee.has_won(db, user.id, code))
+
+  listed = past_games(user, db)
+  Tally { wins: listed.count(past => past.rank == 1), rides: listed.size }
+}

@@ -217,6 +217,21 @@ pub spec fn winners(db: State, code: Str, game: Game, track: Track, among: Int) 
   range_list(0, among).filter(seat => wins(db, code, game, track, seat))
 }
 
+// The codes of all the games that this person rode in to the twelfth piece.
+pub spec fn finished_games(db: State, user_id: Str) -> [Text] {
+  db.games.entries().map(((code, _)) => code).filter(code => has_finished(db, user_id, code))
+}
+
+pub spec fn has_finished(db: State, user_id: Str, code: Str) -> Bool {
+  is_rider(db, user_id, code) and db.games.row(code)?.play?.track.moves.size == 12
+}
+
+pub spec fn has_won(db: State, user_id: Str, code: Str) -> Bool {
+  game = db.games.row(code) else return false
+  track = game.play?.track else return false
+  game.riders.find(:person(user_id)) is some(seat) and wins(db, code, game, track, seat)
+}
+
 // Counting the lower totals in a list of offices is the same as counting them by seat.
 pub proof fn count_by_seat(db: State, code: Str, track: Track, pairs: [Offices], own: Int) {
   require every seat in 0..pairs.size {

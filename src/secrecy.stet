@@ -82,6 +82,16 @@ pub fn past_games_keep_secrets(edit db: State, user: User, swap: Swap) -> ProofO
   proof_only(identical(before, after))
 }
 
+pub fn tally_keeps_secrets(edit db: State, user: User, swap: Swap) -> ProofOnly<Bool>
+    fails nothing {
+  claim result
+
+  before = answer(() => home.tally(user, db))
+  if not swap_secret(edit db, user, swap) { return proof_only(true) }
+  after = answer(() => home.tally(user, db))
+  proof_only(identical(before, after))
+}
+
 // Whether a move is refused, and why, says nothing about anyone else's secrets.
 pub fn move_keeps_secrets(
   db: State,

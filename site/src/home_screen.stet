@@ -19,6 +19,7 @@ import ./wording { listed }
 view HomeScreen() at "/" in Shell {
   live open_games = await Server.home.open_games()
   live past_games = await Server.home.past_games()
+  live tally = await Server.home.tally()
   var now: Moment? = none
 
   if @open_games.any(game => game.status == :own_turn) { <ServerClock now={edit @now}/> }
@@ -40,7 +41,7 @@ view HomeScreen() at "/" in Shell {
         for game in @open_games { <GameCard game={game} now={@now}/> }
       </ul>
     }
-    if not @past_games.is_empty() { <PastGames games={@past_games}/> }
+    if not @past_games.is_empty() { <PastGames games={@past_games} tally={@tally}/> }
     <HowToPlay/>
   </main>
 }

@@ -3,7 +3,7 @@ import fields
 import icons { Icon }
 import locale
 import extra/data_table
-import ../../src/home { PastGame }
+import ../../src/home { PastGame, Tally }
 import ./wording { listed, ordinal }
 
 data Line {
@@ -23,7 +23,7 @@ fn line_for(game: PastGame) -> Line {
   Line { code, title, finished_at, winners: listed(winners), rank, rider_count, total }
 }
 
-pub view PastGames(games: List<PastGame>) {
+pub view PastGames(games: List<PastGame>, tally: Tally) {
   live columns = [
     data_table.column("title", "Game"),
     data_table.column("finished_at", "Finished"),
@@ -32,12 +32,11 @@ pub view PastGames(games: List<PastGame>) {
     data_table.column("total", "Your total"),
   ]
   live table = data_table.table(games.map(game => line_for(game)), line => line.code, @columns)
-  live wins = games.count(game => game.rank == 1)
 
   <section>
     <hgroup>
       <h2>"Past rides"</h2>
-      <p>"{@wins.with_noun("win", "wins")} from {games.size.with_noun("ride", "rides")}"</p>
+      <p>"{tally.wins.with_noun("win", "wins")} from {tally.rides.with_noun("ride", "rides")}"</p>
     </hgroup>
     <data_table.Table table={@table} label="Past rides">
       view cell(line, field) {
