@@ -16,7 +16,6 @@ These are left as they are, for the owner to decide.
 
 - **Should one account's games be limited?** Only those that haven't started are, and a game is never deleted after that. A script can start 33,000 in half a minute, which keeps 100 MB of the server's memory for good. A daily limit would slow that.
 - **Should an outage stop the clock?** It doesn't, so a turn that falls due while the server is down goes to the autopilot as soon as it's back.
-- **Should the count of wins cover every game?** "3 wins from 50 rides" counts only the 50 that are listed, so it can go down.
 
 ## Rules that must always hold
 Who may see what:
@@ -43,6 +42,7 @@ After the start:
 - The speed is never below 1 at any tower, counting empty places as flat.
 - A rider always has a move, so every game can be finished.
 - The lowest combined speed at a rider's two offices wins.
+- A person's count of wins and rides is true of all their finished games, and says nothing about one that isn't finished. A shared win is a win.
 
 ## Other rules that a user would notice
 - Anyone can create an account and host a game. Nobody is in charge of the whole site.
@@ -60,4 +60,5 @@ After the start:
 - Any rider of a finished game can open its one rematch, and hosts it. It has the same towers, settings and robots, and the other people choose whether to go to it, which seats them. Someone who can't get a seat in it is told so in place of the button.
 - A finished game plays its ride for those who were watching, and shows anyone else the result at once. It also shows what was left in each hand.
 - A person can host up to 10 games that haven't started.
-- The home screen lists a person's latest 50 results. An older game is still at its address.
+- The home screen lists a person's latest 50 results, and says so if there are more. An older game is still at its address.
+- The home screen opens within a second for someone who has finished 5,000 games.

@@ -5,6 +5,7 @@ import server/backend { User }
 import server/private_rows
 import ./dealer { Deal }
 import ./game { Game, Play }
+import ./referee
 import ./state { State }
 
 // The user's unfinished games, with their codes.
@@ -15,6 +16,14 @@ pub fn open_games(db: State, user: User) -> List<(Text, Game)> {
 // The latest comes first.
 pub fn finished_games(db: State, user: User, limit: Size) -> List<(Text, Game)> {
   db.games.all_by(it => it.finished_for).under(user.id).reversed().limit(limit).to_list()
+}
+
+// The codes of all of the user's finished games.
+pub fn finished_codes(db: State, user: User) -> List<Text> {
+  claim result.all_distinct(code => code)
+  claim every code: Text { result.has(code) == referee.has_finished(db, user.id, code) }
+
+  db.games.all_with_key(it => it.ridden_by, user.id).keys()
 }
 
 // The code is the invitation, so this is for anyone who has it.

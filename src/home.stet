@@ -126,11 +126,28 @@ proof fn winners_by_seat(db: State, code: Str, game: Game, seats: [Seat], standi
 
 pub data Tally { wins: Int, rides: Int }
 
+// This is counted afresh from the games, so no saved total can fall out of step with them.
 export query tally(user: User, db: State) -> Tally {
   spec ridden = referee.finished_games(db, user.id)
   claim succeeds and result.rides == ridden.size
   claim succeeds and result.wins == ridden.count(code => referee.has_won(db, user.id, code))
 
-  listed = past_games(user, db)
-  Tally { wins: listed.count(past => past.rank == 1), rides: listed.size }
+  codes = access.finished_codes(db, user)
+  proof referee.same_finished_games(db, user.id, codes)
+  var wins = 0
+  for done, code in codes {
+    invariant wins == codes[..done].count(it => referee.has_won(db, user.id, it))
+
+    if has_won(db, user, code) { wins += 1 }
+  }
+
+  proof permutation_filter(codes, ridden, code => referee.has_won(db, user.id, code))
+  Tally { wins, rides: codes.size }
+}
+
+fn has_won(db: State, user: User, code: Str) -> Bool {
+  claim result == referee.has_won(db, user.id, code)
+
+  game = access.own_game(db, user, code) else panic("they rode in it")
+  games.standings(db, user, code, game)[game.seat_of(user.id)].rank == 1
 }

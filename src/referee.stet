@@ -226,6 +226,34 @@ pub spec fn has_finished(db: State, user_id: Str, code: Str) -> Bool {
   is_rider(db, user_id, code) and db.games.row(code)?.play?.track.moves.size == 12
 }
 
+// A list that has each of those games once, and no others, has them in some order.
+pub proof fn same_finished_games(db: State, user_id: Str, codes: [Text]) {
+  require codes.all_distinct(code => code)
+  require every code: Text { codes.has(code) == has_finished(db, user_id, code) }
+
+  claim is_permutation(codes, finished_games(db, user_id))
+
+  all = db.games.entries().map(((code, _)) => code)
+  prove all.all_distinct(code => code)
+  prove every code: Text { all.has(code) == (db.games.row(code) is not none) }
+  prove every code: Text { codes.count_of(code) == Int(codes.has(code)) } by {
+    once_each(codes, code)
+  }
+
+  prove every code: Text { all.count_of(code) == Int(all.has(code)) } by { once_each(all, code) }
+  prove every code: Text {
+    finished_games(db, user_id).count_of(code) == Int(has_finished(db, user_id, code))
+  }
+}
+
+proof fn once_each(codes: [Text], code: Text) {
+  require codes.all_distinct(it => it)
+
+  claim codes.count_of(code) == Int(codes.has(code))
+
+  if not codes.is_empty() { once_each(codes[..codes.size - 1], code) }
+}
+
 pub spec fn has_won(db: State, user_id: Str, code: Str) -> Bool {
   game = db.games.row(code) else return false
   track = game.play?.track else return false

@@ -12,6 +12,7 @@ import ./game { Game, Play }
 import ./games
 import ./home
 import ./lobby
+import ./referee
 import ./state { State }
 import ./turns
 
@@ -86,9 +87,22 @@ pub fn tally_keeps_secrets(edit db: State, user: User, swap: Swap) -> ProofOnly<
     fails nothing {
   claim result
 
+  spec actual = db
   before = answer(() => home.tally(user, db))
   if not swap_secret(edit db, user, swap) { return proof_only(true) }
   after = answer(() => home.tally(user, db))
+  spec ridden = referee.finished_games(db, user.id)
+  prove ridden == referee.finished_games(actual, user.id)
+  prove every code in ridden { code != swap.code }
+  prove every code in ridden {
+    referee.has_won(db, user.id, code) == referee.has_won(actual, user.id, code)
+  }
+
+  proof count_same(
+    ridden,
+    code => referee.has_won(db, user.id, code),
+    code => referee.has_won(actual, user.id, code),
+  )
   proof_only(identical(before, after))
 }
 

@@ -19,6 +19,7 @@ pub data GameIndexes {
   waiting_host: store.Index<Text>,
   open_for: store.Index<Text>,
   finished_for: store.Index<(Text, Moment)>,
+  ridden_by: store.Index<Text>,  // These are the same games, in an index that a proof can count by.
   turn_due: store.Due,
   rematch_of: store.Index<Text>,
 }
@@ -27,19 +28,29 @@ pub GameIndexes is store.Indexes<Text, Game> {
   fn add_keys(edit self, _code: Text, game: Game) {
     claim every id: Text {
       @open_for.has(id)
-        == ((old @open_for).has(id) or (game.has_person(id) and not game.is_finished()))
+          == ((old @open_for).has(id) or (game.has_person(id) and not game.is_finished()))
+        and @ridden_by.has(id)
+          == ((old @ridden_by).has(id) or (game.has_person(id) and game.is_finished()))
     }
 
     if not game.has_started() { @waiting_host.add(game.host_id) }
     for seat, rider in game.riders {
       invariant every id: Text {
         @open_for.has(id)
-          == ((old @open_for).has(id)
-            or (game.riders[..seat].has(:person(id)) and not game.is_finished()))
+            == ((old @open_for).has(id)
+              or (game.riders[..seat].has(:person(id)) and not game.is_finished()))
+          and @ridden_by.has(id)
+            == ((old @ridden_by).has(id)
+              or (game.riders[..seat].has(:person(id)) and game.is_finished()))
       }
 
       :person(id) = rider else continue
-      if game.is_finished() { @finished_for.add((id, game.changed_at)) } else { @open_for.add(id) }
+      if game.is_finished() {
+        @finished_for.add((id, game.changed_at))
+        @ridden_by.add(id)
+      } else {
+        @open_for.add(id)
+      }
     }
 
     @turn_due.add(game.due())

@@ -37,6 +37,7 @@ pub view PastGames(games: List<PastGame>, tally: Tally) {
     <hgroup>
       <h2>"Past rides"</h2>
       <p>"{tally.wins.with_noun("win", "wins")} from {tally.rides.with_noun("ride", "rides")}"</p>
+      if tally.rides > games.size { <p>"These are the latest {games.size}."</p> }
     </hgroup>
     <data_table.Table table={@table} label="Past rides">
       view cell(line, field) {
