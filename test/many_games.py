@@ -1,0 +1,135 @@
+#!/usr/bin/env python3
+# Plays 5,000 games of six through the built server, with Ann in every one. Her home screen's
+# queries then have to give the right count within a second, before and after a restart.
+import heapq, http.client, json, os, re, subprocess, time, uuid
+from concurrent.futures import ThreadPoolExecutor
+
+HOSTS, GAMES_EACH = 25, 200
+BUILDINGS = "clock steps mast dome wedge tank spire twins bullet works pyramid crown".split()
+SETUP = {
+    "title": "Monday",
+    "towers": [{"building": building, "name": "W" * 20} for building in BUILDINGS],
+    "launch_speed": 9,
+    "pace": "nine_to_five",
+}
+CHANGES = {"steep_climb": -2, "climb": -1, "flat": 0, "drop": 1, "steep_drop": 2}
+
+
+def logged(pattern):
+    for _ in range(1200):
+        with open("server.log") as log:
+            if found := re.search(pattern, log.read()):
+                return found
+        time.sleep(0.05)
+    raise TimeoutError(pattern)
+
+
+def start_server():
+    with open("server.log", "w") as log:
+        settings = {**os.environ, "SMTP": "log", "DATA": "data"}
+        return subprocess.Popen(os.environ["PROGRAM"], env=settings, stdout=log, stderr=log)
+
+
+class Client:
+    def __init__(self, cookie=""):
+        self.cookie = cookie
+        self.connection = http.client.HTTPConnection("127.0.0.1", int(os.environ["PORT"]))
+
+    def call(self, export, **arguments):
+        headers = {
+            "content-type": "application/json",
+            "cookie": self.cookie,
+            "idempotency-key": str(uuid.uuid4()),
+        }
+        self.connection.request("POST", f"/_calls/{export}", json.dumps(arguments).encode(), headers)
+        reply = self.connection.getresponse()
+        body = reply.read()
+        assert reply.status == 200, (export, reply.status, body)
+        self.cookie = reply.getheader("set-cookie", self.cookie).split(";")[0]
+        return json.loads(body)
+
+
+# Returns their cookie. Everyone has the same long name, which is the most work to show.
+def join(mailbox):
+    client = Client()
+    account = {"name": "É" * 30, "email": f"{mailbox}@example.com", "password": "a-password"}
+    client.call("account/join", **account, code=None)
+    code = logged(rf'to "{mailbox}@.*\n(?:.*\n)*?.*mail: +([\w-]+)\n')[1]
+    client.call("account/join", **account, code=code)
+    return client.cookie
+
+
+def speed_at(track, place):
+    moves = [move for move in track["moves"] if move["place"] <= place]
+    return track["launch_speed"] + sum(CHANGES[move["piece"]] for move in moves)
+
+
+# If the fastest piece doesn't fit at the last empty tower, nothing fits anywhere.
+def place_a_piece(client, code, play):
+    track = play["track"]
+    place = max(set(range(12)) - {move["place"] for move in track["moves"]})
+    piece = max(play["hand"], key=CHANGES.get)
+    if any(speed_at(track, later) + CHANGES[piece] < 1 for later in range(place, 12)):
+        piece = "flat"
+    move = {"place": place, "piece": piece}
+    client.call("turns/place", code=code, turn=len(track["moves"]), move=move)
+
+
+# The host has the first seat, Ann the second, and robots the rest. Returns how many Ann won.
+def play_games(host_cookie, ann_cookie):
+    host, ann = people = [Client(host_cookie), Client(ann_cookie)]
+    waiting, wins = [], 0
+    for _ in range(GAMES_EACH):
+        code = host.call("lobby/create", setup=SETUP)
+        ann.call("lobby/join", code=code)
+        for _ in range(4):
+            host.call("lobby/add_robot", code=code)
+        seats = host.call("games/find", code=code)["seats"]
+        host.call("lobby/start", code=code, riders=[seat["rider"] for seat in seats])
+        waiting.append((0, code))
+
+    while waiting:
+        wake_at, code = heapq.heappop(waiting)
+        time.sleep(max(0, wake_at - time.time()))
+        stage = host.call("games/find", code=code)["stage"]
+        if outcome := stage.get("finished"):
+            totals = [
+                sum(speed_at(outcome["track"], place) for place in standing["offices"].values())
+                for standing in outcome["standings"]
+            ]
+            wins += totals[1] == min(totals)
+        elif (seat := stage["in_play"]["seat_to_move"]) < 2:
+            own = stage if seat == 0 else ann.call("games/find", code=code)["stage"]
+            place_a_piece(people[seat], code, own["in_play"])
+            heapq.heappush(waiting, (time.time(), code))
+        else:
+            heapq.heappush(waiting, (time.time() + 2.1 * (6 - seat), code))
+    return wins
+
+
+def check_home_screen(cookie, wins):
+    ann, began = Client(cookie), time.time()
+    assert ann.call("home/open_games") == []
+    assert len(ann.call("home/past_games")) == 50
+    assert ann.call("home/tally") == {"wins": wins, "rides": HOSTS * GAMES_EACH}
+    seconds = time.time() - began
+    print(f"{wins} wins from {HOSTS * GAMES_EACH} rides, in {seconds:.3f} s")
+    assert seconds < 1
+
+
+server = start_server()
+try:
+    logged("ready")
+    ann = join("ann")
+    hosts = [join(f"host{number}") for number in range(HOSTS)]
+    with ThreadPoolExecutor(HOSTS) as pool:
+        wins = sum(pool.map(lambda host: play_games(host, ann), hosts))
+    check_home_screen(ann, wins)
+
+    server.kill()
+    server.wait()
+    server = start_server()
+    logged("ready")
+    check_home_screen(ann, wins)
+finally:
+    server.kill()
