@@ -140,6 +140,7 @@ Start is backend.Change {
       db.deals.insert((@code, seat), Private(rider.owner(), @lots.deal_for(seat, count)))
     }
 
+    db.starts.insert((user.id, tx.now, @code), ())
     db.games.put(@code, game.started(@lots.first_seat(count), tx.now))
   }
 }

@@ -62,6 +62,7 @@ pub type State {
   pub names: Names = store.Table(),
   pub games: store.Table<Text, Game, store.InMemory, GameIndexes> = store.Table(),  // by code
   pub deals: store.Table<(Text, Int), Private<Deal>> = store.Table(),  // by code and seat
+  pub starts: store.Table<(Text, Moment, Text), ()> = store.Table(),  // by host, time and code
 }
 
 pub State is store.Tables
@@ -80,7 +81,7 @@ pub State is saved_state.Stored {
   // This runs after every change, whichever mutation, job or sign-up made it. If a rule is broken,
   // nothing is saved. Each `proved require` also shows that no mutation or job can break that rule.
   fn rules(before: State, after: State, edit tx: saved_state.Tx) {
-    State { names, games, deals } = after
+    State { names, games, deals, starts } = after
 
     only_own_name = names.all_changes(before.names, (user_id, _, _) => user_id == tx.user_id)
     kept_only_own_name = tx.keeps_rule("nobody sets someone else's name", only_own_name)
@@ -151,6 +152,31 @@ pub State is saved_state.Stored {
 
     kept_full_hands = tx.keeps_rule("each rider is dealt a full hand", full_hands)
     proved require kept_full_hands
+
+    all_counted = games.all_changes(before.games, (code, was, next) => {
+      not rules.is_start(was, next)
+        or (next is some(game) and starts.has((game.host_id, tx.now, code)))
+    })
+
+    kept_all_counted = tx.keeps_rule("a start counts against the game's host", all_counted)
+    proved require kept_all_counted
+
+    only_starts = starts.all_changes(before.starts, ((host_id, at, code), was, _) => {
+      was is none
+        and at == tx.now
+        and games.get(code)?.host_id == host_id
+        and rules.is_start(before.games.get(code), games.get(code))
+    })
+
+    kept_only_starts = tx.keeps_rule("nothing else counts, and no start is forgotten", only_starts)
+    proved require kept_only_starts
+
+    within_limit = starts.all_changes(before.starts, ((host_id, at, _), _, _) => {
+      starts.all().under(host_id).after((host_id, at - 24h)).count() <= 200
+    })
+
+    kept_within_limit = tx.keeps_rule("nobody starts more than 200 games in 24 hours", within_limit)
+    proved require kept_within_limit
 
     only_grows =
       games.all_changes(before.games, (_, was, next) => rules.only_adds_a_piece(was, next))

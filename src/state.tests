@@ -34,6 +34,7 @@ fn start(edit db: State) {
   deal_to(edit db, 0, "ann", 0, 6)
   deal_to(edit db, 1, "bo", 1, 7)
   _ = db.games.update("G", game => { game = game.started(1, Moment.epoch()) })
+  db.starts.put(("ann", Moment.epoch(), "G"), ())
 }
 
 fn started() -> State {
@@ -155,6 +156,43 @@ test "each rider is dealt a full hand" {
   expect may_deal(hand_with(3, 3, 2))
   (climbs, flats, drops) = each((3, 2, 2), (3, 3, 3), (2, 4, 2), (3, 4, 1), (0, 0, 0))
   expect not may_deal(hand_with(climbs, flats, drops))
+}
+
+test "a start counts against the game's host" {
+  expect not allows(boarding(), "ann", db => {
+    start(edit db)
+    db.starts.remove(("ann", Moment.epoch(), "G"))
+  })
+}
+
+test "nothing else counts, and no start is forgotten" {
+  now = Moment.epoch()
+  expect not allows(boarding(), "ann", db => db.starts.put(("ann", now, "G"), ()))
+  expect not allows(started(), "ann", db => db.starts.remove(("ann", now, "G")))
+  extra: (Text, Moment, Text) = each(("bo", now, "G"), ("ann", now - 1ms, "G"), ("ann", now, "H"))
+  expect not allows(boarding(), "ann", db => {
+    start(edit db)
+    db.starts.put(extra, ())
+  })
+}
+
+// Ann's game is boarding, and this host started this many others this long ago.
+pub fn boarding_after(host_id: Str, count: Int, ago: Duration) -> State {
+  var db = boarding()
+  for number in 0..count {
+    db.starts.put((host_id, Moment.epoch() - ago, "{number}"), ())
+  }
+
+  db
+}
+
+test "nobody starts more than 200 games in 24 hours" {
+  expect allows(boarding_after("ann", 199, 0s), "ann", start)
+  expect allows(boarding_after("ann", 200, 24h), "ann", start)
+  expect allows(boarding_after(each("an", "anne", "bo"), 200, 0s), "ann", start)
+
+  // The last of these is from before the clock was set back.
+  expect not allows(boarding_after("ann", 200, each(0s, 24h - 1ms, -1h)), "ann", start)
 }
 
 fn place(edit game: Game, at: Place, piece: Piece) {
