@@ -14,7 +14,6 @@ The brief is silent on these, so we decided. Each is easy to change.
 
 These are left as they are, for the owner to decide.
 
-- **Should one account's games be limited?** Only those that haven't started are, and a game is never deleted after that. A script can start 33,000 in half a minute, which keeps 100 MB of the server's memory for good. A daily limit would slow that.
 - **Should an outage stop the clock?** It doesn't, so a turn that falls due while the server is down goes to the autopilot as soon as it's back.
 
 ## Rules that must always hold
@@ -31,6 +30,7 @@ Before the start:
 - Nobody is put in a game by someone else, and nobody has two seats.
 - Only the host adds a robot or removes another rider. Someone whom the host has removed can't join that game again.
 - A game starts with 2 to 6 riders.
+- Nobody starts more than 200 games in any 24 hours.
 
 After the start:
 - The towers, the settings and the riders never change, and the game is never deleted.
@@ -60,5 +60,6 @@ After the start:
 - Any rider of a finished game can open its one rematch, and hosts it. It has the same towers, settings and robots, and the other people choose whether to go to it, which seats them. Someone who can't get a seat in it is told so in place of the button.
 - A finished game plays its ride for those who were watching, and shows anyone else the result at once. It also shows what was left in each hand.
 - A person can host up to 10 games that haven't started.
+- A start counts against the game's host for exactly 24 hours by the server's clock, even if it's a rematch or the server restarts. One over the 200 is refused with "You've started 200 games in the last 24 hours. Try again later.", doesn't count, and leaves the lobby as it was. Starts that were made before there was a limit don't count.
 - The home screen lists a person's latest 50 results, and says so if there are more. An older game is still at its address.
 - The home screen opens within a second for someone who has finished 5,000 games.

@@ -14,6 +14,10 @@ import ./state { State }
 
 const max_hosted = 10
 
+// A game that has started is kept for good, so this limits how fast one person can add them.
+const max_starts = 200
+const start_counts_for = 24h
+
 // Returns the new game's code. A transaction can't draw a random number, so this does that first,
 // and NewGame's `save` is the transaction.
 export mutation create(_user: User, setup: Setup) -> After<NewGame, Text> {
@@ -129,6 +133,7 @@ Start is backend.Change {
       fail calls.invalid("You need a friend or a robot to ride with.")
     }
 
+    count_start(edit db, game.host_id, @code, tx.now)
     for seat, rider in game.riders {
       invariant every done in 0..seat {
         db.deals.row((@code, done))?.owner == game.riders[done].owner()
@@ -140,7 +145,15 @@ Start is backend.Change {
       db.deals.insert((@code, seat), Private(rider.owner(), @lots.deal_for(seat, count)))
     }
 
-    db.starts.insert((user.id, tx.now, @code), ())
     db.games.put(@code, game.started(@lots.first_seat(count), tx.now))
+  }
+}
+
+// A mutation that fails saves nothing, so a start that's refused doesn't count.
+fn count_start(edit db: State, host_id: Str, code: Str, now: Moment) {
+  db.starts.insert((host_id, now, code), ())
+  recent = db.starts.all().under(host_id).after((host_id, now - start_counts_for)).count()
+  if recent > max_starts {
+    fail calls.invalid("You've started {max_starts} games in the last 24 hours. Try again later.")
   }
 }

@@ -3,6 +3,7 @@ import sim
 import server/scenarios { TestClient, anonymous, kill, start, wait }
 import ./account { joined }
 import ./main { play, race }
+import ./state { boarding_after }
 import ./turns { start_game }
 import ./games { ShownGame }
 import ./home
@@ -146,6 +147,24 @@ test "a start races with a join and a leave, and either wins or is refused" (see
       expect shown(people[2], code).stage is :boarding
     }
   })
+}
+
+test "a start is refused only if its host has 200 from less than 24 hours ago" {
+  (host_id, count, ago, is_refused) = each(
+    ("ann", 199, 0s, false),
+    ("ann", 200, 0s, true),
+    ("ann", 200, 24h - 1ms, true),
+    ("ann", 200, 24h, false),
+    ("ann", 200, -1h, true),  // The clock has been set back.
+    ("anne", 200, 0s, false),
+  )
+
+  var db = boarding_after(host_id, count, ago)
+  if is_refused {
+    expect count_start(edit db, "ann", "G", Moment.epoch()) fails _
+  } else {
+    count_start(edit db, "ann", "G", Moment.epoch())
+  }
 }
 
 test "once a game has started, nothing in its lobby works" with scenarios {

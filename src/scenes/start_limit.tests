@@ -2,7 +2,7 @@
 import tasks
 import test_tabs { css }
 import time
-import server/scenarios { TestClient, checkpoint, kill, move_clock, start }
+import server/scenarios { TestClient, checkpoint, kill, move_clock, start, wait }
 import ../../share/setup { Setup }
 import ../account { joined }
 import ../lobby { shown, start_call }
@@ -54,8 +54,10 @@ test "a start counts for 24 hours, whether or not it's a rematch or the server r
     expect tab.is_visible(refusal) and tab.texts(css(".seat-name b")) == ["ann", "bo"]
     expect shown(ann, code) == waiting
 
+    // If the refused start had counted, this would be refused too.
     set_clock("2027-03-02T09:01:00Z")
-    ann.send(start_call(ann, code))
+    wait(1s)
+    tab.click("Deal and start")
     expect shown(bo, code).stage is :in_play(_)
     expect ann.send(start_call(ann, fill_lobby(ann, bo))) fails e and e.message == refusal
   })
