@@ -1,6 +1,7 @@
 #!/usr/bin/env python3
 # Plays 5,000 games of six through the built server, with Ann in every one. Her home screen's
 # queries then have to give the right count within a second, before and after a restart.
+# Each host starts as many as a day allows, and is still refused one more after the restart.
 import heapq, http.client, json, os, re, subprocess, time, uuid
 from concurrent.futures import ThreadPoolExecutor
 
@@ -35,7 +36,7 @@ class Client:
         self.cookie = cookie
         self.connection = http.client.HTTPConnection("127.0.0.1", int(os.environ["PORT"]))
 
-    def call(self, export, **arguments):
+    def call(self, export, status=200, **arguments):
         headers = {
             "content-type": "application/json",
             "cookie": self.cookie,
@@ -44,7 +45,7 @@ class Client:
         self.connection.request("POST", f"/_calls/{export}", json.dumps(arguments).encode(), headers)
         reply = self.connection.getresponse()
         body = reply.read()
-        assert reply.status == 200, (export, reply.status, body)
+        assert reply.status == status, (export, reply.status, body)
         self.cookie = reply.getheader("set-cookie", self.cookie).split(";")[0]
         return json.loads(body)
 
@@ -117,6 +118,15 @@ def check_home_screen(cookie, wins):
     assert seconds < 1
 
 
+def check_limit(cookie):
+    host = Client(cookie)
+    code = host.call("lobby/create", setup=SETUP)
+    host.call("lobby/add_robot", code=code)
+    riders = [seat["rider"] for seat in host.call("games/find", code=code)["seats"]]
+    refusal = host.call("lobby/start", status=400, code=code, riders=riders)
+    assert refusal["message"].startswith("You've started 200 games"), refusal
+
+
 server = start_server()
 try:
     logged("ready")
@@ -131,5 +141,6 @@ try:
     server = start_server()
     logged("ready")
     check_home_screen(ann, wins)
+    check_limit(hosts[0])
 finally:
     server.kill()
