@@ -1,20 +1,7 @@
 # Notes
 
 ## Open questions about the spec
-The brief is silent on these, so we decided. Each is easy to change.
-
-- **Does the host play?** Yes. The host is dealt offices and a hand like anyone else, and sees no more than they do.
-- **Can two riders share an office?** No, so a game has 2 to 6 riders. Each gets one of towers 1 to 6 and one of towers 7 to 12, since two offices at the same end would be a much better or worse deal.
-- **Is the speed at a tower taken before or after its piece?** After, so a climb slows the car at its own tower.
-- **How much does a piece do?** A climb takes off 1 and a drop adds 1. Each also comes in a steep kind, which does 2.
-- **What if every piece in a hand would be refused?** The rider gets a spare flat, which always fits. It looks like any other flat to the rest.
-- **What should a missed turn cost?** A plain move, and not the rider's secrets. Rivals can work out an office from the best move, so the autopilot doesn't play to win for a person. Against a robot, someone who otherwise plays as it does wins or ties about 60% of games, 45% if they miss their first turn, and 5% if they miss all six.
-- **What about a tie?** Everyone with the lowest total wins.
-- **Twelve turns don't divide among five riders.** The two who go first get a third turn. Who goes first is drawn by lot.
-
-These are left as they are, for the owner to decide.
-
-- **Should an outage stop the clock?** It doesn't, so a turn that falls due while the server is down goes to the autopilot as soon as it's back.
+None.
 
 ## Rules that must always hold
 Who may see what:
@@ -49,10 +36,17 @@ After the start:
 - A game names its riders in the order of their seats. A robot keeps its name, and so does a person unless it's taken, when they get the first of " (2)", " (3)" and so on that makes it free. "You", the five robots' names and the names shown for earlier seats are taken. Capitals, and spaces at either end, don't make a name different, and those spaces are dropped before a number.
 - Every screen uses those names, and a person is still "You" on their own. In a lobby they follow the seats, and a rematch works them out afresh, though its offer names its host as the finished game did. An account's own name doesn't change.
 - A name that's cut short keeps its number. The number is also a badge's second initial, and takes the place of the briefcase on an office, where a narrow board has no room for names.
+- The host plays. They're dealt offices and a hand like anyone else, and see no more than they do.
+- Each rider gets one of towers 1 to 6 and one of towers 7 to 12, since two offices at the same end would be a much better or worse deal.
+- A climb takes off 1 and a drop adds 1, and each has a steep kind that does 2. The speed at a tower is taken after its own piece.
+- A rider who has nothing that fits gets a spare flat, which looks like any other flat to the rest.
+- Who goes first is drawn by lot. With five riders, the two who go first get a third turn.
+- Everyone who ties for the lowest total wins.
 - The host chooses the speed at which the car leaves the station, from 3 to 9.
 - The host chooses how long a turn may take: 90 seconds, 10 minutes or a day. A move that's late still counts if it gets there before the autopilot's.
 - A layout that the host hasn't saved stays on their device until they save it or cancel, for up to six months.
-- For a missed turn, the autopilot takes the earliest piece dealt that's still held and fits, and puts it at the last empty tower.
+- An outage doesn't stop the clock, so a turn that falls due in one goes to the autopilot as soon as the server is back.
+- A missed turn costs a plain move, and never the rider's secrets. The autopilot takes the earliest piece dealt that's still held and fits, and puts it at the last empty tower.
 - A robot moves after two seconds, and plays to win. It knows only the track and its own offices and hand, and its moves give it away as a person's might.
 - A move is refused if another piece has been placed since the rider's screen was drawn.
 - The time left for a turn goes by the server's clock, so it's only shown while the page knows that.

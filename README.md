@@ -2,13 +2,17 @@
 
 A track-building game for 2 to 6 friends, who all ride the same roller coaster to work. Each wants it crawling as it passes their two secret offices. The host lays out twelve towers and shares a link, and the riders take turns placing climbs, drops and flats while the chart of speeds changes under them. When the track is complete the car makes its ride, the offices are revealed, and the lowest total wins. Robots can fill seats, and an autopilot takes any turn that runs out of time.
 
-It's a web page and its server, written in Stet. [NOTES.md](NOTES.md) has the rules, and what we decided where [SPEC.md](SPEC.md) is silent.
+It's a web page and its server, written in Stet. [NOTES.md](NOTES.md) has the rules, including those that were decided where [SPEC.md](SPEC.md) is silent.
 
     stet run --watch                    # serves it at http://127.0.0.1:8081, and needs Node 22.15 or later
     stet prove --thorough               # proves the claims
     stet test --thorough --scripts      # runs the tests, some of them in Chromium
 
 It needs no settings to start. Joining takes a code that's mailed to you, and `stet run` prints that mail instead of sending it. A built server does that too if you set SMTP=log, and with no SMTP at all nobody can join. To try it alone, create a game and add a robot.
+
+Riders who share a name are numbered within their game, as Sam and Sam (2). Only capitals and spaces at either end are ignored when names are compared. Other look-alikes count as different names and get no number, such as a Cyrillic "а" for an "a", an accent typed as a separate character, an invisible character, or a doubled space inside a name. Two different names can also look the same once they're cut short on the board, and the standings have them in full.
+
+One account can start 200 games in any 24 hours. Games are kept for good and anyone can create an account, so that slows the server's growth and doesn't cap it.
 
 ## How sure we are
 **Proved, of the track and the moves**
@@ -20,6 +24,8 @@ It needs no settings to start. Joining takes a code that's mailed to you, and `s
 **Proved, of what a person is sent**
 - During a game, a rider is sent the true track, whose turn it is and when it ends, and their own offices and hand.
 - At the end, they're sent the offices that each rider was dealt, the total speed at those, and a place that's one more than the number of lower totals. Each result on their home screen has their true total and place, and names exactly those with the lowest total.
+- The wins and rides sent for their home screen count exactly the finished games that they rode in, and a shared win is a win.
+- No two of a game's seats have the same name, even ignoring capitals and spaces at the ends, and none is called "You". A robot has its own name, and so does a person unless it's taken, when it's numbered.
 - Until a track is complete, changing someone else's offices or hand changes nothing in what the server sends for your game, an invitation or your home screen, or in its answer to your move. That leaves out how long an answer takes, and what can be guessed from the pieces that are placed.
 - What the autopilot places never depends on where any person's offices are. A robot's moves do depend on its own.
 - Only a game's riders are sent the game, or have it listed on their home screen, which lists every unfinished game of theirs. An invitation has the towers and the riders only if there's a seat that its reader could take.
@@ -28,6 +34,7 @@ It needs no settings to start. Joining takes a code that's mailed to you, and `s
 **Proved, of every mutation and job**
 - Only the host sets a game up, starts it or calls it off, and the host keeps a seat. A person is only seated by a request of their own. Whoever the host removes is barred from that game for good.
 - A start deals each rider two offices that nobody else has, and a hand with two pieces to spare and its share of climbs and drops. After that the towers, settings, riders and deals never change, and a piece is never moved.
+- Every start is recorded against its host, nothing else is, and no record is removed. A start is only saved if its host then has at most 200 from the last 24 hours.
 - No piece is placed out of turn before that turn's time is up, and none that the mover may not play.
 
 **Where the proofs stop**
@@ -41,11 +48,14 @@ It needs no settings to start. Joining takes a code that's mailed to you, and `s
 **Only tested**
 - That the deal is random.
 - That a fair request in the lobby is accepted, and that a stranger learns nothing by trying to start a game, change its settings or open its rematch.
+- That a start within the limit is accepted, and what one over it is told.
+- That a numbered name has the first number that's free, and that an invitation, the offer of a rematch and the home screen's turn use the right seat's name.
 - That nobody sees an email address.
 - That the autopilot is called on time, which piece and tower it chooses, and that a missed first turn shows nothing of the rest of a hand.
 - Which 50 results the home screen lists, and its order and whose turn it shows. Also the pieces shown as left in each hand at the end, and which turns are put down to the autopilot.
 - Rematches, accounts, lost replies, crashes and restarts, and that other requests don't panic.
-- People acting at once. A thorough run tries each of four races about 200 times, with different timing.
+- People acting at once. A thorough run tries each of four races about 200 times, with different timing, and sends three starts at once at the limit.
+- That the home screen's queries take under a second with 5,000 finished games. test/many_games.py plays them, and measures about 0.1 s. The count is worked out on each read, so that time grows with a person's games.
 - Everything that the page shows, including the time left on a device whose clock is wrong.
 
 ## Finding your way
