@@ -36,6 +36,9 @@ fn has_every_building(towers: [Tower]) -> Bool {
   Building.all.all(building => towers.any(tower => tower.building == building))
 }
 
+// A phone's board has only the towers' numbers, so a sentence gives both.
+pub fn tower_label(towers: Row, place: Int) -> Text { "{towers[place].name} ({place + 1})" }
+
 pub table Pace | label: Str     | turn_limit: Duration | limit_text: Str {
   rush_hour    | "Rush hour"    | 90s                  | "90 seconds"
   coffee_break | "Coffee break" | 10m                  | "10 minutes"

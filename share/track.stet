@@ -2,7 +2,7 @@
 // what a move would do.
 part proofs/track
 
-import ./setup { LaunchSpeed, Row, tower_count }
+import ./setup { LaunchSpeed, Row, tower_count, tower_label }
 
 pub const min_speed = 1
 
@@ -74,8 +74,10 @@ pub type Misfit = taken | stalls_at(Place)
 
 pub fn Misfit.explain(self, towers: Row, move: Move) -> Text {
   match self {
-    :taken => "{towers[move.place].name} already has a piece."
-    :stalls_at(place) => "The car would stall at {towers[place].name}. Its speed can't go below 1."
+    :taken => "{tower_label(towers, move.place)} already has a piece."
+    :stalls_at(place) => {
+      "The car would stall at {tower_label(towers, place)}. Its speed can't go below 1."
+    }
   }
 }
 

@@ -83,7 +83,7 @@ test "a move is refused for a piece that isn't held, or a tower that's filled" w
     expect table.place(Move { place: 5, piece: missing }) fails e
       and e.message == "That piece isn't in your hand."
     expect table.place(Move { place: 0, piece: held[0] }) fails e
-      and e.message == "Overtime Clock already has a piece."
+      and e.message == "Overtime Clock (1) already has a piece."
   })
 }
 
@@ -97,7 +97,7 @@ test "a climb that would stall the car further on is refused, and says where" wi
       climb = Move { place, piece: seen.hand[0] }
       if seen.track.speeds()[11] + climb.piece.change < 1 {
         expect table.place(climb) fails e
-          and e.message == "The car would stall at Corner Office. Its speed can't go below 1."
+          and e.message == "The car would stall at Corner Office (12). Its speed can't go below 1."
         expect table.seen_from(table.mover()) == seen
         return
       }

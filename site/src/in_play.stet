@@ -1,7 +1,7 @@
 // A game whose track is being built.
 import icons { Icon }
 import ../../share/hand
-import ../../share/setup { Row }
+import ../../share/setup { Row, tower_label }
 import ../../share/track { Piece, Place, Track }
 import ../../src/games { InPlay, ShownGame }
 import ../../src/turns
@@ -100,7 +100,7 @@ view OwnOffices(towers: Row, play: InPlay) {
   <dl class="own-offices seat-{play.own_seat}" aria-label="Your secret offices">
     for place in [play.offices.early, play.offices.late] key place {
       <div>
-        <dt><Icon name={icons.briefcase_business}/>"{towers[place].name} ({place + 1})"</dt>
+        <dt><Icon name={icons.briefcase_business}/>{tower_label(towers, place)}</dt>
         <dd>"{play.track.speed_at(place)}"</dd>
       </div>
     }

@@ -1,6 +1,6 @@
 // What a rider is thinking of doing, and what the page tells them about it.
 import ../../share/hand
-import ../../share/setup { Row }
+import ../../share/setup { Row, tower_label }
 import ../../share/track { Move, Piece, Place, Track }
 import ../../src/games { InPlay }
 
@@ -36,5 +36,5 @@ pub fn Plan.advice(self, play: InPlay, towers: Row) -> Advice {
     "takes your total from {now} to {then}"
   }
 
-  Advice { text: "A {piece.label.lower_ascii()} at {towers[place].name} {effect}." }
+  Advice { text: "A {piece.label.lower_ascii()} at {tower_label(towers, place)} {effect}." }
 }

@@ -23,9 +23,9 @@ test advise {
   none, 4         => "Pick a piece from your hand."
   :steep_drop, 4  => "Pick a piece from your hand."
   :climb, none    => "Now pick an empty tower for it."
-  :climb, 4       => "A climb at Pivot Point takes your total from 6 to 4."
-  :drop, 6        => "A drop at Synergy Spire takes your total from 6 to 7."
-  :drop, 11       => "A drop at Corner Office leaves your total at 6."
-  :drop, 3        => "Bank of Mondays already has a piece."
-  :steep_climb, 0 => "The car would stall at Red Tape Works. Its speed can't go below 1."
+  :climb, 4       => "A climb at Pivot Point (5) takes your total from 6 to 4."
+  :drop, 6        => "A drop at Synergy Spire (7) takes your total from 6 to 7."
+  :drop, 11       => "A drop at Corner Office (12) leaves your total at 6."
+  :drop, 3        => "Bank of Mondays (4) already has a piece."
+  :steep_climb, 0 => "The car would stall at Red Tape Works (10). Its speed can't go below 1."
 }

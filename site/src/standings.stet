@@ -2,6 +2,7 @@
 import fields
 import icons { Icon }
 import extra/data_table
+import ../../share/setup { tower_label }
 import ../../share/track { Place }
 import ../../src/games { Outcome, ShownGame }
 import ./pieces { signed }
@@ -32,7 +33,7 @@ fn line_for(game: ShownGame, outcome: Outcome, seat: Int) -> Line {
 }
 
 fn speed_at_office(game: ShownGame, outcome: Outcome, place: Place) -> Text {
-  "Speed {outcome.track.speed_at(place)} at {game.setup.towers[place].name} ({place + 1})"
+  "Speed {outcome.track.speed_at(place)} at {tower_label(game.setup.towers, place)}"
 }
 
 pub view Standings(game: ShownGame, outcome: Outcome) {

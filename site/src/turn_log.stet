@@ -1,3 +1,4 @@
+import ../../share/setup { tower_label }
 import ../../src/games { ShownGame, Turn }
 import ./rider_badge { RiderBadge }
 
@@ -12,8 +13,8 @@ pub fn describe(game: ShownGame, turn: Turn) -> Text {
     name
   }
 
-  tower = game.setup.towers[turn.move.place]
-  "{who} placed a {turn.move.piece.label.lower_ascii()} at {tower.name} ({turn.move.place + 1})."
+  tower = tower_label(game.setup.towers, turn.move.place)
+  "{who} placed a {turn.move.piece.label.lower_ascii()} at {tower}."
 }
 
 // Who placed what is the only clue to where the others work.

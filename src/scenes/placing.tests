@@ -63,7 +63,7 @@ test "a rider who's waiting can plan, and is told if their tower is taken first"
     pick(tab, Move { place: 0, piece: table.seen_from(waiting).hand[7] })
     expect tab.is_disabled("Wait for your turn")
     table.place(table.legal_moves()[0])
-    expect becomes_true(2s, () => tab.is_visible("Overtime Clock already has a piece."))
+    expect becomes_true(2s, () => tab.is_visible("Overtime Clock (1) already has a piece."))
     expect tab.is_disabled("Place it")
     wait(1s)
     tab.click(tower_button(1))
