@@ -27,8 +27,12 @@ pub view TurnLog(game: ShownGame, turns: [Turn]) {
       </p>
     }
     <ul class="list turn-log">
-      for turn in turns.reversed() key turn.move.place {
-        <li><RiderBadge seat={game.seats[turn.seat]}/><p>{describe(game, turn)}</p></li>
+      for earlier, turn in reverse turns key turn.move.place {
+        <li>
+          <b class="turn-number">"{earlier + 1}"</b>
+          <RiderBadge seat={game.seats[turn.seat]}/>
+          <p>{describe(game, turn)}</p>
+        </li>
       }
     </ul>
   </section>

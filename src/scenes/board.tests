@@ -76,6 +76,7 @@ test "the chart, the rails and the list of pieces follow the other riders' moves
       "You placed a {drop.piece.label.lower_ascii()} at Copy & Paste (8).",
       "{["ann", "bo"][first]} placed a {climb.piece.label.lower_ascii()} at Reply-All Radio (3).",
     ]
+    expect tab.texts(css(".turn-number")) == ["2", "1"]
   })
 }
 
