@@ -21,6 +21,49 @@ fn main_with_stacked_deck() -> u8 {
   with Random = StackedDeck {} { main.main() }
 }
 
+// This deals the offices that a test asks for. Its hands are the stacked deck's, which repeat a
+// climb, a drop and a steep climb.
+locked type ArrangedDeck { draws: List<Int>, drawn: Int = 0 }
+
+ArrangedDeck is Random {
+  forward bytes
+
+  fn below(edit self, n: Int) -> Int {
+    if n > half_way and n != first_turn_choices { return Random.below(n) }
+    @drawn += 1
+    @draws[(@drawn - 1) % @draws.size]
+  }
+}
+
+// `towers` has the numbers of each seat's two offices, counting from 1.
+pub fn play_with_offices(first_seat: Int, towers: [(Int, Int)], scene: fn()) {
+  draws = shuffle_to(towers.map(pair => pair.0 - 1))
+    + shuffle_to(towers.map(pair => pair.1 - 1 - half_way))
+    + List.filled(max_riders * hand_size(min_riders), 0)
+    + [first_seat]
+  settings = mail_settings() + ["DRAWS={draws.map(draw => "{draw}").join(" ")}"]
+  scenarios.run(main_with_arranged_deck, settings: settings, scene)
+}
+
+fn main_with_arranged_deck() -> u8 {
+  listed = Env.get("DRAWS") else panic("the scene sets it")
+  draws = listed.words().list().map(word => word.to_int() else panic("that isn't a draw"))
+  with Random = ArrangedDeck { draws } { main.main() }
+}
+
+// The draws with which `shuffled_half` puts these places first.
+fn shuffle_to(first: [Int]) -> List<Int> {
+  var places = List.filled_by(half_way, place => place), draws = List<Int>()
+  wanted = first + places.filter(place => not first.has(place))
+  for last in reverse 1..half_way {
+    draw = places.find(wanted[last]) else panic("two seats have one office")
+    places.swap(last, draw)
+    draws.push(draw)
+  }
+
+  draws
+}
+
 fn deals_for(rider_count: Int) -> List<Deal> {
   lots = draw_lots()
   List.filled_by(rider_count, seat => lots.deal_for(seat, rider_count))

@@ -29,7 +29,7 @@
 
 .controls {
   display: grid;
-  grid-template-columns: 14rem minmax(0, 1fr) 16rem;
+  grid-template-columns: 16rem minmax(0, 1fr) 16rem;
   align-items: center;
   gap: 0.9rem 1.5rem;
   padding: 0.8rem 1.1rem;

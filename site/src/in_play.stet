@@ -2,7 +2,7 @@
 import icons { Icon }
 import ../../share/hand
 import ../../share/setup { Row, tower_label }
-import ../../share/track { Piece, Place, Track }
+import ../../share/track { Move, Piece, Place, Track }
 import ../../src/games { InPlay, ShownGame }
 import ../../src/turns
 import ./board { Board, Office }
@@ -60,7 +60,7 @@ pub view GameInPlay(game: ShownGame, play: InPlay) {
       />
     </Board>
     <div class="controls" class.own-turn={@is_own_turn}>
-      <OwnOffices towers={game.setup.towers} play={play}/>
+      <OwnOffices towers={game.setup.towers} play={play} trial={@trial}/>
       <Hand play={play} chosen={@plan.piece} on.pick={@picked.piece = value}/>
       <div class="decision">
         <p class="advice" class.danger={@advice.is_refusal} role="status">{@advice.text}</p>
@@ -96,18 +96,26 @@ view TowerButtons(towers: Row, track: Track, plan: Plan, on.pick: Place, on.hove
   </div>
 }
 
-view OwnOffices(towers: Row, play: InPlay) {
+view OwnOffices(towers: Row, play: InPlay, trial: Move?) {
+  live tried = trial.map(move => Profile(play.track, move).speeds)
+
   <dl class="own-offices seat-{play.own_seat}" aria-label="Your secret offices">
     for place in [play.offices.early, play.offices.late] key place {
       <div>
         <dt><Icon name={icons.briefcase_business}/>{tower_label(towers, place)}</dt>
-        <dd>"{play.track.speed_at(place)}"</dd>
+        <dd>{change_text(play.track.speed_at(place), @tried.map(speeds => speeds[place]))}</dd>
       </div>
     }
     <div class="total">
-      <dt>"Your total speed"</dt><dd>"{play.offices.total_speed(play.track)}"</dd>
+      tried_total = @tried.map(speeds => speeds[play.offices.early] + speeds[play.offices.late])
+      <dt>"Your total speed"</dt>
+      <dd>{change_text(play.offices.total_speed(play.track), tried_total)}</dd>
     </div>
   </dl>
+}
+
+fn change_text(now: Int, tried: Int?) -> Text {
+  if tried is some(then) { "{now} → {then}" } else { "{now}" }
 }
 
 view Hand(play: InPlay, chosen: Piece?, on.pick: Piece) {

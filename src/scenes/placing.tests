@@ -4,6 +4,7 @@ import server/scenarios { becomes_true, wait }
 import ../../share/hand
 import ../../share/setup { Setup }
 import ../../share/track { Move }
+import ../dealer { play_with_offices }
 import ../lobby { start_call }
 import ../main { play }
 import ../turns { start_game, Table }
@@ -37,6 +38,29 @@ test "a rider tries a climb at their office, and only placing it changes the tra
     expect mover.is_disabled("Wait for your turn")
     expect becomes_true(2s, () => charted_speeds(other) == speeds_after([climb]))
     expect other.is_disabled(tower_button(climb.place))
+  })
+}
+
+test "the offices' box shows a move that's tried, and the first piece stays number 1" {
+  play_with_offices(0, [(5, 10), (1, 7)], () => {
+    table = start_game(["ann", "bo"])
+    tab = tab_for(table, 0)
+    tab.click("Climb")
+    tab.hover(tower_button(6))
+    expect tab.texts(css(".own-offices dd")) == ["5 → 5", "5 → 4", "10 → 9"]
+
+    tab.click(tower_button(2))
+    expect tab.texts(css(".own-offices dd")) == ["5 → 4", "5 → 4", "10 → 8"]
+    expect tab.is_visible("A climb at Reply-All Radio (3) takes your total from 10 to 8.")
+
+    tab.click("Place it")
+    expect tab.texts(css(".own-offices dd")) == ["4", "4", "8"]
+    for count in 1..=3 {
+      expect becomes_true(2s, () => tab.count(css(".turn-log li")) == count)
+      expect tab.texts(css(".turn-log li:last-child :is(.turn-number, p)"))
+        == ["1", "You placed a climb at Reply-All Radio (3)."]
+      table.play_turns(1)
+    }
   })
 }
 
@@ -84,6 +108,9 @@ test "a climb that would stall the car is marked and explained, and can't be pla
     pick(tab, Move { place: 0, piece: table.seen_from(table.mover()).hand[0] })
     expect tab.count(css(".refused")) == place + 1
       and tab.is_visible(css(".chart .stalled:last-child"))
+    own = table.seen_from(table.mover())
+    expect tab.texts(css(".own-offices dd"))[1]
+      == "{own.track.speed_at(own.offices.late)} → {charted_speeds(tab)[own.offices.late]}"
     expect tab.has_text(css(".advice"), "The car would stall at") and tab.is_disabled("Place it")
   })
 }
