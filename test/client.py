@@ -1,0 +1,54 @@
+# What the scripts share: starting the built server, and calling it as the page would.
+import http.client, json, os, re, subprocess, time, uuid
+
+CHANGES = {"steep_climb": -2, "climb": -1, "flat": 0, "drop": 1, "steep_drop": 2}
+
+
+def logged(pattern):
+    for _ in range(1200):
+        with open("server.log") as log:
+            if found := re.search(pattern, log.read()):
+                return found
+        time.sleep(0.05)
+    raise TimeoutError(pattern)
+
+
+def start_server():
+    with open("server.log", "w") as log:
+        settings = {**os.environ, "SMTP": "log", "DATA": "data"}
+        return subprocess.Popen(os.environ["PROGRAM"], env=settings, stdout=log, stderr=log)
+
+
+class Client:
+    def __init__(self, cookie=""):
+        self.cookie = cookie
+        self.connection = http.client.HTTPConnection("127.0.0.1", int(os.environ["PORT"]))
+
+    def call(self, export, status=200, **arguments):
+        headers = {
+            "content-type": "application/json",
+            "cookie": self.cookie,
+            "idempotency-key": str(uuid.uuid4()),
+        }
+        self.connection.request("POST", f"/_calls/{export}", json.dumps(arguments).encode(), headers)
+        reply = self.connection.getresponse()
+        body = reply.read()
+        assert reply.status == status, (export, reply.status, body)
+        self.cookie = reply.getheader("set-cookie", self.cookie).split(";")[0]
+        return json.loads(body)
+
+
+def speed_at(track, place):
+    moves = [move for move in track["moves"] if move["place"] <= place]
+    return track["launch_speed"] + sum(CHANGES[move["piece"]] for move in moves)
+
+
+# If the fastest piece doesn't fit at the last empty tower, nothing fits anywhere.
+def place_a_piece(client, code, play):
+    track = play["track"]
+    place = max(set(range(12)) - {move["place"] for move in track["moves"]})
+    piece = max(play["hand"], key=CHANGES.get)
+    if any(speed_at(track, later) + CHANGES[piece] < 1 for later in range(place, 12)):
+        piece = "flat"
+    move = {"place": place, "piece": piece}
+    client.call("turns/place", code=code, turn=len(track["moves"]), move=move)

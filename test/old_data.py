@@ -1,0 +1,58 @@
+#!/usr/bin/env python3
+# Opens a data folder that was saved by the last build before there were matches. In it, Ann and Bo
+# have a game that's finished, one that's half played and one that's boarding.
+import pathlib, tarfile, time
+from datetime import datetime
+from client import Client, logged, place_a_piece, start_server
+
+FINISHED, HALF_PLAYED, BOARDING = "8FRJE3AX", "55K3KDVD", "TXEUSKFE"
+
+
+def sign_in(name):
+    client = Client()
+    client.call("account/sign_in", email=f"{name}@example.com", password="a-password")
+    return client
+
+
+def stage(client, code):
+    return client.call("games/find", code=code)["stage"]
+
+
+# Returns the outcome. The saved turn may be long overdue, and is then left to the autopilot.
+def play_out(people, code):
+    while play := stage(people[0], code).get("in_play"):
+        if datetime.fromisoformat(play["due"]).timestamp() < time.time() + 5:
+            time.sleep(0.1)
+            continue
+        mover = people[play["seat_to_move"]]
+        if own := stage(mover, code).get("in_play"):
+            place_a_piece(mover, code, own)
+    return stage(people[0], code)["finished"]
+
+
+def offices(outcome):
+    return [(it["offices"]["early"], it["offices"]["late"]) for it in outcome["standings"]]
+
+
+with tarfile.open(pathlib.Path(__file__).parent / "data/before_matches.tar.gz") as saved:
+    saved.extractall()
+
+server = start_server()
+try:
+    logged("ready")
+    ann, bo = people = [sign_in("ann"), sign_in("bo")]
+    assert offices(stage(ann, FINISHED)["finished"]) == [(2, 11), (0, 10)]
+    assert [(it["code"], it["total"]) for it in bo.call("home/past_games")] == [(FINISHED, 11)]
+
+    assert stage(ann, HALF_PLAYED)["in_play"]["hand"] == ["climb", "climb", "climb", "flat", "drop"]
+    outcome = play_out(people, HALF_PLAYED)
+    assert offices(outcome) == [(0, 8), (1, 11)]
+    assert [turn["move"]["place"] for turn in outcome["turns"][:6]] == [11, 10, 9, 8, 7, 6]
+
+    riders = [seat["rider"] for seat in ann.call("games/find", code=BOARDING)["seats"]]
+    ann.call("lobby/start", code=BOARDING, riders=riders)
+    play_out(people, BOARDING)
+    assert ann.call("home/open_games") == []
+    assert ann.call("home/tally")["rides"] == 3
+finally:
+    server.kill()
