@@ -1,6 +1,7 @@
 // What the host chooses before a game starts.
 
 pub const tower_count = 12
+pub const max_rides = 6
 
 // Each of these buildings stands once in every row. The host can rename it.
 pub table Building | usual_name: Str {
@@ -26,6 +27,7 @@ pub type TowerName = Text
   where not it.is_blank() and it.char_count() <= 20, "Name the tower, in up to 20 characters."
 
 pub type LaunchSpeed = Int where 3 <= it <= 9, "Choose a launch speed from 3 to 9."
+pub type RideCount = Int where 1 <= it <= max_rides, "Choose from 1 to 6 rides."
 
 pub data Tower { key building: Building, name: TowerName }
 
@@ -45,7 +47,15 @@ pub table Pace | label: Str     | turn_limit: Duration | limit_text: Str {
   nine_to_five | "Nine to five" | 24h                  | "a day"
 }
 
-pub data Setup { title: Title, towers: Row, launch_speed: LaunchSpeed, pace: Pace }
+pub data Setup {
+  title: Title,
+  towers: Row,
+  launch_speed: LaunchSpeed,
+  pace: Pace,
+  rides: RideCount = 1,
+}
+
+pub fn Setup.is_match(self) -> Bool { @rides > 1 }
 
 pub fn Setup.usual(title: Title) -> Setup {
   towers = Building.all.map(building => Tower { building, name: building.usual_name })

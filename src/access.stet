@@ -88,18 +88,20 @@ pub fn seat_to_play(user: User, game: Game, play: Play) -> Int {
   seat
 }
 
-// Returns what a seat was dealt, or none if the user may not see it. This is the only way for a
-// query to look inside a deal.
-pub fn deal(db: State, user: User, code: Str, seat: Int) -> Deal? {
+// Returns what a seat was dealt for a ride, or none if the user may not see it. This is the only
+// way for a query to look inside a deal. Every ride is dealt at the start, so a later one is kept
+// even from its owner.
+pub fn deal(db: State, user: User, code: Str, ride: Int, seat: Int) -> Deal? {
   claim if result is not none {
-    db.deals.row((code, seat))?.owner == user.id
-      or (db.games.row(code) is some(ridden)
-        and ridden.has_person(user.id)
-        and ridden.is_finished())
+    db.games.row(code) is some(ridden)
+      and ridden.has_person(user.id)
+      and referee.play_in(ridden, ride) is some(play)
+      and (play.track.moves.size == 12 or db.deals.row((code, ride, seat))?.owner == user.id)
   }
 
   game = try own_game(db, user, code)
-  stored = try db.deals.get((code, seat))
-  reader = private_rows.read_as(if game.is_finished() { stored.owner } else { user.id })
+  if ride < 0 or ride > game.ride() or not game.has_started() { return none }
+  stored = try db.deals.get((code, ride, seat))
+  reader = private_rows.read_as(if ride < game.rides_finished() { stored.owner } else { user.id })
   copy try stored.read(reader)
 }

@@ -27,9 +27,9 @@ pub fn play_due_turn(edit db: State, edit tx: Tx, code: Text) {
   if not game.is_overdue(tx.now) { return }
 
   seat = game.seat_to_move(play)
-  stored = db.deals.get((code, seat)) else panic("every rider has a deal")
+  stored = db.deals.get((code, game.ride(), seat)) else panic("every rider has a deal")
   deal = stored.read(private_rows.read_as(game.riders[seat].owner())) else panic("it's their deal")
-  held = game.hand_of(seat, deal)
+  held = game.hand_of(play, seat, deal)
   is_person = game.riders[seat] is :person(_)
   choice = if is_person {
     choose_for_person(play.track, deal.pieces, held)

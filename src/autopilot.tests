@@ -38,7 +38,7 @@ fn missed_move(deal: Deal) -> Move {
   var db = State {}, tx = saved_state.fake_tx("", Moment.epoch() + 10m)
   game = Game(Setup.usual("Monday"), "ann", Moment.epoch()).with_rider(:person("bo"))
   db.games.put("G", game.started(0, Moment.epoch()))
-  db.deals.put(("G", 0), Private("ann", deal))
+  db.deals.put(("G", 0, 0), Private("ann", deal))
   play_due_turn(edit db, edit tx, "G")
   db.games.get("G")?.play?.track.moves.first() else panic("it made no move")
 }

@@ -18,18 +18,23 @@ pub data Play {
 // Turns are counted from 0.
 pub fn Play.turn(self) -> Int { @track.moves.size }
 
+pub data FinishedRide { play: Play, finished_at: Moment } where play.track.is_complete()
+
 pub data Game {
   setup: Setup,
   host_id: Text,
   riders: List<Rider>,  // A rider's position here is their seat.
   barred_ids: List<Text> = [],  // These are the people whom the host has removed.
   rematch_of: Text? = none,  // This is the code of the game that it follows.
-  play: Play? = none,  // This is none until the game starts.
+  earlier: List<FinishedRide> = [],  // These are a match's rides before its latest.
+  play: Play? = none,  // This is the latest ride, or none until the game starts.
   changed_at: Moment,  // This is when the game was made or started, or its last piece was placed.
 }
   where riders.size <= max_riders
     and has_one_seat_each(riders)
     and (play is none or riders.size >= min_riders)
+    and (play is not none or earlier.is_empty())
+    and earlier.size < setup.rides
 
 fn has_one_seat_each(riders: [Rider]) -> Bool {
   every later in 0..riders.size {
@@ -66,6 +71,20 @@ pub fn Game.without_rider(self, rider: Rider) -> Game {
 }
 
 pub fn Game.has_started(self) -> Bool { @play is not none }
+
+// The latest ride. Rides are counted from 0.
+pub fn Game.ride(self) -> Int { @earlier.size }
+
+// Returns none for a ride that hasn't begun.
+pub fn Game.play_in(self, ride: Int) -> Play? {
+  if ride == @ride() { @play } else { @earlier.get(ride)?.play }
+}
+
+pub fn Game.rides_finished(self) -> Int {
+  claim result == referee.rides_finished(self)
+
+  @earlier.size + Int(@play is some(play) and play.track.is_complete())
+}
 
 pub fn Game.is_finished(self) -> Bool { @play is some(play) and play.track.is_complete() }
 
@@ -108,18 +127,16 @@ pub fn Game.is_overdue(self, now: Moment) -> Bool {
   @due() is some(due) and now >= due
 }
 
-pub fn Game.hand_of(self, seat: Int, deal: Deal) -> List<Piece> {
-  claim if @play is some(so_far) { referee.is_hand(self, so_far, seat, deal, result) }
+pub fn Game.hand_of(self, play: Play, seat: Int, deal: Deal) -> List<Piece> {
+  claim referee.is_hand(self, play, seat, deal, result)
 
   var played = List<Piece>()
-  if @play is some(play) {
-    for turn, move in play.track.moves {
-      invariant every piece: Piece {
-        played.count(other => other == piece) == referee.times_played(self, play, seat, piece, turn)
-      }
-
-      if @seat_at(play, turn) == seat { played.push(move.piece) }
+  for turn, move in play.track.moves {
+    invariant every piece: Piece {
+      played.count(other => other == piece) == referee.times_played(self, play, seat, piece, turn)
     }
+
+    if @seat_at(play, turn) == seat { played.push(move.piece) }
   }
 
   hand.left_over(deal.pieces, played)
@@ -128,8 +145,8 @@ pub fn Game.hand_of(self, seat: Int, deal: Deal) -> List<Piece> {
 pub fn Game.after(self, move: Move, now: Moment, was_missed: Bool = false) -> Game {
   require @play is some(so_far) and so_far.track.fits(move)
 
-  earlier = @play else panic("only a game that has started has a track")
-  var play = Play { ..earlier, track: earlier.track.after(move) }
-  if was_missed { play.missed_turns.push(earlier.turn()) }
+  before = @play else panic("only a game that has started has a track")
+  var play = Play { ..before, track: before.track.after(move) }
+  if was_missed { play.missed_turns.push(before.turn()) }
   Game { ..self, play, changed_at: now }
 }

@@ -74,7 +74,7 @@ spec fn is_true_stage(db: State, user: User, code: Str, game: Game, shown: Stage
   shown is :finished(ending)
     and ending.track == play.track
     and are_true_turns(game, play, ending.turns)
-    and are_true_standings(db, code, game, play.track, ending.standings)
+    and are_true_standings(db, code, game, game.earlier.size, ending.standings)
 }
 
 // Until then, they're sent whose turn it is and when it ends, and their own offices and hand.
@@ -93,7 +93,7 @@ spec fn is_true_view(
     and seen.seat_to_move == referee.mover(game, play, play.track.moves.size)
     and seen.due == referee.deadline(game)
     and game.riders.get(seen.own_seat) == :person(user.id)
-    and referee.dealt(db, code, seen.own_seat) is some(deal)
+    and referee.dealt(db, code, game.earlier.size, seen.own_seat) is some(deal)
     and seen.offices == deal.offices
     and referee.is_hand(game, play, seen.own_seat, deal, seen.hand)
 }
@@ -104,7 +104,7 @@ fn stage(db: State, user: User, code: Str, game: Game) -> Stage {
   play = game.play else return :boarding
   if game.is_finished() { return :finished(outcome(db, user, code, game, play)) }
   seat = game.seat_of(user.id)
-  deal = access.deal(db, user, code, seat) else panic("every rider has a deal")
+  deal = access.deal(db, user, code, game.ride(), seat) else panic("every rider has a deal")
   :in_play(InPlay {
     track: play.track,
     turns: turns(game, play),
@@ -112,7 +112,7 @@ fn stage(db: State, user: User, code: Str, game: Game) -> Stage {
     due: game.due() else panic("it's somebody's turn"),
     own_seat: seat,
     offices: deal.offices,
-    hand: game.hand_of(seat, deal),
+    hand: game.hand_of(play, seat, deal),
   })
 }
 
@@ -139,7 +139,7 @@ fn outcome(db: State, user: User, code: Str, game: Game, play: Play) -> Outcome 
   Outcome {
     track: play.track,
     turns: turns(game, play),
-    standings: standings(db, user, code, game),
+    standings: standings(db, user, code, game, game.ride()),
     rematch: rematch.map(((_, next)) => ShownRematch {
       host_name: seats(db.names, user, game)[game.seat_of(next.host_id)].name,
       has_seat: next.has_person(user.id) or access.join_refusal(user, next) is none,
@@ -147,31 +147,32 @@ fn outcome(db: State, user: User, code: Str, game: Game, play: Play) -> Outcome 
   }
 }
 
-pub fn standings(db: State, user: User, code: Str, game: Game) -> List<Standing> {
-  claim game.play is some(play) and are_true_standings(db, code, game, play.track, result)
+pub fn standings(db: State, user: User, code: Str, game: Game, ride: Int) -> List<Standing> {
+  claim are_true_standings(db, code, game, ride, result)
 
-  track = game.play?.track else panic("a finished game has a track")
+  play = game.play_in(ride) else panic("a finished ride has a track")
+  track = play.track
   deals = List.filled_by(game.riders.size, seat => {
-    access.deal(db, user, code, seat) else panic("a finished game has no secrets")
+    access.deal(db, user, code, ride, seat) else panic("a finished ride has no secrets")
   })
 
   pairs = deals.map(deal => deal.offices)
   ranks = offices.ranks(track, pairs)
   prove every seat in 0..pairs.size {
-    pairs[seat].total_speed(track) == referee.total(db, code, track, seat)
+    pairs[seat].total_speed(track) == referee.total(db, code, game, ride, seat)
   }
 
   prove every seat in 0..pairs.size {
-    ranks[seat] == referee.rank(db, code, game, track, seat)
+    ranks[seat] == referee.rank(db, code, game, ride, seat)
   } by {
-    referee.count_by_seat(db, code, track, pairs, referee.total(db, code, track, seat))
+    referee.count_by_seat(db, code, game, ride, track, pairs, referee.total(db, code, game, ride, seat))
   }
 
   List.filled_by(deals.size, seat => Standing {
     offices: deals[seat].offices,
     total: deals[seat].offices.total_speed(track),
     rank: ranks[seat],
-    unplayed: game.hand_of(seat, deals[seat]),
+    unplayed: game.hand_of(play, seat, deals[seat]),
   })
 }
 
@@ -179,16 +180,16 @@ pub spec fn are_true_standings(
   db: State,
   code: Str,
   game: Game,
-  track: Track,
+  ride: Int,
   standings: [Standing],
 ) -> Bool {
   opaque
 
   standings.size == game.riders.size and every seat, standing in standings {
-    referee.dealt(db, code, seat)?.offices == standing.offices
-      and standing.total == referee.total(db, code, track, seat)
-      and standing.rank == referee.rank(db, code, game, track, seat)
-      and (standing.rank == 1) == referee.wins(db, code, game, track, seat)
+    referee.dealt(db, code, ride, seat)?.offices == standing.offices
+      and standing.total == referee.total(db, code, game, ride, seat)
+      and standing.rank == referee.rank(db, code, game, ride, seat)
+      and (standing.rank == 1) == referee.wins(db, code, game, ride, seat)
   }
 }
 

@@ -79,12 +79,12 @@ export query past_games(user: User, db: State) -> List<PastGame> {
 spec fn is_true_result(db: State, user: User, game: Game, past: PastGame) -> Bool {
   opaque
 
-  track = game.play?.track else return false
+  ride = game.earlier.size
   seat = game.riders.find(:person(user.id)) else return false
   seats = games.seats(db.names, user, game)
-  winners = referee.winners(db, past.code, game, track, among: game.riders.size)
-  past.total == referee.total(db, past.code, track, seat)
-    and past.rank == referee.rank(db, past.code, game, track, seat)
+  winners = referee.winners(db, past.code, game, ride, among: game.riders.size)
+  past.total == referee.total(db, past.code, game, ride, seat)
+    and past.rank == referee.rank(db, past.code, game, ride, seat)
     and past.rider_count == game.riders.size
     and past.winners == winners.map(winner => seats[winner].name)
 }
@@ -92,11 +92,11 @@ spec fn is_true_result(db: State, user: User, game: Game, past: PastGame) -> Boo
 fn past_game(db: State, user: User, code: Str, game: Game) -> PastGame {
   claim result.code == code and is_true_result(db, user, game, result)
 
-  standings = games.standings(db, user, code, game)
+  standings = games.standings(db, user, code, game, game.ride())
   own = standings[game.seat_of(user.id)]
   seats = games.seats(db.names, user, game)
   winners = seats.filter(seat => standings[seat.number].rank == 1)
-  proof winners_by_seat(db, code, game, seats, standings)
+  proof winners_by_seat(db, code, game, game.ride(), seats, standings)
   PastGame {
     code,
     title: game.setup.title,
@@ -108,19 +108,17 @@ fn past_game(db: State, user: User, code: Str, game: Game) -> PastGame {
   }
 }
 
-proof fn winners_by_seat(db: State, code: Str, game: Game, seats: [Seat], standings: [Standing]) {
+proof fn winners_by_seat(db: State, code: Str, game: Game, ride: Int, seats: [Seat], standings: [Standing]) {
   require seats.size <= standings.size
-  require game.play is some(play)
-    and games.are_true_standings(db, code, game, play.track, standings)
+  require games.are_true_standings(db, code, game, ride, standings)
   require every number, seat in seats { seat.number == number }
 
-  claim game.play is some(play)
-    and seats.filter(seat => standings[seat.number].rank == 1).map(seat => seat.name)
-      == referee.winners(db, code, game, play.track, among: seats.size)
+  claim seats.filter(seat => standings[seat.number].rank == 1).map(seat => seat.name)
+      == referee.winners(db, code, game, ride, among: seats.size)
         .map(winner => seats[winner].name)
 
   if not seats.is_empty() {
-    winners_by_seat(db, code, game, seats[..seats.size - 1], standings)
+    winners_by_seat(db, code, game, ride, seats[..seats.size - 1], standings)
   }
 }
 
@@ -149,5 +147,5 @@ fn has_won(db: State, user: User, code: Str) -> Bool {
   claim result == referee.has_won(db, user.id, code)
 
   game = access.own_game(db, user, code) else panic("they rode in it")
-  games.standings(db, user, code, game)[game.seat_of(user.id)].rank == 1
+  games.standings(db, user, code, game, game.ride())[game.seat_of(user.id)].rank == 1
 }

@@ -4,17 +4,18 @@ import server/backend { After, Tx, User }
 import server/private_rows { Private }
 import ../share/game_code
 import ../share/rider { min_riders, Rider, Robot }
-import ../share/setup { Setup }
+import ../share/setup { max_rides, RideCount, Setup }
 import ./access
 import ./dealer { Lots }
 import ./game { Game }
 import ./referee
 import ./rules
-import ./state { State }
+import ./state { Deals, State }
 
 const max_hosted = 10
 
-// A game that has started is kept for good, so this limits how fast one person can add them.
+// A game that has started is kept for good, so this limits how fast one person can add them. Each
+// of its rides takes one start.
 const max_starts = 200
 const start_counts_for = 24h
 
@@ -116,10 +117,11 @@ export mutation remove_rider(user: User, edit db: State, code: Text, rider: Ride
 // `riders` is who the host saw, so that a game doesn't start without a friend who has just left, or
 // with a stranger who has just joined.
 export mutation start(_user: User, code: Text, riders: Seen<List<Rider>>) -> After<Start, ()> {
-  After(Start { code, riders, lots: dealer.draw_lots() })
+  After(Start { code, riders, lots: List.filled_by(max_rides, _ => dealer.draw_lots()) })
 }
 
-data Start { code: Text, riders: Seen<List<Rider>>, lots: Lots }
+// The job that ends a break can't draw lots either, so every ride is dealt now.
+data Start { code: Text, riders: Seen<List<Rider>>, lots: List<Lots> }
 
 Start is backend.Change {
   fn save(self, user: User, edit db: State, edit tx: Tx) {
@@ -133,27 +135,33 @@ Start is backend.Change {
       fail calls.invalid("You need a friend or a robot to ride with.")
     }
 
-    count_start(edit db, game.host_id, @code, tx.now)
-    for seat, rider in game.riders {
-      invariant every done in 0..seat {
-        db.deals.row((@code, done))?.owner == game.riders[done].owner()
-          and referee.dealt(db, @code, done) is some(deal)
-          and deal.offices == @lots.deals[done].offices
-          and rules.is_full_hand(deal.pieces, count)
-      }
-
-      db.deals.insert((@code, seat), Private(rider.owner(), @lots.deal_for(seat, count)))
+    count_start(edit db, game.host_id, @code, game.setup.rides, tx.now)
+    for ride in 0..game.setup.rides {
+      deal_ride(edit db.deals, @code, ride, game.riders, @lots[ride])
     }
 
-    db.games.put(@code, game.started(@lots.first_seat(count), tx.now))
+    db.games.put(@code, game.started(@lots[0].first_seat(count), tx.now))
+  }
+}
+
+fn deal_ride(edit deals: Deals, code: Str, ride: Int, riders: [Rider], lots: Lots) {
+  for seat, rider in riders {
+    deals.insert((code, ride, seat), Private(rider.owner(), lots.deal_for(seat, riders.size)))
   }
 }
 
 // A mutation that fails saves nothing, so a start that's refused doesn't count.
-fn count_start(edit db: State, host_id: Str, code: Str, now: Moment) {
-  db.starts.insert((host_id, now, code), ())
+fn count_start(edit db: State, host_id: Str, code: Str, rides: RideCount, now: Moment) {
+  for ride in 0..rides { db.starts.insert((host_id, now, code, ride), ()) }
   recent = db.starts.all().under(host_id).after((host_id, now - start_counts_for)).count()
-  if recent > max_starts {
+  if recent <= max_starts { return }
+  if rides == 1 {
     fail calls.invalid("You've started {max_starts} games in the last 24 hours. Try again later.")
   }
+
+  // If the clock has been set back, there may have been over 200 already.
+  left = max(0, max_starts - (recent - rides))
+  fail calls.invalid(
+    "This match takes {rides} of your {max_starts} starts in 24 hours, and you have {left} left."
+  )
 }

@@ -1,4 +1,5 @@
 import calls { CallErrorKind, ExportCall }
+import json
 import sim
 import server/scenarios { TestClient, anonymous, kill, start, wait }
 import ./account { joined }
@@ -161,10 +162,36 @@ test "a start is refused only if its host has 200 from less than 24 hours ago" {
 
   var db = boarding_after(host_id, count, ago)
   if is_refused {
-    expect count_start(edit db, "ann", "G", Moment.epoch()) fails _
+    expect count_start(edit db, "ann", "G", 1, Moment.epoch()) fails _
   } else {
-    count_start(edit db, "ann", "G", Moment.epoch())
+    count_start(edit db, "ann", "G", 1, Moment.epoch())
   }
+}
+
+test "a match that doesn't fit is told how many starts are left" {
+  (count, rides, left) = each((198, 3, 2), (199, 2, 1), (195, 6, 5), (200, 2, 0), (250, 2, 0))
+  var db = boarding_after("ann", count, 1h)
+  expect count_start(edit db, "ann", "G", rides, Moment.epoch()) fails e
+    and e.message
+      == "This match takes {rides} of your 200 starts in 24 hours, and you have {left} left."
+}
+
+test "a game has from 1 to 6 rides" with scenarios {
+  play(() => {
+    ann = joined("ann")
+    towers = Setup.usual("Monday").towers.map(tower => {
+      json.fill(`{"building": ?, "name": "A"}`, tower.building.name)
+    })
+
+    settings = `"title": "Monday", "launch_speed": 5, "pace": "rush_hour"`
+    for (rides, status) in [(0, 400), (1, 200), (6, 200), (7, 400)] {
+      body = "\{\"setup\": \{{settings}, \"towers\": [{towers.join(",")}], \"rides\": {rides}}}"
+      reply = ann.with_header("idempotency-key", "k{rides}").post("/_calls/lobby/create", body)
+      expect reply.status() == status
+    }
+
+    expect ann.send(Server.home.open_games()).map(game => Int(game.setup.rides)).sorted() == [1, 6]
+  })
 }
 
 test "once a game has started, nothing in its lobby works" with scenarios {

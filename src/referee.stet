@@ -10,9 +10,9 @@ import ./dealer { Deal }
 import ./game { Game, Play }
 import ./state { Names, State }
 
-// What a seat was dealt, whoever may see it.
-pub spec fn dealt(db: State, code: Str, seat: Int) -> Deal? {
-  stored = try db.deals.row((code, seat))
+// What a seat was dealt for a ride, whoever may see it.
+pub spec fn dealt(db: State, code: Str, ride: Int, seat: Int) -> Deal? {
+  stored = try db.deals.row((code, ride, seat))
   stored.read(private_rows.read_as(stored.owner))
 }
 
@@ -58,6 +58,18 @@ pub proof fn robots_differ() {
     not are_alike(robot.label, "You")
       and every other: Robot { robot == other or not are_alike(robot.label, other.label) }
   }
+}
+
+// ## Rides
+
+// This is none for a ride that hasn't begun. Rides are counted from 0.
+pub spec fn play_in(game: Game, ride: Int) -> Play? {
+  if 0 <= ride < game.earlier.size { return game.earlier[ride].play }
+  if ride == game.earlier.size { game.play } else { none }
+}
+
+pub spec fn rides_finished(game: Game) -> Int {
+  if game.play?.track.moves.size == 12 { game.earlier.size + 1 } else { game.earlier.size }
 }
 
 // ## Turns and hands
@@ -136,7 +148,7 @@ pub spec fn is_legal(db: State, code: Str, game: Game, play: Play, move: Move) -
   opaque
 
   seat = mover(game, play, play.track.moves.size)
-  deal = dealt(db, code, seat) else return false
+  deal = dealt(db, code, game.earlier.size, seat) else return false
   is_stuck = every piece: Piece {
     held(game, play, seat, deal, piece) == 0
       or every place in 0..12 { not fits(play.track, place, piece) }
@@ -157,7 +169,8 @@ pub proof fn legal_by_hand(
 ) {
   spec seat = mover(game, play, play.track.moves.size)
 
-  require dealt(db, code, seat) is some(deal) and is_hand(game, play, seat, deal, pieces)
+  require dealt(db, code, game.earlier.size, seat) is some(deal)
+    and is_hand(game, play, seat, deal, pieces)
 
   claim is_legal(db, code, game, play, move)
     == (hand.may_play(play.track, pieces, move.piece) and play.track.fits(move))
@@ -194,27 +207,28 @@ pub spec fn is_placed(before: State, after: State, code: Str, move: Move, now: M
 
 // ## Who wins
 
-// The combined speed at the two offices that a seat was dealt.
-pub spec fn total(db: State, code: Str, track: Track, seat: Int) -> Int {
-  deal = dealt(db, code, seat) else return 0
+// The combined speed at the two offices that a seat was dealt for a ride, on that ride's track.
+pub spec fn total(db: State, code: Str, game: Game, ride: Int, seat: Int) -> Int {
+  deal = dealt(db, code, ride, seat) else return 0
+  track = play_in(game, ride)?.track else return 0
   track.speed_at(deal.offices.early) + track.speed_at(deal.offices.late)
 }
 
 // This is one more than the number of riders who have a lower total.
-pub spec fn rank(db: State, code: Str, game: Game, track: Track, seat: Int) -> Int {
-  own = total(db, code, track, seat)
-  1 + range_list(0, game.riders.size).count(other => total(db, code, track, other) < own)
+pub spec fn rank(db: State, code: Str, game: Game, ride: Int, seat: Int) -> Int {
+  own = total(db, code, game, ride, seat)
+  1 + range_list(0, game.riders.size).count(other => total(db, code, game, ride, other) < own)
 }
 
-pub spec fn wins(db: State, code: Str, game: Game, track: Track, seat: Int) -> Bool {
+pub spec fn wins(db: State, code: Str, game: Game, ride: Int, seat: Int) -> Bool {
   every other in 0..game.riders.size {
-    total(db, code, track, seat) <= total(db, code, track, other)
+    total(db, code, game, ride, seat) <= total(db, code, game, ride, other)
   }
 }
 
 // The winners among this many seats, in order.
-pub spec fn winners(db: State, code: Str, game: Game, track: Track, among: Int) -> [Int] {
-  range_list(0, among).filter(seat => wins(db, code, game, track, seat))
+pub spec fn winners(db: State, code: Str, game: Game, ride: Int, among: Int) -> [Int] {
+  range_list(0, among).filter(seat => wins(db, code, game, ride, seat))
 }
 
 // The codes of all the games that this person rode in to the twelfth piece.
@@ -256,18 +270,17 @@ proof fn once_each(codes: [Text], code: Text) {
 
 pub spec fn has_won(db: State, user_id: Str, code: Str) -> Bool {
   game = db.games.row(code) else return false
-  track = game.play?.track else return false
-  game.riders.find(:person(user_id)) is some(seat) and wins(db, code, game, track, seat)
+  game.riders.find(:person(user_id)) is some(seat) and wins(db, code, game, game.earlier.size, seat)
 }
 
 // Counting the lower totals in a list of offices is the same as counting them by seat.
-pub proof fn count_by_seat(db: State, code: Str, track: Track, pairs: [Offices], own: Int) {
+pub proof fn count_by_seat(db: State, code: Str, game: Game, ride: Int, track: Track, pairs: [Offices], own: Int) {
   require every seat in 0..pairs.size {
-    pairs[seat].total_speed(track) == total(db, code, track, seat)
+    pairs[seat].total_speed(track) == total(db, code, game, ride, seat)
   }
 
   claim pairs.count(pair => pair.total_speed(track) < own)
-    == range_list(0, pairs.size).count(seat => total(db, code, track, seat) < own)
+    == range_list(0, pairs.size).count(seat => total(db, code, game, ride, seat) < own)
 
-  if not pairs.is_empty() { count_by_seat(db, code, track, pairs[..pairs.size - 1], own) }
+  if not pairs.is_empty() { count_by_seat(db, code, game, ride, track, pairs[..pairs.size - 1], own) }
 }

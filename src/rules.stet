@@ -72,20 +72,24 @@ pub fn keeps_its_line_up(was: Game?, next: Game?) -> Bool {
 
 pub fn has_separate_offices(db: State, code: Str) -> Bool {
   game = db.games.get(code) else return false
-  every later in 0..game.riders.size {
-    deal_of(db, code, later, game.riders[later]) is some(own) and every earlier in 0..later {
-      deal_of(db, code, earlier, game.riders[earlier]) is some(other)
-        and not own.offices.has(other.offices.early)
-        and not own.offices.has(other.offices.late)
+  every ride in 0..game.setup.rides {
+    every later in 0..game.riders.size {
+      deal_of(db, code, ride, later, game.riders[later]) is some(own) and every earlier in 0..later {
+        deal_of(db, code, ride, earlier, game.riders[earlier]) is some(other)
+          and not own.offices.has(other.offices.early)
+          and not own.offices.has(other.offices.late)
+      }
     }
   }
 }
 
 pub fn has_full_hands(db: State, code: Str) -> Bool {
   game = db.games.get(code) else return false
-  every seat in 0..game.riders.size {
-    deal_of(db, code, seat, game.riders[seat]) is some(deal)
-      and is_full_hand(deal.pieces, game.riders.size)
+  every ride in 0..game.setup.rides {
+    every seat in 0..game.riders.size {
+      deal_of(db, code, ride, seat, game.riders[seat]) is some(deal)
+        and is_full_hand(deal.pieces, game.riders.size)
+    }
   }
 }
 
@@ -106,8 +110,8 @@ pub fn is_full_hand(pieces: [Piece], rider_count: Int) -> Bool {
 }
 
 // Returns none unless the seat has a deal, and it's that rider's.
-fn deal_of(db: State, code: Str, seat: Int, rider: Rider) -> Deal? {
-  stored = try db.deals.get((code, seat))
+fn deal_of(db: State, code: Str, ride: Int, seat: Int, rider: Rider) -> Deal? {
+  stored = try db.deals.get((code, ride, seat))
   copy try stored.read(private_rows.read_as(rider.owner()))
 }
 
@@ -145,6 +149,6 @@ pub fn is_held_by_mover(db: State, code: Str, piece: Piece) -> Bool {
   game = db.games.get(code) else return false
   play = game.play else return false
   seat = game.seat_to_move(play)
-  deal = deal_of(db, code, seat, game.riders[seat]) else return false
-  hand.may_play(play.track, game.hand_of(seat, deal), piece)
+  deal = deal_of(db, code, game.ride(), seat, game.riders[seat]) else return false
+  hand.may_play(play.track, game.hand_of(play, seat, deal), piece)
 }

@@ -16,15 +16,18 @@ import ./referee
 import ./state { State }
 import ./turns
 
-pub data Swap { code: Text, seat: Int, other: Deal }
+pub data Swap { code: Text, ride: Int, seat: Int, other: Deal }
 
-// Returns false, and changes nothing, unless that's someone else's deal in an unfinished game.
+// Returns false, and changes nothing, unless that's someone else's deal for a ride that's under
+// way, or anyone's for one that hasn't begun.
 fn swap_secret(edit db: State, user: User, swap: Swap) -> Bool {
-  Swap { code, seat, other } = swap
-  stored = db.deals.get((code, seat)) else return false
-  is_complete = db.games.get(code)?.play?.track.is_complete() == true
-  if stored.owner == user.id or is_complete { return false }
-  db.deals.put((code, seat), Private(stored.owner, other))
+  Swap { code, ride, seat, other } = swap
+  stored = db.deals.get((code, ride, seat)) else return false
+  if db.games.get(code) is some(game) and game.play_in(ride) is some(play) {
+    if stored.owner == user.id or play.track.is_complete() { return false }
+  }
+
+  db.deals.put((code, ride, seat), Private(stored.owner, other))
   true
 }
 
@@ -134,6 +137,7 @@ pub fn autopilot_keeps_offices(
   db: State,
   edit tx: Tx,
   code: Text,
+  ride: Int,
   seat: Int,
   deal: Deal,
   other: Offices,
@@ -141,9 +145,9 @@ pub fn autopilot_keeps_offices(
   claim result
 
   some(:person(id)) = db.games.get(code)?.riders.get(seat) else return proof_only(true)
-  before = after_autopilot(copy db, edit tx, code, seat, Private(id, deal))
+  before = after_autopilot(copy db, edit tx, code, ride, seat, Private(id, deal))
   after =
-    after_autopilot(copy db, edit tx, code, seat, Private(id, Deal { ..deal, offices: other }))
+    after_autopilot(copy db, edit tx, code, ride, seat, Private(id, Deal { ..deal, offices: other }))
   proof_only(identical(before, after))
 }
 
@@ -152,11 +156,12 @@ fn after_autopilot(
   take db: State,
   edit tx: Tx,
   code: Text,
+  ride: Int,
   seat: Int,
   deal: Private<Deal>,
 ) -> Game? {
   // allow(lost-edit): this copy is only for comparing.
-  db.deals.put((code, seat), deal)
+  db.deals.put((code, ride, seat), deal)
   autopilot.play_due_turn(edit db, edit tx, code)
   db.games.get(code)
 }

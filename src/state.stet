@@ -15,6 +15,9 @@ pub type UserName = Text
 // By user id. Show these to others, and not email addresses.
 pub type Names = store.Table<Text, UserName>
 
+// By code, ride and seat.
+pub type Deals = store.Table<(Text, Int, Int), Private<Deal>>
+
 pub data GameIndexes {
   waiting_host: store.Index<Text>,
   open_for: store.Index<Text>,
@@ -61,11 +64,21 @@ pub GameIndexes is store.Indexes<Text, Game> {
 pub type State {
   pub names: Names = store.Table(),
   pub games: store.Table<Text, Game, store.InMemory, GameIndexes> = store.Table(),  // by code
-  pub deals: store.Table<(Text, Int), Private<Deal>> = store.Table(),  // by code and seat
-  pub starts: store.Table<(Text, Moment, Text), ()> = store.Table(),  // by host, time and code
+  pub deals: Deals = store.Table(),
+  pub starts: store.Table<(Text, Moment, Text, Int), ()> = store.Table(),  // host, time, code, ride
 }
 
-pub State is store.Tables
+// Before there were matches, these keys had no ride.
+pub State is store.Tables {
+  deals as store.key_version(2, by: deal_of_only_ride)
+  starts as store.key_version(2, by: start_of_only_ride)
+}
+
+fn deal_of_only_ride(was: (Text, Int)) -> (Text, Int, Int)? { (was.0, 0, was.1) }
+
+fn start_of_only_ride(was: (Text, Moment, Text)) -> (Text, Moment, Text, Int)? {
+  (was.0, was.1, was.2, 0)
+}
 
 pub const database = saved_state.Database<State>.new()
 
@@ -130,7 +143,7 @@ pub State is saved_state.Stored {
       tx.keeps_rule("a game that has started keeps its towers, settings and riders", stays_fixed)
     proved require kept_stays_fixed
 
-    dealt_once = deals.all_changes(before.deals, ((code, _), was, _) => {
+    dealt_once = deals.all_changes(before.deals, ((code, _, _), was, _) => {
       was is none and rules.is_start(before.games.get(code), games.get(code))
     })
 
@@ -155,27 +168,31 @@ pub State is saved_state.Stored {
 
     all_counted = games.all_changes(before.games, (code, was, next) => {
       not rules.is_start(was, next)
-        or (next is some(game) and starts.has((game.host_id, tx.now, code)))
+        or (next is some(game)
+          and every ride in 0..game.setup.rides { starts.has((game.host_id, tx.now, code, ride)) })
     })
 
-    kept_all_counted = tx.keeps_rule("a start counts against the game's host", all_counted)
+    kept_all_counted =
+      tx.keeps_rule("a start counts against the host, once for each ride", all_counted)
     proved require kept_all_counted
 
-    only_starts = starts.all_changes(before.starts, ((host_id, at, code), was, _) => {
+    only_starts = starts.all_changes(before.starts, ((host_id, at, code, ride), was, _) => {
       was is none
         and at == tx.now
-        and games.get(code)?.host_id == host_id
+        and games.get(code) is some(game)
+        and game.host_id == host_id
+        and 0 <= ride < game.setup.rides
         and rules.is_start(before.games.get(code), games.get(code))
     })
 
     kept_only_starts = tx.keeps_rule("nothing else counts, and no start is forgotten", only_starts)
     proved require kept_only_starts
 
-    within_limit = starts.all_changes(before.starts, ((host_id, at, _), _, _) => {
+    within_limit = starts.all_changes(before.starts, ((host_id, at, _, _), _, _) => {
       starts.all().under(host_id).after((host_id, at - 24h)).count() <= 200
     })
 
-    kept_within_limit = tx.keeps_rule("nobody starts more than 200 games in 24 hours", within_limit)
+    kept_within_limit = tx.keeps_rule("nobody makes more than 200 starts in 24 hours", within_limit)
     proved require kept_within_limit
 
     only_grows =

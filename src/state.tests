@@ -1,14 +1,14 @@
 // These tests break each rule in `State.rules` on purpose. The mutations never do, so nothing else
 // would notice if a rule were weakened or removed.
-import ../share/setup { Setup }
+import ../share/setup { RideCount, Setup }
 import ../share/track { Move, Piece, Place, Track, track_of }
 import ./game { Play }
 import ../share/offices { Offices }
 
 // Ann is the host, Bo has joined, and Mal has been removed.
-fn boarding() -> State {
+fn boarding(rides: RideCount = 1) -> State {
   var db = State {}
-  hosted = Game(Setup.usual("Monday"), "ann", Moment.epoch())
+  hosted = Game(Setup { ..Setup.usual("Monday"), rides }, "ann", Moment.epoch())
   db.games.put("G", Game { ..hosted.with_rider(:person("bo")), barred_ids: ["mal"] })
   db
 }
@@ -24,17 +24,22 @@ fn deal_to(
   early: Int,
   late: Int,
   pieces: [Piece] = usual_hand,
+  ride: Int = 0,
 ) {
   deal = Deal { offices: Offices { early, late }, pieces }
-  db.deals.put(("G", seat), Private(owner, deal))
+  db.deals.put(("G", ride, seat), Private(owner, deal))
 }
 
 // Bo goes first.
 fn start(edit db: State) {
-  deal_to(edit db, 0, "ann", 0, 6)
-  deal_to(edit db, 1, "bo", 1, 7)
+  rides = db.games.get("G")?.setup.rides else panic("it's boarding")
+  for ride in 0..rides {
+    deal_to(edit db, 0, "ann", 0, 6, ride: ride)
+    deal_to(edit db, 1, "bo", 1, 7, ride: ride)
+    db.starts.put(("ann", Moment.epoch(), "G", ride), ())
+  }
+
   _ = db.games.update("G", game => { game = game.started(1, Moment.epoch()) })
-  db.starts.put(("ann", Moment.epoch(), "G"), ())
 }
 
 fn started() -> State {
@@ -125,7 +130,7 @@ test "a game that has started keeps its towers, settings and riders" {
 
 test "offices and hands are dealt at the start, and never change" {
   expect not allows(each(boarding(), started()), "ann", db => deal_to(edit db, 0, "ann", 2, 8))
-  expect not allows(started(), "ann", db => db.deals.remove(("G", 1)))
+  expect not allows(started(), "ann", db => db.deals.remove(("G", 0, 1)))
 }
 
 test "each rider is dealt two offices that nobody else has" {
@@ -137,7 +142,7 @@ test "each rider is dealt two offices that nobody else has" {
 
   expect not allows(boarding(), "ann", db => {
     start(edit db)
-    db.deals.remove(("G", 1))
+    db.deals.remove(("G", 0, 1))
   })
 }
 
@@ -161,15 +166,21 @@ test "each rider is dealt a full hand" {
 test "a start counts against the game's host" {
   expect not allows(boarding(), "ann", db => {
     start(edit db)
-    db.starts.remove(("ann", Moment.epoch(), "G"))
+    db.starts.remove(("ann", Moment.epoch(), "G", 0))
   })
 }
 
 test "nothing else counts, and no start is forgotten" {
   now = Moment.epoch()
-  expect not allows(boarding(), "ann", db => db.starts.put(("ann", now, "G"), ()))
-  expect not allows(started(), "ann", db => db.starts.remove(("ann", now, "G")))
-  extra: (Text, Moment, Text) = each(("bo", now, "G"), ("ann", now - 1ms, "G"), ("ann", now, "H"))
+  expect not allows(boarding(), "ann", db => db.starts.put(("ann", now, "G", 0), ()))
+  expect not allows(started(), "ann", db => db.starts.remove(("ann", now, "G", 0)))
+  extra: (Text, Moment, Text, Int) = each(
+    ("bo", now, "G", 0),
+    ("ann", now - 1ms, "G", 0),
+    ("ann", now, "H", 0),
+    ("ann", now, "G", 1),
+    ("ann", now, "G", -1),
+  )
   expect not allows(boarding(), "ann", db => {
     start(edit db)
     db.starts.put(extra, ())
@@ -177,16 +188,37 @@ test "nothing else counts, and no start is forgotten" {
 }
 
 // Ann's game is boarding, and this host started this many others this long ago.
-pub fn boarding_after(host_id: Str, count: Int, ago: Duration) -> State {
-  var db = boarding()
+pub fn boarding_after(host_id: Str, count: Int, ago: Duration, rides: RideCount = 1) -> State {
+  var db = boarding(rides: rides)
   for number in 0..count {
-    db.starts.put((host_id, Moment.epoch() - ago, "{number}"), ())
+    db.starts.put((host_id, Moment.epoch() - ago, "{number}", 0), ())
   }
 
   db
 }
 
-test "nobody starts more than 200 games in 24 hours" {
+test "each ride of a match is dealt and counted at the start" {
+  expect allows(boarding(rides: 3), "ann", start)
+  fault = each(0..4)
+  expect not allows(boarding(rides: 3), "ann", db => {
+    start(edit db)
+    match fault {
+      0 => db.deals.remove(("G", 2, 0))
+      1 => deal_to(edit db, 1, "bo", 0, 7, ride: 2)
+      2 => deal_to(edit db, 1, "bo", 1, 7, pieces: [:climb], ride: 2)
+      else => db.starts.remove(("ann", Moment.epoch(), "G", 2))
+    }
+  })
+}
+
+test "a deal or a start from before there were matches is for the first ride" {
+  expect deal_of_only_ride(("G", 3)) == ("G", 0, 3)
+  expect start_of_only_ride(("ann", Moment.epoch(), "G")) == ("ann", Moment.epoch(), "G", 0)
+}
+
+test "nobody makes more than 200 starts in 24 hours" {
+  expect allows(boarding_after("ann", 197, 0s, rides: 3), "ann", start)
+  expect not allows(boarding_after("ann", 198, 0s, rides: 3), "ann", start)
   expect allows(boarding_after("ann", 199, 0s), "ann", start)
   expect allows(boarding_after("ann", 200, 24h), "ann", start)
   expect allows(boarding_after(each("an", "anne", "bo"), 200, 0s), "ann", start)

@@ -28,8 +28,8 @@ export mutation place(user: User, edit db: State, edit tx: Tx, code: Text, turn:
   }
 
   seat = access.seat_to_play(user, game, play)
-  deal = access.deal(db, user, code, seat) else panic("every rider has a deal")
-  held = game.hand_of(seat, deal)
+  deal = access.deal(db, user, code, game.ride(), seat) else panic("every rider has a deal")
+  held = game.hand_of(play, seat, deal)
   proof referee.legal_by_hand(db, code, game, play, held, move)
   check_move(game, play, held, move)
   db.games.put(code, game.after(move, tx.now))
@@ -60,7 +60,7 @@ pub fn legal_move_goes_through(
   proved require referee.may_place(db, user.id, code, turn, move)
   proved require db.games.row(code) is some(game)
     and game.play is some(play)
-    and db.deals.row((code, referee.mover(game, play, turn)))?.owner == user.id
+    and db.deals.row((code, game.earlier.size, referee.mover(game, play, turn)))?.owner == user.id
 
   claim succeeds
   claim never panics except [store.panic_key_has_wrong_type]  // That one is inside the store.
