@@ -1,4 +1,4 @@
-// Plays for the robots, and for a person whose time has run out.
+// Plays for the robots, and for a person whose time has run out. It also ends a break that has.
 import server/backend { Tx }
 import server/private_rows
 import ../share/hand
@@ -8,15 +8,22 @@ import ../share/track { Move, Piece, Track }
 import ./referee
 import ./state { State }
 
-// The server calls this when a game's turn is due.
+// The server calls this when a game's turn or break is due.
 pub fn play_due_turn(edit db: State, edit tx: Tx, code: Text) {
-  // It makes one legal move once the time is up, and does nothing before then.
+  // Once the time is up it makes one legal move, or begins the next ride. Until then it does
+  // nothing.
   claim succeeds
   claim if (old db).games.row(code) is some(was) and was.play is some(earlier) {
     if referee.deadline(was) is some(deadline) and deadline <= tx.now {
-      db.games.row(code)?.play?.track.moves.last() is some(made)
-        and referee.is_legal(old db, code, was, earlier, made)
-        and referee.is_placed(old db, db, code, made, tx.now)
+      if referee.is_on_break(was) {
+        db.games.row(code) is some(next)
+          and referee.is_next_ride(was, next, tx.now)
+          and db.games.differs_only_at((old db).games, code)
+      } else {
+        db.games.row(code)?.play?.track.moves.last() is some(made)
+          and referee.is_legal(old db, code, was, earlier, made)
+          and referee.is_placed(old db, db, code, made, tx.now)
+      }
     } else {
       identical(db, old db)
     }
@@ -25,6 +32,10 @@ pub fn play_due_turn(edit db: State, edit tx: Tx, code: Text) {
   game = db.games.get(code) else panic("a game that's due is there")
   play = game.play else panic("a game that's due has started")
   if not game.is_overdue(tx.now) { return }
+  if game.is_on_break() {
+    db.games.put(code, game.next_ride(tx.now))
+    return
+  }
 
   seat = game.seat_to_move(play)
   stored = db.deals.get((code, game.ride(), seat)) else panic("every rider has a deal")

@@ -1,7 +1,7 @@
 // A game, as it's saved. Every rider may see all of this.
 import ../share/hand
 import ../share/rider { max_riders, min_riders, Rider }
-import ../share/setup { Setup }
+import ../share/setup { Setup, tower_count }
 import ../share/track { Move, Piece, Track }
 import ./dealer { Deal }
 import ./referee
@@ -28,7 +28,8 @@ pub data Game {
   rematch_of: Text? = none,  // This is the code of the game that it follows.
   earlier: List<FinishedRide> = [],  // These are a match's rides before its latest.
   play: Play? = none,  // This is the latest ride, or none until the game starts.
-  changed_at: Moment,  // This is when the game was made or started, or its last piece was placed.
+  ready_ids: List<Text> = [],  // These are the people who have pressed Ready in this break.
+  changed_at: Moment,  // This is when it was made, its latest ride began or a piece was placed.
 }
   where riders.size <= max_riders
     and has_one_seat_each(riders)
@@ -86,14 +87,39 @@ pub fn Game.rides_finished(self) -> Int {
   @earlier.size + Int(@play is some(play) and play.track.is_complete())
 }
 
-pub fn Game.is_finished(self) -> Bool { @play is some(play) and play.track.is_complete() }
+pub fn Game.is_finished(self) -> Bool { @rides_finished() == @setup.rides }
+
+pub fn Game.is_on_break(self) -> Bool { @rides_finished() > @ride() and not @is_finished() }
+
+// Robots are always ready.
+pub fn Game.awaits(self, rider: Rider) -> Bool {
+  claim result == referee.is_awaited(self, rider)
+
+  @is_on_break() and @riders.has(rider) and rider is :person(id) and not @ready_ids.has(id)
+}
+
+// This counts the earlier rides' too, so it's different at every turn of a match.
+pub fn Game.pieces_placed(self) -> Int { @ride() * tower_count + (@play?.turn() else 0) }
 
 pub fn Game.started(self, first_seat: Int, now: Moment) -> Game {
   play = Play { track: Track { launch_speed: @setup.launch_speed }, first_seat }
   Game { ..self, play, changed_at: now }
 }
 
-// Turns go round the seats, from the one that was drawn to go first.
+pub fn Game.next_ride(self, now: Moment) -> Game {
+  require @is_on_break()
+
+  claim referee.is_next_ride(self, result, now)
+
+  play = @play else panic("a break follows a ride")
+  Game {
+    ..@started(@seat_at(play, 1), now),
+    earlier: @earlier + [FinishedRide { play, finished_at: @changed_at }],
+    ready_ids: [],
+  }
+}
+
+// Turns go round the seats, from the one that goes first in this ride.
 pub fn Game.seat_at(self, play: Play, turn: Int) -> Int {
   require turn >= 0 and not @riders.is_empty()
 
@@ -111,13 +137,13 @@ pub fn Game.seat_to_move(self, play: Play) -> Int {
   @seat_at(play, play.turn())
 }
 
-// When the autopilot takes the turn, or none if it's nobody's.
+// When the autopilot takes the turn or ends the break, or none if there's neither.
 pub fn Game.due(self) -> Moment? {
   claim result == referee.deadline(self)
 
   play = try @play
-  if play.track.is_complete() { return none }
-  is_robot = @riders[@seat_to_move(play)] is :robot(_)
+  if @is_finished() { return none }
+  is_robot = not @is_on_break() and @riders[@seat_to_move(play)] is :robot(_)
   @changed_at + if is_robot { robot_pause } else { @setup.pace.turn_limit }
 }
 

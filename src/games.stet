@@ -19,6 +19,7 @@ pub data Turn { move: Move, seat: Int, was_missed: Bool }
 pub data InPlay {
   track: Track,
   turns: List<Turn>,
+  pieces_placed: Int,  // This counts the earlier rides' too, and a move is sent with it.
   seat_to_move: Int,
   due: Moment,
   own_seat: Int,
@@ -33,15 +34,21 @@ pub data Standing { offices: Offices, total: Int, rank: Int, unplayed: List<Piec
 pub data ShownRematch { host_name: Text, has_seat: Bool }
 
 // The standings are in the order of the seats.
-pub data Outcome {
-  track: Track,
-  turns: List<Turn>,
-  standings: List<Standing>,
+pub data Outcome { track: Track, turns: List<Turn>, standings: List<Standing> }
+
+pub data Break { awaited: List<Rider>, due: Moment }
+
+pub type Stage = boarding | in_play(InPlay) | on_break(Outcome, Break) | finished(Outcome)
+
+pub data ShownGame {
+  code: Text,
+  setup: Setup,
+  seats: List<Seat>,
+  is_host: Bool,
+  ride: Int,  // This is the latest, counting from 0, and the stage is about it.
+  stage: Stage,
   rematch: ShownRematch?,
 }
-
-pub type Stage = boarding | in_play(InPlay) | finished(Outcome)
-pub data ShownGame { code: Text, setup: Setup, seats: List<Seat>, is_host: Bool, stage: Stage }
 
 // Returns none for someone who has no seat, and the page then shows them the invitation.
 export query find(user: User, db: State, code: Text) -> ShownGame? {
@@ -49,6 +56,7 @@ export query find(user: User, db: State, code: Text) -> ShownGame? {
   claim if succeeds and result is some(shown) {
     db.games.row(code) is some(saved)
       and are_true_seats(db.names, user, saved, shown.seats)
+      and shown.ride == saved.earlier.size
       and is_true_stage(db, user, code, saved, shown.stage)
   }
 
@@ -58,7 +66,9 @@ export query find(user: User, db: State, code: Text) -> ShownGame? {
     setup: game.setup,
     seats: seats(db.names, user, game),
     is_host: game.host_id == user.id,
+    ride: game.ride(),
     stage: stage(db, user, code, game),
+    rematch: rematch(db, user, code, game),
   }
 }
 
@@ -71,10 +81,23 @@ spec fn is_true_stage(db: State, user: User, code: Str, game: Game, shown: Stage
     return shown is :in_play(seen) and is_true_view(db, user, code, game, play, seen)
   }
 
-  shown is :finished(ending)
+  if not referee.is_on_break(game) {
+    return shown is :finished(ending) and is_true_outcome(db, code, game, game.earlier.size, ending)
+  }
+
+  shown is :on_break(ending, pause)
+    and is_true_outcome(db, code, game, game.earlier.size, ending)
+    and pause.due == referee.deadline(game)
+    and every rider: Rider { pause.awaited.has(rider) == referee.is_awaited(game, rider) }
+}
+
+spec fn is_true_outcome(db: State, code: Str, game: Game, ride: Int, ending: Outcome) -> Bool {
+  opaque
+
+  referee.play_in(game, ride) is some(play)
     and ending.track == play.track
     and are_true_turns(game, play, ending.turns)
-    and are_true_standings(db, code, game, game.earlier.size, ending.standings)
+    and are_true_standings(db, code, game, ride, ending.standings)
 }
 
 // Until then, they're sent whose turn it is and when it ends, and their own offices and hand.
@@ -90,6 +113,7 @@ spec fn is_true_view(
 
   seen.track == play.track
     and are_true_turns(game, play, seen.turns)
+    and seen.pieces_placed == 12 * game.earlier.size + play.track.moves.size
     and seen.seat_to_move == referee.mover(game, play, play.track.moves.size)
     and seen.due == referee.deadline(game)
     and game.riders.get(seen.own_seat) == :person(user.id)
@@ -102,14 +126,21 @@ fn stage(db: State, user: User, code: Str, game: Game) -> Stage {
   claim if succeeds { is_true_stage(db, user, code, game, result) }
 
   play = game.play else return :boarding
-  if game.is_finished() { return :finished(outcome(db, user, code, game, play)) }
+  if game.is_finished() { return :finished(outcome(db, user, code, game, game.ride())) }
+  due = game.due() else panic("it's a break, or somebody's turn")
+  if game.is_on_break() {
+    pause = Break { awaited: game.riders.filter(rider => game.awaits(rider)), due }
+    return :on_break(outcome(db, user, code, game, game.ride()), pause)
+  }
+
   seat = game.seat_of(user.id)
   deal = access.deal(db, user, code, game.ride(), seat) else panic("every rider has a deal")
   :in_play(InPlay {
     track: play.track,
     turns: turns(game, play),
+    pieces_placed: game.pieces_placed(),
     seat_to_move: game.seat_to_move(play),
-    due: game.due() else panic("it's somebody's turn"),
+    due,
     own_seat: seat,
     offices: deal.offices,
     hand: game.hand_of(play, seat, deal),
@@ -134,16 +165,22 @@ fn turns(game: Game, play: Play) -> List<Turn> {
   })
 }
 
-fn outcome(db: State, user: User, code: Str, game: Game, play: Play) -> Outcome {
-  rematch = access.rematch(db, user, code)
+fn outcome(db: State, user: User, code: Str, game: Game, ride: Int) -> Outcome {
+  claim is_true_outcome(db, code, game, ride, result)
+
+  play = game.play_in(ride) else panic("a finished ride has a track")
   Outcome {
     track: play.track,
     turns: turns(game, play),
-    standings: standings(db, user, code, game, game.ride()),
-    rematch: rematch.map(((_, next)) => ShownRematch {
-      host_name: seats(db.names, user, game)[game.seat_of(next.host_id)].name,
-      has_seat: next.has_person(user.id) or access.join_refusal(user, next) is none,
-    }),
+    standings: standings(db, user, code, game, ride),
+  }
+}
+
+fn rematch(db: State, user: User, code: Str, game: Game) -> ShownRematch? {
+  (_, next) = try access.rematch(db, user, code)
+  ShownRematch {
+    host_name: seats(db.names, user, game)[game.seat_of(next.host_id)].name,
+    has_seat: next.has_person(user.id) or access.join_refusal(user, next) is none,
   }
 }
 

@@ -25,7 +25,7 @@ export query open_games(user: User, db: State) -> List<OpenGame> {
   // These are all of the user's unfinished games, and nobody else's.
   claim succeeds and every code: Text {
     result.any(listed => listed.code == code)
-      == (referee.is_rider(db, user.id, code) and db.games.row(code)?.play?.track.moves.size != 12)
+      == (referee.is_rider(db, user.id, code) and not referee.has_finished(db, user.id, code))
   }
 
   by_urgency(db.names, user, access.open_games(db, user))

@@ -72,6 +72,49 @@ pub spec fn rides_finished(game: Game) -> Int {
   if game.play?.track.moves.size == 12 { game.earlier.size + 1 } else { game.earlier.size }
 }
 
+pub spec fn is_on_break(game: Game) -> Bool {
+  game.play?.track.moves.size == 12 and game.earlier.size + 1 < game.setup.rides
+}
+
+pub spec fn is_awaited(game: Game, rider: Rider) -> Bool {
+  :person(id) = rider else return false
+  is_on_break(game) and game.riders.has(rider) and game.ready_ids.all(other => other != id)
+}
+
+// The ride that's over is kept as it was. The next has the same riders and settings and an empty
+// track, its first turn goes one seat further round, and that turn's time runs from `now`.
+pub spec fn is_next_ride(was: Game, next: Game, now: Moment) -> Bool {
+  over = was.play else return false
+  play = next.play else return false
+  next.setup == was.setup
+    and next.riders == was.riders
+    and next.earlier.size == was.earlier.size + 1
+    and next.earlier[..was.earlier.size] == was.earlier
+    and next.earlier[was.earlier.size].play == over
+    and next.earlier[was.earlier.size].finished_at == was.changed_at
+    and play.track.launch_speed == was.setup.launch_speed
+    and play.track.moves.is_empty()
+    and play.missed_turns.is_empty()
+    and play.first_seat == mover(was, over, 1)
+    and next.ready_ids.is_empty()
+    and next.changed_at == now
+}
+
+// If this person was the last to be awaited, the next ride has begun. Otherwise the break goes on
+// as it was, and awaits the rest.
+pub spec fn is_after_ready(was: Game, next: Game, user_id: Str, now: Moment) -> Bool {
+  if was.riders.all(rider => rider == :person(user_id) or not is_awaited(was, rider)) {
+    return is_next_ride(was, next, now)
+  }
+
+  next.earlier == was.earlier
+    and next.play == was.play
+    and next.changed_at == was.changed_at
+    and every rider in was.riders {
+      is_awaited(next, rider) == (is_awaited(was, rider) and rider != :person(user_id))
+    }
+}
+
 // ## Turns and hands
 
 // Whose turn this is. After the first, each goes to the next seat round the table.
@@ -87,15 +130,19 @@ pub spec fn next_rider(game: Game, play: Play) -> Rider {
   game.riders[mover(game, play, play.track.moves.size)]
 }
 
-// When the time for this turn is up, or none if it's nobody's turn.
+// When the time for this turn or this break is up, or none if there's neither.
 pub spec fn deadline(game: Game) -> Moment? {
   play = try game.play
-  if play.track.moves.size == 12 { return none }
-  game.changed_at + match (next_rider(game, play), game.setup.pace) {
-    (:robot(_), _) => 2s
-    (:person(_), :rush_hour) => 90s
-    (:person(_), :coffee_break) => 10m
-    (:person(_), :nine_to_five) => 24h
+  if play.track.moves.size == 12 {
+    if not is_on_break(game) { return none }
+  } else if next_rider(game, play) is :robot(_) {
+    return game.changed_at + 2s
+  }
+
+  game.changed_at + match game.setup.pace {
+    :rush_hour => 90s
+    :coffee_break => 10m
+    :nine_to_five => 24h
   }
 }
 
@@ -186,11 +233,11 @@ pub proof fn legal_by_hand(
   }
 }
 
-// `turn` is how many pieces they had seen.
+// `turn` is how many pieces they had seen, in all of the game's rides.
 pub spec fn may_place(db: State, user_id: Str, code: Str, turn: Int, move: Move) -> Bool {
   game = db.games.row(code) else return false
   play = game.play else return false
-  turn == play.track.moves.size
+  turn == 12 * game.earlier.size + play.track.moves.size
     and next_rider(game, play) == :person(user_id)
     and is_legal(db, code, game, play, move)
 }
@@ -237,7 +284,7 @@ pub spec fn finished_games(db: State, user_id: Str) -> [Text] {
 }
 
 pub spec fn has_finished(db: State, user_id: Str, code: Str) -> Bool {
-  is_rider(db, user_id, code) and db.games.row(code)?.play?.track.moves.size == 12
+  is_rider(db, user_id, code) and db.games.row(code) is some(game) and rides_finished(game) == game.setup.rides
 }
 
 // A list that has each of those games once, and no others, has them in some order.

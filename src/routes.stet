@@ -5,6 +5,7 @@ import server/jobs
 import ./account
 import ./account_mail
 import ./autopilot
+import ./breaks
 import ./games
 import ./home
 import ./lobby
@@ -17,6 +18,7 @@ pub fn config() -> http.Config { http.Config {} }
 // A file's add_routes serves its queries and mutations.
 pub fn add(edit router: backend.Router) {
   account.add_routes(edit router)
+  breaks.add_routes(edit router)
   games.add_routes(edit router)
   home.add_routes(edit router)
   lobby.add_routes(edit router)

@@ -5,7 +5,7 @@ import ../share/hand
 import ../share/rider { Rider }
 import ../share/track { Move, Piece, Track }
 import ./dealer { Deal }
-import ./game { Game }
+import ./game { FinishedRide, Game }
 import ./state { State }
 
 pub fn is_hosted_by_its_maker(was: Game?, next: Game?, user_id: Str) -> Bool {
@@ -67,7 +67,48 @@ pub fn keeps_its_line_up(was: Game?, next: Game?) -> Bool {
   game = next else return false
   game.setup == previous.setup
     and game.riders == previous.riders
-    and game.play?.first_seat == earlier.first_seat
+    and game.play is some(play)
+    and (is_next_ride(was, next) or play.first_seat == earlier.first_seat)
+}
+
+fn is_next_ride(was: Game?, next: Game?) -> Bool {
+  was is some(previous) and next is some(game) and game.earlier.size > previous.earlier.size
+}
+
+// A ride joins the earlier ones just as it ended, and they never change. Game's `where` stops there
+// being more of them than the host chose.
+pub fn keeps_its_rides(was: Game?, next: Game?) -> Bool {
+  game = next else return true
+  previous = was else return game.earlier.is_empty()
+  if not is_next_ride(was, next) { return game.earlier == previous.earlier }
+  play = previous.play else return false
+  play.track.is_complete()
+    and game.earlier == previous.earlier + [FinishedRide { play, finished_at: previous.changed_at }]
+}
+
+pub fn passes_the_first_turn_on(was: Game?, next: Game?) -> Bool {
+  if not is_next_ride(was, next) { return true }
+  previous = was else return false
+  play = previous.play else return false
+  next?.play?.first_seat == (play.first_seat + 1) % previous.riders.size
+}
+
+// Whoever makes the change needn't have been ready before it.
+pub fn waits_out_the_break(was: Game?, next: Game?, user_id: Str, now: Moment) -> Bool {
+  if not is_next_ride(was, next) { return true }
+  previous = was else return false
+  previous.is_overdue(now) or previous.riders.all(rider => match rider {
+    :person(id) => id == user_id or previous.ready_ids.has(id)
+    :robot(_) => true
+  })
+}
+
+pub fn readies_only_the_willing(was: Game?, next: Game?, user_id: Str) -> Bool {
+  game = next else return true
+  previous = was else return game.ready_ids.is_empty()
+  if is_next_ride(was, next) { return game.ready_ids.is_empty() }
+  game.ready_ids == previous.ready_ids
+    or (previous.awaits(:person(user_id)) and game.ready_ids == previous.ready_ids + [user_id])
 }
 
 pub fn has_separate_offices(db: State, code: Str) -> Bool {
@@ -115,11 +156,13 @@ fn deal_of(db: State, code: Str, ride: Int, seat: Int, rider: Rider) -> Deal? {
   copy try stored.read(private_rows.read_as(rider.owner()))
 }
 
-// A track starts empty, and each change adds one piece at most.
+// Each ride's track starts empty, and each change adds one piece at most.
 pub fn only_adds_a_piece(was: Game?, next: Game?) -> Bool {
   game = next else return true
   track = game.play?.track else return true
-  earlier = was?.play?.track else return track == Track { launch_speed: game.setup.launch_speed }
+  is_empty = track == Track { launch_speed: game.setup.launch_speed }
+  if is_next_ride(was, next) { return is_empty }
+  earlier = was?.play?.track else return is_empty
   if track.launch_speed != earlier.launch_speed { return false }
   track.moves == earlier.moves
     or (track.moves.size == earlier.moves.size + 1
@@ -133,13 +176,14 @@ pub fn new_move(was: Game?, next: Game?) -> Move? {
 }
 
 pub fn starts_the_clock(was: Game?, next: Game?, now: Moment) -> Bool {
-  not is_start(was, next) or next?.changed_at == now
+  not (is_start(was, next) or is_next_ride(was, next)) or next?.changed_at == now
 }
 
-// A turn's time is counted from `changed_at`, so after the start only a move may set that.
+// A turn's time is counted from `changed_at`, so during a ride only a move may set that.
 pub fn is_placed_in_turn(was: Game?, next: Game?, user_id: Str, now: Moment) -> Bool {
   previous = was else return true
   play = previous.play else return true
+  if is_next_ride(was, next) { return true }
   if new_move(was, next) is none { return next?.changed_at == previous.changed_at }
   is_mover = previous.riders[previous.seat_to_move(play)] == :person(user_id)
   (is_mover or previous.is_overdue(now)) and next?.changed_at == now

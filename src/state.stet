@@ -195,6 +195,32 @@ pub State is saved_state.Stored {
     kept_within_limit = tx.keeps_rule("nobody makes more than 200 starts in 24 hours", within_limit)
     proved require kept_within_limit
 
+    rides_stay = games.all_changes(before.games, (_, was, next) => rules.keeps_its_rides(was, next))
+    kept_rides_stay =
+      tx.keeps_rule("a ride only follows one that's complete, which is kept", rides_stay)
+    proved require kept_rides_stay
+
+    goes_round =
+      games.all_changes(before.games, (_, was, next) => rules.passes_the_first_turn_on(was, next))
+    kept_goes_round = tx.keeps_rule("each ride begins one seat further round", goes_round)
+    proved require kept_goes_round
+
+    full_break = games.all_changes(before.games, (_, was, next) => {
+      rules.waits_out_the_break(was, next, tx.user_id, tx.now)
+    })
+
+    kept_full_break =
+      tx.keeps_rule("a break lasts until everyone is ready or its time is up", full_break)
+    proved require kept_full_break
+
+    own_ready = games.all_changes(before.games, (_, was, next) => {
+      rules.readies_only_the_willing(was, next, tx.user_id)
+    })
+
+    kept_own_ready =
+      tx.keeps_rule("people make themselves ready, for the whole of one break", own_ready)
+    proved require kept_own_ready
+
     only_grows =
       games.all_changes(before.games, (_, was, next) => rules.only_adds_a_piece(was, next))
     kept_only_grows = tx.keeps_rule("pieces are placed one at a time, and never moved", only_grows)
@@ -203,7 +229,7 @@ pub State is saved_state.Stored {
     timed_from_start =
       games.all_changes(before.games, (_, was, next) => rules.starts_the_clock(was, next, tx.now))
     kept_timed_from_start =
-      tx.keeps_rule("the first turn's time runs from the start", timed_from_start)
+      tx.keeps_rule("the first turn's time runs from the ride's start", timed_from_start)
     proved require kept_timed_from_start
 
     in_turn = games.all_changes(

@@ -283,6 +283,66 @@ test "a piece is placed by the rider whose turn it is, until their time is up" {
   }) == []
 }
 
+// The first of three rides ended this long ago, and these people have pressed Ready.
+fn on_break(ago: Duration, ready_ids: List<Text>) -> State {
+  var db = boarding(rides: 3)
+  start(edit db)
+  _ = db.games.update("G", game => {
+    for at in 0..12 { place(edit game, at, :drop) }
+    game.changed_at -= ago
+    game.ready_ids = ready_ids
+  })
+
+  db
+}
+
+fn begin_next(edit game: Game) { game = game.next_ride(Moment.epoch()) }
+
+test "a break lasts until everyone is ready or its time is up" {
+  expect who_may(on_break(599s, []), begin_next) == []
+  expect who_may(on_break(599s, ["ann"]), begin_next) == ["bo"]
+  expect who_may(on_break(10m, []), begin_next).has("")
+  expect who_may(on_break(1m, []), game => { game.changed_at -= 10m }) == []
+}
+
+test "people make themselves ready, for the whole of one break" {
+  expect who_may(on_break(0s, []), game => game.ready_ids.push("bo")) == ["bo"]
+  expect who_may(on_break(0s, []), game => game.ready_ids.push("cy")) == []
+  expect who_may(on_break(0s, ["bo"]), game => game.ready_ids.clear()) == []
+  expect who_may(each(boarding(), started()), game => game.ready_ids.push("bo")) == []
+}
+
+test "the next ride keeps the last, and has an empty track, the next seat and its full time" {
+  fault = each(0..7)
+  expect who_may(on_break(10m, ["ann"]), game => {
+    begin_next(edit game)
+    match fault {
+      0 => game.earlier[0].play.missed_turns.push(3)
+      1 => game.earlier[0].finished_at += 1ms
+      2 => game.earlier.push(copy game.earlier[0])
+      3 => place(edit game, 0, :climb)
+      4 => game = game.started(1, Moment.epoch())
+      5 => game.changed_at -= 1ms
+      else => game.ready_ids.push("ann")
+    }
+  }) == []
+}
+
+test "a ride isn't left half built, and an earlier one never changes" {
+  var db = on_break(10m, [])
+  _ = db.games.update("G", game => {
+    begin_next(edit game)
+    game.changed_at -= 10m
+  })
+
+  expect who_may(db, game => game.earlier.clear()) == []
+  expect who_may(db, game => game.earlier[0].play.missed_turns.push(3)) == []
+  expect who_may(db, game => {
+    game.earlier.push(copy game.earlier[0])
+    game = game.started(1, Moment.epoch())
+  }) == []
+}
+
 test "a piece comes from its rider's hand" {
   expect who_may(under_way(), game => place(edit game, 4, each(:climb, :flat, :steep_drop))) == []
 }

@@ -9,8 +9,8 @@ import ./game { Game, Play }
 import ./referee
 import ./state { State }
 
-// `turn` is how many pieces the rider saw on the track. Without it, a move from a screen that's out
-// of date could be made on their next turn.
+// `turn` is how many pieces the rider had seen placed, in this ride and the earlier ones. Without
+// it, a move from a screen that's out of date could be made on their next turn.
 export mutation place(user: User, edit db: State, edit tx: Tx, code: Text, turn: Int, move: Move) {
   // Refusing every move would keep all of `State.rules`, so this says exactly when one is accepted.
   claim succeeds == referee.may_place(old db, user.id, code, turn, move)
@@ -22,8 +22,8 @@ export mutation place(user: User, edit db: State, edit tx: Tx, code: Text, turn:
 
   game = access.game_to_act_in(db, user, code)
   play = game.play else fail calls.invalid("This game hasn't started yet.")
-  if game.is_finished() { fail calls.invalid("The track is already complete.") }
-  if turn != play.turn() {
+  if play.track.is_complete() { fail calls.invalid("The track is already complete.") }
+  if turn != game.pieces_placed() {
     fail calls.invalid("Another piece has been placed since you chose. Take another look.")
   }
 
@@ -60,7 +60,8 @@ pub fn legal_move_goes_through(
   proved require referee.may_place(db, user.id, code, turn, move)
   proved require db.games.row(code) is some(game)
     and game.play is some(play)
-    and db.deals.row((code, game.earlier.size, referee.mover(game, play, turn)))?.owner == user.id
+    and db.deals.row((code, game.earlier.size, referee.mover(game, play, play.turn())))?.owner
+      == user.id
 
   claim succeeds
   claim never panics except [store.panic_key_has_wrong_type]  // That one is inside the store.

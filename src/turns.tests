@@ -2,7 +2,8 @@ import sim
 import server/scenarios { TestClient, kill, start }
 import ../share/setup { Setup }
 import ./account { joined }
-import ./games { InPlay }
+import ./breaks
+import ./games { Break, InPlay }
 import ./lobby { host_game, shown, start_call }
 import ./main { play, race }
 
@@ -34,7 +35,7 @@ pub fn Table.legal_moves(self) -> List<Move> {
 
 pub fn Table.place(self, move: Move) {
   seen = @seen_from(0)
-  @people[seen.seat_to_move].send(Server.turns.place(@code, seen.turns.size, move))
+  @people[seen.seat_to_move].send(Server.turns.place(@code, seen.pieces_placed, move))
 }
 
 // Makes moves that are legal, and spread along the track.
@@ -43,6 +44,19 @@ pub fn Table.play_turns(self, count: Int) {
     moves = @legal_moves()
     @place(moves[turn * 7 % moves.size])
   }
+}
+
+pub fn Table.ready(self, seat: Int) {
+  @people[seat].send(Server.breaks.ready(@code, shown(@people[seat], @code).ride))
+}
+
+pub fn Table.end_break(self) {
+  for seat in 0..@people.size { @ready(seat) }
+}
+
+pub fn Table.seen_break(self) -> Break {
+  :on_break(_, pause) = shown(@people[0], @code).stage else panic("it isn't a break")
+  pause
 }
 
 test "riders take turns in the order of their seats, and each piece leaves its hand"

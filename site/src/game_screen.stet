@@ -28,7 +28,7 @@ view GameScreen(code: Text) at "/games/{code}" in Shell {
       match game.stage {
         :boarding => <Lobby game={game}/>
         :in_play(play) => <GameInPlay game={game} play={play}/>
-        :finished(outcome) => <Results game={game} outcome={outcome} is_news={@was_unfinished}/>
+        :on_break(outcome, _) | :finished(outcome) => <Results game={game} outcome={outcome} is_news={@was_unfinished}/>
       }
     } else {
       <InvitationCard code={code} invitation={@invitation}/>

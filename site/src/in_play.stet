@@ -37,7 +37,7 @@ pub view GameInPlay(game: ShownGame, play: InPlay) {
 
   fn place_piece() {
     move = @plan.move() else return
-    await Server.turns.place(game.code, play.turns.size, move)
+    await Server.turns.place(game.code, play.pieces_placed, move)
     @picked = Plan {}
   }
 

@@ -7,6 +7,7 @@ fn sample() -> InPlay {
   InPlay {
     track: track_of(3, [(3, :drop), (9, :steep_climb)]),
     turns: [],
+    pieces_placed: 2,
     seat_to_move: 0,
     due: Moment.epoch(),
     own_seat: 0,

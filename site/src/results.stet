@@ -58,7 +58,7 @@ pub view Results(game: ShownGame, outcome: Outcome, is_news: Bool) {
       <button on.click={end_ride()}><Icon name={icons.skip_forward}/>"Skip to the result"</button>
     } else {
       <button on.click={@is_riding = true}><Icon name={icons.play}/>"Replay the ride"</button>
-      <RematchButton code={game.code} rematch={outcome.rematch}/>
+      if game.stage is :finished(_) { <RematchButton code={game.code} rematch={game.rematch}/> }
     }
   </header>
   <Board towers={game.setup.towers} track={outcome.track} turns={outcome.turns} offices={@offices}>

@@ -1,13 +1,15 @@
 // How many games one person can start.
+import calls { Edit }
 import tasks
 import test_tabs { css }
 import time
 import server/scenarios { TestClient, checkpoint, kill, move_clock, start, wait }
 import ../../share/setup { Setup }
 import ../account { joined }
+import ../breaks { match_of }
 import ../lobby { shown, start_call }
 import ../main { play }
-import ../turns { start_among }
+import ../turns { start_among, Table }
 
 with scenarios, test_tabs
 
@@ -73,6 +75,29 @@ test "someone at their limit still hosts, joins and plays, and a guest's start i
     table = start_among([bo, ann], slow_setup)
     table.play_turns(12)
     expect shown(ann, table.code).stage is :finished(_)
+  })
+}
+
+test "a match takes a start for each ride, all at once or not at all" {
+  set_time_limit(5m)
+  play(() => {
+    (ann, bo) = (joined("ann"), joined("bo"))
+    start_games([ann, bo], 198)
+    table = Table { code: ann.send(Server.lobby.create(match_of(3))), people: [copy ann, copy bo] }
+    bo.send(Server.lobby.join(table.code))
+    waiting = shown(ann, table.code)
+    tab = ann.open_tab("/games/{table.code}")
+    tab.click("Deal and start")
+    expect tab.is_visible("This match takes 3 of your 200 starts in 24 hours, and you have 2 left.")
+    expect shown(ann, table.code) == waiting
+    tab.close()
+
+    _ = ann.send(Server.lobby.change_setup(table.code, Edit.of(match_of(3), match_of(2))))
+    ann.send(start_call(ann, table.code))
+    expect ann.send(start_call(ann, fill_lobby(ann, bo))) fails e and e.message == refusal
+    table.play_turns(12)
+    table.end_break()
+    expect shown(bo, table.code).ride == 1 and table.seen_from(1).turns.is_empty()
   })
 }
 
