@@ -4,7 +4,7 @@ import editing { Draft }
 import icons { Icon }
 import router
 import extra/sortable { Sortable }
-import ../../share/setup { Pace, Setup, Title }
+import ../../share/setup { max_rides, Pace, Setup, Title }
 import ../../src/account
 import ../../src/lobby
 import ./layout { Field, Shell }
@@ -102,6 +102,17 @@ view SetupFields(edit draft: Draft<Setup>) {
           }
         </select>
         <small>"After that, the autopilot takes the turn."</small>
+      </label>
+    </div>
+    <div>
+      <label>
+        "Number of rides"
+        <select aria-label="Number of rides" value={edit @draft.rides}>
+          for rides in 1..=max_rides {
+            <option value="{rides}">{rides.with_noun("ride", "rides")}</option>
+          }
+        </select>
+        <small>"More than one is a match. One for each rider is fairest."</small>
       </label>
     </div>
   </div>

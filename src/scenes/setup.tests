@@ -1,6 +1,6 @@
 // The host's form, through the page.
 import test_tabs { BrowserTab, css }
-import server/scenarios { TestClient, wait }
+import server/scenarios { TestClient, becomes_true, wait }
 import ../../share/setup { Setup }
 import ../account { joined }
 import ../home
@@ -24,7 +24,7 @@ test "the host names, orders and launches a commute" {
     ann = joined("ann")
     tab = ann.open_tab("/")
     tab.click("New game")
-    expect tab.value("Name of the game") == "ann's commute"
+    expect tab.value("Name of the game") == "ann's commute" and tab.value("Number of rides") == "1"
     tab.type("Name of the game", "Friday")
     tab.type("Launch speed", "7")
     tab.type("Time for each turn", "Rush hour: 90 seconds")
@@ -36,6 +36,29 @@ test "the host names, orders and launches a commute" {
     saved = only_setup(ann)
     expect (saved.title, saved.launch_speed) == ("Friday", 7) and saved.pace == :rush_hour
     expect saved.towers[2].name == "Big Ben" and saved.towers[2].building == :clock
+  })
+}
+
+test "the host chooses the rides, and the lobby and the invitation say how many" {
+  play(() => {
+    ann = joined("ann")
+    tab = ann.open_tab("/new")
+    expect tab.has_text(css("form"), "One for each rider is fairest.")
+    expect tab.count(css("[aria-label='Number of rides'] option")) == 6
+    tab.type("Number of rides", "3 rides")
+    tab.click("Create game")
+    expect only_setup(ann).rides == 3
+
+    usual = "The car leaves at speed 5. Each turn can take 10 minutes."
+    invitation = joined("bo").open_tab(tab.address())
+    for screen in [tab, invitation] {
+      expect screen.is_visible("A match of 3 rides, and a seat is for all of them. {usual}")
+    }
+
+    tab.click("Change the layout")
+    tab.type("Number of rides", "1 ride")
+    tab.click("Save")
+    expect tab.is_visible(usual) and becomes_true(2s, () => invitation.is_visible(usual))
   })
 }
 
@@ -77,7 +100,7 @@ test "a reload keeps a row that has been renamed and reordered" {
 }
 
 fn form_values(tab: BrowserTab) -> List<Text> {
-  settings = ["Name of the game", "Launch speed", "Time for each turn"]
+  settings = ["Name of the game", "Launch speed", "Time for each turn", "Number of rides"]
   settings.map(label => tab.value(label)) + tower_names(tab)
 }
 
@@ -85,6 +108,7 @@ fn change_everything(tab: BrowserTab) {
   tab.type("Name of the game", "Friday")
   tab.type("Launch speed", "7")
   tab.type("Time for each turn", "Rush hour: 90 seconds")
+  tab.type("Number of rides", "4 rides")
   tab.type("Name of tower 1", "Big Ben")
   tab.click("Shuffle")
   wait(2s)
