@@ -10,11 +10,14 @@ import ./results { Results }
 view GameScreen(code: Text) at "/games/{code}" in Shell {
   live invitation = await Server.games.invitation(code)
   live own_game = await Server.games.find(code)
-  var was_unfinished = @own_game?.stage is not some(:finished(_))
+  live is_over = @own_game?.stage is some(:on_break(_, _) | :finished(_))
+
+  // This ride was already over when the screen opened, so its result isn't news.
+  var over_at_first = if @is_over { @own_game?.ride } else { none }
 
   // A hidden tab doesn't follow changes, but its title should still say when it's time to move.
   task watch_while_hidden {
-    run while not tab.visible and @own_game?.stage is some(:boarding | :in_play(_))
+    run while not tab.visible and @own_game?.stage is some(:boarding | :in_play(_) | :on_break(_, _))
 
     loop {
       await sleep(15s)
@@ -27,12 +30,14 @@ view GameScreen(code: Text) at "/games/{code}" in Shell {
     if @own_game is some(game) {
       match game.stage {
         :boarding => <Lobby game={game}/>
-        :in_play(play) => <GameInPlay game={game} play={play}/>
-        :on_break(outcome, _) | :finished(outcome) => <Results game={game} outcome={outcome} is_news={@was_unfinished}/>
+        :in_play(play) => <GameInPlay key={game.ride} game={game} play={play}/>
+        :on_break(outcome, _) | :finished(outcome) => {
+          <Results key={game.ride} game={game} outcome={outcome} is_news={@over_at_first != game.ride}/>
+        }
       }
     } else {
       <InvitationCard code={code} invitation={@invitation}/>
     }
-    if @own_game?.stage is not some(:finished(_)) { <HowToPlay/> }
+    if not @is_over { <HowToPlay/> }
   </main>
 }

@@ -1,5 +1,4 @@
 hgroup { gap: 0 }
-hgroup > p { margin: 0; color: var(--muted-foreground) }
 .running-totals { justify-content: center; margin-top: 1.25rem; font-size: 1.15rem }
 output { font-weight: 800; font-variant-numeric: tabular-nums }
 header .primary { flex-basis: auto; max-width: 100%; white-space: normal }

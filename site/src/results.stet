@@ -1,11 +1,13 @@
-// A finished game. The car makes its ride, and each office is shown as it's passed.
+// A finished ride. The car makes its ride, and each office is shown as it's passed.
 import icons { Icon }
 import router
 import ../../share/setup { tower_count }
 import ../../src/games { Outcome, Seat, ShownGame, ShownRematch }
 import ../../src/lobby
 import ./board { Board, Office }
+import ./break_bar { BreakBar }
 import ./car { at_station, Car }
+import ./game_caption { GameCaption }
 import ./profile { Profile }
 import ./rider_badge { RiderBadge }
 import ./rider_name { RiderName }
@@ -49,7 +51,7 @@ pub view Results(game: ShownGame, outcome: Outcome, is_news: Bool) {
 
   <header>
     <hgroup>
-      <p>{game.setup.title}</p>
+      <GameCaption setup={game.setup} ride={game.ride}/>
       <h1 aria-live="polite">
         if @is_riding { "All aboard!" } else { {verdict(game, outcome)} }
       </h1>
@@ -61,6 +63,7 @@ pub view Results(game: ShownGame, outcome: Outcome, is_news: Bool) {
       if game.stage is :finished(_) { <RematchButton code={game.code} rematch={game.rematch}/> }
     }
   </header>
+  if game.stage is :on_break(_, pause) { <BreakBar game={game} pause={pause}/> }
   <Board towers={game.setup.towers} track={outcome.track} turns={outcome.turns} offices={@offices}>
     <Car profile={@profile} rider_count={game.seats.size} position={@position}/>
   </Board>

@@ -1,4 +1,3 @@
 .turn-bar { display: flex; flex-wrap: wrap; justify-content: space-between; align-items: end; gap: 0.6rem 1.5rem }
 hgroup { gap: 0 }
-hgroup > p { margin: 0; color: var(--muted-foreground) }
 .badge { font-size: 0.95rem; font-variant-numeric: tabular-nums }

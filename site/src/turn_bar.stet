@@ -1,5 +1,6 @@
 // Whose turn it is, and how long they have.
 import ../../src/games { InPlay, ShownGame }
+import ./game_caption { GameCaption }
 import ./rider_badge { RiderBadge }
 import ./rider_name { RiderName }
 import ./server_clock { ServerClock }
@@ -10,7 +11,7 @@ pub view TurnBar(game: ShownGame, play: InPlay) {
   if @mover.is_mine { <title>"Your turn · {game.setup.title}"</title> }
   <div class="turn-bar">
     <hgroup>
-      <p>{game.setup.title}</p>
+      <GameCaption setup={game.setup} ride={game.ride}/>
       <div class="row">
         <h1 aria-live="polite">
           if @mover.is_mine { "Your turn" } else { "{@mover.name}'s turn" }
@@ -34,7 +35,7 @@ pub view TurnBar(game: ShownGame, play: InPlay) {
   </div>
 }
 
-view Countdown(due: Moment) {
+pub view Countdown(due: Moment) {
   var now: Moment? = none
 
   <ServerClock now={edit @now}/>

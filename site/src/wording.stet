@@ -26,3 +26,6 @@ pub fn cut_number(name: Str) -> (Str, Int?) {
 
   (name, none)
 }
+
+// `ride` is counted from 0.
+pub fn ride_of(ride: Int, rides: Int) -> Text { "{ride + 1} of {rides}" }
