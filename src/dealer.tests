@@ -1,4 +1,5 @@
 import server/scenarios
+import ../share/setup { max_rides }
 import ./main { mail_settings }
 
 // With this for its Random, a test gets the same deal in every game, and the host goes first. Game
@@ -35,12 +36,17 @@ ArrangedDeck is Random {
   }
 }
 
-// `towers` has the numbers of each seat's two offices, counting from 1.
-pub fn play_with_offices(first_seat: Int, towers: [(Int, Int)], scene: fn()) {
-  draws = shuffle_to(towers.map(pair => pair.0 - 1))
-    + shuffle_to(towers.map(pair => pair.1 - 1 - half_way))
-    + List.filled(max_riders * hand_size(min_riders), 0)
-    + [first_seat]
+// For each ride, `rides` has the numbers of each seat's two offices, counting from 1. Any seats and
+// rides that it leaves out get what's left.
+pub fn play_with_offices(first_seat: Int, rides: [List<(Int, Int)>], scene: fn()) {
+  var draws = List<Int>()
+  for ride in 0..max_rides {
+    towers = rides.get(ride) else []
+    draws += shuffle_to(towers.map(pair => pair.0 - 1))
+    draws += shuffle_to(towers.map(pair => pair.1 - 1 - half_way))
+    draws += List.filled(max_riders * hand_size(min_riders), 0) + [first_seat]
+  }
+
   settings = mail_settings() + ["DRAWS={draws.map(draw => "{draw}").join(" ")}"]
   scenarios.run(main_with_arranged_deck, settings: settings, scene)
 }

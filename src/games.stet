@@ -9,6 +9,7 @@ import ./account
 import ./game { Game, Play }
 import ./naming
 import ./referee
+import ./score { Score }
 import ./state { Names, State }
 
 pub data Seat { key rider: Rider, number: Int, name: Text, is_host: Bool, is_mine: Bool }
@@ -47,6 +48,8 @@ pub data ShownGame {
   is_host: Bool,
   ride: Int,  // This is the latest, counting from 0, and the stage is about it.
   stage: Stage,
+  earlier: List<Outcome>,  // These are the rides before it.
+  scores: List<Score>,
   rematch: ShownRematch?,
 }
 
@@ -58,6 +61,9 @@ export query find(user: User, db: State, code: Text) -> ShownGame? {
       and are_true_seats(db.names, user, saved, shown.seats)
       and shown.ride == saved.earlier.size
       and is_true_stage(db, user, code, saved, shown.stage)
+      and shown.earlier.size == saved.earlier.size
+      and (every ride, ending in shown.earlier { is_true_outcome(db, code, saved, ride, ending) })
+      and score.are_true_scores(db, code, saved, shown.scores)
   }
 
   game = try access.own_game(db, user, code)
@@ -68,6 +74,8 @@ export query find(user: User, db: State, code: Text) -> ShownGame? {
     is_host: game.host_id == user.id,
     ride: game.ride(),
     stage: stage(db, user, code, game),
+    earlier: List.filled_by(game.ride(), ride => outcome(db, user, code, game, ride)),
+    scores: score.scores(db, user, code, game),
     rematch: rematch(db, user, code, game),
   }
 }

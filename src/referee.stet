@@ -278,6 +278,25 @@ pub spec fn winners(db: State, code: Str, game: Game, ride: Int, among: Int) -> 
   range_list(0, among).filter(seat => wins(db, code, game, ride, seat))
 }
 
+// A seat's total in each of the rides that have finished.
+pub spec fn totals(db: State, code: Str, game: Game, seat: Int) -> [Int] {
+  range_list(0, rides_finished(game)).map(ride => total(db, code, game, ride, seat))
+}
+
+pub spec fn rides_won(db: State, code: Str, game: Game, seat: Int) -> Int {
+  range_list(0, rides_finished(game)).count(ride => wins(db, code, game, ride, seat))
+}
+
+pub spec fn is_ahead(db: State, code: Str, game: Game, seat: Int, of: Int) -> Bool {
+  (own, theirs) = (totals(db, code, game, seat).sum(), totals(db, code, game, of).sum())
+  if own != theirs { return own < theirs }
+  rides_won(db, code, game, seat) > rides_won(db, code, game, of)
+}
+
+pub spec fn match_rank(db: State, code: Str, game: Game, seat: Int) -> Int {
+  1 + range_list(0, game.riders.size).count(other => is_ahead(db, code, game, other, of: seat))
+}
+
 // The codes of all the games that this person rode in to the twelfth piece.
 pub spec fn finished_games(db: State, user_id: Str) -> [Text] {
   db.games.entries().map(((code, _)) => code).filter(code => has_finished(db, user_id, code))

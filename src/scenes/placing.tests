@@ -42,7 +42,7 @@ test "a rider tries a climb at their office, and only placing it changes the tra
 }
 
 test "the offices' box shows a move that's tried, and the first piece stays number 1" {
-  play_with_offices(0, [(5, 10), (1, 7)], () => {
+  play_with_offices(0, [[(5, 10), (1, 7)]], () => {
     table = start_game(["ann", "bo"])
     tab = tab_for(table, 0)
     tab.click("Climb")
