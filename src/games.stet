@@ -207,10 +207,16 @@ pub fn standings(db: State, user: User, code: Str, game: Game, ride: Int) -> Lis
     pairs[seat].total_speed(track) == referee.total(db, code, game, ride, seat)
   }
 
-  prove every seat in 0..pairs.size {
-    ranks[seat] == referee.rank(db, code, game, ride, seat)
-  } by {
-    referee.count_by_seat(db, code, game, ride, track, pairs, referee.total(db, code, game, ride, seat))
+  prove every seat in 0..pairs.size { ranks[seat] == referee.rank(db, code, game, ride, seat) } by {
+    referee.count_by_seat(
+      db,
+      code,
+      game,
+      ride,
+      track,
+      pairs,
+      referee.total(db, code, game, ride, seat),
+    )
   }
 
   List.filled_by(deals.size, seat => Standing {

@@ -303,7 +303,9 @@ pub spec fn finished_games(db: State, user_id: Str) -> [Text] {
 }
 
 pub spec fn has_finished(db: State, user_id: Str, code: Str) -> Bool {
-  is_rider(db, user_id, code) and db.games.row(code) is some(game) and rides_finished(game) == game.setup.rides
+  is_rider(db, user_id, code)
+    and db.games.row(code) is some(game)
+    and rides_finished(game) == game.setup.rides
 }
 
 // A list that has each of those games once, and no others, has them in some order.
@@ -340,7 +342,15 @@ pub spec fn has_won(db: State, user_id: Str, code: Str) -> Bool {
 }
 
 // Counting the lower totals in a list of offices is the same as counting them by seat.
-pub proof fn count_by_seat(db: State, code: Str, game: Game, ride: Int, track: Track, pairs: [Offices], own: Int) {
+pub proof fn count_by_seat(
+  db: State,
+  code: Str,
+  game: Game,
+  ride: Int,
+  track: Track,
+  pairs: [Offices],
+  own: Int,
+) {
   require every seat in 0..pairs.size {
     pairs[seat].total_speed(track) == total(db, code, game, ride, seat)
   }
@@ -348,5 +358,7 @@ pub proof fn count_by_seat(db: State, code: Str, game: Game, ride: Int, track: T
   claim pairs.count(pair => pair.total_speed(track) < own)
     == range_list(0, pairs.size).count(seat => total(db, code, game, ride, seat) < own)
 
-  if not pairs.is_empty() { count_by_seat(db, code, game, ride, track, pairs[..pairs.size - 1], own) }
+  if not pairs.is_empty() {
+    count_by_seat(db, code, game, ride, track, pairs[..pairs.size - 1], own)
+  }
 }

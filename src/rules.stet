@@ -115,11 +115,12 @@ pub fn has_separate_offices(db: State, code: Str) -> Bool {
   game = db.games.get(code) else return false
   every ride in 0..game.setup.rides {
     every later in 0..game.riders.size {
-      deal_of(db, code, ride, later, game.riders[later]) is some(own) and every earlier in 0..later {
-        deal_of(db, code, ride, earlier, game.riders[earlier]) is some(other)
-          and not own.offices.has(other.offices.early)
-          and not own.offices.has(other.offices.late)
-      }
+      deal_of(db, code, ride, later, game.riders[later]) is some(own)
+        and every earlier in 0..later {
+          deal_of(db, code, ride, earlier, game.riders[earlier]) is some(other)
+            and not own.offices.has(other.offices.early)
+            and not own.offices.has(other.offices.late)
+        }
     }
   }
 }

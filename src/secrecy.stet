@@ -146,8 +146,11 @@ pub fn autopilot_keeps_offices(
 
   some(:person(id)) = db.games.get(code)?.riders.get(seat) else return proof_only(true)
   before = after_autopilot(copy db, edit tx, code, ride, seat, Private(id, deal))
-  after =
-    after_autopilot(copy db, edit tx, code, ride, seat, Private(id, Deal { ..deal, offices: other }))
+  after = after_autopilot(copy db, edit tx, code, ride, seat, Private(id, Deal {
+    ..deal,
+    offices: other,
+  }))
+
   proof_only(identical(before, after))
 }
 

@@ -10,6 +10,7 @@ import ./car { Car }
 import ./pieces { PieceShape, signed, tone }
 import ./plan { Plan }
 import ./profile { Profile }
+import ./scoreboard { Scoreboard }
 import ./turn_bar { TurnBar }
 import ./turn_log { TurnLog }
 
@@ -70,6 +71,7 @@ pub view GameInPlay(game: ShownGame, play: InPlay) {
       </div>
     </div>
   </div>
+  <Scoreboard game={game} ride={game.ride}/>
   <TurnLog game={game} turns={play.turns}/>
 }
 

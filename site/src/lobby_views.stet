@@ -69,7 +69,8 @@ pub view InvitationCard(code: Str, invitation: Invitation) {
 }
 
 fn settings_text(setup: Setup) -> Text {
-  usual = "The car leaves at speed {setup.launch_speed}. Each turn can take {setup.pace.limit_text}."
+  usual =
+    "The car leaves at speed {setup.launch_speed}. Each turn can take {setup.pace.limit_text}."
   if not setup.is_match() { return usual }
   "A match of {setup.rides} rides, and a seat is for all of them. {usual}"
 }

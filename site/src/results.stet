@@ -5,18 +5,18 @@ import ../../share/setup { tower_count }
 import ../../src/games { Outcome, Seat, ShownGame, ShownRematch }
 import ../../src/lobby
 import ./board { Board, Office }
-import ./break_bar { BreakBar }
 import ./car { at_station, Car }
 import ./game_caption { GameCaption }
 import ./profile { Profile }
 import ./rider_badge { RiderBadge }
 import ./rider_name { RiderName }
+import ./scoreboard { match_verdict, Scoreboard }
 import ./standings { Standings, verdict }
 import ./turn_log { TurnLog }
 
 // `is_news` is for someone who has just watched the last piece go in. They get the ride before the
-// result, and anyone else can ask for it.
-pub view Results(game: ShownGame, outcome: Outcome, is_news: Bool) {
+// result, and anyone else can ask for it. `children` goes under the heading.
+pub view Results(game: ShownGame, ride: Int, outcome: Outcome, is_news: Bool, children: view()) {
   var is_riding = is_news and not Window.matches_media("(prefers-reduced-motion: reduce)")
   var position = at_station
   live profile = Profile(outcome.track)
@@ -27,8 +27,9 @@ pub view Results(game: ShownGame, outcome: Outcome, is_news: Bool) {
   }
 
   live offices = offices_among(game, outcome, @towers_passed)
+  live is_last = ride + 1 == game.setup.rides
 
-  task ride {
+  task run_car {
     run while @is_riding
 
     var last_frame = await Window.next_frame()
@@ -51,26 +52,40 @@ pub view Results(game: ShownGame, outcome: Outcome, is_news: Bool) {
 
   <header>
     <hgroup>
-      <GameCaption setup={game.setup} ride={game.ride}/>
+      <GameCaption setup={game.setup} ride={ride}/>
       <h1 aria-live="polite">
-        if @is_riding { "All aboard!" } else { {verdict(game, outcome)} }
+        if @is_riding {
+          "All aboard!"
+        } else if @is_last and game.setup.is_match() {
+          {match_verdict(game)}
+        } else {
+          {verdict(game, outcome)}
+        }
       </h1>
     </hgroup>
     if @is_riding {
       <button on.click={end_ride()}><Icon name={icons.skip_forward}/>"Skip to the result"</button>
     } else {
       <button on.click={@is_riding = true}><Icon name={icons.play}/>"Replay the ride"</button>
-      if game.stage is :finished(_) { <RematchButton code={game.code} rematch={game.rematch}/> }
+      if @is_last { <RematchButton code={game.code} rematch={game.rematch}/> }
     }
   </header>
-  if game.stage is :on_break(_, pause) { <BreakBar game={game} pause={pause}/> }
+  children()
   <Board towers={game.setup.towers} track={outcome.track} turns={outcome.turns} offices={@offices}>
     <Car profile={@profile} rider_count={game.seats.size} position={@position}/>
   </Board>
   if @is_riding {
     <RunningTotals seats={game.seats} outcome={outcome} offices={@offices}/>
   } else {
-    <Standings game={game} outcome={outcome}/>
+    if game.setup.is_match() {
+      <Scoreboard game={game} ride={ride}/>
+      <section>
+        <h2>"Ride {ride + 1}'s result"</h2>
+        <Standings game={game} outcome={outcome}/>
+      </section>
+    } else {
+      <Standings game={game} outcome={outcome}/>
+    }
     <TurnLog game={game} turns={outcome.turns}/>
   }
 }

@@ -18,6 +18,11 @@ pub fn winners_text(others: [Text], includes_you: Bool) -> Text {
   if others.size == 1 { "{others[0]} wins" } else { "{listed(others)} share the win" }
 }
 
+pub fn match_winners_text(others: [Text], includes_you: Bool) -> Text {
+  if includes_you { return "{listed([Text("You")] + others)} win the match!" }
+  if others.size == 1 { "{others[0]} wins the match" } else { "{listed(others)} win the match" }
+}
+
 // Cuts "Sam (2)" into "Sam" and 2. A game has too few seats for a number to have two digits.
 pub fn cut_number(name: Str) -> (Str, Int?) {
   for number in 2..=9 {
