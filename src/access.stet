@@ -13,15 +13,15 @@ pub fn open_games(db: State, user: User) -> List<(Text, Game)> {
   db.games.all_with_key(it => it.open_for, user.id).to_list()
 }
 
-// The latest comes first.
-pub fn finished_games(db: State, user: User, limit: Size) -> List<(Text, Game)> {
+// The games in which the user has finished a ride, from the one where they last did.
+pub fn ridden_games(db: State, user: User, limit: Size) -> List<(Text, Game)> {
   db.games.all_by(it => it.finished_for).under(user.id).reversed().limit(limit).to_list()
 }
 
-// The codes of all of the user's finished games.
-pub fn finished_codes(db: State, user: User) -> List<Text> {
+// The codes of all of those games.
+pub fn ridden_codes(db: State, user: User) -> List<Text> {
   claim result.all_distinct(code => code)
-  claim every code: Text { result.has(code) == referee.has_finished(db, user.id, code) }
+  claim every code: Text { result.has(code) == referee.has_ridden(db, user.id, code) }
 
   db.games.all_with_key(it => it.ridden_by, user.id).keys()
 }

@@ -87,6 +87,12 @@ pub fn Game.rides_finished(self) -> Int {
   @earlier.size + Int(@play is some(play) and play.track.is_complete())
 }
 
+pub fn Game.finished_at(self, ride: Int) -> Moment {
+  require 0 <= ride < @rides_finished()
+
+  if ride < @ride() { @earlier[ride].finished_at } else { @changed_at }
+}
+
 pub fn Game.is_finished(self) -> Bool { @rides_finished() == @setup.rides }
 
 pub fn Game.is_on_break(self) -> Bool { @rides_finished() > @ride() and not @is_finished() }

@@ -297,23 +297,21 @@ pub spec fn match_rank(db: State, code: Str, game: Game, seat: Int) -> Int {
   1 + range_list(0, game.riders.size).count(other => is_ahead(db, code, game, other, of: seat))
 }
 
-// The codes of all the games that this person rode in to the twelfth piece.
-pub spec fn finished_games(db: State, user_id: Str) -> [Text] {
-  db.games.entries().map(((code, _)) => code).filter(code => has_finished(db, user_id, code))
+// The codes of all the games in which this person has finished a ride.
+pub spec fn ridden_games(db: State, user_id: Str) -> [Text] {
+  db.games.entries().map(((code, _)) => code).filter(code => has_ridden(db, user_id, code))
 }
 
-pub spec fn has_finished(db: State, user_id: Str, code: Str) -> Bool {
-  is_rider(db, user_id, code)
-    and db.games.row(code) is some(game)
-    and rides_finished(game) == game.setup.rides
+pub spec fn has_ridden(db: State, user_id: Str, code: Str) -> Bool {
+  is_rider(db, user_id, code) and db.games.row(code) is some(game) and rides_finished(game) > 0
 }
 
 // A list that has each of those games once, and no others, has them in some order.
-pub proof fn same_finished_games(db: State, user_id: Str, codes: [Text]) {
+pub proof fn same_ridden_games(db: State, user_id: Str, codes: [Text]) {
   require codes.all_distinct(code => code)
-  require every code: Text { codes.has(code) == has_finished(db, user_id, code) }
+  require every code: Text { codes.has(code) == has_ridden(db, user_id, code) }
 
-  claim is_permutation(codes, finished_games(db, user_id))
+  claim is_permutation(codes, ridden_games(db, user_id))
 
   all = db.games.entries().map(((code, _)) => code)
   prove all.all_distinct(code => code)
@@ -324,7 +322,7 @@ pub proof fn same_finished_games(db: State, user_id: Str, codes: [Text]) {
 
   prove every code: Text { all.count_of(code) == Int(all.has(code)) } by { once_each(all, code) }
   prove every code: Text {
-    finished_games(db, user_id).count_of(code) == Int(has_finished(db, user_id, code))
+    ridden_games(db, user_id).count_of(code) == Int(has_ridden(db, user_id, code))
   }
 }
 
@@ -336,9 +334,29 @@ proof fn once_each(codes: [Text], code: Text) {
   if not codes.is_empty() { once_each(codes[..codes.size - 1], code) }
 }
 
-pub spec fn has_won(db: State, user_id: Str, code: Str) -> Bool {
+pub spec fn rides_in(db: State, code: Str) -> Int {
+  game = db.games.row(code) else return 0
+  rides_finished(game)
+}
+
+pub spec fn wins_in(db: State, user_id: Str, code: Str) -> Int {
+  game = db.games.row(code) else return 0
+  seat = game.riders.find(:person(user_id)) else return 0
+  rides_won(db, code, game, seat)
+}
+
+pub spec fn is_over(db: State, code: Str) -> Bool {
+  db.games.row(code) is some(game) and rides_finished(game) == game.setup.rides
+}
+
+pub spec fn is_finished_match(db: State, code: Str) -> Bool {
+  is_over(db, code) and db.games.row(code)?.setup.rides != 1
+}
+
+pub spec fn has_won_match(db: State, user_id: Str, code: Str) -> Bool {
   game = db.games.row(code) else return false
-  game.riders.find(:person(user_id)) is some(seat) and wins(db, code, game, game.earlier.size, seat)
+  seat = game.riders.find(:person(user_id)) else return false
+  is_finished_match(db, code) and match_rank(db, code, game, seat) == 1
 }
 
 // Counting the lower totals in a list of offices is the same as counting them by seat.

@@ -94,18 +94,8 @@ pub fn tally_keeps_secrets(edit db: State, user: User, swap: Swap) -> ProofOnly<
   before = answer(() => home.tally(user, db))
   if not swap_secret(edit db, user, swap) { return proof_only(true) }
   after = answer(() => home.tally(user, db))
-  spec ridden = referee.finished_games(db, user.id)
-  prove ridden == referee.finished_games(actual, user.id)
-  prove every code in ridden { code != swap.code }
-  prove every code in ridden {
-    referee.has_won(db, user.id, code) == referee.has_won(actual, user.id, code)
-  }
-
-  proof count_same(
-    ridden,
-    code => referee.has_won(db, user.id, code),
-    code => referee.has_won(actual, user.id, code),
-  )
+  spec ridden = referee.ridden_games(db, user.id)
+  prove ridden == referee.ridden_games(actual, user.id)
   proof_only(identical(before, after))
 }
 

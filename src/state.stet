@@ -21,7 +21,7 @@ pub type Deals = store.Table<(Text, Int, Int), Private<Deal>>
 pub data GameIndexes {
   waiting_host: store.Index<Text>,
   open_for: store.Index<Text>,
-  finished_for: store.Index<(Text, Moment)>,
+  finished_for: store.Index<(Text, Moment)>,  // This is when its latest finished ride ended.
   ridden_by: store.Index<Text>,  // These are the same games, in an index that a proof can count by.
   turn_due: store.Due,
   rematch_of: store.Index<Text>,
@@ -33,10 +33,11 @@ pub GameIndexes is store.Indexes<Text, Game> {
       @open_for.has(id)
           == ((old @open_for).has(id) or (game.has_person(id) and not game.is_finished()))
         and @ridden_by.has(id)
-          == ((old @ridden_by).has(id) or (game.has_person(id) and game.is_finished()))
+          == ((old @ridden_by).has(id) or (game.has_person(id) and game.rides_finished() > 0))
     }
 
     if not game.has_started() { @waiting_host.add(game.host_id) }
+    (is_open, finished) = (not game.is_finished(), game.rides_finished())
     for seat, rider in game.riders {
       invariant every id: Text {
         @open_for.has(id)
@@ -44,15 +45,14 @@ pub GameIndexes is store.Indexes<Text, Game> {
               or (game.riders[..seat].has(:person(id)) and not game.is_finished()))
           and @ridden_by.has(id)
             == ((old @ridden_by).has(id)
-              or (game.riders[..seat].has(:person(id)) and game.is_finished()))
+              or (game.riders[..seat].has(:person(id)) and game.rides_finished() > 0))
       }
 
       :person(id) = rider else continue
-      if game.is_finished() {
-        @finished_for.add((id, game.changed_at))
+      if is_open { @open_for.add(id) }
+      if finished > 0 {
+        @finished_for.add((id, game.finished_at(finished - 1)))
         @ridden_by.add(id)
-      } else {
-        @open_for.add(id)
       }
     }
 

@@ -62,7 +62,7 @@ def check_home_screen(cookie, wins):
     ann, began = Client(cookie), time.time()
     assert ann.call("home/open_games") == []
     assert len(ann.call("home/past_games")) == 50
-    assert ann.call("home/tally") == {"wins": wins, "rides": HOSTS * GAMES_EACH}
+    assert ann.call("home/tally") == {"wins": wins, "rides": HOSTS * GAMES_EACH, "match_wins": 0, "matches": 0}
     seconds = time.time() - began
     print(f"{wins} wins from {HOSTS * GAMES_EACH} rides, in {seconds:.3f} s")
     assert seconds < 1

@@ -53,6 +53,10 @@ try:
     ann.call("lobby/start", code=BOARDING, riders=riders)
     play_out(people, BOARDING)
     assert ann.call("home/open_games") == []
-    assert ann.call("home/tally")["rides"] == 3
+    tally = ann.call("home/tally")
+    assert (tally["rides"], tally["matches"]) == (3, 0)
+    for code in [FINISHED, HALF_PLAYED, BOARDING]:
+        game = ann.call("games/find", code=code)
+        assert (game["setup"]["rides"], game["ride"], game["earlier"]) == (1, 0, [])
 finally:
     server.kill()

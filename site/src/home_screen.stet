@@ -14,7 +14,7 @@ import ./past_games { PastGames }
 import ./rider_badge { RiderBadge }
 import ./server_clock { ServerClock }
 import ./skyline { Skyline }
-import ./wording { listed }
+import ./wording { listed, ride_of }
 
 view HomeScreen() at "/" in Shell {
   live open_games = await Server.home.open_games()
@@ -22,7 +22,7 @@ view HomeScreen() at "/" in Shell {
   live tally = await Server.home.tally()
   var now: Moment? = none
 
-  if @open_games.any(game => game.status == :own_turn) { <ServerClock now={edit @now}/> }
+  if @open_games.any(wants_user) { <ServerClock now={edit @now}/> }
   <main class="flow">
     <header>
       <h1>"Your games"</h1>
@@ -45,6 +45,8 @@ view HomeScreen() at "/" in Shell {
     <HowToPlay/>
   </main>
 }
+
+fn wants_user(game: OpenGame) -> Bool { game.status is :own_turn | :awaited }
 
 view JoinForm() {
   fn find_game(typed: Text) {
@@ -70,16 +72,18 @@ view JoinForm() {
 
 view GameCard(game: OpenGame, now: Moment?) {
   <li>
-    <a class="card" class.own-turn={game.status == :own_turn} href="/games/{game.code}">
+    <a class="card" class.own-turn={wants_user(game)} href="/games/{game.code}">
       <Thumbnail towers={game.setup.towers} track={game.track}/>
       <h2>{game.setup.title}</h2>
       <p class="game-status">
         match game.status {
           :own_turn => <span class="badge primary">"Your turn"</span>
           :turn_of(name) => <span class="badge">"{name}'s turn"</span>
+          :awaited => <span class="badge primary">"Ready?"</span>
+          :waiting_for(names) => <span class="badge">"Waiting for {listed(names)}"</span>
           :boarding => <span class="badge">"Boarding"</span>
         }
-        if game.status == :own_turn and game.due is some(due) and now is some(time) {
+        if wants_user(game) and game.due is some(due) and now is some(time) {
           <small class="muted">
             "Ends " <time title={locale.date_time(due)}>{locale.relative_time(due, time)}</time>
           </small>
@@ -89,6 +93,7 @@ view GameCard(game: OpenGame, now: Moment?) {
         for seat in game.seats { <RiderBadge seat={seat}/> }
       </div>
       <small class="muted pieces-placed">
+        if game.setup.is_match() { <b>"Ride {ride_of(game.ride, game.setup.rides)}"</b>" · " }
         "{game.track.moves.size} of {tower_count} pieces placed"
       </small>
     </a>

@@ -4,10 +4,11 @@ import icons { Icon }
 import locale
 import extra/data_table
 import ../../src/home { PastGame, Tally }
-import ./wording { listed, ordinal }
+import ./wording { listed, ordinal, ride_of }
 
 data Line {
   code: Text,
+  ride: Int?,  // This is none for a single game.
   title: Text,
   finished_at: Moment,
   winners: Text,
@@ -19,8 +20,18 @@ data Line {
 Line is fields.Fields
 
 fn line_for(game: PastGame) -> Line {
-  PastGame { code, title, finished_at, winners, rank, rider_count, total } = game
-  Line { code, title, finished_at, winners: listed(winners), rank, rider_count, total }
+  PastGame { code, title, ride, ride_count, finished_at, winners, rank, rider_count, total } = game
+  is_match = ride_count > 1
+  Line {
+    code,
+    ride: if is_match { ride } else { none },
+    title: if is_match { "{title}, ride {ride_of(ride, ride_count)}" } else { title },
+    finished_at,
+    winners: listed(winners),
+    rank,
+    rider_count,
+    total,
+  }
 }
 
 pub view PastGames(games: List<PastGame>, tally: Tally) {
@@ -31,18 +42,29 @@ pub view PastGames(games: List<PastGame>, tally: Tally) {
     data_table.column("rank", "Your place"),
     data_table.column("total", "Your total"),
   ]
-  live table = data_table.table(games.map(game => line_for(game)), line => line.code, @columns)
+  live lines = games.map(game => line_for(game))
+  live table = data_table.table(@lines, line => "{line.code} {line.ride else 0}", @columns)
 
   <section>
     <hgroup>
       <h2>"Past rides"</h2>
       <p>"{tally.wins.with_noun("win", "wins")} from {tally.rides.with_noun("ride", "rides")}"</p>
+      if tally.matches > 0 {
+        matches = tally.matches.with_noun("match", "matches")
+        <p>"{tally.match_wins.with_noun("win", "wins")} from {matches}"</p>
+      }
       if tally.rides > games.size { <p>"These are the latest {games.size}."</p> }
     </hgroup>
     <data_table.Table table={@table} label="Past rides">
       view cell(line, field) {
         match field {
-          "title" => <a class="row-link" href="/games/{line.code}">{line.title}</a>
+          "title" => {
+            if line.ride is some(ride) {
+              <a class="row-link" href="/games/{line.code}/rides/{ride + 1}">{line.title}</a>
+            } else {
+              <a class="row-link" href="/games/{line.code}">{line.title}</a>
+            }
+          }
           "finished_at" => "{locale.date_time(line.finished_at)}"
           "rank" => {
             <span>
