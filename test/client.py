@@ -51,4 +51,4 @@ def place_a_piece(client, code, play):
     if any(speed_at(track, later) + CHANGES[piece] < 1 for later in range(place, 12)):
         piece = "flat"
     move = {"place": place, "piece": piece}
-    client.call("turns/place", code=code, turn=len(track["moves"]), move=move)
+    client.call("turns/place", code=code, turn=play["pieces_placed"], move=move)

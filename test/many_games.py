@@ -3,10 +3,11 @@
 # queries then have to give the right count within a second, before and after a restart.
 # Each host starts as many as a day allows, and is still refused one more after the restart.
 import heapq, time
+from collections import Counter
 from concurrent.futures import ThreadPoolExecutor
 from client import Client, logged, place_a_piece, speed_at, start_server
 
-HOSTS, GAMES_EACH = 25, 200
+HOSTS = 25
 BUILDINGS = "clock steps mast dome wedge tank spire twins bullet works pyramid crown".split()
 SETUP = {
     "title": "Monday",
@@ -26,12 +27,29 @@ def join(mailbox):
     return client.cookie
 
 
-# The host has the first seat, Ann the second, and robots the rest. Returns how many Ann won.
-def play_games(host_cookie, ann_cookie):
+def totals(outcome):
+    return [
+        sum(speed_at(outcome["track"], place) for place in standing["offices"].values())
+        for standing in outcome["standings"]
+    ]
+
+
+# What a finished game adds to Ann's counts.
+def anns_tally(outcomes):
+    rides = [totals(outcome) for outcome in outcomes]
+    wins = [sum(ride[seat] == min(ride) for ride in rides) for seat in range(6)]
+    scores = [(sum(ride[seat] for ride in rides), -wins[seat]) for seat in range(6)]
+    matches = int(len(rides) > 1)
+    match_wins = matches * (scores[1] == min(scores))
+    return Counter(wins=wins[1], rides=len(rides), match_wins=match_wins, matches=matches)
+
+
+# The host has the first seat, Ann the second, and robots the rest. Returns Ann's counts.
+def play_games(host_cookie, ann_cookie, ride_counts):
     host, ann = people = [Client(host_cookie), Client(ann_cookie)]
-    waiting, wins = [], 0
-    for _ in range(GAMES_EACH):
-        code = host.call("lobby/create", setup=SETUP)
+    waiting, tally = [], Counter()
+    for rides in ride_counts:
+        code = host.call("lobby/create", setup={**SETUP, "rides": rides})
         ann.call("lobby/join", code=code)
         for _ in range(4):
             host.call("lobby/add_robot", code=code)
@@ -42,29 +60,30 @@ def play_games(host_cookie, ann_cookie):
     while waiting:
         wake_at, code = heapq.heappop(waiting)
         time.sleep(max(0, wake_at - time.time()))
-        stage = host.call("games/find", code=code)["stage"]
+        game = host.call("games/find", code=code)
+        stage = game["stage"]
         if outcome := stage.get("finished"):
-            totals = [
-                sum(speed_at(outcome["track"], place) for place in standing["offices"].values())
-                for standing in outcome["standings"]
-            ]
-            wins += totals[1] == min(totals)
+            tally += anns_tally(game["earlier"] + [outcome])
+        elif "on_break" in stage:
+            for person in people:
+                person.call("breaks/ready", code=code, ride=game["ride"])
+            heapq.heappush(waiting, (time.time(), code))
         elif (seat := stage["in_play"]["seat_to_move"]) < 2:
             own = stage if seat == 0 else ann.call("games/find", code=code)["stage"]
             place_a_piece(people[seat], code, own["in_play"])
             heapq.heappush(waiting, (time.time(), code))
         else:
             heapq.heappush(waiting, (time.time() + 2.1 * (6 - seat), code))
-    return wins
+    return tally
 
 
-def check_home_screen(cookie, wins):
+def check_home_screen(cookie, tally):
     ann, began = Client(cookie), time.time()
     assert ann.call("home/open_games") == []
     assert len(ann.call("home/past_games")) == 50
-    assert ann.call("home/tally") == {"wins": wins, "rides": HOSTS * GAMES_EACH, "match_wins": 0, "matches": 0}
+    assert Counter(ann.call("home/tally")) == tally and tally["rides"] == 5000
     seconds = time.time() - began
-    print(f"{wins} wins from {HOSTS * GAMES_EACH} rides, in {seconds:.3f} s")
+    print(f"{dict(tally)}, in {seconds:.3f} s")
     assert seconds < 1
 
 
@@ -77,20 +96,26 @@ def check_limit(cookie):
     assert refusal["message"].startswith("You've started 200 games"), refusal
 
 
-server = start_server()
-try:
-    logged("ready")
-    ann = join("ann")
-    hosts = [join(f"host{number}") for number in range(HOSTS)]
-    with ThreadPoolExecutor(HOSTS) as pool:
-        wins = sum(pool.map(lambda host: play_games(host, ann), hosts))
-    check_home_screen(ann, wins)
-
-    server.kill()
-    server.wait()
+# Each host starts a game for each of these numbers of rides, which add up to 200.
+def run(ride_counts):
     server = start_server()
-    logged("ready")
-    check_home_screen(ann, wins)
-    check_limit(hosts[0])
-finally:
-    server.kill()
+    try:
+        logged("ready")
+        ann = join("ann")
+        hosts = [join(f"host{number}") for number in range(HOSTS)]
+        with ThreadPoolExecutor(HOSTS) as pool:
+            tally = sum(pool.map(lambda host: play_games(host, ann, ride_counts), hosts), Counter())
+        check_home_screen(ann, tally)
+
+        server.kill()
+        server.wait()
+        server = start_server()
+        logged("ready")
+        check_home_screen(ann, tally)
+        check_limit(hosts[0])
+    finally:
+        server.kill()
+
+
+if __name__ == "__main__":
+    run([1] * 200)
