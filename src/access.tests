@@ -6,10 +6,11 @@ import server/scenarios { anonymous }
 import server/two_worlds
 import ../share/setup { Setup }
 import ./account { joined }
+import ./breaks { match_of }
 import ./dealer { play_with_stacked_deck }
 import ./lobby { host_game, shown, start_call }
 import ./main { play }
-import ./turns { start_game, Table }
+import ./turns { start_among, start_game, Table }
 import ./games
 
 // This fails if a user can see or change what's another's. It finds each export by itself.
@@ -68,6 +69,13 @@ fn set_up_users(name: Str) -> Customer {
   friend.send(Server.lobby.join(under_way))
   user.send(start_call(user, under_way))
   Table { code: under_way, people: [copy user, copy friend] }.play_turns(2)
+
+  // This leaves a match in its second break, which awaits the user.
+  series = start_among([user, friend], Setup { ..match_of(3), title: "{name}'s match" })
+  series.play_turns(12)
+  series.end_break()
+  series.play_turns(12)
+  series.ready(1)
   Customer { people: [user, friend], refused: [(signed_out, "/_calls/account/my_name")] }
 }
 
@@ -103,6 +111,26 @@ test "someone who has the code but no seat can't tell what has been placed" with
 
     // The test can't make up an Edit for someone who can't read the settings.
     renaming = Edit.of(Setup.usual("Monday"), Setup.usual("Mine"))
+    _ = stranger.post_call(Server.lobby.change_setup(table.code, renaming))
+  })
+}
+
+test "someone who has the code but no seat can't tell that a match's next ride has begun"
+    with scenarios {
+  set_time_limit(5m)
+  two_worlds.run(play, worlds => {
+    (table, stranger) = (start_game(["ann", "bo"], match_of(2)), joined("mal"))
+    _ = stranger.send(Server.games.invitation(table.code))
+    table.play_turns(12)
+    table.ready(0)
+    last = table.people[1]
+    _ = worlds.secretly(
+      owner: last,
+      outsiders: [stranger, anonymous()],
+      () => last.post_call(Server.breaks.ready(table.code, 0)),
+    )
+
+    renaming = Edit.of(match_of(2), Setup.usual("Mine"))
     _ = stranger.post_call(Server.lobby.change_setup(table.code, renaming))
   })
 }
