@@ -99,6 +99,8 @@ pub fn deal(db: State, user: User, code: Str, ride: Int, seat: Int) -> Deal? {
       and (play.track.moves.size == 12 or db.deals.row((code, ride, seat))?.owner == user.id)
   }
 
+  claim identical(result, referee.visible_deal(db, user.id, code, ride, seat))
+
   game = try own_game(db, user, code)
   if ride < 0 or ride > game.ride() or not game.has_started() { return none }
   stored = try db.deals.get((code, ride, seat))

@@ -160,6 +160,8 @@ pub fn Game.is_overdue(self, now: Moment) -> Bool {
 }
 
 pub fn Game.hand_of(self, play: Play, seat: Int, deal: Deal) -> List<Piece> {
+  require not @riders.is_empty()
+
   claim referee.is_hand(self, play, seat, deal, result)
 
   var played = List<Piece>()

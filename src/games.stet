@@ -61,8 +61,7 @@ export query find(user: User, db: State, code: Text) -> ShownGame? {
       and are_true_seats(db.names, user, saved, shown.seats)
       and shown.ride == saved.earlier.size
       and is_true_stage(db, user, code, saved, shown.stage)
-      and shown.earlier.size == saved.earlier.size
-      and (every ride, ending in shown.earlier { is_true_outcome(db, code, saved, ride, ending) })
+      and are_true_earlier_rides(db, code, saved, shown.earlier)
       and score.are_true_scores(db, code, saved, shown.scores)
   }
 
@@ -74,7 +73,7 @@ export query find(user: User, db: State, code: Text) -> ShownGame? {
     is_host: game.host_id == user.id,
     ride: game.ride(),
     stage: stage(db, user, code, game),
-    earlier: List.filled_by(game.ride(), ride => outcome(db, user, code, game, ride)),
+    earlier: earlier_rides(db, user, code, game),
     scores: score.scores(db, user, code, game),
     rematch: rematch(db, user, code, game),
   }
@@ -130,7 +129,7 @@ spec fn is_true_view(
     and referee.is_hand(game, play, seen.own_seat, deal, seen.hand)
 }
 
-fn stage(db: State, user: User, code: Str, game: Game) -> Stage {
+pub fn stage(db: State, user: User, code: Str, game: Game) -> Stage {
   claim if succeeds { is_true_stage(db, user, code, game, result) }
 
   play = game.play else return :boarding
@@ -173,7 +172,7 @@ fn turns(game: Game, play: Play) -> List<Turn> {
   })
 }
 
-fn outcome(db: State, user: User, code: Str, game: Game, ride: Int) -> Outcome {
+pub fn outcome(db: State, user: User, code: Str, game: Game, ride: Int) -> Outcome {
   claim is_true_outcome(db, code, game, ride, result)
 
   play = game.play_in(ride) else panic("a finished ride has a track")
@@ -182,6 +181,19 @@ fn outcome(db: State, user: User, code: Str, game: Game, ride: Int) -> Outcome {
     turns: turns(game, play),
     standings: standings(db, user, code, game, ride),
   }
+}
+
+spec fn are_true_earlier_rides(db: State, code: Str, game: Game, shown: [Outcome]) -> Bool {
+  opaque
+
+  shown.size == game.earlier.size
+    and every ride, ending in shown { is_true_outcome(db, code, game, ride, ending) }
+}
+
+pub fn earlier_rides(db: State, user: User, code: Str, game: Game) -> List<Outcome> {
+  claim are_true_earlier_rides(db, code, game, result)
+
+  List.filled_by(game.ride(), ride => outcome(db, user, code, game, ride))
 }
 
 fn rematch(db: State, user: User, code: Str, game: Game) -> ShownRematch? {

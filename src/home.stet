@@ -92,6 +92,10 @@ export query past_games(user: User, db: State) -> List<PastGame> {
 // Each of these games has a ride that's later than any in the games that were left out, so the
 // latest rides are all among theirs.
 fn latest_rides(rows: [(Text, Game)]) -> List<(Text, Game, Int)> {
+  claim every listed in result {
+    any row in rows { identical(row, (listed.0, listed.1)) }
+  }
+
   var rides = List<(Text, Game, Int)>()
   for (code, game) in rows {
     for ride in reverse 0..game.rides_finished() { rides.push((code, game, ride)) }

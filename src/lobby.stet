@@ -135,24 +135,64 @@ Start is backend.Change {
       fail calls.invalid("You need a friend or a robot to ride with.")
     }
 
-    count_start(edit db, game.host_id, @code, game.setup.rides, tx.now)
     for ride in 0..game.setup.rides {
+      invariant every done in 0..ride {
+        every seat in 0..count {
+          is_dealt(db.deals, @code, done, seat, game.riders, @lots[done])
+        }
+      }
+
       deal_ride(edit db.deals, @code, ride, game.riders, @lots[ride])
     }
 
     db.games.put(@code, game.started(@lots[0].first_seat(count), tx.now))
+    prove rules.has_separate_offices(db, @code)
+    count_start(edit db, game.host_id, @code, game.setup.rides, tx.now)
+    prove rules.has_every_ride_counted(db, @code, tx.now)
+    prove rules.is_within_hosts_limit(db, @code, tx.now)
   }
 }
 
 fn deal_ride(edit deals: Deals, code: Str, ride: Int, riders: [Rider], lots: Lots) {
   for seat, rider in riders {
+    invariant every done in 0..seat { is_dealt(deals, code, ride, done, riders, lots) }
+    invariant every key: (Text, Int, Int) {
+      (key.0 == code and key.1 == ride) or identical(deals.row(key), (old deals).row(key))
+    }
+
     deals.insert((code, ride, seat), Private(rider.owner(), lots.deal_for(seat, riders.size)))
   }
 }
 
+spec fn is_dealt(
+  deals: Deals,
+  code: Str,
+  ride: Int,
+  seat: Int,
+  riders: [Rider],
+  lots: Lots,
+) -> Bool {
+  deals.row((code, ride, seat)) is some(stored)
+    and stored.owner == riders[seat].owner()
+    and stored.read(private_rows.read_as(stored.owner)) is some(deal)
+    and deal.offices == lots.deals[seat].offices
+    and rules.is_full_hand(deal.pieces, riders.size)
+}
+
 // A mutation that fails saves nothing, so a start that's refused doesn't count.
 fn count_start(edit db: State, host_id: Str, code: Str, rides: RideCount, now: Moment) {
-  for ride in 0..rides { db.starts.insert((host_id, now, code, ride), ()) }
+  for ride in 0..rides {
+    invariant every key: (Text, Moment, Text, Int) {
+      if key.0 == host_id and key.1 == now and key.2 == code and 0 <= key.3 < ride {
+        (old db).starts.row(key) is none and db.starts.row(key) is not none
+      } else {
+        db.starts.row(key) == (old db).starts.row(key)
+      }
+    }
+
+    db.starts.insert((host_id, now, code, ride), ())
+  }
+
   recent = db.starts.all().under(host_id).after((host_id, now - start_counts_for)).count()
   if recent <= max_starts { return }
   if rides == 1 {

@@ -4,7 +4,7 @@ import sim
 import tasks
 import server/scenarios
 import ./account { joined }    // so that stet eval has it
-import ./breaks { match_of }  // so that stet eval has it
+import ./breaks { match_of }   // so that stet eval has it
 import ./lobby { host_game }   // so that stet eval has it
 import ./turns { start_game }  // so that stet eval has it
 

@@ -16,6 +16,14 @@ pub spec fn dealt(db: State, code: Str, ride: Int, seat: Int) -> Deal? {
   stored.read(private_rows.read_as(stored.owner))
 }
 
+// A rider sees their own deal once its ride has begun, and the others' once it's complete.
+pub spec fn visible_deal(db: State, user_id: Str, code: Str, ride: Int, seat: Int) -> Deal? {
+  play = try play_in(try db.games.row(code), ride)
+  may_see = is_rider(db, user_id, code)
+    and (play.track.moves.size == 12 or db.deals.row((code, ride, seat))?.owner == user_id)
+  if may_see { dealt(db, code, ride, seat) } else { none }
+}
+
 pub spec fn is_rider(db: State, user_id: Str, code: Str) -> Bool {
   db.games.row(code) is some(game)
     and game.riders.any(rider => rider is :person(id) and id == user_id)
@@ -180,6 +188,33 @@ pub proof fn everyone_gets_a_turn(game: Game, play: Play, earlier: Int, later: I
 
   turns_go_round(game, play, earlier)
   turns_go_round(game, play, later)
+}
+
+// `State.rules` begins each ride one seat further round, and never changes an earlier one. So among
+// as many rides as there are riders, nobody goes first twice.
+pub proof fn everyone_goes_first(game: Game, earlier: Int, later: Int) {
+  require game.play is not none
+  require every ride in 0..game.earlier.size {
+    first_seat(game, ride + 1) == (first_seat(game, ride) + 1) % game.riders.size
+  }
+
+  require 0 <= earlier < later <= game.earlier.size and later - earlier < game.riders.size
+
+  claim play_in(game, earlier) is some(one)
+    and play_in(game, later) is some(other)
+    and mover(game, one, 0) != mover(game, other, 0)
+}
+
+spec fn first_seat(game: Game, ride: Int) -> Int { play_in(game, ride)?.first_seat else 0 }
+
+// Until its last ride is over, a game that has started always has a time at which the autopilot
+// will move it on, so it needs nobody to come back.
+pub proof fn never_waits_for_ever(game: Game) {
+  require game.play is not none
+
+  claim rides_finished(game) <= game.setup.rides
+  claim (deadline(game) is none) == (rides_finished(game) == game.setup.rides)
+  claim if deadline(game) is some(due) { due <= game.changed_at + 24h }
 }
 
 // ## Moves

@@ -157,6 +157,16 @@ fn deal_of(db: State, code: Str, ride: Int, seat: Int, rider: Rider) -> Deal? {
   copy try stored.read(private_rows.read_as(rider.owner()))
 }
 
+pub fn has_every_ride_counted(db: State, code: Str, now: Moment) -> Bool {
+  game = db.games.get(code) else return false
+  every ride in 0..game.setup.rides { db.starts.has((game.host_id, now, code, ride)) }
+}
+
+pub fn is_within_hosts_limit(db: State, code: Str, now: Moment) -> Bool {
+  game = db.games.get(code) else return false
+  db.starts.all().under(game.host_id).after((game.host_id, now - 24h)).count() <= 200
+}
+
 // Each ride's track starts empty, and each change adds one piece at most.
 pub fn only_adds_a_piece(was: Game?, next: Game?) -> Bool {
   game = next else return true

@@ -1,7 +1,9 @@
 // A game's score, which is worked out afresh from its finished rides.
+part proofs/score
+
 import server/backend { User }
 import ./game { Game }
-import ./games
+import ./games { Standing }
 import ./referee
 import ./state { State }
 
@@ -16,7 +18,24 @@ pub fn scores(db: State, user: User, code: Str, game: Game) -> List<Score> {
   totals = List.filled_by(game.riders.size, seat => rides.map(ride => ride[seat].total))
   sums = totals.map(own => own.sum())
   wins = List.filled_by(game.riders.size, seat => rides.count(ride => ride[seat].rank == 1))
+  prove every seat in 0..game.riders.size { totals[seat] == referee.totals(db, code, game, seat) }
+  prove every seat in 0..game.riders.size {
+    wins[seat] == referee.rides_won(db, code, game, seat)
+  } by {
+    wins_by_ride(db, code, game, rides, seat)
+  }
+
+  prove every seat in 0..game.riders.size {
+    sums[seat] == referee.totals(db, code, game, seat).sum()
+  }
+
   places = ranks(sums, wins)
+  prove every seat in 0..game.riders.size {
+    places[seat] == referee.match_rank(db, code, game, seat)
+  } by {
+    ahead_by_seat(db, code, game, sums, wins, seat)
+  }
+
   List.filled_by(game.riders.size, seat => Score {
     totals: totals[seat],
     sum: sums[seat],
@@ -36,16 +55,26 @@ pub spec fn are_true_scores(db: State, code: Str, game: Game, shown: [Score]) ->
   }
 }
 
-// The lowest sum leads, and then the most wins. Those who are still level share a rank.
+// Those who are level share a rank.
 fn ranks(sums: [Int], wins: [Int]) -> List<Int> {
   require sums.size == wins.size
 
+  claim result.size == sums.size and every own, rank in result {
+    rank == 1 + range_list(0, sums.size).count(other => is_better(sums, wins, other, own))
+  }
+
+  // Nobody is placed behind someone who went faster over the match, or level with them.
+  claim every own, rank in result {
+    every other, theirs in result { sums[own] >= sums[other] or rank < theirs }
+  }
+
   seats = List.filled_by(sums.size, seat => seat)
-  seats.map(
-    own => 1 + seats.count(other => {
-      sums[other] < sums[own] or (sums[other] == sums[own] and wins[other] > wins[own])
-    })
-  )
+  seats.map(own => 1 + seats.count(other => is_better(sums, wins, other, own)))
+}
+
+// The lowest sum leads, and then the most wins.
+fn is_better(sums: [Int], wins: [Int], seat: Int, than: Int) -> Bool {
+  sums[seat] < sums[than] or (sums[seat] == sums[than] and wins[seat] > wins[than])
 }
 
 test ranks {

@@ -167,9 +167,7 @@ pub State is saved_state.Stored {
     proved require kept_full_hands
 
     all_counted = games.all_changes(before.games, (code, was, next) => {
-      not rules.is_start(was, next)
-        or (next is some(game)
-          and every ride in 0..game.setup.rides { starts.has((game.host_id, tx.now, code, ride)) })
+      not rules.is_start(was, next) or rules.has_every_ride_counted(after, code, tx.now)
     })
 
     kept_all_counted =
@@ -188,8 +186,8 @@ pub State is saved_state.Stored {
     kept_only_starts = tx.keeps_rule("nothing else counts, and no start is forgotten", only_starts)
     proved require kept_only_starts
 
-    within_limit = starts.all_changes(before.starts, ((host_id, at, _, _), _, _) => {
-      starts.all().under(host_id).after((host_id, at - 24h)).count() <= 200
+    within_limit = games.all_changes(before.games, (code, was, next) => {
+      not rules.is_start(was, next) or rules.is_within_hosts_limit(after, code, tx.now)
     })
 
     kept_within_limit = tx.keeps_rule("nobody makes more than 200 starts in 24 hours", within_limit)
