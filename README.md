@@ -1,40 +1,49 @@
 # The Commuter Coaster
 
-A track-building game for 2 to 6 friends, who all ride the same roller coaster to work. Each wants it crawling as it passes their two secret offices. The host lays out twelve towers and shares a link, and the riders take turns placing climbs, drops and flats while the chart of speeds changes under them. When the track is complete the car makes its ride, the offices are revealed, and the lowest total wins. Robots can fill seats, and an autopilot takes any turn that runs out of time.
+A track-building game for 2 to 6 friends, who all ride the same roller coaster to work. Each wants it crawling as it passes their two secret offices. The host lays out twelve towers and shares a link, and the riders take turns placing climbs, drops and flats while the chart of speeds changes under them. When the track is complete the car makes its ride, the offices are revealed, and the lowest total wins. Robots can fill seats, and an autopilot takes any turn that runs out of time. A match is 2 to 6 such rides with one score, a break between them, and the first turn going round.
 
 It's a web page and its server, written in Stet. [NOTES.md](NOTES.md) has the rules, including those that were decided where [SPEC.md](SPEC.md) is silent.
 
     stet run --watch                    # serves it at http://127.0.0.1:8081, and needs Node 22.15 or later
     stet prove --thorough               # proves the claims
     stet test --thorough --scripts      # runs the tests, some of them in Chromium
+    stet build && slow/many_matches.py  # plays 5,000 rides in matches, which takes two minutes
 
 It needs no settings to start. Joining takes a code that's mailed to you, and `stet run` prints that mail instead of sending it. A built server does that too if you set SMTP=log, and with no SMTP at all nobody can join. To try it alone, create a game and add a robot.
 
 Riders who share a name are numbered within their game, as Sam and Sam (2). Only capitals and spaces at either end are ignored when names are compared. Other look-alikes count as different names and get no number, such as a Cyrillic "а" for an "a", an accent typed as a separate character, an invisible character, or a doubled space inside a name. Two different names can also look the same once they're cut short on the board, and the standings have them in full.
 
-One account can start 200 games in any 24 hours. Games are kept for good and anyone can create an account, so that slows the server's growth and doesn't cap it.
+One account can make 200 starts in any 24 hours, and a match takes one for each ride. Games are kept for good and anyone can create an account, so that slows the server's growth and doesn't cap it.
 
 ## How sure we are
 **Proved, of the track and the moves**
 - The car's speed at a tower is its speed at the one before, plus 1 for a drop or minus 1 for a climb, or 2 for a steep one. A flat or an empty place changes nothing. The speed is never below 1, and the twelfth piece completes the track.
-- Turns go round the seats from whoever goes first, and each lasts as long as the host chose, or two seconds for a robot, counted from the start or the last piece. A hand is what was dealt, less what that rider has played.
-- A move is accepted exactly when it's the caller's turn, they've seen the latest piece, the tower is empty, the car wouldn't stall, and they hold the piece or are due a spare flat. It then adds just that piece, and a refused one changes nothing.
+- Turns go round the seats from whoever goes first, and each lasts as long as the host chose, or two seconds for a robot, counted from the ride's start or the last piece. A hand is what was dealt, less what that rider has played.
+- A move is accepted exactly when it's the caller's turn, they've seen the latest piece of the latest ride, the tower is empty, the car wouldn't stall, and they hold the piece or are due a spare flat. It then adds just that piece, and a refused one changes nothing.
 - Whatever a rider holds, they have a move until the track is complete. When the autopilot is called for a turn whose time is up, it makes one legal move, and before then it does nothing.
 
+**Proved, of matches**
+- Until its last ride is over, a game that has started always has a deadline, at most a day after its last piece or the ride's start. A break's is as long as a turn's. When the autopilot is called for a break whose time is up, it begins the next ride, and before then it does nothing.
+- Ready counts exactly when its rider is awaited in the break that it names, and otherwise changes nothing. The last person's begins the next ride, and robots are never awaited.
+- The next ride has the same riders and settings, an empty track and the full time for its first turn, which goes one seat further round. So among as many rides as there are riders, nobody goes first twice.
+- The score that a rider is sent has each seat's true total in exactly the finished rides, their sum and the rides won or shared. A place is one more than the number who have a lower sum, or the same sum and more wins.
+
 **Proved, of what a person is sent**
-- During a game, a rider is sent the true track, whose turn it is and when it ends, and their own offices and hand.
-- At the end, they're sent the offices that each rider was dealt, the total speed at those, and a place that's one more than the number of lower totals. Each result on their home screen has their true total and place, and names exactly those with the lowest total.
-- The wins and rides sent for their home screen count exactly the finished games that they rode in, and a shared win is a win.
+- During a ride, a rider is sent the true track, whose turn it is and when it ends, and their own offices and hand.
+- In a break, they're sent who is awaited and when it ends.
+- For each finished ride, they're sent its track, the offices that each rider was dealt for it, the total speed at those, and a place that's one more than the number of lower totals. Each result on their home screen is of a finished ride, has their true total and place, and names exactly those with the lowest total.
+- The wins and rides sent for their home screen count exactly the rides that they've finished, and the second count exactly their finished matches. A shared win is a win.
 - No two of a game's seats have the same name, even ignoring capitals and spaces at the ends, and none is called "You". A robot has its own name, and so does a person unless it's taken, when it's numbered.
-- Until a track is complete, changing someone else's offices or hand changes nothing in what the server sends for your game, an invitation or your home screen, or in its answer to your move. That leaves out how long an answer takes, and what can be guessed from the pieces that are placed.
+- Until a ride's track is complete, changing someone else's offices or hand for it changes nothing in what the server sends for your game, an invitation or your home screen, or in its answer to your move. Until the ride begins, nor does changing your own. That leaves out how long an answer takes, and what can be guessed from the pieces that are placed.
 - What the autopilot places never depends on where any person's offices are. A robot's moves do depend on its own.
 - Only a game's riders are sent the game, or have it listed on their home screen, which lists every unfinished game of theirs. An invitation has the towers and the riders only if there's a seat that its reader could take.
-- Once a game has started, someone who has its code but no seat gets the same answers whatever has been placed, and whether or not it's over. That covers the three queries about a game, and trying to join it, leave it, move in it, add or remove a rider, or call it off.
+- Once a game has started, someone who has its code but no seat gets the same answers whatever has been placed, whichever ride or break it has got to, and whether or not it's over. That covers the three queries about a game, and trying to join it, leave it, move in it, be ready, add or remove a rider, or call it off.
 
 **Proved, of every mutation and job**
 - Only the host sets a game up, starts it or calls it off, and the host keeps a seat. A person is only seated by a request of their own. Whoever the host removes is barred from that game for good.
-- A start deals each rider two offices that nobody else has, and a hand with two pieces to spare and its share of climbs and drops. After that the towers, settings, riders and deals never change, and a piece is never moved.
-- Every start is recorded against its host, nothing else is, and no record is removed. A start is only saved if its host then has at most 200 from the last 24 hours.
+- For each ride, a start deals each rider two offices that nobody else has, and a hand with two pieces to spare and its share of climbs and drops. After that the towers, settings, riders and deals never change, and a piece is never moved.
+- Every start is recorded against its host, once for each ride, nothing else is, and no record is removed. A start is only saved if its host then has at most 200 from the last 24 hours.
+- A ride only follows one that's complete, which then never changes, and only once every person is ready or the break's time is up. A person is only made ready by a request of their own, and stays so until that break ends.
 - No piece is placed out of turn before that turn's time is up, and none that the mover may not play.
 
 **Where the proofs stop**
@@ -43,31 +52,32 @@ One account can start 200 games in any 24 hours. Games are kept for good and any
 - The rules about mutations and jobs cover this build's changes. They aren't tested on rows that an earlier build saved, or that come from a backup.
 
 **Checked at every save**
-- A game has 2 to 6 riders when it starts, with one seat each. The rules about mutations and jobs are checked then too.
+- A game has 2 to 6 riders when it starts, with one seat each, and never more rides than its host chose. The rules about mutations and jobs are checked then too.
 
 **Only tested**
-- That the deal is random.
+- That the deal is random, and drawn afresh for each ride.
 - That a fair request in the lobby is accepted, and that a stranger learns nothing by trying to start a game, change its settings or open its rematch.
 - That a start within the limit is accepted, and what one over it is told.
 - That a numbered name has the first number that's free, and that an invitation, the offer of a rematch and the home screen's turn use the right seat's name.
 - That nobody sees an email address.
-- That the autopilot is called on time, which piece and tower it chooses, and that a missed first turn shows nothing of the rest of a hand.
-- Which 50 results the home screen lists, and its order and whose turn it shows. Also the pieces shown as left in each hand at the end, and which turns are put down to the autopilot.
+- That the autopilot is called on time, and so that a match ends even if everyone walks away. Also which piece and tower it chooses, and that a missed first turn shows nothing of the rest of a hand.
+- Which 50 results the home screen lists, and its order, and which ride, whose turn or who is awaited it shows. Also the pieces shown as left in each hand at the end, and which turns are put down to the autopilot.
+- That data from before there were matches opens and plays on, which test/old_data.py tries.
 - Rematches, accounts, lost replies, crashes and restarts, and that other requests don't panic.
-- People acting at once. A thorough run tries each of four races about 200 times, with different timing, and sends three starts at once at the limit.
-- That the home screen's queries take under a second with 5,000 finished games. test/many_games.py plays them, and measures about 0.1 s. The count is worked out on each read, so that time grows with a person's games.
+- People acting at once. A thorough run tries each of five races about 200 times, with different timing, and sends three starts at once at the limit.
+- That the home screen's queries take under a second with 5,000 finished rides. test/many_games.py plays them as single games and slow/many_matches.py as matches, and both measure under 0.1 s. The counts are worked out on each read, so that time grows with a person's rides.
 - Everything that the page shows, including the time left on a device whose clock is wrong.
 
 ## Finding your way
 - share/ has the track, the hands and the scoring, which both sides use. Start at share/track.stet.
-- src/ is the server. state.stet and rules.stet say what's saved and how it may change, access.stet says who may see and do what, secrecy.stet has the proofs about secrets, and referee.stet has the rules of play that the claims hold the server to.
-- site/src/ is the page. game_screen.stet leads to the lobby, the board and the results.
+- src/ is the server. A match is one Game, in game.stet, which holds its latest ride and the earlier ones. breaks.stet and score.stet have the rest of it. state.stet and rules.stet say what's saved and how it may change, access.stet says who may see and do what, secrecy.stet has the proofs about secrets, and referee.stet has the rules of play that the claims hold the server to.
+- site/src/ is the page. game_screen.stet leads to the lobby, the board, the results and the scoreboard.
 - src/scenes/ has the tests that open the page in a tab for each person.
 
 The page uses Stet's look, sortable list, data table, dialog, toasts, avatars and icons. It leaves out widgets/tooltips, since what a move would do has to show on a touch screen too. The time left for a turn isn't widgets/relative_time, since it goes by the server's clock. Stet has no part for charts.
 
 ## Putting it online
-Stet's pages are experimental, and `stet doc KNOWN.pages` lists their known bugs. Run `stet accept` after changing a saved type.
+Stet's pages are experimental, and `stet doc KNOWN.pages` lists their known bugs. Run `stet accept` after changing a saved type. The first build with matches converts the saved deals and starts when it opens the data, and an earlier build then refuses it, so back up first.
 
 For a hosting service, run `stet release --verify --target x86_64-linux-gnu` and then `stet deploy docker`, which adds a Dockerfile and out/backup. Ship everything in out/, and give it these settings. `stet doc DEPLOY BACKUPS` has the rest.
 - HOST=0.0.0.0 serves other machines, and PORT is 8080 by default. HOSTS lists the names that people call it by, separated by commas, such as notes.example.com or a router's nas.lan or nas.fritz.box. The server refuses any other, apart from an address or a local name such as localhost.
