@@ -70,6 +70,11 @@ fn set_up_users(name: Str) -> Customer {
   user.send(start_call(user, under_way))
   Table { code: under_way, people: [copy user, copy friend] }.play_turns(2)
 
+  finished = start_among([user, friend], Setup { ..match_of(2), title: "{name}'s first match" })
+  finished.play_turns(12)
+  finished.end_break()
+  finished.play_turns(12)
+
   // This leaves a match in its second break, which awaits the user.
   series = start_among([user, friend], Setup { ..match_of(3), title: "{name}'s match" })
   series.play_turns(12)
