@@ -1,13 +1,13 @@
 # Notes
 
 ## Open questions about the spec
-None.
+- Is it right that the placer's total waits until the ride is over? The ticket "Say what each piece did" asks for it under every piece, but during a ride it would give their offices away: "bo's total 10 → 9" for a climb at tower 12 says that bo works there. So until the track is complete, each piece has only the reader's own total. All of the ticket's cases still hold.
 
 ## Rules that must always hold
 A game has 1 to 6 rides, each with a track and a deal of its own. One with more than 1 is a match.
 
 Who may see what:
-- Nobody sees another rider's offices or hand until that ride's track is complete, not even the host. Nobody sees even their own before the ride begins. What the autopilot places for a person doesn't depend on their offices.
+- Nobody sees another rider's offices or hand until that ride's track is complete, not even the host. Nobody sees even their own before the ride begins. Another rider's total would give their offices away, so it's kept as long, even a robot's. What the autopilot places for a person doesn't depend on their offices.
 - Only a game's riders see its tracks and its results, or can tell how far a match has got.
 - Someone who has a game's code, and is signed in, sees its name and its host's. While there's a seat that they could take, they also see its towers, its settings and who has joined.
 - Nobody sees another person's email address.
@@ -33,6 +33,8 @@ After the start:
 - The speed is never below 1 at any tower, counting empty places as flat.
 - A rider always has a move, so every ride can be finished.
 - The lowest combined speed at a rider's two offices wins the ride.
+- Every total under a piece is true of that ride's track as it stood just before or just after that piece, counting the places that were then empty as flat. Later pieces don't alter it.
+- A rider's own totals under the pieces run unbroken, from twice the launch speed to the total in their offices' box, or in the standings once the ride is over.
 - A break follows every ride but the last. It ends when every person is ready, or when it has lasted as long as a turn may take, and the next ride's first turn gets the full time.
 - A person's Ready counts only for the break that they pressed it in, and can't be taken back. Nobody presses it for another.
 - A match's score and its winners come from exactly its finished rides. The lowest sum of totals leads, equal sums go to whoever won more rides, and riders who are still level share a place.
@@ -53,7 +55,8 @@ After the start:
 - A match's lobby and its open invitation give the number of rides, and a seat is for all of them.
 - A match's link leads its riders to the latest ride, which says "Ride 2 of 3", and an open screen follows on. An earlier ride has an address of its own. That screen stays where it is, but says how the match stands and when it's the rider's turn, and leads back.
 - In a break, each person has a "Ready" button, and sees who is awaited and the time left, even while the car runs. Robots are always ready. A press that's repeated, or arrives outside its break, does nothing and shows no error.
-- Once a ride has finished, every screen of the match has a scoreboard, except while the car runs. It has each rider's totals, sum, rides won and place, and finished rides open from it.
+- Once a ride has finished, every screen of the match has a scoreboard, except while the car runs. It has each rider's totals, sum, rides won and place, and finished rides open from it. All of it shows on a screen 390 pixels wide without scrolling sideways, even for six riders and six rides.
+- A person's own row in the scoreboard and in the standings has a small "You" beside their name.
 - The last ride's heading names the match's winners, as in "You win the match!", "ann wins the match" or "You and bo win the match!".
 - The host chooses the speed at which the car leaves the station, from 3 to 9.
 - The host chooses how long a turn may take: 90 seconds, 10 minutes or a day. A move that's late still counts if it gets there before the autopilot's.
@@ -63,6 +66,7 @@ After the start:
 - A robot moves after two seconds, and plays to win. It knows only the track and its own offices and hand, and its moves give it away as a person's might.
 - A move is refused if another piece has been placed since the rider's screen was drawn, in that ride or a later one.
 - The pieces placed are listed newest first, and numbered from the ride's first.
+- A quieter line under each piece says what it did to the reader's total, as "Your total 8 → 9." or "Your total stays 8." Once the ride is over, another rider's piece has their total next, as "bo's total 9 → 7." A robot counts as any rider does, and the autopilot's piece as that of the person it stood in for. Earlier rides and old games have these lines too.
 - While a rider tries a move, their offices' box shows its speeds and total before and after, as the chart does, even if the move would stall the car.
 - Advice and refusals give a tower's number with its name, as in "Reply-All Radio (3)".
 - The time left for a turn or a break goes by the server's clock, so it's only shown while the page knows that.
