@@ -15,6 +15,20 @@ pub fn Offices.total_speed(self, track: Track) -> Int {
   track.speed_at(@early) + track.speed_at(@late)
 }
 
+// A rider's total just before a piece was placed, and just after.
+pub data Effect { before: Int, after: Int }
+
+// `number` says which piece, counting from 0 in the order that they were placed.
+pub fn Offices.effect(self, track: Track, number: Int) -> Effect {
+  require 0 <= number < track.moves.size
+
+  Effect { before: @past_total(track, number), after: @past_total(track, number + 1) }
+}
+
+fn Offices.past_total(self, track: Track, count: Int) -> Int {
+  track.past_speed_at(count, @early) + track.past_speed_at(count, @late)
+}
+
 // Returns each rider's rank. Those who tie share one, and all who have rank 1 win.
 pub fn ranks(track: Track, riders: [Offices]) -> List<Int> {
   claim result.size == riders.size

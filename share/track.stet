@@ -44,6 +44,13 @@ pub fn Track.speed_at(self, place: Place) -> Int {
   @launch_speed + change_through(@moves, place)
 }
 
+// What that speed was when only the first `count` pieces had been placed.
+pub fn Track.past_speed_at(self, count: Int, place: Place) -> Int {
+  require 0 <= count <= @moves.size
+
+  @launch_speed + change_through(@moves[..count], place)
+}
+
 pub fn Track.speeds(self) -> List<Int> {
   claim result.size == 12 and every place in 0..12 { result[place] == @speed_at(place) }
 
