@@ -72,7 +72,7 @@ pub view GameInPlay(game: ShownGame, play: InPlay) {
     </div>
   </div>
   <Scoreboard game={game} ride={game.ride}/>
-  <TurnLog game={game} turns={play.turns}/>
+  <TurnLog game={game} track={play.track} turns={play.turns} own_offices={play.offices}/>
 }
 
 // A tower that would stall the car can still be picked, so that the rider can find out why.

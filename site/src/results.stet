@@ -86,7 +86,14 @@ pub view Results(game: ShownGame, ride: Int, outcome: Outcome, is_news: Bool, ch
     } else {
       <Standings game={game} outcome={outcome}/>
     }
-    <TurnLog game={game} turns={outcome.turns}/>
+    own = game.seats.first_where(seat => seat.is_mine) else panic("only riders are sent a game")
+    <TurnLog
+      game={game}
+      track={outcome.track}
+      turns={outcome.turns}
+      own_offices={outcome.standings[own.number].offices}
+      standings={outcome.standings}
+    />
   }
 }
 

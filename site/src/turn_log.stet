@@ -1,5 +1,7 @@
+import ../../share/offices { Effect, Offices }
 import ../../share/setup { tower_label }
-import ../../src/games { ShownGame, Turn }
+import ../../share/track { Track }
+import ../../src/games { ShownGame, Standing, Turn }
 import ./rider_badge { RiderBadge }
 
 pub fn describe(game: ShownGame, turn: Turn) -> Text {
@@ -17,8 +19,20 @@ pub fn describe(game: ShownGame, turn: Turn) -> Text {
   "{who} placed a {turn.move.piece.label.lower_ascii()} at {tower}."
 }
 
-// Who placed what is the only clue to where the others work.
-pub view TurnLog(game: ShownGame, turns: [Turn]) {
+fn effect_text(whose: Str, effect: Effect) -> Text {
+  if effect.before == effect.after { return "{whose} total stays {effect.before}." }
+  "{whose} total {effect.before} → {effect.after}."
+}
+
+// Who placed what is the only clue to where the others work. Their totals would give that away, so
+// those come from `standings`, which is empty until the ride is over.
+pub view TurnLog(
+  game: ShownGame,
+  track: Track,
+  turns: [Turn],
+  own_offices: Offices,
+  standings: [Standing] = [],
+) {
   <section>
     <h2>"Pieces placed: {turns.size} of 12"</h2>
     if turns.is_empty() {
@@ -28,10 +42,19 @@ pub view TurnLog(game: ShownGame, turns: [Turn]) {
     }
     <ul class="list turn-log">
       for earlier, turn in reverse turns key turn.move.place {
+        placer = game.seats[turn.seat]
         <li>
           <b class="turn-number">"{earlier + 1}"</b>
-          <RiderBadge seat={game.seats[turn.seat]}/>
-          <p>{describe(game, turn)}</p>
+          <RiderBadge seat={placer}/>
+          <div>
+            <p>{describe(game, turn)}</p>
+            <small class="muted effect">
+              {effect_text("Your", own_offices.effect(track, earlier))}
+              if not placer.is_mine and standings.get(turn.seat) is some(standing) {
+                " {effect_text("{placer.name}'s", standing.offices.effect(track, earlier))}"
+              }
+            </small>
+          </div>
         </li>
       }
     </ul>

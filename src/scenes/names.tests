@@ -12,7 +12,7 @@ import ./board { pins, tab_for }
 
 with scenarios, test_tabs
 
-fn people_called(names: [Str]) -> List<TestClient> {
+pub fn people_called(names: [Str]) -> List<TestClient> {
   List.filled_by(names.size, number => joined_as("person{number}", names[number]))
 }
 
