@@ -67,6 +67,7 @@ pub view Scoreboard(game: ShownGame, ride: Int) {
           "name" => {
             <span class="rider">
               <RiderBadge seat={game.seats[line.seat]}/><b><RiderName name={line.name}/></b>
+              if game.seats[line.seat].is_mine { <span class="badge">"You"</span> }
             </span>
           }
           "rank" => {

@@ -53,7 +53,10 @@ pub view Standings(game: ShownGame, outcome: Outcome) {
     view cell(line, field) {
       match field {
         "name" => {
-          <span class="rider"><RiderBadge seat={game.seats[line.seat]}/><b>{line.name}</b></span>
+          <span class="rider">
+            <RiderBadge seat={game.seats[line.seat]}/><b>{line.name}</b>
+            if game.seats[line.seat].is_mine { <span class="badge">"You"</span> }
+          </span>
         }
         "rank" => {
           <span class="rank" class.winner={line.rank == 1}>

@@ -27,7 +27,9 @@ test "the standings give each rider's offices, speeds and place, from the lowest
     for row, seat in [0, 1, 2, 3].sorted_by(seat => totals[seat]) {
       cells = tab.texts(css(".standings tbody tr:nth-child({row + 1}) td"))
       rank = ["1st", "2nd", "3rd", "4th"][totals.count(total => total < totals[seat])]
-      expect cells[0].ends_with(names[seat]) and cells[1] == rank and cells[5] == "{totals[seat]}"
+      rider = tab.texts(css(".standings tbody tr:nth-child({row + 1}) .rider > :is(b, .badge)"))
+      expect rider.join(" ") == if seat == 0 { "ann You" } else { names[seat] }
+      expect cells[1] == rank and cells[5] == "{totals[seat]}"
       if seat == waiting { expect cells[4] == unplayed.join(", ") }
       for cell, place in [offices[seat].early, offices[seat].late] {
         expect cells[2 + cell]

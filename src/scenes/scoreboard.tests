@@ -1,14 +1,18 @@
 // A match's score, through the page.
 import test_tabs { BrowserTab, css }
 import server/scenarios { becomes_true, wait }
+import ../../share/setup { Setup }
+import ../../share/track { Move }
 import ../account { joined }
 import ../breaks { match_of }
+import ../dealer { play_with_offices }
 import ../lobby { shown, start_call }
 import ../main { play }
 import ../score { play_rides, ride_12_5_7, ride_12_7_10, ride_5_12_7, ride_6_9_9, ride_8_10_8 }
-import ../turns { start_game }
+import ../turns { start_among, start_game, Table }
 import ./board { charted_speeds, pins, tab_for }
 import ./breaks as break_scenes { shows_ride }
+import ./names { people_called }
 
 with scenarios, test_tabs
 
@@ -76,6 +80,33 @@ test "the lowest sum wins a match without winning a ride, and level riders share
       expect score_rows(ann) == ["ann 1st 17 1 5 12", "bo 1st 17 1 12 5"]
       expect ann.texts(css("h1")) == ["You and bo win the match!"]
       expect bo.texts(css("h1")) == ["You and ann win the match!"]
+    }
+  })
+}
+
+// Plays six rides among six riders. Their totals in each are 17, 19, 21, 23, 25 and 27.
+fn play_longest_match(names: [Str], scene: fn(Table)) {
+  offices: List<(Int, Int)> = [(1, 12), (2, 11), (3, 10), (4, 9), (5, 8), (6, 7)]
+  play_with_offices(0, List.filled(6, offices), () => {
+    table = start_among(people_called(names), Setup { ..match_of(6), launch_speed: 9 })
+    for ride in 0..6 {
+      if ride > 0 { table.end_break() }
+      for place in 0..6 { table.place(Move { place: place + 1, piece: :drop }) }
+      for place in [0, 7, 8, 9, 10, 11] { table.place(Move { place, piece: :climb }) }
+    }
+
+    scene(table)
+  })
+}
+
+test "only a person's own row says You, in the scoreboard and the standings" {
+  set_time_limit(2m)
+  play_longest_match(["Sam", "ann", "Sam", "bo", "cy", "di"], table => {
+    tab = tab_for(table, 2)
+    expect tab.texts(css("h1")) == ["Sam wins the match"]
+    for rows in [".scoreboard tbody tr", ".standings tbody tr"] {
+      expect tab.count(css(rows)) == 6 and tab.texts(css("{rows} .badge")) == ["You"]
+      expect tab.texts(css("{rows}:has(.badge) .rider b")) == ["Sam (2)"]
     }
   })
 }
