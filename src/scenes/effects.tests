@@ -139,6 +139,17 @@ test "a line names the placer as their game does, and no other rider" {
   })
 }
 
+test "a long name doesn't push its rider's figures out of sight" {
+  play(() => {
+    table = start_among(people_called(["ann", "W".repeat(30)]))
+    table.play_turns(12)
+    tab = tab_for(table, 0)
+    tab.resize(each(390, 1280), 800)
+    expect effects(tab).count(line => line.contains("W's total")) == 6
+    expect not tab.overflows_horizontally(css("html, .turn-log .effect"))
+  })
+}
+
 test "the autopilot's piece counts as that of the person it stood in for" {
   play_with_offices(1, [[(5, 10), (2, 12)]], () => {
     table = start_game(["ann", "bo"])
