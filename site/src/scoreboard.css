@@ -2,8 +2,37 @@ h2 { margin: 0 }
 nav { width: auto; --gap: 0.4rem }
 nav [aria-current] { border-color: var(--primary); font-weight: 700 }
 .rider, .rank { display: inline-flex; align-items: center; gap: 0.5rem }
-.rider b { max-width: min(20rem, 22vw) }
+.rider { max-width: calc(2.5rem + min(20rem, 22vw)) }
+.rider b { min-width: 0 }
 .leader { font-weight: 700 }
 .sum { font-size: 1.2rem }
 .scoreboard :global(tr):has(.leader) { --row-background: color-mix(in srgb, var(--gold) 18%, var(--card)) }
 .scoreboard :global(td) { vertical-align: middle }
+
+/* On a narrow screen, a rider's name gets a line of its own, and their figures stay in columns under it. */
+@media (width < 48rem) {
+  .scoreboard :global(:is(table, thead, tbody)) { display: block }
+  .scoreboard :global(tr) {
+    display: grid;
+    grid-template-columns: 1.6fr 1.25fr 1.15fr repeat(var(--rides), 1fr);
+    align-items: baseline;
+    padding: 0.4rem 0.25rem;
+    border-bottom: 1px solid var(--border);
+    background: var(--row-background);
+  }
+  .scoreboard :global(:is(th, td)) {
+    min-width: 0;
+    height: auto;
+    padding: 0;
+    border: 0;
+    background: none;
+    box-shadow: none;
+    text-align: center;
+    white-space: normal;
+  }
+  /* The spacing puts each word on its own line, so that the headings don't run together. */
+  .scoreboard :global(th) { align-self: end; font-size: 0.75rem; word-spacing: 100vw }
+  .scoreboard :global(:is(th, td):first-child) { grid-column: 1 / -1; text-align: start }
+  .rider { display: flex; max-width: none }
+  .rank { gap: 0.2rem }
+}

@@ -26,8 +26,6 @@ fn line_for(game: ShownGame, seat: Int) -> Line {
 pub view Scoreboard(game: ShownGame, ride: Int) {
   live finished = game.scores[0].totals.size
   live lines = game.seats.map(seat => line_for(game, seat.number)).sorted_by(line => line.rank)
-
-  // A phone scrolls the table sideways, so what matters most comes first.
   live columns = [
     data_table.column("name", "Rider", sortable: false),
     data_table.column("rank", "Place", sortable: false),
@@ -41,7 +39,7 @@ pub view Scoreboard(game: ShownGame, ride: Int) {
   live table = data_table.table(@lines, line => "{line.seat}", @columns)
 
   if not game.setup.is_match() or @finished == 0 { return }
-  <section class="scoreboard">
+  <section class="scoreboard" style.--rides="{@finished}">
     <div class="row">
       <h2>"Scoreboard"</h2>
       <nav class="row end" aria-label="Finished rides">

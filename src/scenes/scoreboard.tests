@@ -111,6 +111,28 @@ test "only a person's own row says You, in the scoreboard and the standings" {
   })
 }
 
+test "all of the longest match's scoreboard shows on a phone, with each figure under its heading" {
+  set_time_limit(3m)
+  long = "W".repeat(30)
+  names = each<List<Str>>(["Sam", "ann", "Sam", "bo", "cy", "di"], List.filled(6, long[..]))
+  play_longest_match(names, table => {
+    tab = tab_for(table, 2)
+    tab.resize(390, 800)
+    expect score_rows(tab)[0] == "{names[0]} 1st 102 6 17 17 17 17 17 17"
+    expect not tab.overflows_horizontally(
+      css("html, .scoreboard .pin-first, .scoreboard :is(th, td)")
+    )
+    for box in tab.bounding_boxes(css(".scoreboard :is(th, td, a, .name-number), .rider .badge")) {
+      expect box.x >= 0.0 and box.width > 10.0 and box.x + box.width <= 390.0
+    }
+
+    headings = tab.bounding_boxes(css(".scoreboard th:not(:first-child)"))
+    figures = tab.bounding_boxes(css(".scoreboard td:not(:first-child)"))
+    expect headings.size == 9 and figures.size == 6 * 9
+    for cell, box in figures { expect (box.x - headings[cell % 9].x).abs() < 1.0 }
+  })
+}
+
 test "a rider who is looking at an earlier ride stays there, and is told when they're wanted" {
   set_time_limit(3m)
   play_rides([], () => {
