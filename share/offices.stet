@@ -1,6 +1,6 @@
 // A rider's two offices, and who wins by them.
 import ./setup { tower_count }
-import ./track { Place, Track }
+import ./track { Move, Place, Track }
 
 pub const half_way = tower_count / 2
 
@@ -27,6 +27,32 @@ pub fn Offices.effect(self, track: Track, number: Int) -> Effect {
 
 fn Offices.past_total(self, track: Track, count: Int) -> Int {
   track.past_speed_at(count, @early) + track.past_speed_at(count, @late)
+}
+
+// A piece's figures are the totals on the track that it was placed on and on the one that it made,
+// whatever has been placed since.
+pub proof fn effect_is_as_it_stood(own: Offices, then: Track, move: Move, now: Track) {
+  spec number = then.moves.size
+
+  require then.fits(move) and now.launch_speed == then.launch_speed
+  require number < now.moves.size and now.moves[..number + 1] == then.moves + [move]
+
+  claim own.effect(now, number).before == own.total_speed(then)
+  claim own.effect(now, number).after == own.total_speed(then.after(move))
+}
+
+// Someone who reads through their figures finds no gap, and ends at the total that they have now.
+pub proof fn effects_run_unbroken(own: Offices, track: Track) {
+  spec count = track.moves.size
+
+  require count > 0
+
+  claim own.effect(track, 0).before == 2 * track.launch_speed
+  claim every number in 1..count {
+    own.effect(track, number).before == own.effect(track, number - 1).after
+  }
+
+  claim own.effect(track, count - 1).after == own.total_speed(track)
 }
 
 // Returns each rider's rank. Those who tie share one, and all who have rank 1 win.
