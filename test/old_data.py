@@ -44,6 +44,11 @@ try:
     assert offices(stage(ann, FINISHED)["finished"]) == [(2, 11), (0, 10)]
     assert [(it["code"], it["total"]) for it in bo.call("home/past_games")] == [(FINISHED, 11)]
 
+    # The page works out what each piece did from their order, their placers and the offices.
+    finished = stage(ann, FINISHED)["finished"]
+    assert [move["place"] for move in finished["track"]["moves"]] == list(reversed(range(12)))
+    assert [turn["seat"] for turn in finished["turns"]] == [0, 1] * 6
+
     assert stage(ann, HALF_PLAYED)["in_play"]["hand"] == ["climb", "climb", "climb", "flat", "drop"]
     outcome = play_out(people, HALF_PLAYED)
     assert offices(outcome) == [(0, 8), (1, 11)]
