@@ -1,6 +1,6 @@
 # The Commuter Coaster
 
-A track-building game for 2 to 6 friends, who all ride the same roller coaster to work. Each wants it crawling as it passes their two secret offices. The host lays out twelve towers and shares a link, and the riders take turns placing climbs, drops and flats while the chart of speeds changes under them. When the track is complete the car makes its ride, the offices are revealed, and the lowest total wins. Robots can fill seats, and an autopilot takes any turn that runs out of time. A match is 2 to 6 such rides with one score, a break between them, and the first turn going round.
+A track-building game for 2 to 6 friends, who all ride the same roller coaster to work. Each wants it crawling as it passes their two secret offices. The host lays out twelve towers and shares a link, and the riders take turns placing climbs, drops and flats while the chart of speeds changes under them. When the track is complete the car makes its ride, the offices are revealed, and the lowest total wins. Each piece placed says what it did to your total, and once the ride is over to its placer's too. Robots can fill seats, and an autopilot takes any turn that runs out of time. A match is 2 to 6 such rides with one score, a break between them, and the first turn going round.
 
 It's a web page and its server, written in Stet. [NOTES.md](NOTES.md) has the rules, including those that were decided where [SPEC.md](SPEC.md) is silent.
 
@@ -21,6 +21,7 @@ One account can make 200 starts in any 24 hours, and a match takes one for each 
 - Turns go round the seats from whoever goes first, and each lasts as long as the host chose, or two seconds for a robot, counted from the ride's start or the last piece. A hand is what was dealt, less what that rider has played.
 - A move is accepted exactly when it's the caller's turn, they've seen the latest piece of the latest ride, the tower is empty, the car wouldn't stall, and they hold the piece or are due a spare flat. It then adds just that piece, and a refused one changes nothing.
 - Whatever a rider holds, they have a move until the track is complete. When the autopilot is called for a turn whose time is up, it makes one legal move, and before then it does nothing.
+- The figures worked out for a piece are a rider's totals on the track as it stood just before and just after it, whatever has been placed since. They run unbroken, from twice the launch speed to the rider's total now. That the page puts the right rider's figures under the right piece is only tested.
 
 **Proved, of matches**
 - Until its last ride is over, a game that has started always has a deadline, at most a day after its last piece or the ride's start. A break's is as long as a turn's. When the autopilot is called for a break whose time is up, it begins the next ride, and before then it does nothing.
@@ -47,7 +48,7 @@ One account can make 200 starts in any 24 hours, and a match takes one for each 
 - No piece is placed out of turn before that turn's time is up, and none that the mover may not play.
 
 **Where the proofs stop**
-- They trust Stet's store, and its sign-in to say who is calling. They end at what an export returns, so they say nothing of the page.
+- They trust Stet's store, and its sign-in to say who is calling. They end at what an export or a function in share/ returns, so they say nothing of what the page draws.
 - They're about calls that don't panic, and a panic fails the request and saves nothing. A rider's legal move is also proved not to panic, outside the store, if their deal is saved as theirs.
 - The rules about mutations and jobs cover this build's changes. They aren't tested on rows that an earlier build saved, or that come from a backup.
 
@@ -66,7 +67,7 @@ One account can make 200 starts in any 24 hours, and a match takes one for each 
 - Rematches, accounts, lost replies, crashes and restarts, and that other requests don't panic.
 - People acting at once. A thorough run tries each of five races about 200 times, with different timing, and sends three starts at once at the limit.
 - That the home screen's queries take under a second with 5,000 finished rides. test/many_games.py plays them as single games and slow/many_matches.py as matches, and both measure under 0.1 s. The counts are worked out on each read, so that time grows with a person's rides.
-- Everything that the page shows, including the time left on a device whose clock is wrong.
+- Everything that the page shows, including the time left on a device whose clock is wrong, and that the scoreboard fits a screen 390 pixels wide.
 
 ## Finding your way
 - share/ has the track, the hands and the scoring, which both sides use. Start at share/track.stet.
@@ -74,7 +75,7 @@ One account can make 200 starts in any 24 hours, and a match takes one for each 
 - site/src/ is the page. game_screen.stet leads to the lobby, the board, the results and the scoreboard.
 - src/scenes/ has the tests that open the page in a tab for each person.
 
-The page uses Stet's look, sortable list, data table, dialog, toasts, avatars and icons. It leaves out widgets/tooltips, since what a move would do has to show on a touch screen too. The time left for a turn isn't widgets/relative_time, since it goes by the server's clock. Stet has no part for charts.
+The page uses Stet's look, sortable list, data table, dialog, toasts, avatars and icons. It leaves out widgets/tooltips, since what a move would do has to show on a touch screen too. The time left for a turn isn't widgets/relative_time, since it goes by the server's clock. On a phone the scoreboard restyles the data table and leaves out its cards, so that each ride's totals stay in a column. Stet has no part for charts.
 
 ## Putting it online
 Stet's pages are experimental, and `stet doc KNOWN.pages` lists their known bugs. Run `stet accept` after changing a saved type. The first build with matches converts the saved deals and starts when it opens the data, and an earlier build then refuses it, so back up first.
