@@ -11,49 +11,52 @@ It's a web page and its server, written in Stet. [NOTES.md](NOTES.md) has the ru
 
 It needs no settings to start. Joining takes a code that's mailed to you, and `stet run` prints that mail instead of sending it. A built server does that too if you set SMTP=log, and with no SMTP at all nobody can join. To try it alone, create a game and add a robot.
 
-Riders who share a name are numbered within their game, as Sam and Sam (2). Only capitals and spaces at either end are ignored when names are compared. Other look-alikes count as different names and get no number, such as a Cyrillic "а" for an "a", an accent typed as a separate character, an invisible character, or a doubled space inside a name. Two different names can also look the same once they're cut short on the board, and the standings have them in full.
+Riders who share a name are numbered within their game, as Sam and Sam (2). Only capitals and spaces at either end are ignored when names are compared. Other look-alikes count as different names and get no number, such as a Cyrillic "а" for an "a", an accent typed as a separate character, an invisible character, or a doubled space inside a name. One of those can pass for another rider, a robot or "You". Two different names can also look the same once they're cut short on the board, and the standings have them in full.
 
 One account can make 200 starts in any 24 hours, and a match takes one for each ride. Games are kept for good and anyone can create an account, so that slows the server's growth and doesn't cap it.
 
 ## How sure we are
 **Proved, of the track and the moves**
 - The car's speed at a tower is its speed at the one before, plus 1 for a drop or minus 1 for a climb, or 2 for a steep one. A flat or an empty place changes nothing. The speed is never below 1, and the twelfth piece completes the track.
-- Turns go round the seats from whoever goes first, and each lasts as long as the host chose, or two seconds for a robot, counted from the ride's start or the last piece. A hand is what was dealt, less what that rider has played.
-- A move is accepted exactly when it's the caller's turn, they've seen the latest piece of the latest ride, the tower is empty, the car wouldn't stall, and they hold the piece or are due a spare flat. It then adds just that piece, and a refused one changes nothing.
+- Turns go round the seats from whoever goes first. A person's time is up after as long as the host chose, and a robot's after two seconds, counted from the ride's start or the last piece.
+- A hand is what was dealt, less what that rider has played.
+- A move is accepted exactly when it's the caller's turn, they've seen the latest piece of the latest ride, the tower is empty, the car wouldn't stall, and they hold the piece or it's a flat and nothing that they hold fits. It then adds just that piece, and a refused one changes nothing.
 - Whatever a rider holds, they have a move until the track is complete. When the autopilot is called for a turn whose time is up, it makes one legal move, and before then it does nothing.
-- The figures worked out for a piece are a rider's totals on the track as it stood just before and just after it, whatever has been placed since. They run unbroken, from twice the launch speed to the rider's total now. That the page puts the right rider's figures under the right piece is only tested.
+- The two figures worked out for a piece are a rider's totals just before and just after it was placed, whatever has been placed since. Each piece's figures begin where the last one's ended, from twice the launch speed to the rider's total now. That the page puts the right rider's figures under the right piece is only tested.
 
 **Proved, of matches**
-- Until its last ride is over, a game that has started always has a deadline, at most a day after its last piece or the ride's start. A break's is as long as a turn's. When the autopilot is called for a break whose time is up, it begins the next ride, and before then it does nothing.
-- Ready counts exactly when its rider is awaited in the break that it names, and otherwise changes nothing. The last person's begins the next ride, and robots are never awaited.
+- Until its last ride is over, a game that has started always has a deadline, at most a day after its last piece or the ride's start. A break gets as long as a person's turn. When the autopilot is called for a break whose time is up, it begins the next ride, and before then it does nothing.
+- A person's first press of Ready counts if the break that they pressed it in is still on. Any other press changes nothing. The next ride begins as soon as the last person is ready, and nobody waits for a robot.
 - The next ride has the same riders and settings, an empty track and the full time for its first turn, which goes one seat further round. So among as many rides as there are riders, nobody goes first twice.
-- The score that a rider is sent has each seat's true total in exactly the finished rides, their sum and the rides won or shared. A place is one more than the number who have a lower sum, or the same sum and more wins.
+- The score that a rider is sent has each seat's true total in exactly the finished rides, their sum and the rides won or shared. The lowest sum leads, equal sums go to whoever won more rides, and riders who are still level share a place.
 
 **Proved, of what a person is sent**
 - During a ride, a rider is sent the true track, whose turn it is and when it ends, and their own offices and hand.
 - In a break, they're sent who is awaited and when it ends.
-- For each finished ride, they're sent its track, the offices that each rider was dealt for it, the total speed at those, and a place that's one more than the number of lower totals. Each result on their home screen is of a finished ride, has their true total and place, and names exactly those with the lowest total.
-- The wins and rides sent for their home screen count exactly the rides that they've finished, and the second count exactly their finished matches. A shared win is a win.
-- No two of a game's seats have the same name, even ignoring capitals and spaces at the ends, and none is called "You". A robot has its own name, and so does a person unless it's taken, when it's numbered.
-- Until a ride's track is complete, changing someone else's offices or hand for it changes nothing in what the server sends for your game, an invitation or your home screen, or in its answer to your move. Until the ride begins, nor does changing your own. That leaves out how long an answer takes, and what can be guessed from the pieces that are placed.
+- For each finished ride, they're sent its track, who placed each piece, and each rider's offices, total and place. The lowest total is first, and equal totals share a place.
+- Each result on their home screen is of a finished ride, has their true total and place, and names exactly those with the lowest total.
+- The counts for their home screen, as in "3 wins from 8 rides" and "1 win from 2 matches", cover exactly the rides and matches that they've finished. A shared win is a win.
+- No two riders of a game have the same name, even ignoring capitals and spaces at the ends, and none is called "You". A person whose name is taken gets a number, and everyone else keeps theirs. A look-alike of another name, or of "You", isn't caught.
+- Other riders' offices and hands are secret until that ride's track is complete, and your own until the ride begins. Whatever they are, the server sends you the same game, invitation and home screen, and the same answer to your move. That leaves out how long an answer takes, and what can be guessed from the pieces that are placed.
 - What the autopilot places never depends on where any person's offices are. A robot's moves do depend on its own.
 - Only a game's riders are sent the game, or have it listed on their home screen, which lists every unfinished game of theirs. An invitation has the towers and the riders only if there's a seat that its reader could take.
-- Once a game has started, someone who has its code but no seat gets the same answers whatever has been placed, whichever ride or break it has got to, and whether or not it's over. That covers the three queries about a game, and trying to join it, leave it, move in it, be ready, add or remove a rider, or call it off.
+- Once a game has started, someone who has its code but no seat gets the same answers whatever has been placed, whichever ride or break it has got to, and whether or not it's over. That covers asking for the game, its invitation or its settings, and trying to join it, leave it, move in it, be ready, add or remove a rider, or call it off.
 
-**Proved, of every mutation and job**
+**Proved, of every change that a request or the autopilot makes**
 - Only the host sets a game up, starts it or calls it off, and the host keeps a seat. A person is only seated by a request of their own. Whoever the host removes is barred from that game for good.
-- For each ride, a start deals each rider two offices that nobody else has, and a hand with two pieces to spare and its share of climbs and drops. After that the towers, settings, riders and deals never change, and a piece is never moved.
-- Every start is recorded against its host, once for each ride, nothing else is, and no record is removed. A start is only saved if its host then has at most 200 from the last 24 hours.
-- A ride only follows one that's complete, which then never changes, and only once every person is ready or the break's time is up. A person is only made ready by a request of their own, and stays so until that break ends.
-- No piece is placed out of turn before that turn's time is up, and none that the mover may not play.
+- For each ride, a start deals each rider two offices that nobody else has, and a hand with at least two pieces to spare. At least a third of it is climbs, and a quarter drops. After that the towers, settings, riders and deals never change, and a piece is never moved.
+- No host makes more than 200 starts in 24 hours. Starting a game uses one for each of its rides, and nothing else uses any.
+- The next ride only begins once the last is complete, and every person is ready or the break's time is up. A finished ride never changes.
+- A person is only made ready by a request of their own, and stays so until that break ends.
+- Until a turn's time is up, only its rider can place a piece. Whoever places it, it comes from that rider's hand, or is their spare flat.
 
 **Where the proofs stop**
-- They trust Stet's store, and its sign-in to say who is calling. They end at what an export or a function in share/ returns, so they say nothing of what the page draws.
-- They're about calls that don't panic, and a panic fails the request and saves nothing. A rider's legal move is also proved not to panic, outside the store, if their deal is saved as theirs.
-- The rules about mutations and jobs cover this build's changes. They aren't tested on rows that an earlier build saved, or that come from a backup.
+- They trust Stet's store, and its sign-in to say who is calling. They end at the server's answers and the sums in share/, so they say nothing of what the page draws.
+- They don't rule out an internal error (a panic), which fails the request and saves nothing. Only a rider's legal move is proved free of those, as long as the store works and has that rider's deal.
+- The rules about changes cover those that this build makes. Games that an earlier build saved, or that come from a backup, aren't checked against them.
 
 **Checked at every save**
-- A game has 2 to 6 riders when it starts, with one seat each, and never more rides than its host chose. The rules about mutations and jobs are checked then too.
+- A game has 2 to 6 riders when it starts, with one seat each, and never more rides than its host chose. The rules about changes are checked then too.
 
 **Only tested**
 - That the deal is random, and drawn afresh for each ride.
