@@ -1,5 +1,26 @@
 # Reviews
 
+## 2027-01-09, second review, at 2d1b136
+One small bug, in the secrecy of a hand. This review looked where the one below didn't, and that one's bug and questions are still open.
+
+### Bug: a missed first turn can tell everyone that its rider holds a steep climb
+- **Input.** ann and bo play at launch speed 3, with 90 seconds a turn. ann goes first with a climb at tower 1, so the speed is 2 all along. bo misses his first turn. The default launch speed does the same, once earlier riders have brought the speed at tower 12 down to 2.
+- **Right answer.** A move that tells ann nothing of the pieces that bo still holds. SPEC.md keeps hands private until the track is complete, NOTES.md says that a missed turn never costs "the rider's secrets", and README.md says that "a missed first turn shows nothing of the rest of a hand".
+- **What happened.** ann read "The autopilot, for bo, placed a drop at Crown (12)." For a rider's first turn it plays a climb or a steep climb, unless that piece would stall the car. So a drop at speed 2 tells her for certain that bo has a steep climb left, as he had. In 169 such games on the built server, with two or six riders, the autopilot placed a drop in 48, and the rider still held a steep climb in all 48. After a climb they did in 64 of 121.
+- **How much it matters.** It's one piece, and no office, and a rival has to know the autopilot's habit. The move does follow NOTES.md's rule for which piece is taken, so that rule and the promise beside it disagree.
+
+### For the owner to decide
+- **Is a hidden tab's "Your turn" soon enough for 90-second turns?** Once a tab had been hidden for a few minutes, Chromium showed it in the title 6 to 60 seconds after the turn began, in nine tries. That can leave a rider 30 seconds.
+
+### What was tried
+- **The layout, in Chromium.** Dragging towers by mouse and by touch, typing in them, shuffling with a name that's refused, and Back after saving.
+- **Play, in Chromium.** By touch and by keyboard, in dark and forced colors, at speed 21 on a screen of 320 pixels, over a slow link, and with a planned tower that's taken first. Nine games in one browser, and one move from each of two tabs at once, of which one counted.
+- **Other screens.** Sorting past rides by each column, a rematch that's called off and opened again, and a rider who leaves while the host is asked about removing them.
+- **Sessions.** Signing out with games open, and a session that ends in mid-game, followed by the same person or another. Signing in over plain HTTP by a local name.
+- **Odd input.** Markup, line breaks, NUL, emoji and Arabic in the names of riders, games and towers. Numbers out of range, and very long requests.
+- **Failures.** The server's writes failing for up to 20 seconds, after which a person's move counted once and the robots went on. A restart with 2,000 turns overdue, which were all taken within about two seconds. A mail relay that's busy, refuses one address and stalls on another, which held up nobody else's mail.
+- **Not tried.** Backups and the Dockerfile. `stet release` passes, but this copy of Stet refuses `stet deploy docker`.
+
 ## 2027-01-09, at cad4ba1
 One small bug, in how a name is drawn. None was found in play, scoring, secrecy or saved data.
 
