@@ -1,10 +1,10 @@
 import server/private_rows { Private }
 import server/saved_state
 import server/scenarios { kill, start, wait }
-import ../share/setup { Pace, Setup }
+import ../share/setup { LaunchSpeed, Pace, Setup }
 import ../share/track { track_of }
 import ./account { joined }
-import ./dealer { Deal }
+import ./dealer { Deal, deals_for }
 import ./game { Game }
 import ./lobby { host_game, shown, start_call }
 import ./main { play }
@@ -33,14 +33,24 @@ test "a missed turn puts the next piece that was dealt and fits at the last empt
     == Move { place: 11, piece: :steep_drop }
 }
 
-// Ann goes first with this deal, and her time runs out. Returns what everyone then sees placed.
-fn missed_move(deal: Deal) -> Move {
+// A ride that has had these moves, in which Ann has the first seat and Bo the second.
+fn ride_after(launch_speed: LaunchSpeed, moves: [Move]) -> Game {
+  var game = Game(Setup { ..Setup.usual("Monday"), launch_speed }, "ann", Moment.epoch())
+    .with_rider(:person("bo"))
+    .started(0, Moment.epoch())
+  for move in moves { game = game.after(move, Moment.epoch()) }
+  game
+}
+
+// Whoever is to move has this deal, and their time runs out. Returns what everyone then sees
+// placed.
+fn missed_move(deal: Deal, game: Game = ride_after(5, [])) -> Move {
   var db = State {}, tx = saved_state.fake_tx("", Moment.epoch() + 10m)
-  game = Game(Setup.usual("Monday"), "ann", Moment.epoch()).with_rider(:person("bo"))
-  db.games.put("G", game.started(0, Moment.epoch()))
-  db.deals.put(("G", 0, 0), Private("ann", deal))
+  seat = game.seat_to_move(game.play else panic("it hasn't started"))
+  db.games.put("G", game)
+  db.deals.put(("G", 0, seat), Private(game.riders[seat].owner(), deal))
   play_due_turn(edit db, edit tx, "G")
-  db.games.get("G")?.play?.track.moves.first() else panic("it made no move")
+  db.games.get("G")?.play?.track.moves.last() else panic("it made no move")
 }
 
 test "a missed turn doesn't give away the person's offices" {
@@ -54,6 +64,36 @@ test "a missed turn doesn't give away the rest of the person's hand" {
   offices = Offices { early: 4, late: 7 }
   expect missed_move(Deal { offices, pieces: [:climb, :drop, :flat, :climb] })
     == missed_move(Deal { offices, pieces: [:climb, :steep_drop, :flat, :steep_climb] })
+}
+
+// Bo misses his turn after these moves in many games, with the speed at 2. Returns the pieces that
+// were placed for him in those that left him with no steep climb.
+fn placed_with_no_steep_climb_left(moves: [Move]) -> List<Piece> {
+  var placed = Set<Piece>()
+  game = ride_after(3, moves)
+  for _ in 0..2000 {
+    deal = deals_for(2)[1]
+    if moves.size > 1 and not deal.pieces.has(moves[1].piece) { continue }
+    move = missed_move(deal, game)
+    expect move.place == 11 and deal.pieces.has(move.piece) and move.piece != :steep_climb
+    if not deal.pieces.has(:steep_climb) { placed.add(move.piece) }
+  }
+
+  Piece.all.filter(piece => placed.has(piece))
+}
+
+test "a missed first turn doesn't show that the person holds a steep climb" {
+  expect placed_with_no_steep_climb_left([Move { place: 0, piece: :climb }])
+    == [:climb, :flat, :drop, :steep_drop]
+}
+
+test "a missed second turn doesn't show that the person holds a steep climb" {
+  moves = [
+    Move { place: 0, piece: :climb },
+    Move { place: 1, piece: :drop },
+    Move { place: 2, piece: :climb },
+  ]
+  expect placed_with_no_steep_climb_left(moves) == [:climb, :flat, :drop, :steep_drop]
 }
 
 test "the autopilot waits for the whole of a person's time, and then takes one turn"

@@ -70,7 +70,7 @@ fn shuffle_to(first: [Int]) -> List<Int> {
   draws
 }
 
-fn deals_for(rider_count: Int) -> List<Deal> {
+pub fn deals_for(rider_count: Int) -> List<Deal> {
   lots = draw_lots()
   List.filled_by(rider_count, seat => lots.deal_for(seat, rider_count))
 }
