@@ -33,11 +33,11 @@ test "a missed turn puts the next piece that was dealt and fits at the last empt
     == Move { place: 11, piece: :steep_drop }
 }
 
-// A ride that has had these moves, in which Ann has the first seat and Bo the second.
-fn ride_after(launch_speed: LaunchSpeed, moves: [Move]) -> Game {
-  var game = Game(Setup { ..Setup.usual("Monday"), launch_speed }, "ann", Moment.epoch())
-    .with_rider(:person("bo"))
-    .started(0, Moment.epoch())
+// A ride that has had these moves. Its riders are people, and the first seat went first.
+fn ride_after(launch_speed: LaunchSpeed, moves: [Move], rider_count: Int = 2) -> Game {
+  var game = Game(Setup { ..Setup.usual("Monday"), launch_speed }, "host", Moment.epoch())
+  for seat in 1..rider_count { game = game.with_rider(:person("guest {seat}")) }
+  game = game.started(0, Moment.epoch())
   for move in moves { game = game.after(move, Moment.epoch()) }
   game
 }
@@ -66,8 +66,8 @@ test "a missed turn doesn't give away the rest of the person's hand" {
     == missed_move(Deal { offices, pieces: [:climb, :steep_drop, :flat, :steep_climb] })
 }
 
-// Bo misses his turn after these moves in many games, with the speed at 2. Returns the pieces that
-// were placed for him in those that left him with no steep climb.
+// The second seat misses its turn after these moves in many games, with the speed at 2. Returns the
+// pieces that were placed in those that left it with no steep climb.
 fn placed_with_no_steep_climb_left(moves: [Move]) -> List<Piece> {
   var placed = Set<Piece>()
   game = ride_after(3, moves)
@@ -94,6 +94,61 @@ test "a missed second turn doesn't show that the person holds a steep climb" {
     Move { place: 2, piece: :climb },
   ]
   expect placed_with_no_steep_climb_left(moves) == [:climb, :flat, :drop, :steep_drop]
+}
+
+// A move that's put down to the autopilot, and the game as it stood before it.
+data MissedTurn { game: Game, move: Move }
+
+// Plays a ride at random, in which one seat has this deal, and returns some of that seat's turns.
+// Each has a move that the rider could have made, at the last empty tower.
+fn draw_missed_turns(rider_count: Int, deal: Deal) -> List<MissedTurn> {
+  var game = ride_after(3 + Random.below(3), [], rider_count), missed = List<MissedTurn>()
+  seat = Random.below(rider_count)
+  while game.play is some(play) and not play.track.is_complete() {
+    is_own = game.seat_to_move(play) == seat
+    is_missed = is_own and Random.below(2) == 0
+    var moves =
+      hand.legal_moves(play.track, if is_own { game.hand_of(play, seat, deal) } else { Piece.all })
+    last_empty = moves.map(move => move.place).max()
+    if is_missed { moves.retain(move => move.place == last_empty) }
+    move = moves[Random.below(moves.size)]
+    if is_missed { missed.push(MissedTurn { game, move }) }
+    game = game.after(move, Moment.epoch(), was_missed: is_missed)
+  }
+
+  missed
+}
+
+// If the autopilot never made those moves from that hand, its moves would rule the hand out.
+test "whichever turns are missed, the others can rule out no hand that the moves themselves allow" {
+  set_time_limit(2m)
+  rider_count = each(2..=6)
+  var by_hand = Map<List<Piece>, List<Deal>>(), turns_checked = 0
+  for _ in 0..60_000 / rider_count {
+    for deal in deals_for(rider_count) {
+      by_hand.get_or_insert(hand.left_over(deal.pieces, []), []).push(deal)
+    }
+  }
+
+  for pieces, deals in by_hand {
+    for _ in 0..10 {
+      var missed = draw_missed_turns(rider_count, deals[0])
+
+      // Chance alone could keep a rare run of moves from turning up among this many deals.
+      missed.retain(turn => deals.size >= 25 * ways_to_play(pieces.size, turn.game))
+      expect deals.any(deal => missed.all(turn => missed_move(deal, turn.game) == turn.move))
+      turns_checked += missed.size
+    }
+  }
+
+  expect turns_checked >= 100
+}
+
+// In how many orders a hand of this size could have been played, up to and including this turn.
+fn ways_to_play(hand_size: Int, game: Game) -> Int {
+  var ways = 1
+  for played in 0..=game.pieces_placed() / game.riders.size { ways *= hand_size - played }
+  ways
 }
 
 test "the autopilot waits for the whole of a person's time, and then takes one turn"
