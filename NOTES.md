@@ -8,6 +8,7 @@ A game has 1 to 6 rides, each with a track and a deal of its own. One with more 
 
 Who may see what:
 - Nobody sees another rider's offices or hand until that ride's track is complete, not even the host. Nobody sees even their own before the ride begins. Another rider's total would give their offices away, so it's kept as long, even a robot's. What the autopilot places for a person doesn't depend on their offices.
+- Whichever turns a person misses, the others are certain of no more about the pieces that they have left than if they had made those moves themselves, even knowing how the autopilot chooses.
 - Only a game's riders see its tracks and its results, or can tell how far a match has got.
 - Someone who has a game's code, and is signed in, sees its name and its host's. While there's a seat that they could take, they also see its towers, its settings and who has joined.
 - Nobody sees another person's email address.
@@ -62,7 +63,7 @@ After the start:
 - The host chooses how long a turn may take: 90 seconds, 10 minutes or a day. A move that's late still counts if it gets there before the autopilot's.
 - A layout that the host hasn't saved stays on their device until they save it or cancel, for up to six months.
 - An outage doesn't stop the clock, so a turn that falls due in one goes to the autopilot as soon as the server is back, and a break that runs out in one ends then.
-- A missed turn costs a plain move, and never the rider's secrets. The autopilot takes the earliest piece dealt that's still held and fits, and puts it at the last empty tower.
+- A missed turn costs a plain move, and never the rider's secrets. Each hand is dealt in a random order that nobody is shown. The autopilot takes the earliest piece in it that's still held and fits, and puts it at the last empty tower. A game that started before hands were shuffled keeps its order of a climb, a drop and a wild piece, so there a missed turn can still show one.
 - A robot moves after two seconds, and plays to win. It knows only the track and its own offices and hand, and its moves give it away as a person's might.
 - A move is refused if another piece has been placed since the rider's screen was drawn, in that ride or a later one.
 - The pieces placed are listed newest first, and numbered from the ride's first.

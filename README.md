@@ -39,6 +39,7 @@ One account can make 200 starts in any 24 hours, and a match takes one for each 
 - No two riders of a game have the same name, even ignoring capitals and spaces at the ends, and none is called "You". A person whose name is taken gets a number, and everyone else keeps theirs. A look-alike of another name, or of "You", isn't caught.
 - Other riders' offices and hands are secret until that ride's track is complete, and your own until the ride begins. Whatever they are, the server sends you the same game, invitation and home screen, and the same answer to your move. That leaves out how long an answer takes, and what can be guessed from the pieces that are placed.
 - What the autopilot places never depends on where any person's offices are. A robot's moves do depend on its own.
+- If what a person has played came first in their deal, the autopilot plays the deal's next piece whenever that fits, at the last empty tower. So any run of legal moves there is the autopilot's for some order of the same hand. That a hand is dealt in every order is only tested.
 - Only a game's riders are sent the game, or have it listed on their home screen, which lists every unfinished game of theirs. An invitation has the towers and the riders only if there's a seat that its reader could take.
 - Once a game has started, someone who has its code but no seat gets the same answers whatever has been placed, whichever ride or break it has got to, and whether or not it's over. That covers asking for the game, its invitation or its settings, and trying to join it, leave it, move in it, be ready, add or remove a rider, or call it off.
 
@@ -59,12 +60,13 @@ One account can make 200 starts in any 24 hours, and a match takes one for each 
 - A game has 2 to 6 riders when it starts, with one seat each, and never more rides than its host chose. The rules about changes are checked then too.
 
 **Only tested**
-- That the deal is random, and drawn afresh for each ride.
+- That the deal is random, and drawn afresh for each ride, and that every order of a hand is as likely.
 - That a fair request in the lobby is accepted, and that a stranger learns nothing by trying to start a game, change its settings or open its rematch.
 - That a start within the limit is accepted, and what one over it is told.
 - That a numbered name has the first number that's free, and that an invitation, the offer of a rematch and the home screen's turn use the right seat's name.
 - That nobody sees an email address.
-- That the autopilot is called on time, and so that a match ends even if everyone walks away. Also which piece and tower it chooses, and that a missed first turn shows nothing of the rest of a hand.
+- That the autopilot is called on time, and so that a match ends even if everyone walks away. Also which piece and tower it chooses in other cases.
+- That missed turns rule out no hand that the same moves by their rider would allow, which is tried on real deals for 2 to 6 riders. A missed turn can still make one hand likelier than another, as any move can. It doesn't hold for a game that started before hands were shuffled.
 - Which 50 results the home screen lists, and its order, and which ride, whose turn or who is awaited it shows. Also the pieces shown as left in each hand at the end, and which turns are put down to the autopilot.
 - That data from before there were matches opens and plays on, which test/old_data.py tries.
 - Rematches, accounts, lost replies, crashes and restarts, and that other requests don't panic.

@@ -43,6 +43,9 @@ pub fn may_play(track: Track, hand: [Piece], piece: Piece) -> Bool {
 
 pub fn legal_moves(track: Track, hand: [Piece]) -> List<Move> {
   claim every move in result { track.fits(move) and may_play(track, hand, move.piece) }
+  claim every move: Move {
+    if track.fits(move) and may_play(track, hand, move.piece) { result.has(move) }
+  }
 
   // Nobody is ever stuck, whatever they hold.
   claim result.is_empty() == track.is_complete()
@@ -54,7 +57,20 @@ pub fn legal_moves(track: Track, hand: [Piece]) -> List<Move> {
 
   var moves = List<Move>()
   for place in 0..tower_count {
-    for piece in Piece.all {
+    invariant every other: Move {
+      moves.has(other)
+        == (other.place < place and track.fits(other) and may_play(track, hand, other.piece))
+    }
+
+    for tried, piece in Piece.all {
+      invariant every other: Move {
+        moves.has(other)
+          == ((other.place < place
+              or (other.place == place and Piece.all[..tried].has(other.piece)))
+            and track.fits(other)
+            and may_play(track, hand, other.piece))
+      }
+
       move = Move { place, piece }
       if track.fits(move) and may_play(track, hand, piece) { moves.push(move) }
     }

@@ -54,7 +54,8 @@ pub fn play_due_turn(edit db: State, edit tx: Tx, code: Text) {
 }
 
 // Rivals could work backwards from the best move to the person's offices and hand. So this takes
-// the pieces in the order that they were dealt, and the last empty tower, where a piece does least.
+// the pieces in the order that they were dealt, which is random, and the last empty tower, where a
+// piece does least.
 fn choose_for_person(track: Track, dealt: [Piece], held: [Piece]) -> Move? {
   claim (result is none) == track.is_complete()
   claim if result is some(chosen) {
@@ -62,6 +63,32 @@ fn choose_for_person(track: Track, dealt: [Piece], held: [Piece]) -> Move? {
   }
 
   hand.legal_moves(track, held).min_by(move => (dealt_at(dealt, held, move.piece), -move.place))
+}
+
+// Whatever a person has played, and whichever piece they could play next, a deal that has those
+// pieces first has the autopilot play it too. The same hand can be dealt in any order, so a run of
+// missed turns rules out no hand that the same moves by the person would allow.
+pub proof fn any_piece_can_be_next(track: Track, dealt: [Piece], held: [Piece], played: Int) {
+  require 0 <= played < dealt.size and is_permutation(held, dealt[played..])
+  require hand.fits_somewhere(track, dealt[played])
+
+  claim choose_for_person(track, dealt, held) is some(chosen)
+    and chosen.piece == dealt[played]
+    and every later in chosen.place + 1..tower_count { track.is_filled(later) }
+
+  next = dealt[played]
+  prove every piece: Piece {
+    hand.copies(held, piece) == hand.copies(dealt[played..], piece)
+  }
+
+  prove held.has(next)
+  prove dealt_at(dealt, held, next) == played
+  prove every piece: Piece { piece == next or dealt_at(dealt, held, piece) > played }
+  if choose_for_person(track, dealt, held) is some(chosen) {
+    prove every later in chosen.place + 1..tower_count {
+      not track.fits(Move { place: later, piece: next })
+    }
+  }
 }
 
 // Where in the deal the next such piece came, counting those that were played as its earliest.

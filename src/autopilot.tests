@@ -166,6 +166,30 @@ test "the autopilot waits for the whole of a person's time, and then takes one t
   })
 }
 
+test "a match that was dealt before hands were shuffled plays on to its end" {
+  pieces: List<Piece> = [:steep_climb, :drop, :flat, :climb, :steep_drop, :climb, :climb, :drop]
+  moves = List.filled_by(5, place => Move { place, piece: if place < 2 { :drop } else { :climb } })
+  var db = State {}, game = ride_after(3, moves)
+  game.setup.rides = 2
+  db.games.put("G", game)
+  for ride in 0..2 {
+    for seat, rider in game.riders {
+      deal = Deal { offices: Offices { early: seat, late: 6 + seat }, pieces }
+      db.deals.put(("G", ride, seat), Private(rider.owner(), deal))
+    }
+  }
+
+  while game.due() is some(due) {
+    var tx = saved_state.fake_tx("", due)
+    play_due_turn(edit db, edit tx, "G")
+    game = db.games.get("G") else panic("it's never deleted")
+  }
+
+  placed = [0, 1].map(ride => game.play_in(ride)?.track.moves.map(move => move.piece.change))
+  expect placed[0] == [1, 1, -1, -1, -1, 0, 0, 2, 2, -1, 1, -1]
+  expect placed[1] == [-2, 1, 1, -2, 0, 0, 2, -1, -1, 2, -1, -1]
+}
+
 test "if the server is down for days, only the turn that was due is lost" with scenarios {
   play(() => {
     table = start_game(["ann", "bo"])

@@ -5,13 +5,15 @@ import ../share/setup { tower_count }
 import ../share/track { Piece }
 import ./rules
 
-// A rider's secrets. These never change, since the track says which pieces have been played.
+// A rider's secrets. These never change, since the track says which pieces have been played. The
+// autopilot goes by the order of the pieces, which nobody is shown.
 pub data Deal { offices: Offices, pieces: List<Piece> }
 
 // A transaction can't draw random numbers, so they're drawn before it's known how many will ride.
 // There's enough here for any number.
-pub type Lots { pub readonly deals: List<Deal>, first_turn: Int }
+pub type Lots { pub readonly deals: List<Deal>, orders: List<Int>, first_turn: Int }
   claim @deals.size == max_riders and @first_turn >= 0
+  claim @orders.size == max_riders and every order in @orders { order >= 0 }
   claim every deal in @deals { deal.pieces.size == 8 and is_mixed(deal.pieces) }
   claim every later in 0..@deals.size {
     every earlier in 0..later { are_apart(@deals[earlier].offices, @deals[later].offices) }
@@ -28,6 +30,9 @@ spec fn is_mixed(pieces: [Piece]) -> Bool {
 // Every number of riders divides this, so each of them is as likely to go first.
 const first_turn_choices = 60
 
+// The largest hand has this many orders, and a smaller one's number of them divides it.
+const order_choices = 8 * 7 * 6 * 5 * 4 * 3 * 2
+
 pub fn draw_lots() -> Lots {
   (early, late) = (shuffled_half(), shuffled_half())
   var deals = List<Deal>()
@@ -43,7 +48,8 @@ pub fn draw_lots() -> Lots {
     deals.push(Deal { offices, pieces: draw_pieces(hand_size(min_riders)) })
   }
 
-  Lots { deals, first_turn: Random.below(first_turn_choices) }
+  orders = List.filled_by(max_riders, _ => Random.below(order_choices))
+  Lots { deals, orders, first_turn: Random.below(first_turn_choices) }
 }
 
 pub fn Lots.first_seat(self, rider_count: Int) -> Int { @first_turn % rider_count }
@@ -55,7 +61,23 @@ pub fn Lots.deal_for(self, seat: Int, rider_count: Int) -> Deal {
 
   var deal = copy @deals[seat]
   deal.pieces.truncate(hand_size(rider_count))
+  prove rules.is_full_hand(deal.pieces, rider_count)
+  shuffle(edit deal.pieces, @orders[seat])
   deal
+}
+
+// The pieces are drawn in a pattern, so without this the autopilot's choice among them would tell
+// the others which ones it had passed over.
+fn shuffle(edit pieces: List<Piece>, order: Int) {
+  require order >= 0
+
+  claim is_permutation(pieces, old pieces)
+
+  var rest = order
+  for last in 1..pieces.size {
+    pieces.swap(last, last - rest % (last + 1))
+    rest /= last + 1
+  }
 }
 
 // The two extra pieces leave a choice on the last turn.

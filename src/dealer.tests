@@ -10,7 +10,7 @@ pub StackedDeck is Random {
   forward bytes
 
   fn below(self, n: Int) -> Int {
-    if n <= half_way or n == first_turn_choices { 0 } else { Random.below(n) }
+    if n <= half_way or n == order_choices or n == first_turn_choices { 0 } else { Random.below(n) }
   }
 }
 
@@ -30,6 +30,7 @@ ArrangedDeck is Random {
   forward bytes
 
   fn below(edit self, n: Int) -> Int {
+    if n == order_choices { return 0 }
     if n > half_way and n != first_turn_choices { return Random.below(n) }
     @drawn += 1
     @draws[(@drawn - 1) % @draws.size]
@@ -91,6 +92,20 @@ test "a hand has two pieces to spare, and its share of climbs and drops" {
       expect deal.pieces.count(piece => piece.change > 0) * 4 >= size
     }
   }
+}
+
+test "a hand of any size is as likely to be dealt in one order as in any other" {
+  (size, orders) = each((4, 24), (5, 120), (6, 360), (8, 5040))
+  drawn = (Piece.all[..] + Piece.all)[..size]
+  var times_dealt = Map<List<Piece>, Int>()
+  for order in 0..order_choices {
+    var pieces: List<Piece> = copy drawn
+    shuffle(edit pieces, order)
+    times_dealt.get_or_insert(pieces, 0) += 1
+  }
+
+  expect times_dealt.size == orders
+    and times_dealt.all((_, times) => times * orders == order_choices)
 }
 
 test "a seat can get any pair of offices and any piece, and any seat can go first" {

@@ -146,8 +146,8 @@ Start is backend.Change {
     }
 
     db.games.put(@code, game.started(@lots[0].first_seat(count), tx.now))
-    prove rules.has_separate_offices(db, @code)
     count_start(edit db, game.host_id, @code, game.setup.rides, tx.now)
+    proof offices_are_separate(db, @code, @lots)
     prove rules.has_every_ride_counted(db, @code, tx.now)
     prove rules.is_within_hosts_limit(db, @code, tx.now)
   }
@@ -177,6 +177,16 @@ spec fn is_dealt(
     and stored.read(private_rows.read_as(stored.owner)) is some(deal)
     and deal.offices == lots.deals[seat].offices
     and rules.is_full_hand(deal.pieces, riders.size)
+}
+
+proof fn offices_are_separate(db: State, code: Str, lots: [Lots]) {
+  require db.games.row(code) is some(game) and every ride in 0..game.setup.rides {
+    every seat in 0..game.riders.size {
+      ride < lots.size and is_dealt(db.deals, code, ride, seat, game.riders, lots[ride])
+    }
+  }
+
+  claim rules.has_separate_offices(db, code)
 }
 
 // A mutation that fails saves nothing, so a start that's refused doesn't count.
