@@ -2,6 +2,7 @@
 import http.client, json, os, re, subprocess, time, uuid
 
 CHANGES = {"steep_climb": -2, "climb": -1, "flat": 0, "drop": 1, "steep_drop": 2}
+BUILDINGS = "clock steps mast dome wedge tank spire twins bullet works pyramid crown".split()
 
 
 def logged(pattern):
@@ -36,6 +37,40 @@ class Client:
         assert reply.status == status, (export, reply.status, body)
         self.cookie = reply.getheader("set-cookie", self.cookie).split(";")[0]
         return json.loads(body)
+
+
+def joined(mailbox, name):
+    client = Client()
+    account = {"name": name, "email": f"{mailbox}@example.com", "password": "a-password"}
+    client.call("account/join", **account, code=None)
+    code = logged(rf'to "{mailbox}@.*\n(?:.*\n)*?.*mail: +([\w-]+)\n')[1]
+    client.call("account/join", **account, code=code)
+    return client
+
+
+# Returns the code of a game that has these people in its seats, at a day a turn.
+def host_game(people, title="Monday", towers=BUILDINGS, rides=1):
+    row = [{"building": building, "name": name} for building, name in zip(BUILDINGS, towers)]
+    setup = {"title": title, "towers": row, "launch_speed": 5, "pace": "nine_to_five", "rides": rides}
+    code = people[0].call("lobby/create", setup=setup)
+    for guest in people[1:]:
+        guest.call("lobby/join", code=code)
+    return code
+
+
+def start_game(host, code):
+    seats = host.call("games/find", code=code)["seats"]
+    host.call("lobby/start", code=code, riders=[seat["rider"] for seat in seats])
+
+
+def seen_in_play(client, code):
+    return client.call("games/find", code=code)["stage"]["in_play"]
+
+
+def play_turns(people, code, count):
+    for _ in range(count):
+        mover = people[seen_in_play(people[0], code)["seat_to_move"]]
+        place_a_piece(mover, code, seen_in_play(mover, code))
 
 
 def speed_at(track, place):

@@ -5,10 +5,9 @@
 import heapq, time
 from collections import Counter
 from concurrent.futures import ThreadPoolExecutor
-from client import Client, logged, place_a_piece, speed_at, start_server
+from client import BUILDINGS, Client, joined, logged, place_a_piece, speed_at, start_server
 
 HOSTS = 25
-BUILDINGS = "clock steps mast dome wedge tank spire twins bullet works pyramid crown".split()
 SETUP = {
     "title": "Monday",
     "towers": [{"building": building, "name": "W" * 20} for building in BUILDINGS],
@@ -19,12 +18,7 @@ SETUP = {
 
 # Returns their cookie. Everyone has the same long name, which is the most work to show.
 def join(mailbox):
-    client = Client()
-    account = {"name": "É" * 30, "email": f"{mailbox}@example.com", "password": "a-password"}
-    client.call("account/join", **account, code=None)
-    code = logged(rf'to "{mailbox}@.*\n(?:.*\n)*?.*mail: +([\w-]+)\n')[1]
-    client.call("account/join", **account, code=code)
-    return client.cookie
+    return joined(mailbox, "É" * 30).cookie
 
 
 def totals(outcome):

@@ -53,3 +53,16 @@ test "a match with long names shows every ride, place and total" {
     }
   })
 }
+
+// A name with no spaces is the hardest to wrap, and a win that all six share lists all their names.
+test "every table shows all of its columns at every width, whatever the names" {
+  set_time_limit(5m)
+  setup = with_names("W".repeat(40), "W".repeat(20))
+  name = "W".repeat(30)
+  play_longest_match(List.filled(6, name[..]), setup: setup, are_level: true, table => {
+    tab = table.people[5].open_tab(each("/games/{table.code}", "/"))
+
+    // A layout is tightest at the width where it takes over, and those are all whole rems.
+    for width in 320..=1920 by 16 { expect shows_whole_tables(tab, width) }
+  })
+}
