@@ -56,7 +56,8 @@ After the start:
 - A match's lobby and its open invitation give the number of rides, and a seat is for all of them.
 - A match's link leads its riders to the latest ride, which says "Ride 2 of 3", and an open screen follows on. An earlier ride has an address of its own. That screen stays where it is, but says how the match stands and when it's the rider's turn, and leads back.
 - In a break, each person has a "Ready" button, and sees who is awaited and the time left, even while the car runs. Robots are always ready. A press that's repeated, or arrives outside its break, does nothing and shows no error.
-- Once a ride has finished, every screen of the match has a scoreboard, except while the car runs. It has each rider's totals, sum, rides won and place, and finished rides open from it. All of it shows on a screen 390 pixels wide without scrolling sideways, even for six riders and six rides.
+- Once a ride has finished, every screen of the match has a scoreboard, except while the car runs. It has each rider's totals, sum, rides won and place, and finished rides open from it.
+- At every width from 320 to 1,920 pixels, the standings, the scoreboard and the past rides show all their columns without scrolling sideways, even for six riders, six rides and the longest names. The scoreboard may cut a name short, and the other two wrap it and give it in full.
 - A person's own row in the scoreboard and in the standings has a small "You" beside their name.
 - The last ride's heading names the match's winners, as in "You win the match!", "ann wins the match" or "You and bo win the match!".
 - The host chooses the speed at which the car leaves the station, from 3 to 9.

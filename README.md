@@ -72,7 +72,7 @@ One account can make 200 starts in any 24 hours, and a match takes one for each 
 - Rematches, accounts, lost replies, crashes and restarts, and that other requests don't panic.
 - People acting at once. A thorough run tries each of five races about 200 times, with different timing, and sends three starts at once at the limit.
 - That the home screen's queries take under a second with 5,000 finished rides. test/many_games.py plays them as single games and slow/many_matches.py as matches, and both measure under 0.1 s. The counts are worked out on each read, so that time grows with a person's rides.
-- Everything that the page shows, including the time left on a device whose clock is wrong, and that the scoreboard fits a screen 390 pixels wide.
+- Everything that the page shows, including the time left on a device whose clock is wrong, and that the standings, the scoreboard and the past rides fit screens from 320 to 1,920 pixels wide.
 
 ## Finding your way
 - share/ has the track, the hands and the scoring, which both sides use. Start at share/track.stet.
@@ -80,7 +80,7 @@ One account can make 200 starts in any 24 hours, and a match takes one for each 
 - site/src/ is the page. game_screen.stet leads to the lobby, the board, the results and the scoreboard.
 - src/scenes/ has the tests that open the page in a tab for each person.
 
-The page uses Stet's look, sortable list, data table, dialog, toasts, avatars and icons. It leaves out widgets/tooltips, since what a move would do has to show on a touch screen too. The time left for a turn isn't widgets/relative_time, since it goes by the server's clock. On a phone the scoreboard restyles the data table and leaves out its cards, so that each ride's totals stay in a column. Stet has no part for charts.
+The page uses Stet's look, sortable list, data table, dialog, toasts, avatars and icons. It leaves out widgets/tooltips, since what a move would do has to show on a touch screen too. The time left for a turn isn't widgets/relative_time, since it goes by the server's clock. On a phone or a narrow tablet the scoreboard restyles the data table and leaves out its cards, so that each ride's totals stay in a column. Stet has no part for charts.
 
 ## Putting it online
 Stet's pages are experimental, and `stet doc KNOWN.pages` lists their known bugs. Run `stet accept` after changing a saved type. The first build with matches converts the saved deals and starts when it opens the data, and an earlier build then refuses it, so back up first.

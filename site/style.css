@@ -18,6 +18,9 @@ h1, h2, .brand { font-weight: 800; letter-spacing: -0.015em }
 @media (width < 24rem) { .brand { font-size: 0.9rem; line-height: 1.1 } }
 main { overflow-wrap: anywhere }
 table { overflow-wrap: break-word }
+
+/* A data table keeps each cell on one line, so a column that has names in it needs this class. */
+td.names { min-width: 9rem; white-space: normal; overflow-wrap: anywhere }
 .account-link { display: flex; align-items: center; gap: 0.5rem; color: inherit; text-decoration: none }
 
 .sign-in { width: 100%; max-width: 24rem; margin-inline: auto }

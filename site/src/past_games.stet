@@ -36,9 +36,9 @@ fn line_for(game: PastGame) -> Line {
 
 pub view PastGames(games: List<PastGame>, tally: Tally) {
   live columns = [
-    data_table.column("title", "Game"),
+    data_table.column("title", "Game", cell_class: "names"),
     data_table.column("finished_at", "Finished"),
-    data_table.column("winners", "Won by"),
+    data_table.column("winners", "Won by", cell_class: "names"),
     data_table.column("rank", "Your place"),
     data_table.column("total", "Your total"),
   ]

@@ -8,9 +8,10 @@ nav [aria-current] { border-color: var(--primary); font-weight: 700 }
 .sum { font-size: 1.2rem }
 .scoreboard :global(tr):has(.leader) { --row-background: color-mix(in srgb, var(--gold) 18%, var(--card)) }
 .scoreboard :global(td) { vertical-align: middle }
+.scoreboard :global(th) { white-space: normal }
 
 /* On a narrow screen, a rider's name gets a line of its own, and their figures stay in columns under it. */
-@media (width < 48rem) {
+@media (width < 56rem) {
   .scoreboard :global(:is(table, thead, tbody)) { display: block }
   .scoreboard :global(tr) {
     display: grid;
@@ -35,4 +36,11 @@ nav [aria-current] { border-color: var(--primary); font-weight: 700 }
   .scoreboard :global(:is(th, td):first-child) { grid-column: 1 / -1; text-align: start }
   .rider { display: flex; max-width: none }
   .rank { gap: 0.2rem }
+}
+
+/* In a wide font, a sum of three digits would otherwise break in two. */
+@media (width < 24rem) {
+  .scoreboard :global(th) { font-size: 0.65rem }
+  .sum { font-size: 1rem }
+  .rank { gap: 0.1rem; font-size: 0.8rem }
 }

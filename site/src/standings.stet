@@ -40,10 +40,10 @@ pub view Standings(game: ShownGame, outcome: Outcome) {
   live lines =
     game.seats.map(seat => line_for(game, outcome, seat.number)).sorted_by(line => line.rank)
   live columns = [
-    data_table.column("name", "Rider", sortable: false),
+    data_table.column("name", "Rider", sortable: false, cell_class: "names"),
     data_table.column("rank", "Place", sortable: false),
-    data_table.column("early", "First office", sortable: false),
-    data_table.column("late", "Second office", sortable: false),
+    data_table.column("early", "First office", sortable: false, cell_class: "names"),
+    data_table.column("late", "Second office", sortable: false, cell_class: "names"),
     data_table.column("unplayed", "Left in hand", sortable: false),
     data_table.column("total", "Total", sortable: false, numeric: true),
   ]

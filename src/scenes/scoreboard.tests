@@ -84,9 +84,14 @@ test "the lowest sum wins a match without winning a ride, and level riders share
   })
 }
 
-// Plays six rides among six riders. Their totals in each are 17, 19, 21, 23, 25 and 27, or all 22 if
-// `are_level`.
-pub fn play_longest_match(names: [Str], setup: Setup = match_of(6), are_level: Bool = false, scene: fn(Table)) {
+// Plays six rides among six riders. Their totals in each are 17, 19, 21, 23, 25 and 27, or all 22
+// if `are_level`.
+pub fn play_longest_match(
+  names: [Str],
+  setup: Setup = match_of(6),
+  are_level: Bool = false,
+  scene: fn(Table),
+) {
   offices = List.filled_by(6, seat => (seat + 1, if are_level { 7 + seat } else { 12 - seat }))
   play_with_offices(0, List.filled(6, offices), () => {
     table = start_among(people_called(names), Setup { ..setup, launch_speed: 9 })

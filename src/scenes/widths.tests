@@ -62,7 +62,9 @@ test "every table shows all of its columns at every width, whatever the names" {
   play_longest_match(List.filled(6, name[..]), setup: setup, are_level: true, table => {
     tab = table.people[5].open_tab(each("/games/{table.code}", "/"))
 
-    // A layout is tightest at the width where it takes over, and those are all whole rems.
-    for width in 320..=1920 by 16 { expect shows_whole_tables(tab, width) }
+    // A layout is tightest where it takes over, which is at a whole rem or a pixel past one.
+    for width in 320..=1920 by 16 {
+      expect shows_whole_tables(tab, width) and shows_whole_tables(tab, width + 1)
+    }
   })
 }
