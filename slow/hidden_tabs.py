@@ -12,16 +12,44 @@ from client import Client, host_game, joined, logged, play_turns, seen_in_play, 
 HIDDEN_FOR, TOLD_WITHIN = 360, 20
 
 
-# Returns the address of Ann's screen, and what Bo does that makes it her turn.
-def bos_turn(people):
-    code = host_game(people)
+def ready(person, code):
+    person.call("breaks/ready", code=code, ride=0)
+
+
+# Plays on, if need be, until this seat is to move.
+def play_up_to(seat, people, code):
+    play_turns(people, code, int(seen_in_play(people[0], code)["seat_to_move"] != seat))
+
+
+# Each of these leaves Ann waiting at one kind of screen. It returns that screen's address, and what
+# makes it her turn.
+def in_the_lobby(people, code):
+    return f"/games/{code}", lambda people: (start_game(people[0], code), play_up_to(0, people, code))
+
+
+def in_a_ride(people, code):
     start_game(people[0], code)
-    play_turns(people, code, 1 - seen_in_play(people[0], code)["seat_to_move"])
+    play_up_to(1, people, code)
     return f"/games/{code}", lambda people: play_turns(people, code, 1)
 
 
+def in_a_break(people, code):
+    start_game(people[0], code)
+    play_turns(people, code, 12)
+    ready(people[0], code)
+    return f"/games/{code}", lambda people: (ready(people[1], code), play_up_to(0, people, code))
+
+
+def at_an_earlier_ride(people, code):
+    in_a_break(people, code)
+    ready(people[1], code)
+    play_up_to(1, people, code)
+    return f"/games/{code}/rides/1", lambda people: play_turns(people, code, 1)
+
+
 def run(browser, people):
-    games = [bos_turn(people) for _ in range(5)]
+    screens = [in_the_lobby, in_a_ride, in_a_break, at_an_earlier_ride] * 4
+    games = [wait_at(people, host_game(people, rides=2)) for wait_at in screens]
     tabs = []
     for path, _ in games:
         tabs.append(browser.open_tab(path))
@@ -30,7 +58,7 @@ def run(browser, people):
     assert all(tab.evaluate("document.hidden") for tab in tabs)
     time.sleep(HIDDEN_FOR)
 
-    # The turns begin at moments that are spread over a minute.
+    # The turns begin at moments that are spread over a minute, for each kind of screen.
     people = [Client(person.cookie) for person in people]
     start, began, delays = time.time(), {}, {}
     while len(delays) < len(tabs) and time.time() < start + 180:
