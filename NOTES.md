@@ -72,7 +72,7 @@ After the start:
 - While a rider tries a move, their offices' box shows its speeds and total before and after, as the chart does, even if the move would stall the car.
 - Advice and refusals give a tower's number with its name, as in "Reply-All Radio (3)".
 - The time left for a turn or a break goes by the server's clock, so it's only shown while the page knows that.
-- A game's tab says "Your turn" in its title, even if it has been hidden since before the start.
+- A game's tab says "Your turn" in its title, even if it has been hidden since before the start. In desktop Chromium it does so within 20 seconds, however long it has been hidden, unless the browser has put it to sleep.
 - Any rider of a finished game can open its one rematch, and hosts it. A match has none until its last ride is over. It has the same towers, settings, number of rides and robots, and no score, and the other people choose whether to go to it, which seats them. Someone who can't get a seat in it is told so in place of the button.
 - A finished ride runs the car for those who were watching, and shows anyone else the result at once. It also shows what was left in each hand.
 - A person can host up to 10 games that haven't started.

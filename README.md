@@ -8,10 +8,13 @@ It's a web page and its server, written in Stet. [NOTES.md](NOTES.md) has the ru
     stet prove --thorough               # proves the claims
     stet test --thorough --scripts      # runs the tests, some of them in Chromium
     stet build && slow/many_matches.py  # plays 5,000 rides in matches, which takes two minutes
+    stet build && slow/hidden_tabs.py   # times "Your turn" in Chromium's background tabs, which takes eight
 
 It needs no settings to start. Joining takes a code that's mailed to you, and `stet run` prints that mail instead of sending it. A built server does that too if you set SMTP=log, and with no SMTP at all nobody can join. To try it alone, create a game and add a robot.
 
 Riders who share a name are numbered within their game, as Sam and Sam (2). Only capitals and spaces at either end are ignored when names are compared. Other look-alikes count as different names and get no number, such as a Cyrillic "а" for an "a", an accent typed as a separate character, an invisible character, or a doubled space inside a name. One of those can pass for another rider, a robot or "You". Two different names can also look the same once they're cut short on the board, and the standings have them in full.
+
+A game's tab in the background asks for news every 15 seconds, so in desktop Chromium its title says "Your turn" within 20 seconds, however long it has been hidden. Another browser may slow that to once a minute or less. A phone stops a hidden tab, and so does a browser that puts it to sleep to save memory or power. Its title then doesn't change until you go back to it, and the turn's time runs all the same.
 
 One account can make 200 starts in any 24 hours, and a match takes one for each ride. Games are kept for good and anyone can create an account, so that slows the server's growth and doesn't cap it.
 
@@ -72,6 +75,7 @@ One account can make 200 starts in any 24 hours, and a match takes one for each 
 - Rematches, accounts, lost replies, crashes and restarts, and that other requests don't panic.
 - People acting at once. A thorough run tries each of five races about 200 times, with different timing, and sends three starts at once at the limit.
 - That the home screen's queries take under a second with 5,000 finished rides. test/many_games.py plays them as single games and slow/many_matches.py as matches, and both measure under 0.1 s. The counts are worked out on each read, so that time grows with a person's rides.
+- That a tab which has been hidden for six minutes says "Your turn" within 20 seconds. slow/hidden_tabs.py tries that in Chromium, and no other browser has been tried.
 - Everything that the page shows, including the time left on a device whose clock is wrong, and that the standings, the scoreboard and the past rides fit screens from 320 to 1,920 pixels wide.
 
 ## Finding your way

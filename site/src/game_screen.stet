@@ -1,5 +1,6 @@
 // A game has one address, which is also its invitation. What it shows follows the game. A match's
 // earlier rides each have an address below it.
+import browser
 import router
 import tab
 import ../../src/games { ShownGame }
@@ -90,7 +91,18 @@ view WatchWhileHidden(game: ShownGame) {
 
     loop {
       await sleep(15s)
+      await leave_timer()
       Server.refresh()
     }
   }
+}
+
+// In a hidden tab, Chromium runs a chain of timers that each set the next only once a minute.
+// Waiting for a message in between breaks the chain.
+fn leave_timer() {
+  channel = MessageChannel()
+  channel.port1.start()
+  channel.port2.post_message(none)
+  _ = await channel.port1.next_message()
+  channel.port1.close()
 }
