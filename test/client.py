@@ -3,6 +3,7 @@ import http.client, json, os, re, subprocess, time, uuid
 
 CHANGES = {"steep_climb": -2, "climb": -1, "flat": 0, "drop": 1, "steep_drop": 2}
 BUILDINGS = "clock steps mast dome wedge tank spire twins bullet works pyramid crown".split()
+TOWER_NAMES = ["Overtime Clock"] + [building.title() for building in BUILDINGS[1:]]
 
 
 def logged(pattern):
@@ -49,7 +50,7 @@ def joined(mailbox, name):
 
 
 # Returns the code of a game that has these people in its seats, at a day a turn.
-def host_game(people, title="Monday", towers=BUILDINGS, rides=1):
+def host_game(people, title="Monday", towers=TOWER_NAMES, rides=1):
     row = [{"building": building, "name": name} for building, name in zip(BUILDINGS, towers)]
     setup = {"title": title, "towers": row, "launch_speed": 5, "pace": "nine_to_five", "rides": rides}
     code = people[0].call("lobby/create", setup=setup)
