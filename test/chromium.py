@@ -27,8 +27,7 @@ class Chromium:
         os.close(its_output)
         self.commands, self.answers, self.unread = commands, answers, b""
         self.site = f"http://127.0.0.1:{os.environ['PORT']}"
-        name, value = cookie.split("=", 1)
-        self.send("Storage.setCookies", cookies=[{"name": name, "value": value, "url": self.site}])
+        self.sign_in(cookie)
 
     def __enter__(self):
         return self
@@ -52,6 +51,10 @@ class Chromium:
                 assert "error" not in answer, (method, answer)
                 return answer["result"]
 
+    def sign_in(self, cookie):
+        name, value = cookie.split("=", 1)
+        self.send("Storage.setCookies", cookies=[{"name": name, "value": value, "url": self.site}])
+
     # The new tab comes to the front, which hides the others.
     def open_tab(self, path):
         return Tab(self, self.send("Target.createTarget", url=self.site + path)["targetId"])
@@ -72,9 +75,25 @@ class Tab:
         assert "exceptionDetails" not in answer, answer
         return answer["result"].get("value")
 
+    def has(self, selector):
+        return self.evaluate(f"document.querySelector({json.dumps(selector)}) !== null")
+
     def wait_for(self, selector):
         for _ in range(600):
-            if self.evaluate(f"document.querySelector({json.dumps(selector)}) !== null"):
+            if self.has(selector):
                 return
             time.sleep(0.05)
         raise TimeoutError(selector)
+
+    # The server draws the first screen, and a script's click is lost until the page's own has come.
+    def click_until(self, target, outcome):
+        self.wait_for(target)
+        for _ in range(300):
+            self.evaluate(f"document.querySelector({json.dumps(target)}).click()")
+            time.sleep(0.1)
+            if self.has(outcome):
+                return
+        raise TimeoutError(outcome)
+
+    def close(self):
+        self.browser.send("Target.closeTarget", targetId=self.target)

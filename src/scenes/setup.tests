@@ -158,3 +158,23 @@ test "what the host has canceled or saved doesn't come back in the form" {
     expect form_values(tab) == fresh
   })
 }
+
+test "a name that has changed on another device can't turn the question about it backwards" {
+  play(() => {
+    ann = joined("ann")
+    code = host_game(ann)
+    (desk, phone) =
+      (ann.open_tab("/games/{code}/setup"), ann.open_tab("/games/{code}/setup", browser: "phone"))
+    field = each("Name of the game", "Name of tower 1")
+    desk.type(field, "Tue")
+    phone.type(field, "Mon\u{202E}")
+    phone.click("Save")
+    wait(2s)
+    desk.click("Save")
+    expect desk.has_text(css("form"), "This changed to “Mon” while you were editing.")
+    expect not desk.has_text(css("form"), "\u{202E}")
+    desk.click("Keep mine")
+    desk.click("Save")
+    expect desk.address() == "/games/{code}" and desk.is_visible("Tue")
+  })
+}
