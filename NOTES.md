@@ -13,6 +13,7 @@ Who may see what:
 - Someone who has a game's code, and is signed in, sees its name and its host's. While there's a seat that they could take, they also see its towers, its settings and who has joined.
 - Nobody sees another person's email address.
 - No two riders of a game are shown under the same name, and nobody else is shown to a person as just "You".
+- Nothing in the name of a rider, a tower or a game turns a word or a figure outside it backwards, on any screen.
 
 Before the start:
 - Only the host changes the towers and the settings, starts the game or calls it off.
@@ -45,6 +46,7 @@ After the start:
 - Anyone can create an account and host a game. Nobody is in charge of the whole site.
 - A game names its riders in the order of their seats. A robot keeps its name, and so does a person unless it's taken, when they get the first of " (2)", " (3)" and so on that makes it free. "You", the five robots' names and the names shown for earlier seats are taken. Capitals, and spaces at either end, don't make a name different, and those spaces are dropped before a number.
 - Every screen uses those names, and a person is still "You" on their own. In a lobby they follow the seats, and a rematch works them out afresh, though its offer names its host as the finished game did. An account's own name doesn't change.
+- A name is saved as it was typed, and drawn without the invisible characters that begin or end a run of one direction, such as U+202E. One in Hebrew or Arabic reads from right to left, and its number stays on its right. If it has English letters too, its parts run from left to right.
 - A name that's cut short keeps its number. The number is also a badge's second initial, and takes the place of the briefcase on an office, where a narrow board has no room for names.
 - The host plays. They're dealt offices and a hand like anyone else, and see no more than they do.
 - Each rider gets one of towers 1 to 6 and one of towers 7 to 12, since two offices at the same end would be a much better or worse deal.

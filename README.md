@@ -76,6 +76,7 @@ One account can make 200 starts in any 24 hours, and a match takes one for each 
 - People acting at once. A thorough run tries each of five races about 200 times, with different timing, and sends three starts at once at the limit.
 - That the home screen's queries take under a second with 5,000 finished rides. test/many_games.py plays them as single games and slow/many_matches.py as matches, and both measure under 0.1 s. The counts are worked out on each read, so that time grows with a person's rides.
 - That a tab which has been hidden for six minutes says "Your turn" within 20 seconds. slow/hidden_tabs.py tries that in Chromium, and no other browser has been tried.
+- That no name turns the words and figures round it backwards. test/name_direction.py measures where Chromium draws each letter.
 - Everything that the page shows, including the time left on a device whose clock is wrong, and that the standings, the scoreboard and the past rides fit screens from 320 to 1,920 pixels wide.
 
 ## Finding your way

@@ -1,4 +1,5 @@
 // What the host chooses before a game starts.
+import ./direction { isolated }
 
 pub const tower_count = 12
 pub const max_rides = 6
@@ -39,7 +40,9 @@ fn has_every_building(towers: [Tower]) -> Bool {
 }
 
 // A phone's board has only the towers' numbers, so a sentence gives both.
-pub fn tower_label(towers: Row, place: Int) -> Text { "{towers[place].name} ({place + 1})" }
+pub fn tower_label(towers: Row, place: Int) -> Text {
+  "{isolated(towers[place].name)} ({place + 1})"
+}
 
 pub table Pace | label: Str     | turn_limit: Duration | limit_text: Str {
   rush_hour    | "Rush hour"    | 90s                  | "90 seconds"

@@ -1,6 +1,7 @@
 // The track in front of the towers, with the chart of its speeds beneath. Each tower has a column
 // that runs through all of it.
 import icons { Icon }
+import ../../share/direction { isolated }
 import ../../share/setup { Row, tower_count }
 import ../../share/track { Move, Place, Track }
 import ../../src/games { Turn }
@@ -91,7 +92,7 @@ view Street(towers: Row, turns: [Turn]) {
     <div></div>
     for place, tower in towers {
       <div class="address">
-        <p><b>"{place + 1}"</b>" "<span>{tower.name}</span></p>
+        <p><b>"{place + 1}"</b>" "<span>{isolated(tower.name)}</span></p>
         if turns.first_where(turn => turn.move.place == place) is some(turn) {
           <span class="placed seat-{turn.seat}" title={turn.move.piece.label}>
             <PieceShape piece={turn.move.piece}/>
@@ -118,7 +119,7 @@ view SpeedChart(towers: Row, track: Track, profile: Profile, offices: [Office]) 
         class.at-office={office is not none}
         class.stalled={speed < 1}
       >
-        <span class="sr-only">"{towers[place].name}: "</span>
+        <span class="sr-only">"{isolated(towers[place].name)}: "</span>
         <span class="reading">
           <b>"{speed}"</b>
           if change != 0 {

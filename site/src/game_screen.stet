@@ -3,6 +3,7 @@
 import browser
 import router
 import tab
+import ../../share/direction { isolated }
 import ../../src/games { ShownGame }
 import ./break_bar { BreakBar }
 import ./how_to_play { HowToPlay }
@@ -19,7 +20,7 @@ view GameScreen(code: Text) at "/games/{code}" in Shell {
   // This ride was already over when the screen opened, so its result isn't news.
   var over_at_first = if @is_over { @own_game?.ride } else { none }
 
-  <title>{@invitation.title}</title>
+  <title>{isolated(@invitation.title)}</title>
   <main class="flow">
     if @own_game is some(game) {
       <WatchWhileHidden game={game}/>
@@ -53,7 +54,7 @@ view RideScreen(code: Text, number: Int) at "/games/{code}/rides/{number}" in Sh
   }
 
   if @is_earlier and @own_game is some(game) {
-    <title>{game.setup.title}</title>
+    <title>{isolated(game.setup.title)}</title>
     <WatchWhileHidden game={game}/>
     <main class="flow">
       <Results game={game} ride={number - 1} outcome={game.earlier[number - 1]} is_news={false}>
@@ -69,7 +70,7 @@ view LatestRide(game: ShownGame) {
   live is_awaited = game.stage is :on_break(_, pause)
     and game.seats.any(seat => seat.is_mine and pause.awaited.has(seat.rider))
 
-  if @is_own_turn { <title>"Your turn · {game.setup.title}"</title> }
+  if @is_own_turn { <title>"Your turn · {isolated(game.setup.title)}"</title> }
   <div class="alert row latest-ride" class.warning={@is_own_turn or @is_awaited}>
     <p role="status">
       match game.stage {

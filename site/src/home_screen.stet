@@ -3,6 +3,7 @@ import calls
 import icons { Icon }
 import locale
 import router
+import ../../share/direction { isolated }
 import ../../share/game_code
 import ../../share/setup { Setup, tower_count }
 import ../../src/games
@@ -14,7 +15,7 @@ import ./past_games { PastGames }
 import ./rider_badge { RiderBadge }
 import ./server_clock { ServerClock }
 import ./skyline { Skyline }
-import ./wording { listed, ride_of }
+import ./wording { listed, ride_of, rider_label }
 
 view HomeScreen() at "/" in Shell {
   live open_games = await Server.home.open_games()
@@ -74,11 +75,11 @@ view GameCard(game: OpenGame, now: Moment?) {
   <li>
     <a class="card" class.own-turn={wants_user(game)} href="/games/{game.code}">
       <Thumbnail towers={game.setup.towers} track={game.track}/>
-      <h2>{game.setup.title}</h2>
+      <h2>{isolated(game.setup.title)}</h2>
       <p class="game-status">
         match game.status {
           :own_turn => <span class="badge primary">"Your turn"</span>
-          :turn_of(name) => <span class="badge">"{name}'s turn"</span>
+          :turn_of(name) => <span class="badge">"{rider_label(name)}'s turn"</span>
           :awaited => <span class="badge primary">"Ready?"</span>
           :waiting_for(names) => <span class="badge">"Waiting for {listed(names)}"</span>
           :boarding => <span class="badge">"Boarding"</span>

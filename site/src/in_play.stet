@@ -1,5 +1,6 @@
 // A game whose track is being built.
 import icons { Icon }
+import ../../share/direction { isolated }
 import ../../share/hand
 import ../../share/setup { Row, tower_label }
 import ../../share/track { Move, Piece, Place, Track }
@@ -88,7 +89,7 @@ view TowerButtons(towers: Row, track: Track, plan: Plan, on.pick: Place, on.hove
       <button
         class="plain"
         class.refused={plan.is_refused_at(track, place)}
-        aria-label="Tower {place + 1}, {tower.name}"
+        aria-label="Tower {place + 1}, {isolated(tower.name)}"
         aria-pressed={plan.place == place}
         disabled={track.is_filled(place)}
         on.click={on.pick(place)}

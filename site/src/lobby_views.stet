@@ -5,17 +5,19 @@ import icons { Icon }
 import router
 import widgets/dialog
 import widgets/toasts
+import ../../share/direction { isolated }
 import ../../share/rider { max_riders, min_riders }
 import ../../share/setup { Setup }
 import ../../src/games { Invitation, Seat, ShownGame }
 import ../../src/lobby
 import ./rider_badge { RiderBadge }
 import ./skyline { Skyline }
+import ./wording { rider_label }
 
 pub view Lobby(game: ShownGame) {
   <header>
     <hgroup>
-      <h1>{game.setup.title}</h1>
+      <h1>{isolated(game.setup.title)}</h1>
       <p>{settings_text(game.setup)}</p>
     </hgroup>
     if game.is_host {
@@ -43,7 +45,7 @@ pub view Lobby(game: ShownGame) {
 
 pub view InvitationCard(code: Str, invitation: Invitation) {
   <hgroup>
-    <h1>{invitation.title}</h1>
+    <h1>{isolated(invitation.title)}</h1>
     if invitation.offer is :open(setup, _) { <p>{settings_text(setup)}</p> }
   </hgroup>
   match invitation.offer {
@@ -55,7 +57,7 @@ pub view InvitationCard(code: Str, invitation: Invitation) {
       <Skyline towers={setup.towers}/>
       <div class="card stack">
         <header class="row">
-          <h2>"{invitation.host_name} has saved you a seat"</h2>
+          <h2>"{rider_label(invitation.host_name)} has saved you a seat"</h2>
           <button class="primary end" on.click={await Server.lobby.join(code)}>
             "Get on board"
           </button>
@@ -79,7 +81,7 @@ view SeatRow(seat: Seat, children: view()) {
   <li>
     <RiderBadge seat={seat}/>
     <div class="seat-name">
-      <b>{seat.name}</b>
+      <b>{rider_label(seat.name)}</b>
       if seat.is_mine { <span class="badge">"You"</span> }
       if seat.is_host { <span class="badge">"Host"</span> }
       if seat.rider is :robot(_) { <span class="badge">"Robot"</span> }
@@ -92,12 +94,17 @@ view RemoveButton(code: Str, seat: Seat) {
   fn is_sure() -> Bool {
     if seat.rider is :robot(_) { return true }
     detail = "They won't be able to join this game again."
-    await dialog.confirm("Remove {seat.name}?", detail, accept: "Remove", is_destructive: true)
+    await dialog.confirm(
+      "Remove {rider_label(seat.name)}?",
+      detail,
+      accept: "Remove",
+      is_destructive: true,
+    )
   }
 
   <button
     class="ghost small"
-    aria-label="Remove {seat.name}"
+    aria-label="Remove {rider_label(seat.name)}"
     on.click={if await is_sure() { await Server.lobby.remove_rider(code, seat.rider) }}
   >
     "Remove"

@@ -3,6 +3,7 @@ import fields
 import icons { Icon }
 import locale
 import extra/data_table
+import ../../share/direction { isolated }
 import ../../src/home { PastGame, Tally }
 import ./wording { listed, ordinal, ride_of }
 
@@ -25,7 +26,11 @@ fn line_for(game: PastGame) -> Line {
   Line {
     code,
     ride: if is_match { ride } else { none },
-    title: if is_match { "{title}, ride {ride_of(ride, ride_count)}" } else { title },
+    title: if is_match {
+      "{isolated(title)}, ride {ride_of(ride, ride_count)}"
+    } else {
+      isolated(title)
+    },
     finished_at,
     winners: listed(winners),
     rank,

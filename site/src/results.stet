@@ -13,6 +13,7 @@ import ./rider_name { RiderName }
 import ./scoreboard { match_verdict, Scoreboard }
 import ./standings { Standings, verdict }
 import ./turn_log { TurnLog }
+import ./wording { rider_label }
 
 // `is_news` is for someone who has just watched the last piece go in. They get the ride before the
 // result, and anyone else can ask for it. `children` goes under the heading.
@@ -99,7 +100,7 @@ pub view Results(game: ShownGame, ride: Int, outcome: Outcome, is_news: Bool, ch
 
 view RematchButton(code: Str, rematch: ShownRematch?) {
   if rematch is some(opened) and not opened.has_seat {
-    <p class="muted">"There's no seat for you in {opened.host_name}'s rematch."</p>
+    <p class="muted">"There's no seat for you in {rider_label(opened.host_name)}'s rematch."</p>
     return
   }
 
@@ -110,7 +111,11 @@ view RematchButton(code: Str, rematch: ShownRematch?) {
       router.push("/games/{next}")
     }
   >
-    if rematch is some(opened) { "Go to {opened.host_name}'s rematch" } else { "Ride again" }
+    if rematch is some(opened) {
+      "Go to {rider_label(opened.host_name)}'s rematch"
+    } else {
+      "Ride again"
+    }
   </button>
 }
 

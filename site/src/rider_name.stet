@@ -1,3 +1,4 @@
+import ../../share/direction { isolated }
 import ./wording { cut_number }
 
 // A name on one line. If it has to be cut short, its number still shows.
@@ -5,7 +6,7 @@ pub view RiderName(name: Str) {
   (stem, number) = cut_number(name)
 
   <span class="rider-name">
-    <span class="name-stem">{stem}</span>
+    <span class="name-stem">{isolated(stem)}</span>
     if number is some(digit) { <span class="name-number">" ({digit})"</span> }
   </span>
 }

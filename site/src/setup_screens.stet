@@ -2,8 +2,10 @@
 import drafts
 import editing { Draft }
 import icons { Icon }
+import notices { Notices }
 import router
 import extra/sortable { Sortable }
+import ../../share/direction { without_controls }
 import ../../share/setup { max_rides, Pace, Setup, Title }
 import ../../src/account
 import ../../src/lobby
@@ -12,7 +14,7 @@ import ./skyline { TowerPicture }
 
 view NewGameScreen() at "/new" in Shell {
   live name = await Server.account.my_name()
-  live suggestion = Setup.usual(Title.of("{@name}'s commute") else "The commute")
+  live suggestion = Setup.usual(Title.of("{without_controls(@name)}'s commute") else "The commute")
   var draft = Draft<Setup>.blank().preset((edit new) => new.set(@suggestion))
 
   <title>"New game"</title>
@@ -117,6 +119,18 @@ view SetupFields(edit draft: Draft<Setup>) {
     </div>
   </div>
   <TowerEditor draft={edit @draft}/>
+  <ChangedNames/>
+}
+
+// If a name has changed on another device, the form quotes it in the middle of a question. This
+// asks the ones that the name could turn backwards, and leaves the rest to the form.
+view ChangedNames() {
+  <Notices class="alert warning stack">
+    view show(notice) {
+      text = without_controls(notice.text)
+      if text != notice.text { <p>"{text} "<notices.Buttons notice={notice}/></p> }
+    }
+  </Notices>
 }
 
 view TowerEditor(edit draft: Draft<Setup>) {

@@ -1,4 +1,5 @@
 // Pictures of the towers.
+import ../../share/direction { isolated }
 import ../../share/setup { Building, Row }
 
 // Each is drawn in a box that's 100 wide and 300 high.
@@ -56,7 +57,7 @@ pub view Skyline(towers: Row) {
     for place, tower in towers {
       <li>
         <div class="sky"><TowerPicture building={tower.building}/></div>
-        <p><b>"{place + 1}"</b>" "<span>{tower.name}</span></p>
+        <p><b>"{place + 1}"</b>" "<span>{isolated(tower.name)}</span></p>
       </li>
     }
   </ol>

@@ -7,7 +7,7 @@ import ../../share/track { Place }
 import ../../src/games { Outcome, ShownGame }
 import ./pieces { signed }
 import ./rider_badge { RiderBadge }
-import ./wording { ordinal, winners_text }
+import ./wording { ordinal, rider_label, winners_text }
 
 pub fn verdict(game: ShownGame, outcome: Outcome) -> Text {
   winners = game.seats.filter(seat => outcome.standings[seat.number].rank == 1)
@@ -54,7 +54,7 @@ pub view Standings(game: ShownGame, outcome: Outcome) {
       match field {
         "name" => {
           <span class="rider">
-            <RiderBadge seat={game.seats[line.seat]}/><b>{line.name}</b>
+            <RiderBadge seat={game.seats[line.seat]}/><b>{rider_label(line.name)}</b>
             if game.seats[line.seat].is_mine { <span class="badge">"You"</span> }
           </span>
         }

@@ -1,20 +1,22 @@
 // Whose turn it is, and how long they have.
+import ../../share/direction { isolated }
 import ../../src/games { InPlay, ShownGame }
 import ./game_caption { GameCaption }
 import ./rider_badge { RiderBadge }
 import ./rider_name { RiderName }
 import ./server_clock { ServerClock }
+import ./wording { rider_label }
 
 pub view TurnBar(game: ShownGame, play: InPlay) {
   live mover = game.seats[play.seat_to_move]
 
-  if @mover.is_mine { <title>"Your turn · {game.setup.title}"</title> }
+  if @mover.is_mine { <title>"Your turn · {isolated(game.setup.title)}"</title> }
   <div class="turn-bar">
     <hgroup>
       <GameCaption setup={game.setup} ride={game.ride}/>
       <div class="row">
         <h1 aria-live="polite">
-          if @mover.is_mine { "Your turn" } else { "{@mover.name}'s turn" }
+          if @mover.is_mine { "Your turn" } else { "{rider_label(@mover.name)}'s turn" }
         </h1>
         if @mover.rider is :person(_) { <Countdown due={play.due}/> }
       </div>

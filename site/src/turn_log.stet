@@ -3,10 +3,11 @@ import ../../share/setup { tower_label }
 import ../../share/track { Track }
 import ../../src/games { ShownGame, Standing, Turn }
 import ./rider_badge { RiderBadge }
+import ./wording { rider_label }
 
 pub fn describe(game: ShownGame, turn: Turn) -> Text {
   seat = game.seats[turn.seat]
-  name = if seat.is_mine { "you" } else { seat.name }
+  name = if seat.is_mine { "you" } else { rider_label(seat.name) }
   who = if turn.was_missed {
     "The autopilot, for {name},"
   } else if seat.is_mine {
@@ -51,7 +52,7 @@ pub view TurnLog(
             <small class="muted effect">
               {effect_text("Your", own_offices.effect(track, earlier))}
               if not placer.is_mine and standings.get(turn.seat) is some(standing) {
-                " {effect_text("{placer.name}'s", standing.offices.effect(track, earlier))}"
+                " {effect_text("{rider_label(placer.name)}'s", standing.offices.effect(track, earlier))}"
               }
             </small>
           </div>

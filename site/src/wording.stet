@@ -1,4 +1,5 @@
 // Small pieces of English.
+import ../../share/direction { isolated }
 
 pub table ordinal(rank: Int) -> Text {
   1    => "1st"
@@ -7,20 +8,31 @@ pub table ordinal(rank: Int) -> Text {
   else => "{rank}th"
 }
 
+// A rider's name, to go into a text. Its number isn't part of the name, and so stays on its right.
+pub fn rider_label(name: Str) -> Text {
+  (stem, number) = cut_number(name)
+  if number is some(digit) { "{isolated(stem)} ({digit})" } else { isolated(stem) }
+}
+
 pub fn listed(names: [Text]) -> Text {
-  if names.size <= 1 { return names.join("") }
-  "{names[..names.size - 1].join(", ")} and {names[names.size - 1]}"
+  labels = names.map(name => rider_label(name))
+  if labels.size <= 1 { return labels.join("") }
+  "{labels[..labels.size - 1].join(", ")} and {labels[labels.size - 1]}"
 }
 
 pub fn winners_text(others: [Text], includes_you: Bool) -> Text {
   if others.is_empty() { return "You win!" }
   if includes_you { return "You share the win with {listed(others)}" }
-  if others.size == 1 { "{others[0]} wins" } else { "{listed(others)} share the win" }
+  if others.size == 1 { "{listed(others)} wins" } else { "{listed(others)} share the win" }
 }
 
 pub fn match_winners_text(others: [Text], includes_you: Bool) -> Text {
   if includes_you { return "{listed([Text("You")] + others)} win the match!" }
-  if others.size == 1 { "{others[0]} wins the match" } else { "{listed(others)} win the match" }
+  if others.size == 1 {
+    "{listed(others)} wins the match"
+  } else {
+    "{listed(others)} win the match"
+  }
 }
 
 // Cuts "Sam (2)" into "Sam" and 2. A game has too few seats for a number to have two digits.
