@@ -1,7 +1,7 @@
 # Notes
 
 ## Open questions about the spec
-- Is it right that the placer's total waits until the ride is over? The ticket "Say what each piece did" asks for it under every piece, but during a ride it would give their offices away: "bo's total 10 → 9" for a climb at tower 12 says that bo works there. So until the track is complete, each piece has only the reader's own total. All of the ticket's cases still hold.
+None.
 
 ## Rules that must always hold
 A game has 1 to 6 rides, each with a track and a deal of its own. One with more than 1 is a match.
