@@ -42,7 +42,7 @@ One account can make 200 starts in any 24 hours, and a match takes one for each 
 - No two riders of a game have the same name, even ignoring capitals and spaces at the ends, and none is called "You". A person whose name is taken gets a number, and everyone else keeps theirs. A look-alike of another name, or of "You", isn't caught.
 - Other riders' offices and hands are secret until that ride's track is complete, and your own until the ride begins. Whatever they are, the server sends you the same game, invitation and home screen, and the same answer to your move. That leaves out how long an answer takes, and what can be guessed from the pieces that are placed.
 - What the autopilot places never depends on where any person's offices are. A robot's moves do depend on its own.
-- If what a person has played came first in their deal, the autopilot plays the deal's next piece whenever that fits, at the last empty tower. So any run of legal moves there is the autopilot's for some order of the same hand. That a hand is dealt in every order is only tested.
+- If what a person has played came first in their deal, the autopilot's rule picks the deal's next piece whenever that fits, and the last empty tower. So it can pick any piece that fits, for some order of the same hand. That a hand is dealt in every order, and that a missed turn goes by that rule and that order, is only tested.
 - Only a game's riders are sent the game, or have it listed on their home screen, which lists every unfinished game of theirs. An invitation has the towers and the riders only if there's a seat that its reader could take.
 - Once a game has started, someone who has its code but no seat gets the same answers whatever has been placed, whichever ride or break it has got to, and whether or not it's over. That covers asking for the game, its invitation or its settings, and trying to join it, leave it, move in it, be ready, add or remove a rider, or call it off.
 
