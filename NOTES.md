@@ -46,7 +46,7 @@ After the start:
 - Anyone can create an account and host a game. Nobody is in charge of the whole site.
 - A game names its riders in the order of their seats. A robot keeps its name, and so does a person unless it's taken, when they get the first of " (2)", " (3)" and so on that makes it free. "You", the five robots' names and the names shown for earlier seats are taken. Capitals, and spaces at either end, don't make a name different, and those spaces are dropped before a number.
 - Every screen uses those names, and a person is still "You" on their own. In a lobby they follow the seats, and a rematch works them out afresh, though its offer names its host as the finished game did. An account's own name doesn't change.
-- A name is saved as it was typed, and drawn without the invisible characters that begin or end a run of one direction, such as U+202E. One in Hebrew or Arabic reads from right to left, and its number stays on its right. If it has English letters too, its parts run from left to right.
+- A name is saved as it was typed, and drawn without the invisible characters that begin or end a run of one direction, such as U+202E. One in Hebrew or Arabic reads from right to left, and its number stays on its right, except among a badge's initials. If it has English letters too, its parts run from left to right.
 - A name that's cut short keeps its number. The number is also a badge's second initial, and takes the place of the briefcase on an office, where a narrow board has no room for names.
 - The host plays. They're dealt offices and a hand like anyone else, and see no more than they do.
 - Each rider gets one of towers 1 to 6 and one of towers 7 to 12, since two offices at the same end would be a much better or worse deal.

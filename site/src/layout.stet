@@ -3,7 +3,7 @@ import avatar { Avatar }
 import icons { Icon }
 import widgets/dialog
 import widgets/toasts
-import ../../share/direction { isolated }
+import ../../share/direction { isolated, without_controls }
 import ../../src/account
 import ./sign_in { SignInAgain }
 
@@ -31,7 +31,7 @@ pub view Shell(children: view()) in Layout {
       <a class="brand" href="/"><Icon name={icons.roller_coaster}/>"The Commuter Coaster"</a>
       <div class="row end">
         <a class="account-link" href="/account" aria-label="Your account">
-          <Avatar name={@name}/>
+          <Avatar name={without_controls(@name)}/>
           <span class="wide-only">{isolated(@name)}</span>
         </a>
         <button class="ghost small" on.click={Server.sign_out("/")}>"Sign out"</button>

@@ -1,5 +1,6 @@
 import avatar { Avatar }
 import icons { Icon }
+import ../../share/direction { without_controls }
 import ../../src/games { Seat }
 import ./wording { cut_number }
 
@@ -11,7 +12,7 @@ pub view RiderBadge(seat: Seat) {
     // Without its brackets, a number makes the second initial.
     (stem, number) = cut_number(seat.name)
     <Avatar
-      name={if number is some(digit) { "{stem} {digit}" } else { stem }}
+      name={without_controls(if number is some(digit) { "{stem} {digit}" } else { stem })}
       class="rider-badge seat-{seat.number}"
     />
   }

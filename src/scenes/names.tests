@@ -98,6 +98,13 @@ test "an invitation names its host as their game does, even once it's closed" {
   })
 }
 
+test "a character that sets a direction isn't taken for a name's initial" {
+  play(() => {
+    bo = people_called(["\u{2069}bo\u{202E}"])[0]
+    expect bo.open_tab("/games/{host_game(bo)}").texts(css(".avatar")) == ["b", "b"]
+  })
+}
+
 // Returns the numbers that can be read in full, of the names in these boxes.
 fn numbers_in(tab: BrowserTab, selector: Str) -> List<Text> {
   (boxes, target) = (tab.bounding_boxes(css(selector)), css("{selector} .name-number"))
