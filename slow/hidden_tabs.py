@@ -2,12 +2,11 @@
 # Chromium slows a tab's timers once it has been hidden for a few minutes, which a scene's tabs don't
 # do. So this leaves games in the background of a real one for six minutes, and times their titles.
 # The gate doesn't run it. Run `stet build`, and then this.
-import os, pathlib, sys, tempfile, time
+import pathlib, sys, time
 
-project = pathlib.Path(__file__).resolve().parent.parent
-sys.path.insert(0, str(project / "test"))
+sys.path.insert(0, str(pathlib.Path(__file__).resolve().parent.parent / "test"))
 from chromium import Chromium
-from client import Client, host_game, joined, logged, play_turns, seen_in_play, start_game, start_server
+from client import Client, host_game, joined, play_turns, run_by_hand, running_server, seen_in_play, start_game
 
 HIDDEN_FOR, TOLD_WITHIN = 360, 20
 
@@ -76,15 +75,7 @@ def run(browser, people):
     assert len(delays) == len(tabs) and max(delays.values()) <= TOLD_WITHIN
 
 
-os.environ.setdefault("PROGRAM", str(project / "tmp/main"))
-os.environ.setdefault("PORT", "8413")
-with tempfile.TemporaryDirectory() as folder:
-    os.chdir(folder)
-    server = start_server()
-    try:
-        logged("ready")
-        people = [joined("ann", "ann"), joined("bo", "bo")]
-        with Chromium(people[0].cookie) as browser:
-            run(browser, people)
-    finally:
-        server.kill()
+with run_by_hand(port=8413), running_server():
+    people = [joined("ann", "ann"), joined("bo", "bo")]
+    with Chromium(people[0].cookie) as browser:
+        run(browser, people)

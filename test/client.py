@@ -1,5 +1,5 @@
 # What the scripts share: starting the built server, and calling it as the page would.
-import http.client, json, os, re, subprocess, time, uuid
+import contextlib, http.client, json, os, pathlib, re, subprocess, tempfile, time, uuid
 
 CHANGES = {"steep_climb": -2, "climb": -1, "flat": 0, "drop": 1, "steep_drop": 2}
 BUILDINGS = "clock steps mast dome wedge tank spire twins bullet works pyramid crown".split()
@@ -15,10 +15,28 @@ def logged(pattern):
     raise TimeoutError(pattern)
 
 
-def start_server():
+# The server is killed at the block's end, as if it had crashed. Its data stays for the next one.
+@contextlib.contextmanager
+def running_server():
     with open("server.log", "w") as log:
         settings = {**os.environ, "SMTP": "log", "DATA": "data"}
-        return subprocess.Popen(os.environ["PROGRAM"], env=settings, stdout=log, stderr=log)
+        server = subprocess.Popen(os.environ["PROGRAM"], env=settings, stdout=log, stderr=log)
+    try:
+        logged("ready")
+        yield
+    finally:
+        server.kill()
+        server.wait()
+
+
+# Gives a script in slow/ what `stet test` gives one in test/: a program, a port and an empty folder.
+@contextlib.contextmanager
+def run_by_hand(port):
+    os.environ.setdefault("PROGRAM", str(pathlib.Path(__file__).resolve().parent.parent / "tmp/main"))
+    os.environ.setdefault("PORT", str(port))
+    with tempfile.TemporaryDirectory() as folder:
+        os.chdir(folder)
+        yield
 
 
 class Client:
@@ -49,19 +67,21 @@ def joined(mailbox, name):
     return client
 
 
-# Returns the code of a game that has these people in its seats, at a day a turn.
-def host_game(people, title="Monday", towers=TOWER_NAMES, rides=1):
+# Returns the code of a game that has these people in its seats, and then the robots, at a day a turn.
+def host_game(people, title="Monday", towers=TOWER_NAMES, robots=0, **settings):
     row = [{"building": building, "name": name} for building, name in zip(BUILDINGS, towers)]
-    setup = {"title": title, "towers": row, "launch_speed": 5, "pace": "nine_to_five", "rides": rides}
+    setup = {"title": title, "towers": row, "launch_speed": 5, "pace": "nine_to_five", **settings}
     code = people[0].call("lobby/create", setup=setup)
     for guest in people[1:]:
         guest.call("lobby/join", code=code)
+    for _ in range(robots):
+        people[0].call("lobby/add_robot", code=code)
     return code
 
 
-def start_game(host, code):
+def start_game(host, code, status=200):
     seats = host.call("games/find", code=code)["seats"]
-    host.call("lobby/start", code=code, riders=[seat["rider"] for seat in seats])
+    return host.call("lobby/start", status, code=code, riders=[seat["rider"] for seat in seats])
 
 
 def seen_in_play(client, code):

@@ -5,15 +5,10 @@
 import heapq, time
 from collections import Counter
 from concurrent.futures import ThreadPoolExecutor
-from client import BUILDINGS, Client, joined, logged, place_a_piece, speed_at, start_server
+from client import Client, host_game, joined, place_a_piece, running_server, speed_at, start_game
 
 HOSTS = 25
-SETUP = {
-    "title": "Monday",
-    "towers": [{"building": building, "name": "W" * 20} for building in BUILDINGS],
-    "launch_speed": 9,
-    "pace": "nine_to_five",
-}
+SETTINGS = {"towers": ["W" * 20] * 12, "launch_speed": 9}
 
 
 # Returns their cookie. Everyone has the same long name, which is the most work to show.
@@ -43,12 +38,8 @@ def play_games(host_cookie, ann_cookie, ride_counts):
     host, ann = people = [Client(host_cookie), Client(ann_cookie)]
     waiting, tally = [], Counter()
     for rides in ride_counts:
-        code = host.call("lobby/create", setup={**SETUP, "rides": rides})
-        ann.call("lobby/join", code=code)
-        for _ in range(4):
-            host.call("lobby/add_robot", code=code)
-        seats = host.call("games/find", code=code)["seats"]
-        host.call("lobby/start", code=code, riders=[seat["rider"] for seat in seats])
+        code = host_game(people, robots=4, rides=rides, **SETTINGS)
+        start_game(host, code)
         waiting.append((0, code))
 
     while waiting:
@@ -83,32 +74,22 @@ def check_home_screen(cookie, tally):
 
 def check_limit(cookie):
     host = Client(cookie)
-    code = host.call("lobby/create", setup=SETUP)
-    host.call("lobby/add_robot", code=code)
-    riders = [seat["rider"] for seat in host.call("games/find", code=code)["seats"]]
-    refusal = host.call("lobby/start", status=400, code=code, riders=riders)
+    refusal = start_game(host, host_game([host], robots=1, **SETTINGS), status=400)
     assert refusal["message"].startswith("You've started 200 games"), refusal
 
 
 # Each host starts a game for each of these numbers of rides, which add up to 200.
 def run(ride_counts):
-    server = start_server()
-    try:
-        logged("ready")
+    with running_server():
         ann = join("ann")
         hosts = [join(f"host{number}") for number in range(HOSTS)]
         with ThreadPoolExecutor(HOSTS) as pool:
             tally = sum(pool.map(lambda host: play_games(host, ann, ride_counts), hosts), Counter())
         check_home_screen(ann, tally)
 
-        server.kill()
-        server.wait()
-        server = start_server()
-        logged("ready")
+    with running_server():
         check_home_screen(ann, tally)
         check_limit(hosts[0])
-    finally:
-        server.kill()
 
 
 if __name__ == "__main__":

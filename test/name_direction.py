@@ -3,7 +3,7 @@
 # this asks Chromium where it drew each letter.
 import json, random
 from chromium import Chromium
-from client import TOWER_NAMES, host_game, joined, logged, play_turns, seen_in_play, start_game, start_server
+from client import TOWER_NAMES, host_game, joined, play_turns, running_server, seen_in_play, start_game
 
 # This lists the letters that are drawn in the matches of a selector, a paragraph at a time and in the
 # text's order. Each comes with how far across and how far down it is.
@@ -155,14 +155,10 @@ def odd_names():
     return ["דנה", "سلم", "é\u200f", "é\u202e", "\u2069é\u202e", "דנה\u2067", "דנה\u2029דנה", *mixed]
 
 
-server = start_server()
-try:
-    logged("ready")
+with running_server():
     ann = joined("ann", "ann")
     with Chromium(ann.cookie) as browser:
         check_a_riders_name(browser, ann)
         check_a_game_and_a_tower(browser, ann)
         for number, name in enumerate(odd_names()):
             check_every_screen(browser, name, f"rider{number}")
-finally:
-    server.kill()

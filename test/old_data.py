@@ -3,7 +3,7 @@
 # have a game that's finished, one that's half played and one that's boarding.
 import pathlib, tarfile, time
 from datetime import datetime
-from client import Client, logged, place_a_piece, start_server
+from client import Client, place_a_piece, running_server, start_game
 
 FINISHED, HALF_PLAYED, BOARDING = "8FRJE3AX", "55K3KDVD", "TXEUSKFE"
 
@@ -37,9 +37,7 @@ def offices(outcome):
 with tarfile.open(pathlib.Path(__file__).parent / "data/before_matches.tar.gz") as saved:
     saved.extractall()
 
-server = start_server()
-try:
-    logged("ready")
+with running_server():
     ann, bo = people = [sign_in("ann"), sign_in("bo")]
     assert offices(stage(ann, FINISHED)["finished"]) == [(2, 11), (0, 10)]
     assert [(it["code"], it["total"]) for it in bo.call("home/past_games")] == [(FINISHED, 11)]
@@ -54,8 +52,7 @@ try:
     assert offices(outcome) == [(0, 8), (1, 11)]
     assert [turn["move"]["place"] for turn in outcome["turns"][:6]] == [11, 10, 9, 8, 7, 6]
 
-    riders = [seat["rider"] for seat in ann.call("games/find", code=BOARDING)["seats"]]
-    ann.call("lobby/start", code=BOARDING, riders=riders)
+    start_game(ann, BOARDING)
     play_out(people, BOARDING)
     assert ann.call("home/open_games") == []
     tally = ann.call("home/tally")
@@ -63,5 +60,3 @@ try:
     for code in [FINISHED, HALF_PLAYED, BOARDING]:
         game = ann.call("games/find", code=code)
         assert (game["setup"]["rides"], game["ride"], game["earlier"]) == (1, 0, [])
-finally:
-    server.kill()
