@@ -6,12 +6,13 @@ import server/scenarios { anonymous }
 import server/two_worlds
 import ../share/setup { Setup }
 import ./account { joined }
-import ./breaks { match_of }
+import ./breaks
 import ./dealer { play_with_stacked_deck }
-import ./lobby { host_game, shown, start_call }
-import ./main { play }
-import ./turns { start_among, start_game, Table }
 import ./games
+import ./helpers/tables { host_game, match_of, shown, start_among, start_call, start_game, Table }
+import ./lobby
+import ./main { play }
+import ./turns
 
 // This fails if a user can see or change what's another's. It finds each export by itself.
 // It replays requests on other servers, so the deal has to be the same there for a move to be

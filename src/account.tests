@@ -16,6 +16,10 @@ pub fn joined_as(mailbox: Str, name: Str) -> TestClient {
   as_user(mailbox).with_login(post_join(mailbox, name, mailed_code(mailbox, since)))
 }
 
+pub fn people_called(names: [Str]) -> List<TestClient> {
+  List.filled_by(names.size, number => joined_as("person{number}", names[number]))
+}
+
 fn post_join(mailbox: Str, name: Str, code: Text?) -> Reply {
   anonymous().post_call(Server.account.join(name, "{mailbox}@example.com", "a-password", code))
 }

@@ -6,9 +6,10 @@ import ../share/track { track_of }
 import ./account { joined }
 import ./dealer { Deal, deals_for }
 import ./game { Game }
-import ./lobby { host_game, shown, start_call }
+import ./helpers/tables { host_game, shown, start_call, start_game }
+import ./lobby
 import ./main { play }
-import ./turns { start_game }
+import ./turns
 
 test "a robot climbs at its own office, and drops just after one" {
   (empty, own) = (track_of(5, []), Offices { early: 4, late: 7 })

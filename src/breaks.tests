@@ -2,20 +2,16 @@ import calls { Seen }
 import sim
 import server/scenarios { TestClient, kill, start, wait }
 import ../share/rider { Rider }
-import ../share/setup { Pace, RideCount, Setup }
 import ../share/track { Move }
 import ./account { joined }
 import ./dealer { play_with_offices }
-import ./lobby { shown }
-import ./main { play, race }
-import ./turns { start_game }
 import ./games
+import ./helpers/tables { match_of, shown, start_game }
+import ./lobby
+import ./main { play, race }
+import ./turns
 
 with scenarios
-
-pub fn match_of(rides: RideCount, pace: Pace = :coffee_break) -> Setup {
-  Setup { ..Setup.usual("Monday"), rides, pace }
-}
 
 test "each ride's first turn goes one seat further round, and the last has no break" {
   (count, lot, expected) = each<(Int, Int, List<Int>)>((3, 2, [2, 0, 1]), (2, 0, [0, 1, 0, 1, 0]))

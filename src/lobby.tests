@@ -3,16 +3,11 @@ import json
 import sim
 import server/scenarios { TestClient, anonymous, kill, start, wait }
 import ./account { joined }
+import ./helpers/tables { host_game, shown, start_call, start_game }
 import ./main { play, race }
 import ./state { boarding_after }
-import ./turns { start_game }
 import ./games { ShownGame }
 import ./home
-
-// Returns the new game's code.
-pub fn host_game(host: TestClient, title: Str = "Monday") -> Text {
-  host.send(Server.lobby.create(Setup.usual(title)))
-}
 
 test "a game is made once, even if it's sent again after the server is killed" with scenarios {
   play(() => {
@@ -34,10 +29,6 @@ test "a person can host ten games that haven't started, and no more" with scenar
     expect host_game(ann) fails e and e.message.contains("You have 10 games waiting")
     _ = host_game(joined("bo"))
   })
-}
-
-pub fn shown(rider: TestClient, code: Str) -> ShownGame {
-  rider.send(Server.games.find(code)) else panic("they aren't in that game")
 }
 
 fn rider_names(rider: TestClient, code: Str) -> List<Text> {
@@ -111,10 +102,6 @@ test "only the host runs a game" with scenarios {
     ann.send(Server.lobby.call_off(code))
     expect stranger.send(Server.lobby.join(code)) fails e and e.message.contains("called off")
   })
-}
-
-pub fn start_call(host: TestClient, code: Str) -> ExportCall<()> {
-  Server.lobby.start(code, Seen.of(shown(host, code).seats.map(seat => seat.rider)))
 }
 
 test "a game doesn't start with one rider, or with riders that the host hasn't seen"

@@ -3,10 +3,8 @@ import random
 import sim
 import tasks
 import server/scenarios
-import ./account { joined }    // so that stet eval has it
-import ./breaks { match_of }   // so that stet eval has it
-import ./lobby { host_game }   // so that stet eval has it
-import ./turns { start_game }  // so that stet eval has it
+import ./account { joined }                                  // so that stet eval has it
+import ./helpers/tables { host_game, match_of, start_game }  // so that stet eval has them
 
 // Starts the server and runs a scene.
 pub fn play(scene: fn()) { scenarios.run(main, settings: mail_settings(), scene) }

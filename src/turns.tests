@@ -2,62 +2,8 @@ import sim
 import server/scenarios { TestClient, kill, start }
 import ../share/setup { Setup }
 import ./account { joined }
-import ./breaks
-import ./games { Break, InPlay }
-import ./lobby { host_game, shown, start_call }
+import ./helpers/tables { host_game, shown, start_game }
 import ./main { play, race }
-
-// A game that has started. `people` is in the order of their seats.
-pub data Table { code: Text, people: List<TestClient> }
-
-pub fn start_game(names: [Str], setup: Setup = Setup.usual("Monday")) -> Table {
-  start_among(names.map(name => joined(name)), setup)
-}
-
-pub fn start_among(people: [TestClient], setup: Setup = Setup.usual("Monday")) -> Table {
-  code = people[0].send(Server.lobby.create(setup))
-  for friend in people[1..] { friend.send(Server.lobby.join(code)) }
-  people[0].send(start_call(people[0], code))
-  Table { code, people }
-}
-
-pub fn Table.seen_from(self, seat: Int) -> InPlay {
-  :in_play(seen) = shown(@people[seat], @code).stage else panic("the game isn't in play")
-  seen
-}
-
-pub fn Table.mover(self) -> Int { @seen_from(0).seat_to_move }
-
-pub fn Table.legal_moves(self) -> List<Move> {
-  seen = @seen_from(@mover())
-  hand.legal_moves(seen.track, seen.hand)
-}
-
-pub fn Table.place(self, move: Move) {
-  seen = @seen_from(0)
-  @people[seen.seat_to_move].send(Server.turns.place(@code, seen.pieces_placed, move))
-}
-
-// Makes moves that are legal, and spread along the track.
-pub fn Table.play_turns(self, count: Int) {
-  for turn in 0..count {
-    moves = @legal_moves()
-    @place(moves[turn * 7 % moves.size])
-  }
-}
-
-pub fn Table.ready(self, seat: Int) {
-  @people[seat].send(Server.breaks.ready(@code, shown(@people[seat], @code).ride))
-}
-
-pub fn Table.end_break(self) {
-  for seat in 0..@people.size { @ready(seat) }
-}
-
-pub fn Table.seen_break(self) -> Break {
-  :on_break(_, pause) = shown(@people[0], @code).stage else panic("it isn't a break")
-  pause
-}
 
 test "riders take turns in the order of their seats, and each piece leaves its hand"
     with scenarios {

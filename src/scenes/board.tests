@@ -2,38 +2,11 @@
 import test_tabs { BrowserTab, css }
 import server/scenarios { becomes_true, wait }
 import ../../share/track { Move }
+import ../helpers/screens { charted_speeds, pins, speeds_after, tab_for }
+import ../helpers/tables { start_game }
 import ../main { play }
-import ../turns { start_game, Table }
 
 with scenarios, test_tabs
-
-pub fn tab_for(table: Table, seat: Int) -> BrowserTab {
-  table.people[seat].open_tab("/games/{table.code}")
-}
-
-pub fn charted_speeds(tab: BrowserTab) -> List<Int> {
-  tab.texts(css(".reading b")).map(text => text.to_int() else panic("that isn't a speed"))
-}
-
-// The speeds that these moves give to a car that leaves at 5.
-pub fn speeds_after(moves: [Move]) -> List<Int> {
-  var speeds = List.filled(12, 5)
-  for move in moves {
-    for place in move.place..12 { speeds[place] += move.piece.change }
-  }
-
-  speeds
-}
-
-// Returns each pin's place and its label.
-pub fn pins(tab: BrowserTab) -> List<(Int, Text)> {
-  var found = List<(Int, Text)>()
-  for place in 0..12 {
-    for label in tab.texts(css("[data-tower='{place + 1}'] .pin")) { found.push((place, label)) }
-  }
-
-  found
-}
 
 test "each rider's board marks their own two offices, and no others" {
   play(() => {

@@ -2,12 +2,11 @@
 import test_tabs { BrowserTab, css }
 import server/scenarios { becomes_true, kill, start, wait }
 import ../account { joined }
-import ../breaks { match_of }
 import ../dealer { play_with_offices }
-import ../lobby { shown, start_call }
+import ../helpers/screens { shows_ride, tab_for }
+import ../helpers/tables { match_of, shown, start_call, start_game, Table }
+import ../lobby
 import ../main { play }
-import ../turns { start_game, Table }
-import ./board { tab_for }
 
 with scenarios, test_tabs
 
@@ -25,8 +24,6 @@ fn first_break_with_robot() -> Table {
 
   table
 }
-
-pub fn shows_ride(tab: BrowserTab, text: Str) -> Bool { tab.texts(css(".caption b")) == [text] }
 
 test "the next ride begins on every open screen once the last person is ready" {
   set_time_limit(3m)

@@ -4,15 +4,12 @@ import server/scenarios { becomes_true, kill, start, wait }
 import ../../share/offices { Offices }
 import ../../share/setup { Setup }
 import ../../share/track { Move, Piece }
-import ../account { joined }
-import ../breaks { match_of }
+import ../account { joined, people_called }
 import ../dealer { play_with_offices }
-import ../lobby { host_game, shown, start_call }
+import ../helpers/screens { pick, speeds_after, tab_for }
+import ../helpers/tables { host_game, match_of, shown, start_among, start_call, start_game, Table }
+import ../lobby
 import ../main { play }
-import ../turns { start_among, start_game, Table }
-import ./board { speeds_after, tab_for }
-import ./names { people_called }
-import ./placing { pick }
 
 with scenarios, test_tabs
 

@@ -4,10 +4,10 @@ import server/scenarios { TestClient, becomes_true, kill, start, wait }
 import ../../share/track { Move }
 import ../account { joined }
 import ../dealer { play_with_stacked_deck }
+import ../helpers/tables { host_game, shown, start_call, Table }
 import ../home
-import ../lobby { host_game, shown, start_call }
+import ../lobby
 import ../main { play }
-import ../turns { Table }
 
 with scenarios, test_tabs
 

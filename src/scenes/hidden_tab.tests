@@ -2,10 +2,10 @@
 import test_tabs
 import server/scenarios { wait }
 import ../account { joined }
-import ../lobby { host_game, start_call }
+import ../helpers/screens { tab_for }
+import ../helpers/tables { host_game, start_call, Table }
+import ../lobby
 import ../main { play }
-import ../turns { Table }
-import ./board { tab_for }
 
 with scenarios, test_tabs
 

@@ -2,13 +2,12 @@
 import test_tabs { BrowserTab, css, open_tab }
 import server/scenarios { becomes_true, wait }
 import ../account { join_by_form, joined }
-import ../lobby { host_game, shown, start_call }
+import ../helpers/screens { seat_names }
+import ../helpers/tables { host_game, shown, start_call, Table }
+import ../lobby
 import ../main { play }
-import ../turns { Table }
 
 with scenarios, test_tabs
-
-fn riders(tab: BrowserTab) -> List<Text> { tab.texts(css(".seat-name b")) }
 
 test "a newcomer follows the host's link, makes an account and gets on board" {
   play(() => {
@@ -21,16 +20,16 @@ test "a newcomer follows the host's link, makes an account and gets on board" {
 
     guest = open_tab("/games/{code}")
     join_by_form(guest, "bo")
-    expect guest.is_visible("ann has saved you a seat") and riders(guest) == ["ann"]
+    expect guest.is_visible("ann has saved you a seat") and seat_names(guest) == ["ann"]
     guest.click("Get on board")
-    expect becomes_true(2s, () => riders(host) == ["ann", "bo"])
+    expect becomes_true(2s, () => seat_names(host) == ["ann", "bo"])
     expect host.is_visible("Riders: 2 of 6") and host.is_enabled("Deal and start")
     for button in ["Deal and start", "Add a robot", "Change the layout", "Call off"] {
       expect host.is_visible(button) and not guest.is_visible(button)
     }
 
     guest.click("Leave")
-    expect becomes_true(2s, () => riders(host) == ["ann"])
+    expect becomes_true(2s, () => seat_names(host) == ["ann"])
   })
 }
 
@@ -49,7 +48,7 @@ test "the host fills the seats with robots, and removes a person after being ask
     host.click("Remove Pager")
     host.click("Remove bo")
     host.click(css("dialog button", text: "Remove"))
-    expect riders(host) == ["ann", "Stapler", "Toner", "Fax"]
+    expect seat_names(host) == ["ann", "Stapler", "Toner", "Fax"]
     expect becomes_true(2s, () => guest.is_visible("The host has removed you from this game."))
   })
 }

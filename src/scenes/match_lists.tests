@@ -3,13 +3,11 @@ import test_tabs { BrowserTab, css }
 import server/scenarios { becomes_true, wait }
 import ../../share/setup { Setup }
 import ../account { joined }
-import ../breaks { match_of }
+import ../helpers/rides { play_rides, ride_12_5_7, ride_5_12_7 }
+import ../helpers/screens { shows_ride }
+import ../helpers/tables { match_of, shown, start_among, start_game }
 import ../home
-import ../lobby { shown }
 import ../main { play }
-import ../score { play_rides, ride_12_5_7, ride_5_12_7 }
-import ../turns { start_among, start_game }
-import ./breaks as break_scenes { shows_ride }
 
 with scenarios, test_tabs
 

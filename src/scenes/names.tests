@@ -2,21 +2,15 @@
 import test_tabs { BrowserTab, css }
 import server/scenarios { TestClient, becomes_true, wait }
 import ../../share/track { Move }
-import ../account { joined_as }
+import ../account { people_called }
 import ../dealer { play_with_stacked_deck }
 import ../games
-import ../lobby { host_game, start_call }
+import ../helpers/screens { pins, seat_names, tab_for }
+import ../helpers/tables { host_game, start_among, start_call, Table }
+import ../lobby
 import ../main { play }
-import ../turns { start_among, Table }
-import ./board { pins, tab_for }
 
 with scenarios, test_tabs
-
-pub fn people_called(names: [Str]) -> List<TestClient> {
-  List.filled_by(names.size, number => joined_as("person{number}", names[number]))
-}
-
-fn seat_names(tab: BrowserTab) -> List<Text> { tab.texts(css(".seat-name b")) }
 
 test "riders who share a name are numbered, and the numbers follow the seats" {
   play(() => {

@@ -5,19 +5,12 @@ import ../../share/hand
 import ../../share/setup { Setup }
 import ../../share/track { Move }
 import ../dealer { play_with_offices }
-import ../lobby { start_call }
+import ../helpers/screens { charted_speeds, pick, speeds_after, tab_for, tower_button }
+import ../helpers/tables { start_call, start_game, Table }
+import ../lobby
 import ../main { play }
-import ../turns { start_game, Table }
-import ./board { charted_speeds, speeds_after, tab_for }
 
 with scenarios, test_tabs
-
-fn tower_button(place: Int) -> Text { css(".tower-buttons button:nth-of-type({place + 1})") }
-
-pub fn pick(tab: BrowserTab, move: Move) {
-  tab.click(move.piece.label)
-  tab.click(tower_button(move.place))
-}
 
 test "a rider tries a climb at their office, and only placing it changes the track" {
   play(() => {

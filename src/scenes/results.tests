@@ -2,10 +2,10 @@
 import test_tabs { css }
 import server/scenarios { becomes_true, wait }
 import ../../share/setup { Building }
-import ../lobby { shown, start_call }
+import ../helpers/screens { charted_speeds, pins, seat_names, speeds_after, tab_for }
+import ../helpers/tables { shown, start_call, start_game }
+import ../lobby
 import ../main { play }
-import ../turns { start_game }
-import ./board { charted_speeds, pins, speeds_after, tab_for }
 
 with scenarios, test_tabs
 
@@ -88,7 +88,7 @@ test "one rider asks for a rematch, and another follows them into it" {
     expect becomes_true(2s, () => ann.is_visible("Go to bo's rematch"))
     wait(1s)
     ann.click("Go to bo's rematch")
-    expect ann.address() == bo.address() and ann.texts(css(".seat-name b")) == ["bo", "ann"]
+    expect ann.address() == bo.address() and seat_names(ann) == ["bo", "ann"]
   })
 }
 

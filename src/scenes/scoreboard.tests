@@ -4,15 +4,14 @@ import server/scenarios { becomes_true, wait }
 import ../../share/setup { Setup }
 import ../../share/track { Move }
 import ../account { joined }
-import ../breaks { match_of }
 import ../dealer { play_with_offices }
-import ../lobby { shown, start_call }
+import ../helpers/rides {
+  play_longest_match, play_rides, ride_12_5_7, ride_12_7_10, ride_5_12_7, ride_6_9_9, ride_8_10_8,
+}
+import ../helpers/screens { charted_speeds, pins, shows_ride, tab_for }
+import ../helpers/tables { match_of, shown, start_call, start_game }
+import ../lobby
 import ../main { play }
-import ../score { play_rides, ride_12_5_7, ride_12_7_10, ride_5_12_7, ride_6_9_9, ride_8_10_8 }
-import ../turns { start_among, start_game, Table }
-import ./board { charted_speeds, pins, tab_for }
-import ./breaks as break_scenes { shows_ride }
-import ./names { people_called }
 
 with scenarios, test_tabs
 
@@ -81,27 +80,6 @@ test "the lowest sum wins a match without winning a ride, and level riders share
       expect ann.texts(css("h1")) == ["You and bo win the match!"]
       expect bo.texts(css("h1")) == ["You and ann win the match!"]
     }
-  })
-}
-
-// Plays six rides among six riders. Their totals in each are 17, 19, 21, 23, 25 and 27, or all 22
-// if `are_level`.
-pub fn play_longest_match(
-  names: [Str],
-  setup: Setup = match_of(6),
-  are_level: Bool = false,
-  scene: fn(Table),
-) {
-  offices = List.filled_by(6, seat => (seat + 1, if are_level { 7 + seat } else { 12 - seat }))
-  play_with_offices(0, List.filled(6, offices), () => {
-    table = start_among(people_called(names), Setup { ..setup, launch_speed: 9 })
-    for ride in 0..6 {
-      if ride > 0 { table.end_break() }
-      for place in 0..6 { table.place(Move { place: place + 1, piece: :drop }) }
-      for place in [0, 7, 8, 9, 10, 11] { table.place(Move { place, piece: :climb }) }
-    }
-
-    scene(table)
   })
 }
 

@@ -3,8 +3,8 @@ import test_tabs { BrowserTab, css }
 import server/scenarios { TestClient, becomes_true, wait }
 import ../../share/setup { Setup }
 import ../account { joined }
+import ../helpers/tables { host_game, shown }
 import ../home
-import ../lobby { host_game, shown }
 import ../main { play }
 
 with scenarios, test_tabs

@@ -6,10 +6,10 @@ import time
 import server/scenarios { TestClient, checkpoint, kill, move_clock, start, wait }
 import ../../share/setup { Setup }
 import ../account { joined }
-import ../breaks { match_of }
-import ../lobby { shown, start_call }
+import ../helpers/screens { seat_names }
+import ../helpers/tables { match_of, shown, start_among, start_call, Table }
+import ../lobby
 import ../main { play }
-import ../turns { start_among, Table }
 
 with scenarios, test_tabs
 
@@ -53,7 +53,7 @@ test "a start counts for 24 hours, whether or not it's a rematch or the server r
     waiting = shown(ann, code)
     tab = ann.open_tab("/games/{code}")
     tab.click("Deal and start")
-    expect tab.is_visible(refusal) and tab.texts(css(".seat-name b")) == ["ann", "bo"]
+    expect tab.is_visible(refusal) and seat_names(tab) == ["ann", "bo"]
     expect shown(ann, code) == waiting
 
     // If the refused start had counted, this would be refused too.

@@ -3,9 +3,8 @@ import test_tabs { css, open_tab }
 import server/scenarios
 import ../../share/setup { Setup }
 import ../account { sign_in_by_form }
-import ../lobby { host_game }
+import ../helpers/tables { host_game, start_game }
 import ../main { play }
-import ../turns { start_game }
 
 with scenarios, test_tabs
 

@@ -2,11 +2,10 @@
 import test_tabs { BrowserTab, css }
 import server/scenarios
 import ../../share/setup { Setup, Tower }
-import ../breaks { match_of }
+import ../helpers/rides { play_longest_match }
+import ../helpers/screens { tab_for }
+import ../helpers/tables { match_of, start_game }
 import ../main { play }
-import ../turns { start_game }
-import ./board { tab_for }
-import ./scoreboard { play_longest_match }
 
 with scenarios, test_tabs
 

@@ -1,9 +1,9 @@
 // The time left for a turn, on a device whose clock is wrong.
 import test_tabs { BrowserTab, css }
 import server/scenarios { becomes_true, move_clock, wait }
+import ../helpers/screens { tab_for }
+import ../helpers/tables { start_game }
 import ../main { mail_settings }
-import ../turns { start_game }
-import ./board { tab_for }
 
 with scenarios, test_tabs
 
