@@ -9,7 +9,7 @@ import ./account { joined }
 import ./breaks
 import ./dealer { play_with_stacked_deck }
 import ./games
-import ./helpers/tables { host_game, match_of, shown, start_among, start_call, start_game, Table }
+import ./helpers/tables { match_of, open_lobby, shown, start_among, start_game }
 import ./lobby
 import ./main { play }
 import ./turns
@@ -47,10 +47,10 @@ fn set_up_users(name: Str) -> Customer {
   (user, signed_out) = (joined(name), joined("old-{name}"))
   expect signed_out.post("/_calls/sign_out", "").status() == 204
   friend = joined("friend-{name}")
-  code = host_game(user, "{name}'s game")
-  user.send(Server.lobby.add_robot(code))
+
+  // This leaves a lobby, and gives the search a sample of each call that changes one.
+  code = open_lobby([user, friend], Setup.usual("{name}'s game"), robots: 1).code
   user.send(Server.lobby.remove_rider(code, :robot(:stapler)))
-  friend.send(Server.lobby.join(code))
   friend.send(Server.lobby.leave(code))
   friend.send(Server.lobby.join(code))
   setup = shown(user, code).setup
@@ -59,17 +59,12 @@ fn set_up_users(name: Str) -> Customer {
     pace: :nine_to_five,
   })))
 
-  started = host_game(user, "{name}'s other game")
-  friend.send(Server.lobby.join(started))
-  user.send(start_call(user, started))
-  Table { code: started, people: [copy user, copy friend] }.play_turns(12)
-  _ = user.send(Server.lobby.rematch(started))
+  single = start_among([user, friend], Setup.usual("{name}'s other game"))
+  single.play_turns(12)
+  _ = user.send(Server.lobby.rematch(single.code))
 
   // This leaves a game in which it's the user's turn.
-  under_way = host_game(user, "{name}'s third game")
-  friend.send(Server.lobby.join(under_way))
-  user.send(start_call(user, under_way))
-  Table { code: under_way, people: [copy user, copy friend] }.play_turns(2)
+  start_among([user, friend], Setup.usual("{name}'s third game")).play_turns(2)
 
   finished = start_among([user, friend], Setup { ..match_of(2), title: "{name}'s first match" })
   finished.play_turns(12)
@@ -91,8 +86,7 @@ test "someone whom the host has removed can't tell who has joined since" with sc
   set_time_limit(5m)
   two_worlds.run(play, worlds => {
     (ann, bo, cy) = (joined("ann"), joined("bo"), joined("cy"))
-    code = host_game(ann)
-    bo.send(Server.lobby.join(code))
+    code = open_lobby([ann, bo]).code
     ann.send(Server.lobby.remove_rider(code, shown(ann, code).seats[1].rider))
     _ = worlds.secretly(
       owner: cy,

@@ -6,8 +6,7 @@ import ../share/track { track_of }
 import ./account { joined }
 import ./dealer { Deal, deals_for }
 import ./game { Game }
-import ./helpers/tables { host_game, shown, start_call, start_game }
-import ./lobby
+import ./helpers/tables { shown, start_among, start_game }
 import ./main { play }
 import ./turns
 
@@ -216,9 +215,7 @@ test "a move at the last moment is either the rider's or the autopilot's" with s
 test "robots move at once, and a game that its people abandon still ends" with scenarios {
   play(() => {
     ann = joined("ann")
-    code = host_game(ann)
-    for _ in 0..5 { ann.send(Server.lobby.add_robot(code)) }
-    ann.send(start_call(ann, code))
+    code = start_among([ann], robots: 5).code
     wait(12s)
     expect shown(ann, code).stage is :in_play(seen) and seen.seat_to_move == 0
     wait(21m)

@@ -3,7 +3,7 @@ import json
 import sim
 import server/scenarios { TestClient, anonymous, kill, start, wait }
 import ./account { joined }
-import ./helpers/tables { host_game, shown, start_call, start_game }
+import ./helpers/tables { host_game, open_lobby, shown, start_among, start_call, start_game }
 import ./main { play, race }
 import ./state { boarding_after }
 import ./games { ShownGame }
@@ -53,8 +53,7 @@ test "a friend joins by the code, once, and can leave and come back" with scenar
 test "three people race for the last seat, and one gets it" (seed: sim.Seed) with scenarios {
   play(() => {
     ann = joined("ann")
-    code = host_game(ann)
-    for _ in 0..4 { ann.send(Server.lobby.add_robot(code)) }
+    code = open_lobby([ann], robots: 4).code
     friends = ["bo", "cy", "di"].map(name => joined(name))
     replies = race(seed, 3, i => friends[i].post_call(Server.lobby.join(code)))
     expect replies.count(reply => reply.status() == 200) == 1
@@ -68,9 +67,7 @@ test "three people race for the last seat, and one gets it" (seed: sim.Seed) wit
 test "a person whom the host removes stays out, but a robot can come back" with scenarios {
   play(() => {
     (ann, bo) = (joined("ann"), joined("bo"))
-    code = host_game(ann)
-    bo.send(Server.lobby.join(code))
-    ann.send(Server.lobby.add_robot(code))
+    code = open_lobby([ann, bo], robots: 1).code
     removals = shown(ann, code).seats.map(seat => Server.lobby.remove_rider(code, seat.rider))
     expect ann.send(removals[0]) fails e and e.message == "A game can't do without its host."
     ann.send(removals[1])
@@ -85,9 +82,7 @@ test "a person whom the host removes stays out, but a robot can come back" with 
 test "only the host runs a game" with scenarios {
   play(() => {
     (ann, bo, stranger) = (joined("ann"), joined("bo"), joined("mal"))
-    code = host_game(ann)
-    bo.send(Server.lobby.join(code))
-    ann.send(Server.lobby.add_robot(code))
+    code = open_lobby([ann, bo], robots: 1).code
     renaming = Server.lobby.change_setup(code, Edit.of(Setup.usual("Monday"), Setup.usual("Mine")))
     for (caller, kind) in [(bo, CallErrorKind.forbidden), (stranger, CallErrorKind.not_found)] {
       expect caller.send(Server.lobby.setup_to_change(code)) fails e and e.kind == kind
@@ -123,8 +118,7 @@ test "a start races with a join and a leave, and either wins or is refused" (see
     with scenarios {
   play(() => {
     people = ["ann", "bo", "cy"].map(name => joined(name))
-    code = host_game(people[0])
-    people[1].send(Server.lobby.join(code))
+    code = open_lobby(people[..2]).code
     calls = [start_call(people[0], code), Server.lobby.leave(code), Server.lobby.join(code)]
     statuses = race(seed, 3, i => people[i].post_call(calls[i]).status())
     if statuses[0] == 200 {
@@ -184,9 +178,7 @@ test "a game has from 1 to 6 rides" with scenarios {
 test "once a game has started, nothing in its lobby works" with scenarios {
   play(() => {
     (ann, bo, cy) = (joined("ann"), joined("bo"), joined("cy"))
-    code = host_game(ann)
-    bo.send(Server.lobby.join(code))
-    ann.send(start_call(ann, code))
+    code = start_among([ann, bo]).code
     before = shown(ann, code)
     for call in [
       start_call(ann, code),
@@ -224,9 +216,7 @@ test "two riders ask for a rematch at once, and end up in the same one" (seed: s
 test "a rematch keeps the robots, and can be opened again if it's called off" with scenarios {
   play(() => {
     ann = joined("ann")
-    code = host_game(ann)
-    for _ in 0..5 { ann.send(Server.lobby.add_robot(code)) }
-    ann.send(start_call(ann, code))
+    code = start_among([ann], robots: 5).code
     wait(21m)
     ann.send(Server.lobby.call_off(ann.send(Server.lobby.rematch(code))))
     expect rider_names(ann, ann.send(Server.lobby.rematch(code))) == rider_names(ann, code)

@@ -10,13 +10,43 @@ import ../games { Break, InPlay, ShownGame }
 import ../lobby
 import ../turns
 
-pub fn match_of(rides: RideCount, pace: Pace = :coffee_break) -> Setup {
-  Setup { ..Setup.usual("Monday"), rides, pace }
+// `people` is in the order of their seats, so the host comes first.
+pub data Table { code: Text, people: List<TestClient> }
+
+// Creates a game, and seats the people and then the robots. The three below are built on this.
+pub fn open_lobby(
+  people: [TestClient],
+  setup: Setup = Setup.usual("Monday"),
+  robots: Int = 0,
+) -> Table {
+  code = people[0].send(Server.lobby.create(setup))
+  for friend in people[1..] { friend.send(Server.lobby.join(code)) }
+  for _ in 0..robots { people[0].send(Server.lobby.add_robot(code)) }
+  Table { code, people }
 }
 
-// Returns the new game's code.
+// Returns the code of a lobby that has only its host.
 pub fn host_game(host: TestClient, title: Str = "Monday") -> Text {
-  host.send(Server.lobby.create(Setup.usual(title)))
+  open_lobby([host], Setup.usual(title)).code
+}
+
+pub fn start_among(
+  people: [TestClient],
+  setup: Setup = Setup.usual("Monday"),
+  robots: Int = 0,
+) -> Table {
+  table = open_lobby(people, setup, robots: robots)
+  table.start()
+  table
+}
+
+// This makes an account for each name first.
+pub fn start_game(names: [Str], setup: Setup = Setup.usual("Monday"), robots: Int = 0) -> Table {
+  start_among(names.map(name => joined(name)), setup, robots: robots)
+}
+
+pub fn match_of(rides: RideCount, pace: Pace = :coffee_break) -> Setup {
+  Setup { ..Setup.usual("Monday"), rides, pace }
 }
 
 pub fn shown(rider: TestClient, code: Str) -> ShownGame {
@@ -27,19 +57,7 @@ pub fn start_call(host: TestClient, code: Str) -> ExportCall<()> {
   Server.lobby.start(code, Seen.of(shown(host, code).seats.map(seat => seat.rider)))
 }
 
-// A game that has started. `people` is in the order of their seats.
-pub data Table { code: Text, people: List<TestClient> }
-
-pub fn start_game(names: [Str], setup: Setup = Setup.usual("Monday")) -> Table {
-  start_among(names.map(name => joined(name)), setup)
-}
-
-pub fn start_among(people: [TestClient], setup: Setup = Setup.usual("Monday")) -> Table {
-  code = people[0].send(Server.lobby.create(setup))
-  for friend in people[1..] { friend.send(Server.lobby.join(code)) }
-  people[0].send(start_call(people[0], code))
-  Table { code, people }
-}
+pub fn Table.start(self) { @people[0].send(start_call(@people[0], @code)) }
 
 pub fn Table.seen_from(self, seat: Int) -> InPlay {
   :in_play(seen) = shown(@people[seat], @code).stage else panic("the game isn't in play")

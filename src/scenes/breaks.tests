@@ -4,31 +4,25 @@ import server/scenarios { becomes_true, kill, start, wait }
 import ../account { joined }
 import ../dealer { play_with_offices }
 import ../helpers/screens { shows_ride, tab_for }
-import ../helpers/tables { match_of, shown, start_call, start_game, Table }
+import ../helpers/tables { match_of, shown, start_game, Table }
 import ../lobby
 import ../main { play }
 
 with scenarios, test_tabs
 
-// Ann, Bo and Stapler ride three times, and Stapler goes first. This plays the first ride.
-fn first_break_with_robot() -> Table {
-  (ann, bo) = (joined("ann"), joined("bo"))
-  table = Table { code: ann.send(Server.lobby.create(match_of(3))), people: [copy ann, copy bo] }
-  bo.send(Server.lobby.join(table.code))
-  ann.send(Server.lobby.add_robot(table.code))
-  ann.send(start_call(ann, table.code))
+// Plays a ride among two people and a robot, which goes first.
+fn ride_with_robot(table: Table) {
   for _ in 0..4 {
     wait(3s)
     table.play_turns(2)
   }
-
-  table
 }
 
 test "the next ride begins on every open screen once the last person is ready" {
   set_time_limit(3m)
   play_with_offices(2, [], () => {
-    table = first_break_with_robot()
+    table = start_game(["ann", "bo"], match_of(3), robots: 1)
+    ride_with_robot(table)
     ended_at = Clock.now()
     (ann, bo) = (tab_for(table, 0), tab_for(table, 1))
     expect shows_ride(ann, "Ride 1 of 3") and ann.is_visible("Waiting for you and bo.")
@@ -55,7 +49,8 @@ test "the next ride begins on every open screen once the last person is ready" {
 test "a break that runs out begins the next ride, and a hidden tab says whose turn it is" {
   set_time_limit(3m)
   play_with_offices(2, [], () => {
-    table = first_break_with_robot()
+    table = start_game(["ann", "bo"], match_of(3), robots: 1)
+    ride_with_robot(table)
     ended_at = Clock.now()
     ann = tab_for(table, 0)
     ann.click("Ready")

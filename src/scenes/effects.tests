@@ -7,7 +7,7 @@ import ../../share/track { Move, Piece }
 import ../account { joined, people_called }
 import ../dealer { play_with_offices }
 import ../helpers/screens { pick, speeds_after, tab_for }
-import ../helpers/tables { host_game, match_of, shown, start_among, start_call, start_game, Table }
+import ../helpers/tables { match_of, open_lobby, shown, start_among, start_call, start_game, Table }
 import ../lobby
 import ../main { play }
 
@@ -173,20 +173,20 @@ fn said_of(whose: Str, own: Offices, moves: [Move]) -> Text {
 test "a robot's total is kept back and then shown, as any rider's is" {
   set_time_limit(2m)
   play(() => {
-    people = [joined("ann"), joined("bo")]
-    code = host_game(people[0])
-    for _ in 0..each(1, 4) { people[0].send(Server.lobby.add_robot(code)) }
-    people[1].send(Server.lobby.join(code))
-    people[0].send(start_call(people[0], code))
-    table = Table { code, people }
+    (ann, bo) = (joined("ann"), joined("bo"))
+    code = open_lobby([ann], robots: each(1, 4)).code
+
+    // bo has the last seat, after the robots.
+    bo.send(Server.lobby.join(code))
+    ann.send(start_call(ann, code))
     wait(21m)
-    midway = tab_for(table, 1)
+    midway = bo.open_tab("/games/{code}")
     expect midway.has_text(css(".turn-log"), "Stapler placed")
     expect effects(midway).all(line => not line.contains("'s total"))
     midway.close()
 
     wait(2h)
-    game = shown(people[1], code)
+    game = shown(bo, code)
     :finished(outcome) = game.stage else panic("it isn't over")
     (own_seat, standings) = (game.seats.size - 1, outcome.standings)
     expected = List.filled_by(12, number => {
@@ -196,6 +196,6 @@ test "a robot's total is kept back and then shown, as any rider's is" {
       "{own} {said_of("{game.seats[seat].name}'s", standings[seat].offices, moves)}"
     })
 
-    expect effects(tab_for(table, 1)) == expected
+    expect effects(bo.open_tab("/games/{code}")) == expected
   })
 }

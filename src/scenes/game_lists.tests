@@ -1,22 +1,15 @@
 // A person's lists of games, through the page.
 import test_tabs { css }
-import server/scenarios { TestClient, becomes_true, kill, start, wait }
+import server/scenarios { becomes_true, kill, start, wait }
+import ../../share/setup { Setup }
 import ../../share/track { Move }
 import ../account { joined }
 import ../dealer { play_with_stacked_deck }
-import ../helpers/tables { host_game, shown, start_call, Table }
+import ../helpers/tables { host_game, shown, start_among, Table }
 import ../home
-import ../lobby
 import ../main { play }
 
 with scenarios, test_tabs
-
-fn start_between(host: TestClient, friend: TestClient, title: Str) -> Table {
-  code = host_game(host, title)
-  friend.send(Server.lobby.join(code))
-  host.send(start_call(host, code))
-  Table { code, people: [copy host, copy friend] }
-}
 
 // Plays on until it's this seat's turn, and returns how many pieces that took.
 fn pass_turn_to(table: Table, seat: Int) -> Int {
@@ -31,10 +24,10 @@ test "the games that are waiting for a person come first, and nobody else's are 
     tab = ann.open_tab("/")
     expect tab.has_text(css(".empty"), "You have no game under way.")
     _ = (host_game(ann, "Lobby"), host_game(bo, "Not hers"))
-    theirs = pass_turn_to(start_between(ann, bo, "Theirs"), 1)
-    urgent = pass_turn_to(start_between(bo, ann, "Urgent"), 1)
+    theirs = pass_turn_to(start_among([ann, bo], Setup.usual("Theirs")), 1)
+    urgent = pass_turn_to(start_among([bo, ann], Setup.usual("Urgent")), 1)
     wait(5m)
-    later = pass_turn_to(start_between(ann, bo, "Later"), 0)
+    later = pass_turn_to(start_among([ann, bo], Setup.usual("Later")), 0)
     wait(2s)
     expect tab.texts(css(".game-cards h2")) == ["Urgent", "Later", "Theirs", "Lobby"]
     expect tab.texts(css(".game-cards .badge"))
@@ -50,7 +43,7 @@ test "a finished game moves to the results, with the person's own place and tota
     (ann, bo) = (joined("ann"), joined("bo"))
     var rows = List<List<Text>>(), wins = 0
     for title in ["First", "Second", "Third", "Fourth"] {
-      table = start_between(ann, bo, title)
+      table = start_among([ann, bo], Setup.usual(title))
       offices = [table.seen_from(0).offices, table.seen_from(1).offices]
       table.play_turns(12)
       :finished(outcome) = shown(bo, table.code).stage else panic("it isn't over")
@@ -94,9 +87,7 @@ test "the results go back fifty games, a page at a time" {
   play(() => {
     ann = joined("ann")
     for number in 1..=52 {
-      code = host_game(ann, "Game {number}")
-      for _ in 0..5 { ann.send(Server.lobby.add_robot(code)) }
-      ann.send(start_call(ann, code))
+      _ = start_among([ann], Setup.usual("Game {number}"), robots: 5)
       wait(30s)
     }
 
@@ -125,7 +116,7 @@ test "wins and rides are counted over every finished game, though only fifty are
     (ann, bo) = (joined("ann"), joined("bo"))
     for number in 1..=60 {
       winner: Winner = if number <= 3 { :both } else if number <= 10 { :host } else { :guest }
-      play_out(start_between(ann, bo, "Game {number}"), winner)
+      play_out(start_among([ann, bo], Setup.usual("Game {number}")), winner)
       if number == 50 {
         full = ann.open_tab("/")
         expect full.texts(css("section hgroup p")) == ["10 wins from 50 rides"]
@@ -133,7 +124,7 @@ test "wins and rides are counted over every finished game, though only fifty are
       }
     }
 
-    start_between(ann, bo, "Under way").play_turns(11)
+    start_among([ann, bo], Setup.usual("Under way")).play_turns(11)
     for _ in 0..2 {
       tab = ann.open_tab("/")
       expect tab.texts(css("section hgroup p"))

@@ -3,8 +3,7 @@ import test_tabs
 import server/scenarios { wait }
 import ../account { joined }
 import ../helpers/screens { tab_for }
-import ../helpers/tables { host_game, start_call, Table }
-import ../lobby
+import ../helpers/tables { open_lobby }
 import ../main { play }
 
 with scenarios, test_tabs
@@ -12,9 +11,7 @@ with scenarios, test_tabs
 test "whenever a tab is hidden, its title says Your turn on just its rider's turns" {
   set_time_limit(5m)
   play(() => {
-    (ann, bo) = (joined("ann"), joined("bo"))
-    table = Table { code: host_game(ann), people: [copy ann, copy bo] }
-    bo.send(Server.lobby.join(table.code))
+    table = open_lobby([joined("ann"), joined("bo")])
     tabs = [tab_for(table, 0), tab_for(table, 1)]
 
     // Step 0 is the start, and each of the others places a piece.
@@ -24,7 +21,7 @@ test "whenever a tab is hidden, its title says Your turn on just its rider's tur
         for tab in tabs { tab.hide() }
       }
 
-      if step == 0 { ann.send(start_call(ann, table.code)) } else { table.play_turns(1) }
+      if step == 0 { table.start() } else { table.play_turns(1) }
       wait(20s)
       for seat, tab in tabs {
         is_own_turn = step < 12 and table.mover() == seat

@@ -2,9 +2,8 @@
 import test_tabs { BrowserTab, css, open_tab }
 import server/scenarios { becomes_true, wait }
 import ../account { join_by_form, joined }
-import ../helpers/screens { seat_names }
-import ../helpers/tables { host_game, shown, start_call, Table }
-import ../lobby
+import ../helpers/screens { seat_names, tab_for }
+import ../helpers/tables { host_game, open_lobby, shown, start_call }
 import ../main { play }
 
 with scenarios, test_tabs
@@ -35,10 +34,8 @@ test "a newcomer follows the host's link, makes an account and gets on board" {
 
 test "the host fills the seats with robots, and removes a person after being asked" {
   play(() => {
-    (ann, bo) = (joined("ann"), joined("bo"))
-    code = host_game(ann)
-    bo.send(Server.lobby.join(code))
-    (host, guest) = (ann.open_tab("/games/{code}"), bo.open_tab("/games/{code}"))
+    table = open_lobby([joined("ann"), joined("bo")])
+    (host, guest) = (tab_for(table, 0), tab_for(table, 1))
     for _ in 0..4 {
       host.click("Add a robot")
       wait(1s)
@@ -55,10 +52,8 @@ test "the host fills the seats with robots, and removes a person after being ask
 
 test "the riders see the host's changes, and are told if the game is called off" {
   play(() => {
-    (ann, bo) = (joined("ann"), joined("bo"))
-    code = host_game(ann)
-    bo.send(Server.lobby.join(code))
-    (host, guest) = (ann.open_tab("/games/{code}"), bo.open_tab("/games/{code}"))
+    table = open_lobby([joined("ann"), joined("bo")])
+    (host, guest) = (tab_for(table, 0), tab_for(table, 1))
     host.click("Change the layout")
     host.type("Name of tower 2", "Bo's Bakery")
     host.type("Launch speed", "8")
@@ -78,8 +73,7 @@ test "the riders see the host's changes, and are told if the game is called off"
 test "someone whose press arrives after the start is told that they've missed it" {
   play(() => {
     ann = joined("ann")
-    code = host_game(ann)
-    ann.send(Server.lobby.add_robot(code))
+    code = open_lobby([ann], robots: 1).code
     late = joined("bo").open_tab("/games/{code}")
     late.set_network(:late_request(1s))
     late.click("Get on board")
@@ -95,12 +89,11 @@ test "someone whose press arrives after the start is told that they've missed it
 test "a rider who waits for the start in a hidden tab is told when it's their turn" {
   play(() => {
     (ann, bo) = (joined("ann"), joined("bo"))
-    table = Table { code: host_game(ann), people: [copy ann, copy bo] }
-    bo.send(Server.lobby.join(table.code))
+    table = open_lobby([ann, bo])
     guest = bo.open_tab("/games/{table.code}")
     guest.hide()
     wait(5s)
-    ann.send(start_call(ann, table.code))
+    table.start()
     if table.mover() == 0 { table.play_turns(1) }
     wait(20s)
     expect guest.title() == "Your turn · Monday"

@@ -6,7 +6,7 @@ import ../account { people_called }
 import ../dealer { play_with_stacked_deck }
 import ../games
 import ../helpers/screens { pins, seat_names, tab_for }
-import ../helpers/tables { host_game, start_among, start_call, Table }
+import ../helpers/tables { host_game, open_lobby, start_among }
 import ../lobby
 import ../main { play }
 
@@ -15,8 +15,7 @@ with scenarios, test_tabs
 test "riders who share a name are numbered, and the numbers follow the seats" {
   play(() => {
     people = people_called(["Sam", "sam", "Sam", "ann"])
-    code = host_game(people[0])
-    for guest in people[1..3] { guest.send(Server.lobby.join(code)) }
+    code = open_lobby(people[..3]).code
     lobby = people[0].open_tab("/games/{code}")
     expect seat_names(lobby) == ["Sam", "sam (2)", "Sam (3)"]
     expect seat_names(people[3].open_tab("/games/{code}")) == ["Sam", "sam (2)", "Sam (3)"]
@@ -63,16 +62,12 @@ test "the second Sam is Sam (2) from the first turn to the offer of a rematch" {
 
 test "a person isn't shown as You, or under a robot's name" {
   play(() => {
-    people = people_called(["ann", "You", "Pager"])
-    code = host_game(people[0])
-    for guest in people[1..] { guest.send(Server.lobby.join(code)) }
-    for _ in 0..2 { people[0].send(Server.lobby.add_robot(code)) }
-    tab = people[0].open_tab("/games/{code}")
+    table = open_lobby(people_called(["ann", "You", "Pager"]), robots: 2)
+    tab = tab_for(table, 0)
     expect seat_names(tab) == ["ann", "You (2)", "Pager (2)", "Stapler", "Pager"]
     tab.close()
 
-    people[0].send(start_call(people[0], code))
-    table = Table { code, people }
+    table.start()
     own = table.seen_from(0).offices
     wait(2h)
     finished = pins(tab_for(table, 0))
@@ -84,11 +79,10 @@ test "a person isn't shown as You, or under a robot's name" {
 test "an invitation names its host as their game does, even once it's closed" {
   play(() => {
     people = people_called(["You", "ann"])
-    code = host_game(people[0])
-    expect people[1].open_tab("/games/{code}").is_visible("You (2) has saved you a seat")
-    people[0].send(Server.lobby.add_robot(code))
-    people[0].send(start_call(people[0], code))
-    expect people[1].send(Server.games.invitation(code)).host_name == "You (2)"
+    table = open_lobby(people[..1], robots: 1)
+    expect people[1].open_tab("/games/{table.code}").is_visible("You (2) has saved you a seat")
+    table.start()
+    expect people[1].send(Server.games.invitation(table.code)).host_name == "You (2)"
   })
 }
 

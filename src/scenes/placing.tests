@@ -6,7 +6,7 @@ import ../../share/setup { Setup }
 import ../../share/track { Move }
 import ../dealer { play_with_offices }
 import ../helpers/screens { charted_speeds, pick, speeds_after, tab_for, tower_button }
-import ../helpers/tables { start_call, start_game, Table }
+import ../helpers/tables { start_game, Table }
 import ../lobby
 import ../main { play }
 
@@ -190,7 +190,7 @@ test "a rider who has nothing that fits is offered a spare flat, and can place i
     while not play_until_stuck(table) {
       codes = table.people.map(person => person.send(Server.lobby.rematch(table.code)))
       table.code = codes[0]
-      table.people[0].send(start_call(table.people[0], table.code))
+      table.start()
     }
 
     (tab, move) = (tab_for(table, table.mover()), table.legal_moves()[0])

@@ -7,7 +7,7 @@ import server/scenarios { TestClient, checkpoint, kill, move_clock, start, wait 
 import ../../share/setup { Setup }
 import ../account { joined }
 import ../helpers/screens { seat_names }
-import ../helpers/tables { match_of, shown, start_among, start_call, Table }
+import ../helpers/tables { match_of, open_lobby, shown, start_among, start_call }
 import ../lobby
 import ../main { play }
 
@@ -20,13 +20,6 @@ const slow_setup = Setup { ..Setup.usual("Monday"), pace: :nine_to_five }
 
 fn start_games(people: [TestClient], count: Int) {
   for _ in 0..count { _ = start_among(people, slow_setup) }
-}
-
-// Returns the code of a game that's ready to start.
-fn fill_lobby(host: TestClient, guest: TestClient) -> Text {
-  code = host.send(Server.lobby.create(slow_setup))
-  guest.send(Server.lobby.join(code))
-  code
 }
 
 fn set_clock(to: Str) {
@@ -49,7 +42,7 @@ test "a start counts for 24 hours, whether or not it's a rematch or the server r
     start([])
 
     set_clock("2027-03-02T08:59:00Z")
-    code = fill_lobby(ann, bo)
+    code = open_lobby([ann, bo], slow_setup).code
     waiting = shown(ann, code)
     tab = ann.open_tab("/games/{code}")
     tab.click("Deal and start")
@@ -61,7 +54,8 @@ test "a start counts for 24 hours, whether or not it's a rematch or the server r
     wait(1s)
     tab.click("Deal and start")
     expect shown(bo, code).stage is :in_play(_)
-    expect ann.send(start_call(ann, fill_lobby(ann, bo))) fails e and e.message == refusal
+    next = open_lobby([ann, bo], slow_setup)
+    expect next.start() fails e and e.message == refusal
   })
 }
 
@@ -71,7 +65,8 @@ test "someone at their limit still hosts, joins and plays, and a guest's start i
     (ann, bo) = (joined("ann"), joined("bo"))
     start_games([bo, ann], 1)
     start_games([ann, bo], 200)
-    expect ann.send(start_call(ann, fill_lobby(ann, bo))) fails e and e.message == refusal
+    next = open_lobby([ann, bo], slow_setup)
+    expect next.start() fails e and e.message == refusal
     table = start_among([bo, ann], slow_setup)
     table.play_turns(12)
     expect shown(ann, table.code).stage is :finished(_)
@@ -83,8 +78,7 @@ test "a match takes a start for each ride, all at once or not at all" {
   play(() => {
     (ann, bo) = (joined("ann"), joined("bo"))
     start_games([ann, bo], 198)
-    table = Table { code: ann.send(Server.lobby.create(match_of(3))), people: [copy ann, copy bo] }
-    bo.send(Server.lobby.join(table.code))
+    table = open_lobby([ann, bo], match_of(3))
     waiting = shown(ann, table.code)
     tab = ann.open_tab("/games/{table.code}")
     tab.click("Deal and start")
@@ -93,8 +87,9 @@ test "a match takes a start for each ride, all at once or not at all" {
     tab.close()
 
     _ = ann.send(Server.lobby.change_setup(table.code, Edit.of(match_of(3), match_of(2))))
-    ann.send(start_call(ann, table.code))
-    expect ann.send(start_call(ann, fill_lobby(ann, bo))) fails e and e.message == refusal
+    table.start()
+    next = open_lobby([ann, bo], slow_setup)
+    expect next.start() fails e and e.message == refusal
     table.play_turns(12)
     table.end_break()
     expect shown(bo, table.code).ride == 1 and table.seen_from(1).turns.is_empty()
@@ -106,7 +101,7 @@ test "of three starts at once with one left, one goes through" {
   play(() => {
     (ann, bo) = (joined("ann"), joined("bo"))
     start_games([ann, bo], 199)
-    codes = List.filled_by(3, _ => fill_lobby(ann, bo))
+    codes = List.filled_by(3, _ => open_lobby([ann, bo], slow_setup).code)
     calls = codes.map(code => start_call(ann, code))
     replies = tasks.map_index(3, i => ann.post_call(calls[i]))
     expect replies.count(reply => reply.contains(refusal)) == 2
