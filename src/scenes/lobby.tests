@@ -50,6 +50,24 @@ test "the host fills the seats with robots, and removes a person after being ask
   })
 }
 
+test "a full game's invitation opens when a robot is removed, and that robot is the next added" {
+  play(() => {
+    table = open_lobby([joined("ann")], robots: 5)
+    (ann, bo) = (tab_for(table, 0), joined("bo").open_tab("/games/{table.code}"))
+    expect bo.texts(css("h1")) == ["Monday"] and bo.is_visible("Every seat in this game is taken.")
+    expect bo.count(css(".skyline")) == 0 and seat_names(bo) == []
+
+    ann.click("Remove Toner")
+    expect becomes_true(2s, () => bo.is_visible("ann has saved you a seat"))
+    expect bo.is_enabled("Get on board") and bo.count(css(".skyline li")) == 12
+    expect seat_names(bo) == ["ann", "Stapler", "Pager", "Fax", "Rolodex"]
+
+    wait(1s)
+    ann.click("Add a robot")
+    expect seat_names(ann) == ["ann", "Stapler", "Pager", "Fax", "Rolodex", "Toner"]
+  })
+}
+
 test "the riders see the host's changes, and are told if the game is called off" {
   play(() => {
     table = open_lobby([joined("ann"), joined("bo")])

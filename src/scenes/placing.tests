@@ -57,6 +57,20 @@ test "the offices' box shows a move that's tried, and the first piece stays numb
   })
 }
 
+test "picking a tower again takes the choice back" {
+  play_with_offices(0, [[(5, 10)]], () => {
+    tab = tab_for(start_game(["ann", "bo"]), 0)
+    pick(tab, Move { place: 2, piece: :climb })
+    expect tab.is_enabled("Place it")
+
+    wait(1s)
+    tab.click(tower_button(2))
+    tab.hover(css("h1"))
+    expect tab.is_disabled("Place it") and tab.is_visible("Now pick an empty tower for it.")
+    expect tab.texts(css(".own-offices dd")) == ["5", "5", "10"]
+  })
+}
+
 test "the hand shows each kind of piece that's held, and how many" {
   play(() => {
     table = start_game(["ann", "bo"])
@@ -152,6 +166,22 @@ test "both riders see whose turn it is, and the time run down" {
     other.hide()
     wait(50s)
     expect other.title() == "Your turn · Quick"
+  })
+}
+
+test "a countdown turns to the danger color near its end, and a robot's turn has none" {
+  set_time_limit(2m)
+  play_with_offices(0, [], () => {
+    table = start_game(["ann"], Setup { ..Setup.usual("Quick"), pace: :rush_hour }, robots: 1)
+    (tab, due) = (tab_for(table, 0), table.seen_from(0).due)
+    wait(due - Clock.now() - 30s)
+    expect becomes_true(1.1s, () => tab.texts(css("[role=timer]:not(.danger)")) == ["0:30 left"])
+    wait(due - Clock.now() - 10s)
+    expect becomes_true(1.1s, () => tab.texts(css("[role=timer].danger")) == ["0:10 left"])
+
+    pick(tab, Move { place: 2, piece: :climb })
+    tab.click("Place it")
+    expect tab.texts(css("h1")) == ["Stapler's turn"] and tab.count(css("[role=timer]")) == 0
   })
 }
 

@@ -2,8 +2,9 @@
 import test_tabs { css }
 import server/scenarios { becomes_true, wait }
 import ../../share/setup { Building }
+import ../helpers/rides { play_rides, ride_8_10_8 }
 import ../helpers/screens { charted_speeds, pins, seat_names, speeds_after, tab_for }
-import ../helpers/tables { shown, start_call, start_game }
+import ../helpers/tables { host_game, shown, start_call, start_game }
 import ../lobby
 import ../main { play }
 
@@ -39,6 +40,21 @@ test "the standings give each rider's offices, speeds and place, from the lowest
 
       expect tab.has_text(css("h1"), if seat == 0 { "You" } else { names[seat] }) == (rank == "1st")
     }
+  })
+}
+
+test "two riders who tie share the win and first place, and the next is third" {
+  play_rides([ride_8_10_8], () => {
+    table = start_game(["ann", "bo", "cy"])
+    ride_8_10_8.build(table)
+    (ann, bo) = (tab_for(table, 0), tab_for(table, 1))
+    expect ann.texts(css("h1")) == ["You share the win with cy"]
+    expect bo.texts(css("h1")) == ["ann and cy share the win"]
+    expect ann.texts(css(".standings :is(.rider b, .rank)"))
+      == ["ann", "1st", "cy", "1st", "bo", "3rd"]
+
+    bo.visit("/")
+    expect bo.texts(css("tbody td"))[2..] == ["ann and cy", "3rd of 3", "10"]
   })
 }
 
@@ -89,6 +105,23 @@ test "one rider asks for a rematch, and another follows them into it" {
     wait(1s)
     ann.click("Go to bo's rematch")
     expect ann.address() == bo.address() and seat_names(ann) == ["bo", "ann"]
+  })
+}
+
+test "a rider with ten games waiting can't open a rematch, but can follow another into it" {
+  play(() => {
+    table = start_game(["ann", "bo"])
+    table.play_turns(12)
+    for _ in 0..10 { _ = host_game(table.people[0]) }
+    ann = tab_for(table, 0)
+    ann.click("Ride again")
+    expect ann.is_visible("You have 10 games waiting. Start one or call one off first.")
+
+    tab_for(table, 1).click("Ride again")
+    expect becomes_true(2s, () => ann.is_visible("Go to bo's rematch"))
+    wait(1s)
+    ann.click("Go to bo's rematch")
+    expect seat_names(ann) == ["bo", "ann"]
   })
 }
 

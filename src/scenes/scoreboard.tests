@@ -83,6 +83,44 @@ test "the lowest sum wins a match without winning a ride, and level riders share
   })
 }
 
+// The riders whose row in this table has such a mark.
+fn riders_with(tab: BrowserTab, table: Str, mark: Str) -> List<Text> {
+  tab.texts(css("{table} tbody tr:has({mark}) .rider b"))
+}
+
+const trophy = ".rank svg"
+
+test "in a break, the ride's winner has a trophy and the match's leader doesn't yet" {
+  play_rides([ride_5_12_7], () => {
+    table = start_game(["ann", "bo", "cy"], match_of(2))
+    ride_5_12_7.build(table)
+    ann = tab_for(table, 0)
+    expect riders_with(ann, ".standings", trophy) == ["ann"]
+    expect riders_with(ann, ".scoreboard", ".leader") == ["ann"]
+    expect riders_with(ann, ".scoreboard", trophy) == []
+    expect ann.is_visible("Waiting for you, bo and cy.")
+
+    ann.click("Ready")
+    ann.visit("/")
+    expect ann.texts(css(".game-cards .badge")) == ["Waiting for bo and cy"]
+  })
+}
+
+test "an earlier ride of a finished match has its own winner, and offers no rematch" {
+  play_rides([ride_5_12_7, ride_12_5_7], () => {
+    table = start_game(["ann", "bo", "cy"], match_of(2))
+    ride_5_12_7.build(table)
+    table.end_break()
+    ride_12_5_7.build(table)
+    ann = table.people[0].open_tab("/games/{table.code}/rides/1")
+    expect ann.texts(css("h1")) == ["You win!"] and ann.is_visible("The match is over.")
+    expect ann.texts(css("main > header button, .latest-ride a"))
+      == ["Replay the ride", "Go to the latest ride"]
+    expect riders_with(ann, ".scoreboard", trophy) == ["cy"]
+    expect riders_with(ann, ".standings", trophy) == ["ann"]
+  })
+}
+
 test "only a person's own row says You, in the scoreboard and the standings" {
   set_time_limit(2m)
   play_longest_match(["Sam", "ann", "Sam", "bo", "cy", "di"], table => {
