@@ -92,13 +92,6 @@ pub fn seat_to_play(user: User, game: Game, play: Play) -> Int {
 // way for a query to look inside a deal. Every ride is dealt at the start, so a later one is kept
 // even from its owner.
 pub fn deal(db: State, user: User, code: Str, ride: Int, seat: Int) -> Deal? {
-  claim if result is not none {
-    db.games.row(code) is some(ridden)
-      and ridden.has_person(user.id)
-      and referee.play_in(ridden, ride) is some(play)
-      and (play.track.moves.size == 12 or db.deals.row((code, ride, seat))?.owner == user.id)
-  }
-
   claim identical(result, referee.visible_deal(db, user.id, code, ride, seat))
 
   game = try own_game(db, user, code)

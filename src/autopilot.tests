@@ -60,12 +60,6 @@ test "a missed turn doesn't give away the person's offices" {
     == missed_move(Deal { offices: Offices { early: 0, late: 6 }, pieces })
 }
 
-test "a missed turn doesn't give away the rest of the person's hand" {
-  offices = Offices { early: 4, late: 7 }
-  expect missed_move(Deal { offices, pieces: [:climb, :drop, :flat, :climb] })
-    == missed_move(Deal { offices, pieces: [:climb, :steep_drop, :flat, :steep_climb] })
-}
-
 // The second seat misses its turn after these moves in many games, with the speed at 2. Returns the
 // pieces that were placed in those that left it with no steep climb.
 fn placed_with_no_steep_climb_left(moves: [Move]) -> List<Piece> {

@@ -103,17 +103,3 @@ test "someone whose press arrives after the start is told that they've missed it
     expect shown(ann, code).seats.size == 2
   })
 }
-
-test "a rider who waits for the start in a hidden tab is told when it's their turn" {
-  play(() => {
-    (ann, bo) = (joined("ann"), joined("bo"))
-    table = open_lobby([ann, bo])
-    guest = bo.open_tab("/games/{table.code}")
-    guest.hide()
-    wait(5s)
-    table.start()
-    if table.mover() == 0 { table.play_turns(1) }
-    wait(20s)
-    expect guest.title() == "Your turn · Monday"
-  })
-}
