@@ -10,10 +10,10 @@ import ./game_caption { GameCaption }
 import ./profile { Profile }
 import ./rider_badge { RiderBadge }
 import ./rider_name { RiderName }
-import ./scoreboard { match_verdict, Scoreboard }
-import ./standings { Standings, verdict }
+import ./scoreboard { Scoreboard }
+import ./standings { Standings }
 import ./turn_log { TurnLog }
-import ./wording { rider_label }
+import ./wording { match_winners_text, rider_label, winners_text }
 
 // `is_news` is for someone who has just watched the last piece go in. They get the ride before the
 // result, and anyone else can ask for it. `children` goes under the heading.
@@ -55,13 +55,7 @@ pub view Results(game: ShownGame, ride: Int, outcome: Outcome, is_news: Bool, ch
     <hgroup>
       <GameCaption setup={game.setup} ride={ride}/>
       <h1 aria-live="polite">
-        if @is_riding {
-          "All aboard!"
-        } else if @is_last and game.setup.is_match() {
-          {match_verdict(game)}
-        } else {
-          {verdict(game, outcome)}
-        }
+        if @is_riding { "All aboard!" } else { {verdict(game, outcome, @is_last)} }
       </h1>
     </hgroup>
     if @is_riding {
@@ -95,6 +89,25 @@ pub view Results(game: ShownGame, ride: Int, outcome: Outcome, is_news: Bool, ch
       own_offices={outcome.standings[own.number].offices}
       standings={outcome.standings}
     />
+  }
+}
+
+// Says who won the ride, or who won the match if this is its last.
+fn verdict(game: ShownGame, outcome: Outcome, is_last: Bool) -> Text {
+  ends_match = is_last and game.setup.is_match()
+  ranks = if ends_match {
+    game.scores.map(it => it.rank)
+  } else {
+    outcome.standings.map(it => it.rank)
+  }
+
+  winners = game.seats.filter(seat => ranks[seat.number] == 1)
+  others = winners.filter(seat => not seat.is_mine).map(seat => seat.name)
+  includes_you = winners.any(seat => seat.is_mine)
+  if ends_match {
+    match_winners_text(others, includes_you)
+  } else {
+    winners_text(others, includes_you)
   }
 }
 

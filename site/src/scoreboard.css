@@ -1,12 +1,9 @@
 h2 { margin: 0 }
 nav { width: auto; --gap: 0.4rem }
 nav [aria-current] { border-color: var(--primary); font-weight: 700 }
-.rider, .rank { display: inline-flex; align-items: center; gap: 0.5rem }
-.rider { max-width: calc(2.5rem + min(20rem, 22vw)) }
-.rider b { min-width: 0 }
-.leader { font-weight: 700 }
+.scoreboard :global(.rider) { max-width: calc(2.5rem + min(20rem, 22vw)) }
+.scoreboard :global(.rider b) { min-width: 0 }
 .sum { font-size: 1.2rem }
-.scoreboard :global(tr):has(.leader) { --row-background: color-mix(in srgb, var(--gold) 18%, var(--card)) }
 .scoreboard :global(td) { vertical-align: middle }
 .scoreboard :global(th) { white-space: normal }
 
@@ -34,13 +31,13 @@ nav [aria-current] { border-color: var(--primary); font-weight: 700 }
   /* The spacing puts each word on its own line, so that the headings don't run together. */
   .scoreboard :global(th) { align-self: end; font-size: 0.75rem; word-spacing: 100vw }
   .scoreboard :global(:is(th, td):first-child) { grid-column: 1 / -1; text-align: start }
-  .rider { display: flex; max-width: none }
-  .rank { gap: 0.2rem }
+  .scoreboard :global(.rider) { display: flex; max-width: none }
+  .scoreboard :global(.rank) { gap: 0.2rem }
 }
 
 /* In a wide font, a sum of three digits would otherwise break in two. */
 @media (width < 24rem) {
   .scoreboard :global(th) { font-size: 0.65rem }
   .sum { font-size: 1rem }
-  .rank { gap: 0.1rem; font-size: 0.8rem }
+  .scoreboard :global(.rank) { gap: 0.1rem; font-size: 0.8rem }
 }

@@ -1,17 +1,9 @@
 // How a match stands, with a link to each ride that has finished.
 import fields
-import icons { Icon }
 import extra/data_table
 import ../../src/games { ShownGame }
-import ./rider_badge { RiderBadge }
+import ./rider_cells { PlaceCell, RiderCell }
 import ./rider_name { RiderName }
-import ./wording { match_winners_text, ordinal }
-
-pub fn match_verdict(game: ShownGame) -> Text {
-  winners = game.seats.filter(seat => game.scores[seat.number].rank == 1)
-  others = winners.filter(seat => not seat.is_mine).map(seat => seat.name)
-  match_winners_text(others, includes_you: winners.any(seat => seat.is_mine))
-}
 
 data Line { seat: Int, name: Text, rank: Int, sum: Int, wins: Int }
 
@@ -21,6 +13,10 @@ fn line_for(game: ShownGame, seat: Int) -> Line {
   score = game.scores[seat]
   Line { seat, name: game.seats[seat].name, rank: score.rank, sum: score.sum, wins: score.wins }
 }
+
+// The table tells a cell only its column's field. Line can't have one for each ride, since their
+// number varies, so each ride's column goes by this name.
+fn ride_field(ride: Int) -> Text { "ride_{ride}" }
 
 // `ride` is the one on the screen. This draws nothing for a single game, or before a ride is over.
 pub view Scoreboard(game: ShownGame, ride: Int) {
@@ -32,8 +28,8 @@ pub view Scoreboard(game: ShownGame, ride: Int) {
     data_table.column("sum", "Sum", sortable: false),
     data_table.column("wins", "Rides won", sortable: false),
   ]
-    + List.filled_by(@finished, earlier => {
-      data_table.column("{earlier}", "Ride {earlier + 1}", numeric: true, has_data: false)
+    + List.filled_by(@finished, ridden => {
+      data_table.column(ride_field(ridden), "Ride {ridden + 1}", numeric: true, has_data: false)
     })
 
   live table = data_table.table(@lines, line => "{line.seat}", @columns)
@@ -56,26 +52,18 @@ pub view Scoreboard(game: ShownGame, ride: Int) {
     </div>
     <data_table.Table table={@table} label="Scoreboard" cards={false} class="pin-first">
       view cell(line, field) {
-        if field.to_int() is some(earlier) {
-          "{game.scores[line.seat].totals[earlier]}"
-          return
-        }
-
         match field {
           "name" => {
-            <span class="rider">
-              <RiderBadge seat={game.seats[line.seat]}/><b><RiderName name={line.name}/></b>
-              if game.seats[line.seat].is_mine { <span class="badge">"You"</span> }
-            </span>
+            <RiderCell seat={game.seats[line.seat]}><RiderName name={line.name}/></RiderCell>
           }
-          "rank" => {
-            <span class="rank" class.leader={line.rank == 1}>
-              {ordinal(line.rank)}
-              if line.rank == 1 and game.stage is :finished(_) { <Icon name={icons.trophy}/> }
-            </span>
-          }
+          "rank" => <PlaceCell rank={line.rank} is_final={game.stage is :finished(_)}/>
           "sum" => <b class="sum">"{line.sum}"</b>
-          else => "{@table.cell_text(line, field)}"
+          "wins" => "{@table.cell_text(line, field)}"
+          else => {
+            for ridden, total in game.scores[line.seat].totals key ridden {
+              if field == ride_field(ridden) { "{total}" }
+            }
+          }
         }
       }
     </data_table.Table>

@@ -1,19 +1,12 @@
-// Who won, and how each rider did.
+// How each rider did in one ride.
 import fields
-import icons { Icon }
 import extra/data_table
 import ../../share/setup { tower_label }
 import ../../share/track { Place }
 import ../../src/games { Outcome, ShownGame }
 import ./pieces { signed }
-import ./rider_badge { RiderBadge }
-import ./wording { ordinal, rider_label, winners_text }
-
-pub fn verdict(game: ShownGame, outcome: Outcome) -> Text {
-  winners = game.seats.filter(seat => outcome.standings[seat.number].rank == 1)
-  others = winners.filter(seat => not seat.is_mine).map(seat => seat.name)
-  winners_text(others, includes_you: winners.any(seat => seat.is_mine))
-}
+import ./rider_cells { PlaceCell, RiderCell }
+import ./wording { rider_label }
 
 data Line { seat: Int, rank: Int, name: Text, early: Text, late: Text, unplayed: Text, total: Int }
 
@@ -52,18 +45,8 @@ pub view Standings(game: ShownGame, outcome: Outcome) {
   <data_table.Table table={@table} label="Standings" class="standings">
     view cell(line, field) {
       match field {
-        "name" => {
-          <span class="rider">
-            <RiderBadge seat={game.seats[line.seat]}/><b>{rider_label(line.name)}</b>
-            if game.seats[line.seat].is_mine { <span class="badge">"You"</span> }
-          </span>
-        }
-        "rank" => {
-          <span class="rank" class.winner={line.rank == 1}>
-            {ordinal(line.rank)}
-            if line.rank == 1 { <Icon name={icons.trophy}/> }
-          </span>
-        }
+        "name" => <RiderCell seat={game.seats[line.seat]}>{rider_label(line.name)}</RiderCell>
+        "rank" => <PlaceCell rank={line.rank} is_final={true}/>
         "total" => <b class="total">"{line.total}"</b>
         else => "{@table.cell_text(line, field)}"
       }
