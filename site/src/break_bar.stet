@@ -3,7 +3,7 @@ import icons { Icon }
 import ../../src/breaks
 import ../../src/games { Break, ShownGame }
 import ./turn_bar { Countdown }
-import ./wording { listed }
+import ./wording { rider_list }
 
 pub view BreakBar(game: ShownGame, pause: Break) {
   live awaited = game.seats.filter(seat => pause.awaited.has(seat.rider))
@@ -16,7 +16,7 @@ pub view BreakBar(game: ShownGame, pause: Break) {
         <h2>"Ride {game.ride + 2} is next"</h2>
         <Countdown due={pause.due}/>
       </div>
-      <p role="status">"Waiting for {listed(@names)}."</p>
+      <p role="status">"Waiting for {rider_list(@names)}."</p>
     </div>
     if @is_awaited {
       <button class="primary" on.click={await Server.breaks.ready(game.code, game.ride)}>

@@ -11,6 +11,7 @@ import ./in_play { GameInPlay }
 import ./layout { Shell }
 import ./lobby_views { InvitationCard, Lobby }
 import ./results { Results }
+import ./turn_bar { OwnTurnTitle }
 
 view GameScreen(code: Text) at "/games/{code}" in Shell {
   live invitation = await Server.games.invitation(code)
@@ -70,7 +71,7 @@ view LatestRide(game: ShownGame) {
   live is_awaited = game.stage is :on_break(_, pause)
     and game.seats.any(seat => seat.is_mine and pause.awaited.has(seat.rider))
 
-  if @is_own_turn { <title>"Your turn · {isolated(game.setup.title)}"</title> }
+  if @is_own_turn { <OwnTurnTitle game={game}/> }
   <div class="alert row latest-ride" class.warning={@is_own_turn or @is_awaited}>
     <p role="status">
       match game.stage {

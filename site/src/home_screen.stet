@@ -15,7 +15,7 @@ import ./past_games { PastGames }
 import ./rider_badge { RiderBadge }
 import ./server_clock { ServerClock }
 import ./skyline { Skyline }
-import ./wording { listed, ride_of, rider_label }
+import ./wording { ride_of, rider_label, rider_list }
 
 view HomeScreen() at "/" in Shell {
   live open_games = await Server.home.open_games()
@@ -81,7 +81,7 @@ view GameCard(game: OpenGame, now: Moment?) {
           :own_turn => <span class="badge primary">"Your turn"</span>
           :turn_of(name) => <span class="badge">"{rider_label(name)}'s turn"</span>
           :awaited => <span class="badge primary">"Ready?"</span>
-          :waiting_for(names) => <span class="badge">"Waiting for {listed(names)}"</span>
+          :waiting_for(names) => <span class="badge">"Waiting for {rider_list(names)}"</span>
           :boarding => <span class="badge">"Boarding"</span>
         }
         if wants_user(game) and game.due is some(due) and now is some(time) {
@@ -90,7 +90,7 @@ view GameCard(game: OpenGame, now: Moment?) {
           </small>
         }
       </p>
-      <div class="faces" role="img" aria-label={listed(game.seats.map(seat => seat.name))}>
+      <div class="faces" role="img" aria-label={rider_list(game.seats.map(seat => seat.name))}>
         for seat in game.seats { <RiderBadge seat={seat}/> }
       </div>
       <small class="muted pieces-placed">

@@ -5,7 +5,7 @@ import locale
 import extra/data_table
 import ../../share/direction { isolated }
 import ../../src/home { PastGame, Tally }
-import ./wording { listed, ordinal, ride_of }
+import ./wording { ordinal, ride_of, rider_list }
 
 data Line {
   code: Text,
@@ -32,7 +32,7 @@ fn line_for(game: PastGame) -> Line {
       isolated(title)
     },
     finished_at,
-    winners: listed(winners),
+    winners: rider_list(winners),
     rank,
     rider_count,
     total,

@@ -8,9 +8,8 @@ import ./board { Board, Office }
 import ./car { at_station, Car }
 import ./game_caption { GameCaption }
 import ./profile { Profile }
-import ./rider_badge { RiderBadge }
-import ./rider_name { RiderName }
 import ./scoreboard { Scoreboard }
+import ./seat_chip { SeatChip, you_or_name }
 import ./standings { Standings }
 import ./turn_log { TurnLog }
 import ./wording { match_winners_text, rider_label, winners_text }
@@ -141,7 +140,7 @@ expect towers_a_second(1) * 2.0 < towers_a_second(4)
 fn offices_among(game: ShownGame, outcome: Outcome, count: Int) -> List<Office> {
   var offices = List<Office>()
   for seat, standing in outcome.standings {
-    label = if game.seats[seat].is_mine { "You" } else { game.seats[seat].name }
+    label = you_or_name(game.seats[seat])
     for place in [standing.offices.early, standing.offices.late] {
       if place < count { offices.push(Office { place, seat, label }) }
     }
@@ -155,13 +154,9 @@ view RunningTotals(seats: [Seat], outcome: Outcome, offices: [Office]) {
     for seat in seats {
       passed = offices.filter(office => office.seat == seat.number)
       speeds = passed.map(office => "{outcome.track.speed_at(office.place)}")
-      <li>
-        <RiderBadge seat={seat}/>
-        <b>
-          <RiderName name={if seat.is_mine { "You" } else { seat.name }}/>
-        </b>
+      <SeatChip seat={seat}>
         <output>"{speeds.get(0) else "?"} + {speeds.get(1) else "?"}"</output>
-      </li>
+      </SeatChip>
     }
   </ol>
 }

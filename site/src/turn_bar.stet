@@ -2,15 +2,14 @@
 import ../../share/direction { isolated }
 import ../../src/games { InPlay, ShownGame }
 import ./game_caption { GameCaption }
-import ./rider_badge { RiderBadge }
-import ./rider_name { RiderName }
+import ./seat_chip { SeatChip }
 import ./server_clock { ServerClock }
 import ./wording { rider_label }
 
 pub view TurnBar(game: ShownGame, play: InPlay) {
   live mover = game.seats[play.seat_to_move]
 
-  if @mover.is_mine { <title>"Your turn · {isolated(game.setup.title)}"</title> }
+  if @mover.is_mine { <OwnTurnTitle game={game}/> }
   <div class="turn-bar">
     <hgroup>
       <GameCaption setup={game.setup} ride={game.ride}/>
@@ -23,18 +22,15 @@ pub view TurnBar(game: ShownGame, play: InPlay) {
     </hgroup>
     <ol class="seat-chips" aria-label="The riders, in the order of their turns">
       for seat in game.seats {
-        <li
-          class="seat-{seat.number}"
-          aria-current={if seat.number == play.seat_to_move { "true" }}
-        >
-          <RiderBadge seat={seat}/>
-          <b>
-            <RiderName name={if seat.is_mine { "You" } else { seat.name }}/>
-          </b>
-        </li>
+        <SeatChip seat={seat} is_current={seat.number == play.seat_to_move}></SeatChip>
       }
     </ol>
   </div>
+}
+
+// This takes the place of the screen's own title, so that a hidden tab shows it.
+pub view OwnTurnTitle(game: ShownGame) {
+  <title>"Your turn · {isolated(game.setup.title)}"</title>
 }
 
 pub view Countdown(due: Moment) {

@@ -14,7 +14,8 @@ pub fn rider_label(name: Str) -> Text {
   if number is some(digit) { "{isolated(stem)} ({digit})" } else { isolated(stem) }
 }
 
-pub fn listed(names: [Text]) -> Text {
+// Riders' names, to go into a text as "ann, bo and cy".
+pub fn rider_list(names: [Text]) -> Text {
   labels = names.map(name => rider_label(name))
   if labels.size <= 1 { return labels.join("") }
   "{labels[..labels.size - 1].join(", ")} and {labels[labels.size - 1]}"
@@ -22,16 +23,16 @@ pub fn listed(names: [Text]) -> Text {
 
 pub fn winners_text(others: [Text], includes_you: Bool) -> Text {
   if others.is_empty() { return "You win!" }
-  if includes_you { return "You share the win with {listed(others)}" }
-  if others.size == 1 { "{listed(others)} wins" } else { "{listed(others)} share the win" }
+  if includes_you { return "You share the win with {rider_list(others)}" }
+  if others.size == 1 { "{rider_list(others)} wins" } else { "{rider_list(others)} share the win" }
 }
 
 pub fn match_winners_text(others: [Text], includes_you: Bool) -> Text {
-  if includes_you { return "{listed([Text("You")] + others)} win the match!" }
+  if includes_you { return "{rider_list([Text("You")] + others)} win the match!" }
   if others.size == 1 {
-    "{listed(others)} wins the match"
+    "{rider_list(others)} wins the match"
   } else {
-    "{listed(others)} win the match"
+    "{rider_list(others)} win the match"
   }
 }
 
