@@ -1,18 +1,20 @@
-// A game, as one person is shown it.
+// A game, as one of its riders is shown it.
+
+// A query's address begins with its module's name, so these are parts, and stay under games/.
+part games/invitation, games/server_time
+
 import server/backend { Now, User }
 import ../share/offices { Offices }
 import ../share/rider { Rider }
 import ../share/setup { Setup }
 import ../share/track { Move, Piece, Track }
 import ./access
-import ./account
 import ./game { Game, Play }
-import ./naming
+import ./naming { Seat }
+import ./ranking { Standing }
 import ./referee
 import ./score { Score }
-import ./state { Names, State }
-
-pub data Seat { key rider: Rider, number: Int, name: Text, is_host: Bool, is_mine: Bool }
+import ./state { State }
 
 pub data Turn { move: Move, seat: Int, was_missed: Bool }
 
@@ -27,8 +29,6 @@ pub data InPlay {
   offices: Offices,
   hand: List<Piece>,
 }
-
-pub data Standing { offices: Offices, total: Int, rank: Int, unplayed: List<Piece> }
 
 // Its host is named as in the game that has finished. `has_seat` is true if the person has a seat
 // in it, or could take one.
@@ -58,7 +58,7 @@ export query find(user: User, db: State, code: Text) -> ShownGame? {
   claim succeeds and (result is not none) == referee.is_rider(db, user.id, code)
   claim if succeeds and result is some(shown) {
     db.games.row(code) is some(saved)
-      and are_true_seats(db.names, user, saved, shown.seats)
+      and naming.are_true_seats(db.names, user, saved, shown.seats)
       and shown.ride == saved.earlier.size
       and is_true_stage(db, user, code, saved, shown.stage)
       and are_true_earlier_rides(db, code, saved, shown.earlier)
@@ -69,7 +69,7 @@ export query find(user: User, db: State, code: Text) -> ShownGame? {
   ShownGame {
     code,
     setup: game.setup,
-    seats: seats(db.names, user, game),
+    seats: naming.seats(db.names, user, game),
     is_host: game.host_id == user.id,
     ride: game.ride(),
     stage: stage(db, user, code, game),
@@ -104,7 +104,7 @@ spec fn is_true_outcome(db: State, code: Str, game: Game, ride: Int, ending: Out
   referee.play_in(game, ride) is some(play)
     and ending.track == play.track
     and are_true_turns(game, play, ending.turns)
-    and are_true_standings(db, code, game, ride, ending.standings)
+    and ranking.are_true_standings(db, code, game, ride, ending.standings)
 }
 
 // Until then, they're sent whose turn it is and when it ends, and their own offices and hand.
@@ -179,7 +179,7 @@ pub fn outcome(db: State, user: User, code: Str, game: Game, ride: Int) -> Outco
   Outcome {
     track: play.track,
     turns: turns(game, play),
-    standings: standings(db, user, code, game, ride),
+    standings: ranking.standings(db, user, code, game, ride),
   }
 }
 
@@ -199,151 +199,7 @@ pub fn earlier_rides(db: State, user: User, code: Str, game: Game) -> List<Outco
 fn rematch(db: State, user: User, code: Str, game: Game) -> ShownRematch? {
   (_, next) = try access.rematch(db, user, code)
   ShownRematch {
-    host_name: seats(db.names, user, game)[game.seat_of(next.host_id)].name,
+    host_name: naming.seats(db.names, user, game)[game.seat_of(next.host_id)].name,
     has_seat: next.has_person(user.id) or access.join_refusal(user, next) is none,
   }
 }
-
-pub fn standings(db: State, user: User, code: Str, game: Game, ride: Int) -> List<Standing> {
-  claim are_true_standings(db, code, game, ride, result)
-
-  play = game.play_in(ride) else panic("a finished ride has a track")
-  track = play.track
-  deals = List.filled_by(game.riders.size, seat => {
-    access.deal(db, user, code, ride, seat) else panic("a finished ride has no secrets")
-  })
-
-  pairs = deals.map(deal => deal.offices)
-  ranks = offices.ranks(track, pairs)
-  prove every seat in 0..pairs.size {
-    pairs[seat].total_speed(track) == referee.total(db, code, game, ride, seat)
-  }
-
-  prove every seat in 0..pairs.size { ranks[seat] == referee.rank(db, code, game, ride, seat) } by {
-    referee.count_by_seat(
-      db,
-      code,
-      game,
-      ride,
-      track,
-      pairs,
-      referee.total(db, code, game, ride, seat),
-    )
-  }
-
-  List.filled_by(deals.size, seat => Standing {
-    offices: deals[seat].offices,
-    total: deals[seat].offices.total_speed(track),
-    rank: ranks[seat],
-    unplayed: game.hand_of(play, seat, deals[seat]),
-  })
-}
-
-pub spec fn are_true_standings(
-  db: State,
-  code: Str,
-  game: Game,
-  ride: Int,
-  standings: [Standing],
-) -> Bool {
-  opaque
-
-  standings.size == game.riders.size and every seat, standing in standings {
-    referee.dealt(db, code, ride, seat)?.offices == standing.offices
-      and standing.total == referee.total(db, code, game, ride, seat)
-      and standing.rank == referee.rank(db, code, game, ride, seat)
-      and (standing.rank == 1) == referee.wins(db, code, game, ride, seat)
-  }
-}
-
-// The page matches a standing or a turn to a name by the seat's number.
-pub spec fn are_true_seats(names: Names, user: User, game: Game, seats: [Seat]) -> Bool {
-  opaque
-
-  seats.size == game.riders.size and every number, seat in seats {
-    seat.number == number
-      and seat.rider == game.riders[number]
-      and referee.is_name_for(names, seat.rider, seats[..number].map(it => it.name), seat.name)
-      and seat.is_mine == (seat.rider == :person(user.id))
-  }
-}
-
-// Nobody can be taken for another rider, or for whoever is looking.
-spec fn are_told_apart(seats: [Seat]) -> Bool {
-  opaque
-
-  every number, seat in seats {
-    not referee.are_alike(seat.name, "You")
-      and every earlier in 0..number { not referee.are_alike(seat.name, seats[earlier].name) }
-  }
-}
-
-pub fn seats(names: Names, user: User, game: Game) -> List<Seat> {
-  claim are_true_seats(names, user, game, result)
-  claim are_told_apart(result)
-
-  var filled = List<Seat>()
-  for number, rider in game.riders {
-    invariant filled.size == number and every done, seat in filled {
-      seat.number == done
-        and seat.rider == game.riders[done]
-        and referee.is_name_for(names, seat.rider, filled[..done].map(it => it.name), seat.name)
-        and seat.is_mine == (seat.rider == :person(user.id))
-    }
-
-    name: Text = match rider {
-      :person(id) => naming.first_free(account.name_of(names, id), filled.map(seat => seat.name))
-      :robot(robot) => robot.label
-    }
-
-    filled.push(Seat {
-      rider,
-      number,
-      name,
-      is_host: rider == :person(game.host_id),
-      is_mine: rider == :person(user.id),
-    })
-  }
-
-  proof true_names_differ(names, user, game, filled)
-  filled
-}
-
-proof fn true_names_differ(names: Names, user: User, game: Game, seats: [Seat]) {
-  require are_true_seats(names, user, game, seats)
-
-  claim are_told_apart(seats)
-
-  referee.robots_differ()
-  prove every number in 0..seats.size {
-    every earlier in 0..number {
-      seats[..number].map(it => it.name)[earlier] == seats[earlier].name
-    }
-  }
-}
-
-pub type Offer = open(setup: Setup, seats: List<Seat>) | closed(reason: Text)
-pub data Invitation { title: Text, host_name: Text, offer: Offer }
-
-export query invitation(user: User, db: State, code: Text) -> Invitation {
-  claim succeeds == (db.games.row(code) is not none)
-
-  // Only someone who could take a seat sees more than the game's name and its host's.
-  claim if succeeds {
-    db.games.row(code) is some(saved)
-      and (result.offer is :open(_, _)) == referee.has_seat_for(saved, user.id)
-  }
-
-  game = access.game_by_code(db, code)
-  riders = seats(db.names, user, game)
-  Invitation {
-    title: game.setup.title,
-    host_name: riders[game.seat_of(game.host_id)].name,
-    offer: match access.join_refusal(user, game) {
-      some(reason) => :closed(reason)
-      none => :open(game.setup, riders)
-    },
-  }
-}
-
-export query server_time(_user: User, now: Now) -> Moment { now }

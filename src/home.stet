@@ -4,7 +4,8 @@ import ../share/setup { Setup }
 import ../share/track { Track }
 import ./access
 import ./game { Game }
-import ./games { Seat, Standing }
+import ./naming { Seat }
+import ./ranking { Standing }
 import ./referee
 import ./score
 import ./state { Names, State }
@@ -37,7 +38,7 @@ export query open_games(user: User, db: State) -> List<OpenGame> {
 // The games that are waiting for the user come first, and the earliest due first among those.
 fn by_urgency(names: Names, user: User, rows: [(Text, Game)]) -> List<OpenGame> {
   listed = rows.map(((code, game)) => {
-    seats = games.seats(names, user, game)
+    seats = naming.seats(names, user, game)
     OpenGame {
       code,
       setup: game.setup,
@@ -112,7 +113,7 @@ spec fn is_true_result(db: State, user: User, game: Game, past: PastGame) -> Boo
 
   ride = past.ride
   seat = game.riders.find(:person(user.id)) else return false
-  seats = games.seats(db.names, user, game)
+  seats = naming.seats(db.names, user, game)
   winners = referee.winners(db, past.code, game, ride, among: game.riders.size)
   0 <= ride < referee.rides_finished(game)
     and past.total == referee.total(db, past.code, game, ride, seat)
@@ -124,9 +125,9 @@ spec fn is_true_result(db: State, user: User, game: Game, past: PastGame) -> Boo
 fn past_game(db: State, user: User, code: Str, game: Game, ride: Int) -> PastGame {
   claim result.code == code and is_true_result(db, user, game, result)
 
-  standings = games.standings(db, user, code, game, ride)
+  standings = ranking.standings(db, user, code, game, ride)
   own = standings[game.seat_of(user.id)]
-  seats = games.seats(db.names, user, game)
+  seats = naming.seats(db.names, user, game)
   winners = seats.filter(seat => standings[seat.number].rank == 1)
   proof winners_by_seat(db, code, game, ride, seats, standings)
   PastGame {
@@ -151,7 +152,7 @@ proof fn winners_by_seat(
   standings: [Standing],
 ) {
   require seats.size <= standings.size
-  require games.are_true_standings(db, code, game, ride, standings)
+  require ranking.are_true_standings(db, code, game, ride, standings)
   require every number, seat in seats { seat.number == number }
 
   claim seats.filter(seat => standings[seat.number].rank == 1).map(seat => seat.name)

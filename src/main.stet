@@ -15,7 +15,7 @@ import server/saved_state
 import ./access
 import ./account
 import ./autopilot
-import ./games
+import ./naming
 import ./routes
 import ./secrecy  // so that a release proves it
 import ./state { database }
@@ -29,7 +29,7 @@ claim never uses private_rows.read_as except [
 ]
 
 // An account's name may be another rider's too, so a game's screens take theirs from its seats.
-claim never uses account.name_of except [account.my_name, games.seats]
+claim never uses account.name_of except [account.my_name, naming.seats]
 
 fn main() {
   system.private_file_modes()  // so that this machine's other users can't read what it saves

@@ -1,10 +1,82 @@
-// Gives each rider of a game a name of their own.
+// A game's seats as they're shown, in which each rider has a name of their own.
 import unicode
-import ../share/rider { Robot }
+import server/backend { User }
+import ../share/rider { Rider, Robot }
+import ./account
+import ./game { Game }
 import ./referee
+import ./state { Names }
+
+pub data Seat { key rider: Rider, number: Int, name: Text, is_host: Bool, is_mine: Bool }
+
+// The page matches a standing or a turn to a name by the seat's number.
+pub spec fn are_true_seats(names: Names, user: User, game: Game, seats: [Seat]) -> Bool {
+  opaque
+
+  seats.size == game.riders.size and every number, seat in seats {
+    seat.number == number
+      and seat.rider == game.riders[number]
+      and referee.is_name_for(names, seat.rider, seats[..number].map(it => it.name), seat.name)
+      and seat.is_mine == (seat.rider == :person(user.id))
+  }
+}
+
+// Nobody can be taken for another rider, or for whoever is looking.
+spec fn are_told_apart(seats: [Seat]) -> Bool {
+  opaque
+
+  every number, seat in seats {
+    not referee.are_alike(seat.name, "You")
+      and every earlier in 0..number { not referee.are_alike(seat.name, seats[earlier].name) }
+  }
+}
+
+pub fn seats(names: Names, user: User, game: Game) -> List<Seat> {
+  claim are_true_seats(names, user, game, result)
+  claim are_told_apart(result)
+
+  var filled = List<Seat>()
+  for number, rider in game.riders {
+    invariant filled.size == number and every done, seat in filled {
+      seat.number == done
+        and seat.rider == game.riders[done]
+        and referee.is_name_for(names, seat.rider, filled[..done].map(it => it.name), seat.name)
+        and seat.is_mine == (seat.rider == :person(user.id))
+    }
+
+    name: Text = match rider {
+      :person(id) => first_free(account.name_of(names, id), filled.map(seat => seat.name))
+      :robot(robot) => robot.label
+    }
+
+    filled.push(Seat {
+      rider,
+      number,
+      name,
+      is_host: rider == :person(game.host_id),
+      is_mine: rider == :person(user.id),
+    })
+  }
+
+  proof true_names_differ(names, user, game, filled)
+  filled
+}
+
+proof fn true_names_differ(names: Names, user: User, game: Game, seats: [Seat]) {
+  require are_true_seats(names, user, game, seats)
+
+  claim are_told_apart(seats)
+
+  referee.robots_differ()
+  prove every number in 0..seats.size {
+    every earlier in 0..number {
+      seats[..number].map(it => it.name)[earlier] == seats[earlier].name
+    }
+  }
+}
 
 // `earlier` has the names that are shown for the seats before this person's.
-pub fn first_free(own: Str, earlier: [Text]) -> Text {
+fn first_free(own: Str, earlier: [Text]) -> Text {
   claim referee.is_own_or_numbered(own, earlier, result)
 
   if not is_taken(own, earlier) { return own }

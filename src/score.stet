@@ -3,7 +3,7 @@ part proofs/score
 
 import server/backend { User }
 import ./game { Game }
-import ./games { Standing }
+import ./ranking { Standing }
 import ./referee
 import ./state { State }
 
@@ -14,7 +14,8 @@ pub data Score { totals: List<Int>, sum: Int, wins: Int, rank: Int }
 pub fn scores(db: State, user: User, code: Str, game: Game) -> List<Score> {
   claim are_true_scores(db, code, game, result)
 
-  rides = List.filled_by(game.rides_finished(), ride => games.standings(db, user, code, game, ride))
+  rides =
+    List.filled_by(game.rides_finished(), ride => ranking.standings(db, user, code, game, ride))
   totals = List.filled_by(game.riders.size, seat => rides.map(ride => ride[seat].total))
   sums = totals.map(own => own.sum())
   wins = List.filled_by(game.riders.size, seat => rides.count(ride => ride[seat].rank == 1))

@@ -1,4 +1,5 @@
 import server/scenarios
+import ./games
 import ./helpers/rides { play_rides, ride_12_7_10, ride_6_9_9, ride_8_10_8 }
 import ./helpers/tables { match_of, shown, start_game }
 import ./main { play }

@@ -8,8 +8,9 @@ import widgets/toasts
 import ../../share/direction { isolated }
 import ../../share/rider { max_riders, min_riders }
 import ../../share/setup { Setup }
-import ../../src/games { Invitation, Seat, ShownGame }
+import ../../src/games { Invitation, ShownGame }
 import ../../src/lobby
+import ../../src/naming { Seat }
 import ./rider_badge { RiderBadge }
 import ./skyline { Skyline }
 import ./wording { rider_label }

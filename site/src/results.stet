@@ -2,8 +2,9 @@
 import icons { Icon }
 import router
 import ../../share/setup { tower_count }
-import ../../src/games { Outcome, Seat, ShownGame, ShownRematch }
+import ../../src/games { Outcome, ShownGame, ShownRematch }
 import ../../src/lobby
+import ../../src/naming { Seat }
 import ./board { Board, Office }
 import ./car { at_station, Car }
 import ./game_caption { GameCaption }

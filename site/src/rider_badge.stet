@@ -1,7 +1,7 @@
 import avatar { Avatar }
 import icons { Icon }
 import ../../share/direction { without_controls }
-import ../../src/games { Seat }
+import ../../src/naming { Seat }
 import ./wording { cut_number }
 
 // A circle in the seat's color, which stands for its rider on the board too.

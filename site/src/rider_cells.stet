@@ -1,6 +1,6 @@
 // The two cells that begin a rider's row, in the standings and on the scoreboard.
 import icons { Icon }
-import ../../src/games { Seat }
+import ../../src/naming { Seat }
 import ./rider_badge { RiderBadge }
 import ./wording { ordinal }
 

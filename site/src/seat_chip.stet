@@ -1,4 +1,4 @@
-import ../../src/games { Seat }
+import ../../src/naming { Seat }
 import ./rider_badge { RiderBadge }
 import ./rider_name { RiderName }
 

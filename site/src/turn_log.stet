@@ -1,7 +1,8 @@
 import ../../share/offices { Effect, Offices }
 import ../../share/setup { tower_label }
 import ../../share/track { Track }
-import ../../src/games { ShownGame, Standing, Turn }
+import ../../src/games { ShownGame, Turn }
+import ../../src/ranking { Standing }
 import ./rider_badge { RiderBadge }
 import ./wording { rider_label }
 

@@ -4,7 +4,7 @@ part of score
 proof fn wins_by_ride(db: State, code: Str, game: Game, rides: [List<Standing>], seat: Int) {
   require 0 <= seat < game.riders.size
   require every ride, standings in rides {
-    games.are_true_standings(db, code, game, ride, standings)
+    ranking.are_true_standings(db, code, game, ride, standings)
   }
 
   claim rides.count(ride => ride[seat].rank == 1)

@@ -1,6 +1,7 @@
 import unicode
 import server/backend { fake_user }
-import ../share/rider { Robot }
+import ../share/setup { Setup }
+import ./state { State }
 
 // Ann, who is looking, has no seat.
 fn names_shown(called: [Str], robots_before: [Bool] = []) -> List<Text> {
