@@ -1,4 +1,6 @@
 // A person's lists of games.
+part proofs/home
+
 import server/backend { User }
 import ../share/setup { Setup }
 import ../share/track { Track }
@@ -140,26 +142,6 @@ fn past_game(db: State, user: User, code: Str, game: Game, ride: Int) -> PastGam
     rider_count: game.riders.size,
     rank: own.rank,
     total: own.total,
-  }
-}
-
-proof fn winners_by_seat(
-  db: State,
-  code: Str,
-  game: Game,
-  ride: Int,
-  seats: [Seat],
-  standings: [Standing],
-) {
-  require seats.size <= standings.size
-  require ranking.are_true_standings(db, code, game, ride, standings)
-  require every number, seat in seats { seat.number == number }
-
-  claim seats.filter(seat => standings[seat.number].rank == 1).map(seat => seat.name)
-    == referee.winners(db, code, game, ride, among: seats.size).map(winner => seats[winner].name)
-
-  if not seats.is_empty() {
-    winners_by_seat(db, code, game, ride, seats[..seats.size - 1], standings)
   }
 }
 

@@ -1,4 +1,6 @@
 // Setting a game up, filling its seats and starting it.
+part proofs/lobby
+
 import calls { Edit, Seen }
 import server/backend { After, Tx, User }
 import server/private_rows { Private }
@@ -177,16 +179,6 @@ spec fn is_dealt(
     and stored.read(private_rows.read_as(stored.owner)) is some(deal)
     and deal.offices == lots.deals[seat].offices
     and rules.is_full_hand(deal.pieces, riders.size)
-}
-
-proof fn offices_are_separate(db: State, code: Str, lots: [Lots]) {
-  require db.games.row(code) is some(game) and every ride in 0..game.setup.rides {
-    every seat in 0..game.riders.size {
-      ride < lots.size and is_dealt(db.deals, code, ride, seat, game.riders, lots[ride])
-    }
-  }
-
-  claim rules.has_separate_offices(db, code)
 }
 
 // A mutation that fails saves nothing, so a start that's refused doesn't count.

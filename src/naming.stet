@@ -1,4 +1,6 @@
 // A game's seats as they're shown, in which each rider has a name of their own.
+part proofs/naming
+
 import unicode
 import server/backend { User }
 import ../share/rider { Rider, Robot }
@@ -60,19 +62,6 @@ pub fn seats(names: Names, user: User, game: Game) -> List<Seat> {
 
   proof true_names_differ(names, user, game, filled)
   filled
-}
-
-proof fn true_names_differ(names: Names, user: User, game: Game, seats: [Seat]) {
-  require are_true_seats(names, user, game, seats)
-
-  claim are_told_apart(seats)
-
-  referee.robots_differ()
-  prove every number in 0..seats.size {
-    every earlier in 0..number {
-      seats[..number].map(it => it.name)[earlier] == seats[earlier].name
-    }
-  }
 }
 
 // `earlier` has the names that are shown for the seats before this person's.

@@ -1,5 +1,7 @@
 // The rules in NOTES.md, for claims to hold the server to. Only a claim can call these. Don't merge
 // one with the code that it judges, since a slip would then change both.
+part proofs/referee
+
 import unicode
 import server/private_rows
 import ../share/hand
@@ -58,13 +60,6 @@ pub spec fn is_name_for(names: Names, rider: Rider, earlier: [Text], shown: Str)
   match rider {
     :person(id) => is_own_or_numbered(names.row(id) else "", earlier, shown)
     :robot(robot) => shown == robot.label
-  }
-}
-
-pub proof fn robots_differ() {
-  claim every robot: Robot {
-    not are_alike(robot.label, "You")
-      and every other: Robot { robot == other or not are_alike(robot.label, other.label) }
   }
 }
 
@@ -172,14 +167,6 @@ pub spec fn is_hand(game: Game, play: Play, seat: Int, deal: Deal, pieces: [Piec
   }
 }
 
-pub proof fn turns_go_round(game: Game, play: Play, turn: Int) {
-  require turn >= 0 and 1 <= game.riders.size <= 6
-
-  claim mover(game, play, turn) == (play.first_seat + turn) % game.riders.size
-
-  if turn > 0 { turns_go_round(game, play, turn - 1) }
-}
-
 // Nobody has to sit out while another rider goes twice.
 pub proof fn everyone_gets_a_turn(game: Game, play: Play, earlier: Int, later: Int) {
   require 0 <= earlier < later < 12 and later - earlier < game.riders.size
@@ -238,34 +225,6 @@ pub spec fn is_legal(db: State, code: Str, game: Game, play: Play, move: Move) -
 
   fits(play.track, move.place, move.piece)
     and (held(game, play, seat, deal, move.piece) > 0 or (move.piece == :flat and is_stuck))
-}
-
-// The server and the page decide by `may_play` and `fits`, which come to the same thing.
-pub proof fn legal_by_hand(
-  db: State,
-  code: Str,
-  game: Game,
-  play: Play,
-  pieces: [Piece],
-  move: Move,
-) {
-  spec seat = mover(game, play, play.track.moves.size)
-
-  require dealt(db, code, game.earlier.size, seat) is some(deal)
-    and is_hand(game, play, seat, deal, pieces)
-
-  claim is_legal(db, code, game, play, move)
-    == (hand.may_play(play.track, pieces, move.piece) and play.track.fits(move))
-
-  prove every piece: Piece {
-    every place in 0..12 {
-      fits(play.track, place, piece) == play.track.fits(Move { place, piece })
-    }
-  }
-
-  prove every piece: Piece {
-    pieces.has(piece) == (pieces.count(other => other == piece) > 0)
-  }
 }
 
 // `turn` is how many pieces they had seen, in all of the game's rides.
@@ -341,34 +300,6 @@ pub spec fn has_ridden(db: State, user_id: Str, code: Str) -> Bool {
   is_rider(db, user_id, code) and db.games.row(code) is some(game) and rides_finished(game) > 0
 }
 
-// A list that has each of those games once, and no others, has them in some order.
-pub proof fn same_ridden_games(db: State, user_id: Str, codes: [Text]) {
-  require codes.all_distinct(code => code)
-  require every code: Text { codes.has(code) == has_ridden(db, user_id, code) }
-
-  claim is_permutation(codes, ridden_games(db, user_id))
-
-  all = db.games.entries().map(((code, _)) => code)
-  prove all.all_distinct(code => code)
-  prove every code: Text { all.has(code) == (db.games.row(code) is not none) }
-  prove every code: Text { codes.count_of(code) == Int(codes.has(code)) } by {
-    once_each(codes, code)
-  }
-
-  prove every code: Text { all.count_of(code) == Int(all.has(code)) } by { once_each(all, code) }
-  prove every code: Text {
-    ridden_games(db, user_id).count_of(code) == Int(has_ridden(db, user_id, code))
-  }
-}
-
-proof fn once_each(codes: [Text], code: Text) {
-  require codes.all_distinct(it => it)
-
-  claim codes.count_of(code) == Int(codes.has(code))
-
-  if not codes.is_empty() { once_each(codes[..codes.size - 1], code) }
-}
-
 pub spec fn rides_in(db: State, code: Str) -> Int {
   game = db.games.row(code) else return 0
   rides_finished(game)
@@ -392,26 +323,4 @@ pub spec fn has_won_match(db: State, user_id: Str, code: Str) -> Bool {
   game = db.games.row(code) else return false
   seat = game.riders.find(:person(user_id)) else return false
   is_finished_match(db, code) and match_rank(db, code, game, seat) == 1
-}
-
-// Counting the lower totals in a list of offices is the same as counting them by seat.
-pub proof fn count_by_seat(
-  db: State,
-  code: Str,
-  game: Game,
-  ride: Int,
-  track: Track,
-  pairs: [Offices],
-  own: Int,
-) {
-  require every seat in 0..pairs.size {
-    pairs[seat].total_speed(track) == total(db, code, game, ride, seat)
-  }
-
-  claim pairs.count(pair => pair.total_speed(track) < own)
-    == range_list(0, pairs.size).count(seat => total(db, code, game, ride, seat) < own)
-
-  if not pairs.is_empty() {
-    count_by_seat(db, code, game, ride, track, pairs[..pairs.size - 1], own)
-  }
 }
