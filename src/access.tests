@@ -7,7 +7,7 @@ import server/two_worlds
 import ../share/setup { Setup }
 import ./account { joined }
 import ./breaks
-import ./dealer { play_with_stacked_deck }
+import ./dealer { play_with_fixed_deal }
 import ./games
 import ./helpers/tables { match_of, open_lobby, shown, start_among, start_game }
 import ./lobby
@@ -19,7 +19,7 @@ import ./turns
 // legal.
 test "each route keeps users apart" with scenarios {
   set_time_limit(5m)
-  access_test.run(play_with_stacked_deck, set_up_users, [
+  access_test.run(play_with_fixed_deal, set_up_users, [
     :shared("/_calls/account/join"),
     :shared("/_calls/reset/*"),
 
@@ -39,7 +39,7 @@ test "no request breaks a rule or gets a 500" with scenarios {
 
   // Setting a password takes a link from a mail, so reset.tests covers that.
   except: [Str] = ["POST /_calls/reset/set_password"]
-  request_search.run(play_with_stacked_deck, seed, set_up_users, except: except, requests: 2000)
+  request_search.run(play_with_fixed_deal, seed, set_up_users, except: except, requests: 2000)
 }
 
 // This is called for each of two users, on one server.

@@ -2,60 +2,56 @@ import server/scenarios
 import ../share/setup { max_rides }
 import ./main { mail_settings }
 
-// With this for its Random, a test gets the same deal in every game, and the host goes first. Game
-// codes and tokens are still random.
-pub data StackedDeck {}
+// A scene rigs the deal by giving the server this for its Random. It answers the dealer from
+// `script`, which has every draw of one start, and goes round again for the next.
+locked type RiggedDeck { script: List<Int>, drawn: Int = 0 }
 
-pub StackedDeck is Random {
-  forward bytes
-
-  fn below(self, n: Int) -> Int {
-    if n <= half_way or n == order_choices or n == first_turn_choices { 0 } else { Random.below(n) }
-  }
-}
-
-pub fn play_with_stacked_deck(scene: fn()) {
-  scenarios.run(main_with_stacked_deck, settings: mail_settings(), scene)
-}
-
-fn main_with_stacked_deck() -> u8 {
-  with Random = StackedDeck {} { main.main() }
-}
-
-// This deals the offices that a test asks for. Its hands are the stacked deck's, which repeat a
-// climb, a drop and a steep climb.
-locked type ArrangedDeck { draws: List<Int>, drawn: Int = 0 }
-
-ArrangedDeck is Random {
+RiggedDeck is Random {
   forward bytes
 
   fn below(edit self, n: Int) -> Int {
-    if n == order_choices { return 0 }
-    if n > half_way and n != first_turn_choices { return Random.below(n) }
+    if not is_dealers_draw(n) { return Random.below(n) }
     @drawn += 1
-    @draws[(@drawn - 1) % @draws.size]
+    @script[(@drawn - 1) % @script.size]
   }
+}
+
+// Random isn't told what a number is for, so this goes by how many choices there are. An office or
+// a piece has six at most. A letter of a game's code has 31, and so stays random.
+fn is_dealers_draw(choices: Int) -> Bool {
+  choices <= half_way or choices == order_choices or choices == first_turn_choices
 }
 
 // For each ride, `rides` has the numbers of each seat's two offices, counting from 1. Any seats and
-// rides that it leaves out get what's left.
+// rides that it leaves out get what's left. Every hand repeats a climb, a drop and a steep climb.
 pub fn play_with_offices(first_seat: Int, rides: [List<(Int, Int)>], scene: fn()) {
-  var draws = List<Int>()
+  // These are in the order that `draw_lots` asks for them.
+  var script = List<Int>()
   for ride in 0..max_rides {
     towers = rides.get(ride) else []
-    draws += shuffle_to(towers.map(pair => pair.0 - 1))
-    draws += shuffle_to(towers.map(pair => pair.1 - 1 - half_way))
-    draws += List.filled(max_riders * hand_size(min_riders), 0) + [first_seat]
+    script += shuffle_to(towers.map(pair => pair.0 - 1))
+    script += shuffle_to(towers.map(pair => pair.1 - 1 - half_way))
+
+    // Each piece of a stock is the first of its choices, and no hand is shuffled.
+    for _ in 0..max_riders { script += List.filled(largest_hand, 0) + [0] }
+    script.push(first_seat)
   }
 
-  settings = mail_settings() + ["DRAWS={draws.map(draw => "{draw}").join(" ")}"]
-  scenarios.run(main_with_arranged_deck, settings: settings, scene)
+  // A scene can't pass its server an argument, so the script goes in a setting.
+  settings = mail_settings() + ["DRAWS={script.map(draw => "{draw}").join(" ")}"]
+  scenarios.run(main_with_rigged_deck, settings: settings, scene)
 }
 
-fn main_with_arranged_deck() -> u8 {
+// Every ride has these offices, and the host goes first.
+pub fn play_with_fixed_deal(scene: fn()) {
+  offices: List<(Int, Int)> = [(2, 8), (3, 9), (4, 10), (5, 11), (6, 12), (1, 7)]
+  play_with_offices(0, List.filled(max_rides, offices), scene)
+}
+
+fn main_with_rigged_deck() -> u8 {
   listed = Env.get("DRAWS") else panic("the scene sets it")
-  draws = listed.words().list().map(word => word.to_int() else panic("that isn't a draw"))
-  with Random = ArrangedDeck { draws } { main.main() }
+  script = listed.words().list().map(word => word.to_int() else panic("that isn't a draw"))
+  with Random = RiggedDeck { script } { main.main() }
 }
 
 // The draws with which `shuffled_half` puts these places first.

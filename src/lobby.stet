@@ -177,7 +177,7 @@ spec fn is_dealt(
   deals.row((code, ride, seat)) is some(stored)
     and stored.owner == riders[seat].owner()
     and stored.read(private_rows.read_as(stored.owner)) is some(deal)
-    and deal.offices == lots.deals[seat].offices
+    and deal.offices == lots.offices_of(seat)
     and rules.is_full_hand(deal.pieces, riders.size)
 }
 

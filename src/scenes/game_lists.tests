@@ -4,7 +4,7 @@ import server/scenarios { becomes_true, kill, start, wait }
 import ../../share/setup { Setup }
 import ../../share/track { Move }
 import ../account { joined }
-import ../dealer { play_with_stacked_deck }
+import ../dealer { play_with_fixed_deal }
 import ../helpers/tables { host_game, shown, start_among, Table }
 import ../home
 import ../main { play }
@@ -102,7 +102,7 @@ test "the results go back fifty games, a page at a time" {
 
 type Winner = host | guest | both
 
-// With the stacked deck, each of the guest's offices is one tower past one of the host's, so the
+// With the fixed deal, each of the guest's offices is one tower past one of the host's, so the
 // pieces at the guest's offices decide who wins.
 fn play_out(table: Table, winner: Winner) {
   table.place(Move { place: 2, piece: if winner is :guest { :climb } else { :drop } })
@@ -112,7 +112,7 @@ fn play_out(table: Table, winner: Winner) {
 
 test "wins and rides are counted over every finished game, though only fifty are listed" {
   set_time_limit(5m)
-  play_with_stacked_deck(() => {
+  play_with_fixed_deal(() => {
     (ann, bo) = (joined("ann"), joined("bo"))
     for number in 1..=60 {
       winner: Winner = if number <= 3 { :both } else if number <= 10 { :host } else { :guest }

@@ -3,7 +3,7 @@ import test_tabs { BrowserTab, css }
 import server/scenarios { TestClient, becomes_true, wait }
 import ../../share/track { Move }
 import ../account { people_called }
-import ../dealer { play_with_stacked_deck }
+import ../dealer { play_with_fixed_deal }
 import ../games
 import ../helpers/screens { pins, seat_names, tab_for }
 import ../helpers/tables { host_game, open_lobby, start_among }
@@ -27,7 +27,7 @@ test "riders who share a name are numbered, and the numbers follow the seats" {
 }
 
 test "the second Sam is Sam (2) from the first turn to the offer of a rematch" {
-  play_with_stacked_deck(() => {
+  play_with_fixed_deal(() => {
     table = start_among(people_called(["Sam", "Sam"]))
     table.place(Move { place: 2, piece: :climb })
     first = tab_for(table, 0)
