@@ -13,7 +13,7 @@ pub fn play_due_turn(edit db: State, edit tx: Tx, code: Text) {
   // Once the time is up it makes one legal move, or begins the next ride. Until then it does
   // nothing.
   claim succeeds
-  claim if (old db).games.row(code) is some(was) and was.play is some(earlier) {
+  claim if (old db).games.row(code) is some(was) and was.play is some(old_play) {
     if referee.deadline(was) is some(deadline) and deadline <= tx.now {
       if referee.is_on_break(was) {
         db.games.row(code) is some(next)
@@ -21,7 +21,7 @@ pub fn play_due_turn(edit db: State, edit tx: Tx, code: Text) {
           and db.games.differs_only_at((old db).games, code)
       } else {
         db.games.row(code)?.play?.track.moves.last() is some(made)
-          and referee.is_legal(old db, code, was, earlier, made)
+          and referee.is_legal(old db, code, was, old_play, made)
           and referee.is_placed(old db, db, code, made, tx.now)
       }
     } else {

@@ -15,7 +15,7 @@ pub data Play {
   missed_turns: List<Int> = [],  // The autopilot played these for a person.
 } where 0 <= first_seat < max_riders
 
-// Turns are counted from 0.
+// The turn that's next in this ride, counting from 0.
 pub fn Play.turn(self) -> Int { @track.moves.size }
 
 pub data FinishedRide { play: Play, finished_at: Moment } where play.track.is_complete()

@@ -29,7 +29,7 @@ spec fn are_told_apart(seats: [Seat]) -> Bool {
 
   every number, seat in seats {
     not referee.are_alike(seat.name, "You")
-      and every earlier in 0..number { not referee.are_alike(seat.name, seats[earlier].name) }
+      and every other in 0..number { not referee.are_alike(seat.name, seats[other].name) }
   }
 }
 
@@ -64,28 +64,28 @@ pub fn seats(names: Names, user: User, game: Game) -> List<Seat> {
   filled
 }
 
-// `earlier` has the names that are shown for the seats before this person's.
-fn first_free(own: Str, earlier: [Text]) -> Text {
-  claim referee.is_own_or_numbered(own, earlier, result)
+// `names_before` are those that are shown for the seats before this person's.
+fn first_free(own: Str, names_before: [Text]) -> Text {
+  claim referee.is_own_or_numbered(own, names_before, result)
 
-  if not is_taken(own, earlier) { return own }
+  if not is_taken(own, names_before) { return own }
   var number = 2
   loop {
     // A page shows two spaces as one, so "Sam  (2)" would pass for another's "Sam (2)".
     name: Text = "{unicode.trim(own)} ({number})"
-    if not is_taken(name, earlier) { return name }
+    if not is_taken(name, names_before) { return name }
     number += 1
   }
 }
 
 // A robot's name is taken even if it isn't riding, so adding one never renames a person.
-fn is_taken(name: Str, earlier: [Text]) -> Bool {
-  claim result == referee.is_taken(name, earlier)
+fn is_taken(name: Str, names_before: [Text]) -> Bool {
+  claim result == referee.is_taken(name, names_before)
 
   key = folded(name)
   key == folded("You")
     or Robot.all.any(robot => key == folded(robot.label))
-    or earlier.any(other => key == folded(other))
+    or names_before.any(other => key == folded(other))
 }
 
 // This isn't `unicode.name_key`, which also ignores how an accent was typed.

@@ -42,23 +42,23 @@ pub spec fn are_alike(a: Str, b: Str) -> Bool { folded(a) == folded(b) }
 
 spec fn folded(name: Str) -> [u8] { unicode.fold_full_spec(utf8_chars(unicode.trim(name))) }
 
-// `earlier` has the names that are shown for the seats before.
-pub spec fn is_taken(name: Str, earlier: [Text]) -> Bool {
+// `names_before` are those that are shown for the seats before this one.
+pub spec fn is_taken(name: Str, names_before: [Text]) -> Bool {
   are_alike(name, "You")
     or (any robot: Robot { are_alike(name, robot.label) })
-    or (any other in earlier { are_alike(name, other) })
+    or (any other in names_before { are_alike(name, other) })
 }
 
 // A person keeps their own name unless it's taken, and then has a number after it.
-pub spec fn is_own_or_numbered(own: Str, earlier: [Text], shown: Str) -> Bool {
-  if not is_taken(own, earlier) { return shown == own }
-  not is_taken(shown, earlier)
+pub spec fn is_own_or_numbered(own: Str, names_before: [Text], shown: Str) -> Bool {
+  if not is_taken(own, names_before) { return shown == own }
+  not is_taken(shown, names_before)
     and any number: Int { number >= 2 and shown == "{unicode.trim(own)} ({number})" }
 }
 
-pub spec fn is_name_for(names: Names, rider: Rider, earlier: [Text], shown: Str) -> Bool {
+pub spec fn is_name_for(names: Names, rider: Rider, names_before: [Text], shown: Str) -> Bool {
   match rider {
-    :person(id) => is_own_or_numbered(names.row(id) else "", earlier, shown)
+    :person(id) => is_own_or_numbered(names.row(id) else "", names_before, shown)
     :robot(robot) => shown == robot.label
   }
 }
@@ -168,27 +168,28 @@ pub spec fn is_hand(game: Game, play: Play, seat: Int, deal: Deal, pieces: [Piec
 }
 
 // Nobody has to sit out while another rider goes twice.
-pub proof fn everyone_gets_a_turn(game: Game, play: Play, earlier: Int, later: Int) {
-  require 0 <= earlier < later < 12 and later - earlier < game.riders.size
+pub proof fn everyone_gets_a_turn(game: Game, play: Play, turn: Int, later_turn: Int) {
+  require 0 <= turn < later_turn < 12 and later_turn - turn < game.riders.size
 
-  claim mover(game, play, earlier) != mover(game, play, later)
+  claim mover(game, play, turn) != mover(game, play, later_turn)
 
-  turns_go_round(game, play, earlier)
-  turns_go_round(game, play, later)
+  turns_go_round(game, play, turn)
+  turns_go_round(game, play, later_turn)
 }
 
 // `State.rules` begins each ride one seat further round, and never changes an earlier one. So among
 // as many rides as there are riders, nobody goes first twice.
-pub proof fn everyone_goes_first(game: Game, earlier: Int, later: Int) {
+pub proof fn everyone_goes_first(game: Game, one_ride: Int, later_ride: Int) {
   require game.play is not none
   require every ride in 0..game.earlier.size {
     first_seat(game, ride + 1) == (first_seat(game, ride) + 1) % game.riders.size
   }
 
-  require 0 <= earlier < later <= game.earlier.size and later - earlier < game.riders.size
+  require 0 <= one_ride < later_ride <= game.earlier.size
+    and later_ride - one_ride < game.riders.size
 
-  claim play_in(game, earlier) is some(one)
-    and play_in(game, later) is some(other)
+  claim play_in(game, one_ride) is some(one)
+    and play_in(game, later_ride) is some(other)
     and mover(game, one, 0) != mover(game, other, 0)
 }
 
@@ -227,11 +228,11 @@ pub spec fn is_legal(db: State, code: Str, game: Game, play: Play, move: Move) -
     and (held(game, play, seat, deal, move.piece) > 0 or (move.piece == :flat and is_stuck))
 }
 
-// `turn` is how many pieces they had seen, in all of the game's rides.
-pub spec fn may_place(db: State, user_id: Str, code: Str, turn: Int, move: Move) -> Bool {
+// `pieces_seen` counts those of all of the game's rides.
+pub spec fn may_place(db: State, user_id: Str, code: Str, pieces_seen: Int, move: Move) -> Bool {
   game = db.games.row(code) else return false
   play = game.play else return false
-  turn == 12 * game.earlier.size + play.track.moves.size
+  pieces_seen == 12 * game.earlier.size + play.track.moves.size
     and next_rider(game, play) == :person(user_id)
     and is_legal(db, code, game, play, move)
 }
@@ -239,9 +240,9 @@ pub spec fn may_place(db: State, user_id: Str, code: Str, turn: Int, move: Move)
 // This game's track has gained that piece, and the next turn's time runs from `now`.
 pub spec fn is_placed(before: State, after: State, code: Str, move: Move, now: Moment) -> Bool {
   game = after.games.row(code) else return false
-  earlier = before.games.row(code)?.play else return false
+  old_play = before.games.row(code)?.play else return false
   game.play is some(play)
-    and play.track.moves == earlier.track.moves + [move]
+    and play.track.moves == old_play.track.moves + [move]
     and game.changed_at == now
     and after.games.differs_only_at(before.games, code)
 }

@@ -63,12 +63,12 @@ pub fn is_start(was: Game?, next: Game?) -> Bool { was?.play is none and next?.p
 
 pub fn keeps_its_line_up(was: Game?, next: Game?) -> Bool {
   previous = was else return true
-  earlier = previous.play else return true
+  old_play = previous.play else return true
   game = next else return false
   game.setup == previous.setup
     and game.riders == previous.riders
     and game.play is some(play)
-    and (is_next_ride(was, next) or play.first_seat == earlier.first_seat)
+    and (is_next_ride(was, next) or play.first_seat == old_play.first_seat)
 }
 
 fn is_next_ride(was: Game?, next: Game?) -> Bool {
@@ -114,10 +114,10 @@ pub fn readies_only_the_willing(was: Game?, next: Game?, user_id: Str) -> Bool {
 pub fn has_separate_offices(db: State, code: Str) -> Bool {
   game = db.games.get(code) else return false
   every ride in 0..game.setup.rides {
-    every later in 0..game.riders.size {
-      deal_of(db, code, ride, later, game.riders[later]) is some(own)
-        and every earlier in 0..later {
-          deal_of(db, code, ride, earlier, game.riders[earlier]) is some(other)
+    every seat in 0..game.riders.size {
+      deal_of(db, code, ride, seat, game.riders[seat]) is some(own)
+        and every other_seat in 0..seat {
+          deal_of(db, code, ride, other_seat, game.riders[other_seat]) is some(other)
             and not own.offices.has(other.offices.early)
             and not own.offices.has(other.offices.late)
         }
@@ -173,11 +173,11 @@ pub fn only_adds_a_piece(was: Game?, next: Game?) -> Bool {
   track = game.play?.track else return true
   is_empty = track == Track { launch_speed: game.setup.launch_speed }
   if is_next_ride(was, next) { return is_empty }
-  earlier = was?.play?.track else return is_empty
-  if track.launch_speed != earlier.launch_speed { return false }
-  track.moves == earlier.moves
-    or (track.moves.size == earlier.moves.size + 1
-      and track.moves[..earlier.moves.size] == earlier.moves)
+  old_track = was?.play?.track else return is_empty
+  if track.launch_speed != old_track.launch_speed { return false }
+  track.moves == old_track.moves
+    or (track.moves.size == old_track.moves.size + 1
+      and track.moves[..old_track.moves.size] == old_track.moves)
 }
 
 // Returns the piece that this change has placed, if any.

@@ -14,16 +14,17 @@ pub data Score { totals: List<Int>, sum: Int, wins: Int, rank: Int }
 pub fn scores(db: State, user: User, code: Str, game: Game) -> List<Score> {
   claim are_true_scores(db, code, game, result)
 
-  rides =
+  by_ride =
     List.filled_by(game.rides_finished(), ride => ranking.standings(db, user, code, game, ride))
-  totals = List.filled_by(game.riders.size, seat => rides.map(ride => ride[seat].total))
+  totals = List.filled_by(game.riders.size, seat => by_ride.map(standings => standings[seat].total))
   sums = totals.map(own => own.sum())
-  wins = List.filled_by(game.riders.size, seat => rides.count(ride => ride[seat].rank == 1))
+  wins =
+    List.filled_by(game.riders.size, seat => by_ride.count(standings => standings[seat].rank == 1))
   prove every seat in 0..game.riders.size { totals[seat] == referee.totals(db, code, game, seat) }
   prove every seat in 0..game.riders.size {
     wins[seat] == referee.rides_won(db, code, game, seat)
   } by {
-    wins_by_ride(db, code, game, rides, seat)
+    wins_by_ride(db, code, game, by_ride, seat)
   }
 
   prove every seat in 0..game.riders.size {

@@ -158,7 +158,7 @@ pub fn move_keeps_secrets(
   edit tx: Tx,
   user: User,
   code: Text,
-  turn: Int,
+  pieces_seen: Int,
   move: Move,
   swap: Swap,
 ) -> ProofOnly<Bool> fails nothing {
@@ -170,8 +170,8 @@ pub fn move_keeps_secrets(
   if not swap_secret(edit swapped, user, swap) { return proof_only(true) }
 
   // allow(lost-edit): these copies are only for comparing.
-  before = answer(() => turns.place(user, edit actual, edit tx, code, turn, move))
-  after = answer(() => turns.place(user, edit swapped, edit tx, code, turn, move))
+  before = answer(() => turns.place(user, edit actual, edit tx, code, pieces_seen, move))
+  after = answer(() => turns.place(user, edit swapped, edit tx, code, pieces_seen, move))
   proof_only(identical(before, after))
 }
 
@@ -289,7 +289,7 @@ fn make(attempt: Attempt, user: User, edit db: State, edit tx: Tx, code: Text) {
     :add_robot => lobby.add_robot(user, edit db, code)
     :remove_rider(rider) => lobby.remove_rider(user, edit db, code, rider)
     :call_off => lobby.call_off(user, edit db, code)
-    :place(turn, move) => turns.place(user, edit db, edit tx, code, turn, move)
+    :place(pieces_seen, move) => turns.place(user, edit db, edit tx, code, pieces_seen, move)
     :ready(ride) => breaks.ready(user, edit db, edit tx, code, ride)
   }
 }

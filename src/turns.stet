@@ -9,8 +9,9 @@ import ./game { Game, Play }
 import ./referee
 import ./state { State }
 
-// `turn` is how many pieces the rider had seen placed, in this ride and the earlier ones. Without
-// it, a move from a screen that's out of date could be made on their next turn.
+// The call's `turn` is how many pieces the rider had seen placed, in this ride and the earlier
+// ones. Without it, a move from a screen that's out of date could be made on their next turn.
+// Everywhere else that's `pieces_seen`, and a turn is counted within its ride.
 export mutation place(user: User, edit db: State, edit tx: Tx, code: Text, turn: Int, move: Move) {
   // Refusing every move would keep all of `State.rules`, so this says exactly when one is accepted.
   claim succeeds == referee.may_place(old db, user.id, code, turn, move)
@@ -20,10 +21,11 @@ export mutation place(user: User, edit db: State, edit tx: Tx, code: Text, turn:
     identical(db, old db)
   }
 
+  pieces_seen = turn
   game = access.game_to_act_in(db, user, code)
   play = game.play else fail calls.invalid("This game hasn't started yet.")
   if play.track.is_complete() { fail calls.invalid("The track is already complete.") }
-  if turn != game.pieces_placed() {
+  if pieces_seen != game.pieces_placed() {
     fail calls.invalid("Another piece has been placed since you chose. Take another look.")
   }
 
@@ -54,10 +56,10 @@ pub fn legal_move_goes_through(
   edit db: State,
   edit tx: Tx,
   code: Text,
-  turn: Int,
+  pieces_seen: Int,
   move: Move,
 ) {
-  proved require referee.may_place(db, user.id, code, turn, move)
+  proved require referee.may_place(db, user.id, code, pieces_seen, move)
   proved require db.games.row(code) is some(game)
     and game.play is some(play)
     and db.deals.row((code, game.earlier.size, referee.mover(game, play, play.turn())))?.owner
@@ -66,5 +68,5 @@ pub fn legal_move_goes_through(
   claim succeeds
   claim never panics except [store.panic_key_has_wrong_type]  // That one is inside the store.
 
-  place(user, edit db, edit tx, code, turn, move)
+  place(user, edit db, edit tx, code, pieces_seen, move)
 }

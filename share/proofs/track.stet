@@ -7,13 +7,13 @@ proof fn places_differ(moves: [Move]) {
   claim moves.all_distinct(move => Int(move.place))
 
   if moves.last() is some(last) {
-    spec earlier = moves[..moves.size - 1]
+    spec rest = moves[..moves.size - 1]
     prove every place in 0..tower_count {
-      earlier.count(move => move.place == place) + Int(last.place == place) <= 1
+      rest.count(move => move.place == place) + Int(last.place == place) <= 1
     }
 
-    prove earlier.count(move => move.place == last.place) == 0
-    places_differ(earlier)
+    prove rest.count(move => move.place == last.place) == 0
+    places_differ(rest)
   }
 }
 

@@ -43,17 +43,17 @@ pub view TurnLog(
       </p>
     }
     <ul class="list turn-log">
-      for earlier, turn in reverse turns key turn.move.place {
+      for number, turn in reverse turns key turn.move.place {
         placer = game.seats[turn.seat]
         <li>
-          <b class="turn-number">"{earlier + 1}"</b>
+          <b class="turn-number">"{number + 1}"</b>
           <RiderBadge seat={placer}/>
           <div>
             <p>{describe(game, turn)}</p>
             <small class="muted effect">
-              {effect_text("Your", own_offices.effect(track, earlier))}
+              {effect_text("Your", own_offices.effect(track, number))}
               if not placer.is_mine and standings.get(turn.seat) is some(standing) {
-                " {effect_text("{rider_label(placer.name)}'s", standing.offices.effect(track, earlier))}"
+                " {effect_text("{rider_label(placer.name)}'s", standing.offices.effect(track, number))}"
               }
             </small>
           </div>

@@ -8,8 +8,8 @@ proof fn true_names_differ(names: Names, user: User, game: Game, seats: [Seat]) 
 
   referee.robots_differ()
   prove every number in 0..seats.size {
-    every earlier in 0..number {
-      seats[..number].map(it => it.name)[earlier] == seats[earlier].name
+    every other in 0..number {
+      seats[..number].map(it => it.name)[other] == seats[other].name
     }
   }
 }

@@ -1,16 +1,18 @@
 // Lemmas for the claims in score.stet.
 part of score
 
-proof fn wins_by_ride(db: State, code: Str, game: Game, rides: [List<Standing>], seat: Int) {
+proof fn wins_by_ride(db: State, code: Str, game: Game, by_ride: [List<Standing>], seat: Int) {
   require 0 <= seat < game.riders.size
-  require every ride, standings in rides {
+  require every ride, standings in by_ride {
     ranking.are_true_standings(db, code, game, ride, standings)
   }
 
-  claim rides.count(ride => ride[seat].rank == 1)
-    == range_list(0, rides.size).count(ride => referee.wins(db, code, game, ride, seat))
+  claim by_ride.count(standings => standings[seat].rank == 1)
+    == range_list(0, by_ride.size).count(ride => referee.wins(db, code, game, ride, seat))
 
-  if not rides.is_empty() { wins_by_ride(db, code, game, rides[..rides.size - 1], seat) }
+  if not by_ride.is_empty() {
+    wins_by_ride(db, code, game, by_ride[..by_ride.size - 1], seat)
+  }
 }
 
 proof fn ahead_by_seat(db: State, code: Str, game: Game, sums: [Int], wins: [Int], own: Int) {
